@@ -1,0 +1,3 @@
+// The game's numbers, which both the server and the page need.
+
+pub const max_players = 6

@@ -1,0 +1,2 @@
+.villages { display: grid; grid-template-columns: repeat(auto-fill, minmax(17rem, 1fr)); gap: 1rem }
+.village { display: flex; flex-direction: column; gap: .4rem; color: inherit; text-decoration: none; overflow-wrap: anywhere }

@@ -1,0 +1,42 @@
+// The first screen lists the villages that someone lives in, and lets them found another.
+import ../../src/villages { ListedVillage }
+import ./layout { Field, Shell }
+
+view HomeScreen() at "/" in Shell {
+  live homes = await Server.villages.mine()
+
+  <main class="flow">
+    <h1>"Your villages"</h1>
+    if @homes.is_empty() {
+      <p class="empty">
+        "You don't live in a village yet. Found one, or open a friend's invitation."
+      </p>
+    }
+    <div class="villages">
+      for home in @homes { <VillageCard home={home}/> }
+      <form
+        class="card"
+        on.submit={
+          _ = await Server.villages.found(form)
+          form.reset()
+        }
+      >
+        <Field
+          label="Village name"
+          name="name"
+          placeholder="Reed Bend"
+          required
+          autocomplete="off"
+        />
+        <button class="primary">"Found a village"</button>
+      </form>
+    </div>
+  </main>
+}
+
+view VillageCard(home: ListedVillage) {
+  <div class="card village">
+    <h2>{home.name}</h2>
+    <p class="muted">{home.neighbors.join(", ")}</p>
+  </div>
+}
