@@ -3,7 +3,8 @@ import server/scenarios { anonymous }
 import server/two_worlds
 import ./account { joined, signed_in }
 import ./main { play }
-import ./people { invited }
+import ./people { id_of, invited }
+import ./villages { settled }
 
 // This fails if a user can see or change what's another's, or use what's only for staff. It finds
 // each export by itself, so keep it when you replace the example. If the app is meant to share
@@ -13,6 +14,8 @@ test "each route keeps users apart" with scenarios {
   access_test.run(play, set_up_users, [
     :shared("/_calls/account/join"),
     :shared("/_calls/reset/*"),
+    :shared_input("/_calls/invitations/*", "code"),
+    :grants_access("/_calls/invitations/accept"),
   ])
 }
 
@@ -45,11 +48,22 @@ fn set_up_users(name: Str) -> Customer {
   expect signed_out.post("/_calls/sign_out", "").status() == 204
   ((clerk, _), (leaver, leaver_id)) =
     (invited("clerk-{name}", :staff), invited("left-{name}", :staff))
+
+  (friend, lodger) = (joined("friend-{name}"), joined("lodger-{name}"))
+  id = settled(user, [copy friend, copy leaver, copy lodger, joined("pest-{name}")], name: name)
+  neighbors = user.send(Server.villages.show(id)).neighbors
+  user.send(Server.villages.remove_neighbor(id, neighbors[4].id))
+
+  admin.send(Server.people.invite("late-{name}", "late-{name}@example.com", :member))
+  admin.send(Server.people.withdraw(id_of(admin, "late-{name}")))
   Customer {
-    people: [user],
+    people: [copy user, friend],
     staff: [copy admin, copy clerk],  // They may see every user's data.
     staff_only: ["/_calls/people/*"],
     refused: [(signed_out, "/_calls/account/my_name"), (clerk, only_for_admins)],
-    leavers: [(leaver, admin.new_call(Server.people.set_disabled(leaver_id, true)))],
+    leavers: [
+      (leaver, admin.new_call(Server.people.set_disabled(leaver_id, true))),
+      (lodger, user.new_call(Server.villages.remove_neighbor(id, neighbors[3].id))),
+    ],
   }
 }

@@ -5,16 +5,18 @@ import server/saved_state
 import server/store
 import ./game/village { Village }
 import ./roles { Role }
+import ./rules/village_rules
 
 // A form shows the message that follows each `where`.
 pub type UserName = Text
   where not it.is_blank() and it.char_count() <= 100, "Enter a name of up to 100 characters."
 
-pub data VillageIndexes { neighbor: store.Index<Text> }
+pub data VillageIndexes { neighbor: store.Index<Text>, invitation: store.Index<Text> }
 
 pub VillageIndexes is store.Indexes<Text, Village> {
   fn add_keys(edit self, _id: Text, village: Village) {
     for id in village.neighbors { @neighbor.add(id) }
+    @invitation.add_unique(village.invitation)
   }
 }
 
@@ -56,11 +58,25 @@ pub State is saved_state.Stored {
       only_own_name or tx.role >= Role.staff.rank(),
     )
 
-    founder_is_alone = villages.all_changes(before.villages, (_, old_village, new_village) => {
-      (none, some(village)) = (old_village, new_village) else return true
-      village.neighbors.all(id => id == tx.user_id)
+    joining = villages.all_changes(before.villages, (_, was, now) => {
+      village_rules.joins_freely(was, now, tx.user_id)
     })
 
-    tx.guard_rule("a village begins with just its founder", founder_is_alone)
+    kept_joining = tx.keeps_rule("nobody is put in a village by someone else", joining)
+    proved require kept_joining
+
+    leaving = villages.all_changes(before.villages, (_, was, now) => {
+      village_rules.leaves_freely(was, now, tx.user_id)
+    })
+
+    kept_leaving = tx.keeps_rule("only the host removes someone else", leaving)
+    proved require kept_leaving
+
+    hosting = villages.all_changes(before.villages, (_, was, now) => {
+      village_rules.keeps_host(was, now, tx.user_id)
+    })
+
+    kept_hosting = tx.keeps_rule("only the host hands the village over", hosting)
+    proved require kept_hosting
   }
 }

@@ -1,25 +1,21 @@
 // These tests break each rule in `State.rules` on purpose. The mutations never do, so nothing else
-// would notice if a rule were weakened or removed.
+// would notice if a rule were weakened or removed. Those for the game are in rules/.
 
-// Returns whether the rules let `user_id` make this edit to an empty State.
-fn is_allowed(user_id: Str, role: Int = 0, make_edit: fn(edit State)) -> Bool {
-  before = State {}
-  var after = copy before, tx = saved_state.fake_tx(user_id, Moment.epoch(), role)
+// Returns the name of the rule that `user_id` would break by making this edit, if any.
+pub fn broken_rule(
+  before: State,
+  user_id: Str,
+  role: Role = :member,
+  make_edit: fn(edit State),
+) -> Text? {
+  var after = copy before, tx = saved_state.fake_tx(user_id, Moment.epoch(), role.rank())
   make_edit(edit after)
   saved_state.run_rules(before, after, edit tx)
-  tx.broken_rule is none
+  tx.broken_rule.map(rule => "{rule.text()}")
 }
 
 test "only staff can set someone else's name" {
-  expect is_allowed("ann", current => current.names.put("ann", "Ann"))
-  expect not is_allowed("bo", current => current.names.put("ann", "Ann"))
-  expect is_allowed("bo", role: Role.staff.rank(), current => current.names.put("ann", "Ann"))
-}
-
-test "a village begins with just its founder" {
-  alone = Village { name: "Ford", host_id: "ann", neighbors: ["ann"] }
-  crowded = Village { ..alone, neighbors: ["ann", "bo"] }
-  expect is_allowed("ann", current => current.villages.put("ford", alone))
-  expect not is_allowed("bo", current => current.villages.put("ford", alone))
-  expect not is_allowed("ann", current => current.villages.put("ford", crowded))
+  expect broken_rule(State {}, "ann", db => db.names.put("ann", "Ann")) is none
+  expect broken_rule(State {}, "bo", db => db.names.put("ann", "Ann")) is not none
+  expect broken_rule(State {}, "bo", role: :staff, db => db.names.put("ann", "Ann")) is none
 }

@@ -1,5 +1,6 @@
-// Founding a village, and seeing the ones that you live in.
+// Founding a village, seeing who lives in it, and leaving it.
 import calls
+import codec
 import server/backend { Tx, User }
 import ./access
 import ./account
@@ -13,6 +14,17 @@ const max_villages = 50
 
 pub data ListedVillage { key id: Text, name: Text, neighbors: List<Text> }
 
+pub data Neighbor { key id: Text, name: Text, is_host: Bool, is_me: Bool }
+
+pub data ShownVillage {
+  id: Text,
+  name: Text,
+  host_name: Text,
+  neighbors: List<Neighbor>,
+  invitation: Text,
+  is_hosted_by_me: Bool,
+}
+
 // Gives the newest first.
 export query mine(user: User, db: State) -> List<ListedVillage> {
   access.villages(db, user).reversed().map(((id, home)) => ListedVillage {
@@ -22,13 +34,51 @@ export query mine(user: User, db: State) -> List<ListedVillage> {
   })
 }
 
+export query show(user: User, db: State, id: Text) -> ShownVillage {
+  home = access.village(db, user, id)
+  ShownVillage {
+    id,
+    name: home.name,
+    host_name: account.name_of(db, home.host_id),
+    neighbors: home.neighbors.map(neighbor_id => Neighbor {
+      id: neighbor_id,
+      name: account.name_of(db, neighbor_id),
+      is_host: neighbor_id == home.host_id,
+      is_me: neighbor_id == user.id,
+    }),
+    invitation: home.invitation,
+    is_hosted_by_me: access.is_host(user, home),
+  }
+}
+
 // Returns the new village's id.
 export mutation found(user: User, edit db: State, edit tx: Tx, name: VillageName) -> Text {
   check_has_space(db, user)
   id = tx.new_id()
-  db.villages.insert(id, Village { name, host_id: user.id, neighbors: [user.id] })
+  invitation = new_invitation()
+  db.villages.insert(id, Village { name, host_id: user.id, neighbors: [user.id], invitation })
   id
 }
+
+export mutation leave(user: User, edit db: State, id: Text) {
+  move_out(edit db, id, access.village(db, user, id), user.id)
+}
+
+// This replaces the invitation, or they could walk straight back in.
+export mutation remove_neighbor(user: User, edit db: State, id: Text, neighbor_id: Text) {
+  home = access.hosted_village(db, user, id)
+  if not home.neighbors.has(neighbor_id) { fail calls.invalid("They have already left.") }
+  move_out(edit db, id, Village { ..home, invitation: new_invitation() }, neighbor_id)
+}
+
+fn move_out(edit db: State, id: Str, home: Village, leaver_id: Str) {
+  match home.without(leaver_id) {
+    some(smaller) => db.villages.put(id, smaller)
+    none => db.villages.remove(id)
+  }
+}
+
+fn new_invitation() -> Text { codec.hex(Random.bytes(12)) }
 
 pub fn check_has_space(db: State, user: User) {
   if access.villages(db, user).size >= max_villages {

@@ -1,7 +1,22 @@
 import test_tabs { css, open_tab }
-import server/scenarios
+import server/scenarios { TestClient }
 import ./account { join_by_form, joined }
 import ./main { play }
+import ./invitations
+
+// Has the host found a village and the guests join it, and returns its id.
+pub fn settled(host: TestClient, guests: [TestClient], name: Str = "Reed Bend") -> Text {
+  id = host.send(Server.villages.found(name))
+  for guest in guests {
+    _ = guest.send(Server.invitations.accept(invitation_to(id, host)))
+  }
+
+  id
+}
+
+pub fn invitation_to(id: Str, neighbor: TestClient) -> Text {
+  neighbor.send(Server.villages.show(id)).invitation
+}
 
 test "a newcomer founds a village, and it's listed for them alone" with scenarios, test_tabs {
   play(() => {
@@ -29,5 +44,42 @@ test "nobody lives in more than 50 villages" with scenarios {
     for number in 1..=50 { _ = ann.send(Server.villages.found("Village {number}")) }
     expect ann.send(Server.villages.found("One more")) fails e
       and e.message == "You already live in 50 villages. Leave one first."
+  })
+}
+
+test "only the host removes a neighbor, who can't come back by the old link"
+    with scenarios, test_tabs {
+  play(() => {
+    (ann, bo, cy) = (joined("Ann"), joined("Bo"), joined("Cy"))
+    id = settled(ann, [copy bo, copy cy])
+    seen = bo.send(Server.villages.show(id))
+    expect not bo.open_tab("/villages/{id}").is_visible("Remove Cy")
+    expect bo.send(Server.villages.remove_neighbor(id, seen.neighbors[2].id)) fails e
+      and e.message == "Only the village's host can do that."
+
+    tab = ann.open_tab("/villages/{id}")
+    tab.click("Remove Cy")
+    tab.click("Remove")
+    expect tab.texts(css(".neighbors .name")) == ["Ann", "Bo"]
+    expect cy.send(Server.villages.show(id)) fails e and e.kind is :not_found
+    expect cy.send(Server.invitations.accept(seen.invitation)) fails e and e.kind is :not_found
+  })
+}
+
+test "a host who leaves hands over, and the last one out closes the village"
+    with scenarios, test_tabs {
+  play(() => {
+    (ann, bo, cy) = (joined("Ann"), joined("Bo"), joined("Cy"))
+    id = settled(ann, [copy bo, copy cy])
+    tab = ann.open_tab("/villages/{id}")
+    tab.click("Leave the village")
+    tab.click("Leave")
+    expect tab.address() == "/" and tab.count(css(".village")) == 0
+    expect cy.send(Server.villages.show(id)).host_name == "Bo"
+
+    code = invitation_to(id, cy)
+    bo.send(Server.villages.leave(id))
+    cy.send(Server.villages.leave(id))
+    expect ann.send(Server.invitations.accept(code)) fails e and e.kind is :not_found
   })
 }

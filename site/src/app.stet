@@ -5,9 +5,11 @@ import site
 import ./layout { Porch }
 import ./account_screen
 import ./home_screen
+import ./invitation_screen
 import ./people_screen
 import ./reset_screens
 import ./sign_in { SignInForm }
+import ./village_screen
 
 // The page's settings, which an ordinary app leaves as they are.
 const config = site.Config {}

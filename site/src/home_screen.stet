@@ -1,4 +1,5 @@
 // The first screen lists the villages that someone lives in, and lets them found another.
+import router
 import ../../src/villages { ListedVillage }
 import ./layout { Field, Shell }
 
@@ -14,29 +15,27 @@ view HomeScreen() at "/" in Shell {
     }
     <div class="villages">
       for home in @homes { <VillageCard home={home}/> }
-      <form
-        class="card"
-        on.submit={
-          _ = await Server.villages.found(form)
-          form.reset()
-        }
-      >
-        <Field
-          label="Village name"
-          name="name"
-          placeholder="Reed Bend"
-          required
-          autocomplete="off"
-        />
-        <button class="primary">"Found a village"</button>
-      </form>
+      <FoundingForm/>
     </div>
   </main>
 }
 
 view VillageCard(home: ListedVillage) {
-  <div class="card village">
+  <a class="card village" href="/villages/{home.id}">
     <h2>{home.name}</h2>
     <p class="muted">{home.neighbors.join(", ")}</p>
-  </div>
+  </a>
+}
+
+view FoundingForm() {
+  <form
+    class="card"
+    on.submit={
+      id = await Server.villages.found(form)
+      router.push("/villages/{id}")
+    }
+  >
+    <Field label="Village name" name="name" placeholder="Reed Bend" required autocomplete="off"/>
+    <button class="primary">"Found a village"</button>
+  </form>
 }

@@ -1,6 +1,8 @@
 // What the screens share.
 import avatar { Avatar }
 import icons { Icon }
+import widgets/dialog
+import widgets/toasts
 import ../../src/account
 import ./sign_in { SignInAgain }
 
@@ -41,6 +43,8 @@ pub view Shell(children: view()) in Layout {
     </header>
     children()
   </div>
+  <dialog.ConfirmDialog/>
+  <toasts.ToastList/>
 }
 
 // Goes around the screens that are mostly a form.

@@ -4,12 +4,29 @@ import ../../share/game { max_players }
 pub type VillageName = Text
   where not it.is_blank() and it.char_count() <= 40, "Enter a name of up to 40 characters."
 
-// `neighbors` has their ids, in the order that they came.
-pub data Village { name: VillageName, host_id: Text, neighbors: List<Text> }
+// `neighbors` has their ids, in the order that they came. Whoever has the `invitation` may join.
+pub data Village { name: VillageName, host_id: Text, neighbors: List<Text>, invitation: Text }
   where neighbors.size <= max_players and has_no_repeats(neighbors) and neighbors.has(host_id)
 
 fn has_no_repeats(ids: [Text]) -> Bool {
   every later in 0..ids.size {
     every earlier in 0..later { ids[earlier] != ids[later] }
   }
+}
+
+pub fn Village.is_full(self) -> Bool { @neighbors.size >= max_players }
+
+pub fn Village.with_neighbor(self, newcomer_id: Text) -> Village {
+  require not @is_full() and not @neighbors.has(newcomer_id)
+
+  Village { ..self, neighbors: @neighbors + [newcomer_id] }
+}
+
+// If the host goes, whoever has been here longest takes over. Returns none if nobody is left.
+pub fn Village.without(self, leaver_id: Str) -> Village? {
+  place = @neighbors.find(leaver_id) else return self
+  var neighbors = copy @neighbors
+  _ = neighbors.remove(place)
+  host_id = if leaver_id == @host_id { try neighbors.first() } else { @host_id }
+  Village { ..self, host_id, neighbors }
 }

@@ -1,0 +1,34 @@
+// Where an invitation's link leads.
+import router
+import ../../share/game { max_players }
+import ../../src/invitations
+import ./layout { Narrow }
+
+view InvitationScreen(code: Text) at "/join/{code}" in Narrow {
+  live welcome = await Server.invitations.show(code)
+  live verb = if @welcome.neighbor_count == 1 { "is" } else { "are" }
+
+  <title>"Join {@welcome.village_name}"</title>
+  <div class="card stack">
+    <h1>"Come and build in {@welcome.village_name}"</h1>
+    <p>
+      "{@welcome.host_name} is the host, and {@welcome.neighbor_count} of its {max_players} plots {@verb} taken."
+    </p>
+    if @welcome.home_id is some(id) {
+      <p>"You already live here."</p>
+      <a class="button primary" href="/villages/{id}">"Go to the village"</a>
+    } else if @welcome.is_full {
+      <p class="alert warning">"This village is full."</p>
+    } else {
+      <button
+        class="primary"
+        on.click={
+          id = await Server.invitations.accept(code)
+          router.replace("/villages/{id}")
+        }
+      >
+        "Move in"
+      </button>
+    }
+  </div>
+}

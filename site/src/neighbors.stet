@@ -1,0 +1,83 @@
+// Who lives in a village, and the ways in and out of it.
+import avatar { Avatar }
+import browser
+import icons { Icon }
+import router
+import widgets/dialog
+import widgets/toasts
+import ../../share/game { max_players }
+import ../../src/villages { Neighbor, ShownVillage }
+
+pub view Neighbors(village: ShownVillage) {
+  <section class="card stack" aria-label="Neighbors">
+    <h2>"Neighbors " <small class="muted">"{village.neighbors.size} of {max_players}"</small></h2>
+    <ul class="neighbors">
+      for neighbor in village.neighbors { <NeighborRow village={village} neighbor={neighbor}/> }
+    </ul>
+    if village.neighbors.size < max_players { <InvitationLink code={village.invitation}/> }
+  </section>
+}
+
+view NeighborRow(village: ShownVillage, neighbor: Neighbor) {
+  fn leave() {
+    detail =
+      "You'll need an invitation to come back. A village is deleted when its last person leaves."
+    if await dialog.confirm(
+      "Leave {village.name}?",
+      detail: detail,
+      accept: "Leave",
+      is_destructive: true,
+    ) {
+      await Server.villages.leave(village.id)
+      router.replace("/")
+    }
+  }
+
+  fn remove() {
+    detail = "The village gets a new invitation link, and the old one stops working."
+    if await dialog.confirm(
+      "Remove {neighbor.name}?",
+      detail: detail,
+      accept: "Remove",
+      is_destructive: true,
+    ) {
+      await Server.villages.remove_neighbor(village.id, neighbor.id)
+    }
+  }
+
+  <li>
+    <Avatar name={neighbor.name}/>
+    <span class="name">{neighbor.name}</span>
+    if neighbor.is_host { <span class="badge">"Host"</span> }
+    if neighbor.is_me {
+      <button class="ghost small" aria-label="Leave the village" on.click={await leave()}>
+        "Leave"
+      </button>
+    } else if village.is_hosted_by_me {
+      <button class="ghost small" aria-label="Remove {neighbor.name}" on.click={await remove()}>
+        "Remove"
+      </button>
+    }
+  </li>
+}
+
+view InvitationLink(code: Text) {
+  var origin = ""
+  live link = "{@origin}/join/{code}"
+
+  // The server draws the first screen, and doesn't know the address that it's reached by.
+  task find_origin { @origin = window.location.origin }
+
+  fn copy_link() {
+    if await Clipboard.write(@link) {
+      toasts.show("The link is copied. Send it to your friends.", kind: :success)
+    } else {
+      toasts.show("Your browser wouldn't copy it. Select the link and copy it yourself.")
+    }
+  }
+
+  <div class="invitation">
+    <label>"Invitation link" <input readonly value={@link}/></label>
+    <button on.click={await copy_link()}><Icon name={icons.link}/>"Copy"</button>
+  </div>
+}

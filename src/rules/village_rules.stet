@@ -1,0 +1,20 @@
+// How a village may change. Each rule compares a row before a change and after it, and gets none
+// for one that didn't exist or no longer does. `State.rules` names them.
+import ../game/village { Village }
+
+pub fn joins_freely(was: Village?, now: Village?, user_id: Str) -> Bool {
+  village = now else return true
+  village.neighbors.all(id => id == user_id or lives_in(was, id))
+}
+
+pub fn leaves_freely(was: Village?, now: Village?, user_id: Str) -> Bool {
+  village = was else return true
+  village.host_id == user_id or village.neighbors.all(id => id == user_id or lives_in(now, id))
+}
+
+pub fn keeps_host(was: Village?, now: Village?, user_id: Str) -> Bool {
+  village = was else return true
+  village.host_id == user_id or now?.host_id == village.host_id
+}
+
+fn lives_in(row: Village?, id: Str) -> Bool { row is some(village) and village.neighbors.has(id) }

@@ -1,0 +1,41 @@
+import ../game/village { Village }
+import ../state { State, broken_rule }
+
+// The first of them is the host.
+pub fn village_of(neighbors: List<Text>) -> Village {
+  Village { name: "Ford", host_id: neighbors[0], neighbors, invitation: "come" }
+}
+
+// Returns the rule that `user_id` breaks by changing who lives in Ann, Bo and Cy's village.
+fn rule_against(user_id: Str, neighbors: List<Text>) -> Text? {
+  var before = State {}
+  before.villages.put("ford", village_of(["ann", "bo", "cy"]))
+  broken_rule(before, user_id, db => {
+    if neighbors.is_empty() {
+      db.villages.remove("ford")
+    } else {
+      db.villages.put("ford", village_of(neighbors))
+    }
+  })
+}
+
+test "nobody is put in a village by someone else" {
+  rule = "nobody is put in a village by someone else"
+  expect rule_against("di", ["ann", "bo", "cy", "di"]) is none
+  expect rule_against("ann", ["ann", "bo", "cy", "di"]) == rule
+  expect broken_rule(State {}, "ann", db => db.villages.put("new", village_of(["ann"]))) is none
+  expect broken_rule(State {}, "bo", db => db.villages.put("new", village_of(["ann"]))) == rule
+  expect broken_rule(State {}, "ann", db => db.villages.put("new", village_of(["ann", "bo"])))
+    == rule
+}
+
+test "only the host removes someone else" {
+  expect rule_against(each("ann", "cy"), ["ann", "bo"]) is none
+  expect rule_against("bo", ["ann", "bo"]) == "only the host removes someone else"
+  expect rule_against("bo", []) == "only the host removes someone else"
+}
+
+test "only the host hands the village over" {
+  expect rule_against("ann", ["bo", "cy"]) is none
+  expect rule_against("bo", ["bo", "ann", "cy"]) == "only the host hands the village over"
+}
