@@ -1,0 +1,66 @@
+// One monsoon season: whose turn it is, and what has been built. Every neighbor may see all of
+// this, so the rainfall is kept elsewhere.
+import ../../share/game { Pace, max_players, min_players, room_cost, round_count, timber_per_round }
+
+// A player's place along the river, counting from 0.
+pub type Seat = Int where 0 <= it < max_players
+
+// What one turn added to a house. It `is_late` if its player's time ran out.
+pub data Build { seat: Seat, rooms: u8, stilts: u8, is_late: Bool = false }
+
+// `players` has their ids, by seat. The `opener` builds first, and the `deadline` ends the current
+// turn. A house is only ever saved as its builds, so timber can't move while those stay.
+pub data Season {
+  players: List<Text>,
+  opener: Seat,
+  pace: Pace,
+  deadline: Moment,
+  builds: List<Build> = [],
+} where min_players <= players.size <= max_players and builds.size <= round_count * players.size
+
+pub data House { stilts: Int, rooms: Int }
+
+pub fn Season.timber(self) -> Int { timber_per_round(@players.size) }
+
+pub fn Season.is_over(self) -> Bool { @builds.size == round_count * @players.size }
+
+// Turns count from 0, and rounds from 1.
+pub fn Season.round_at(self, turn: Size) -> Int { turn / @players.size + 1 }
+
+// Building last is an advantage, so each round starts one seat further along.
+pub fn Season.seat_at(self, turn: Size) -> Seat {
+  claim result < @players.size
+
+  (@opener + turn / @players.size + turn) % @players.size
+}
+
+pub fn Season.next_seat(self) -> Seat { @seat_at(@builds.size) }
+
+pub fn Season.next_player(self) -> Text { @players[@next_seat()] }
+
+// A house begins as one room on the ground.
+pub fn Season.house(self, seat: Int) -> House {
+  own = @builds.filter(build => build.seat == seat)
+  House {
+    stilts: own.sum(build => Int(build.stilts)),
+    rooms: 1 + own.sum(build => Int(build.rooms)),
+  }
+}
+
+pub fn Season.can_afford(self, rooms: Int) -> Bool { 0 <= rooms <= @timber() / room_cost }
+
+// Takes the next turn. Whatever timber the rooms leave goes into stilts.
+pub fn Season.build(edit self, rooms: Int, now: Moment, is_late: Bool = false) {
+  require not @is_over() and @can_afford(rooms)
+
+  stilts = @timber() - rooms * room_cost
+  @builds.push(Build { seat: @next_seat(), rooms: u8(rooms), stilts: u8(stilts), is_late })
+  @deadline = now + @pace.turn
+}
+
+// A round has as many turns as seats, so this means that everyone builds once in each.
+pub proof fn nobody_builds_twice_in_a_round(season: Season, turn: Size, later_turn: Size) {
+  require turn < later_turn < round_count * season.players.size
+  require season.round_at(turn) == season.round_at(later_turn)
+  claim season.seat_at(turn) != season.seat_at(later_turn)
+}
