@@ -2,8 +2,14 @@
 // test the user themselves.
 import calls
 import server/backend { User }
+import server/private_rows
+import ../share/game { Rainfall }
+import ./game/flood { Flood }
+import ./game/season { Season }
 import ./game/village { Village }
-import ./state { State }
+import ./state { SeasonKey, State }
+
+// ## Villages
 
 // The villages that `user` lives in, each with its id.
 pub fn villages(db: State, user: User) -> List<(Text, Village)> {
@@ -35,3 +41,32 @@ pub fn inviting_village(db: State, code: Str) -> (Text, Village) {
 }
 
 pub fn is_neighbor(user: User, home: Village) -> Bool { home.neighbors.has(user.id) }
+
+// ## Seasons
+
+pub fn season(db: State, user: User, key: SeasonKey) -> Season {
+  _ = village(db, user, key.0)
+  db.seasons.get(key) else fail calls.not_found("This village has had no such season.")
+}
+
+// Returns none if `user` isn't one of the season's players.
+pub fn own_rainfall(db: State, user: User, key: SeasonKey) -> Rainfall? {
+  claim if result is not none { db.rainfall.row((key.0, key.1, user.id))?.owner == user.id }
+
+  stored = try db.rainfall.get((key.0, key.1, user.id))
+  stored.read(private_rows.read_as(user.id))
+}
+
+// This opens every valley's rainfall, so it returns none until the last build.
+pub fn flood(db: State, key: SeasonKey) -> Flood? {
+  claim if result is not none {
+    db.seasons.row(key) is some(saved) and saved.builds.size == 4 * saved.players.size
+  }
+
+  played = try db.seasons.get(key)
+  if not played.is_over() { return none }
+  Flood(played, played.players.map(id => {
+    stored = db.rainfall.get((key.0, key.1, id)) else panic("every player has a valley")
+    stored.read(private_rows.read_as(id)) else panic("each player owns their valley's row")
+  }))
+}

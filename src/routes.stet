@@ -6,6 +6,7 @@ import ./account_mail
 import ./invitations
 import ./people
 import ./reset
+import ./seasons
 import ./state { database }
 import ./villages
 
@@ -22,6 +23,7 @@ pub fn add(edit router: backend.Router) {
   invitations.add_routes(edit router)
   people.add_routes(edit router)
   reset.add_routes(edit router)
+  seasons.add_routes(edit router)
   villages.add_routes(edit router)
   backend.add_sign_out(edit router, database)
   router.background(() => account_mail.send_codes(database))

@@ -1,10 +1,14 @@
 // What the server saves, and the rules that it follows. Rows are held in memory, and each change is
 // synced to a log on disk before the reply is sent.
 import server/members
+import server/private_rows { Private }
 import server/saved_state
 import server/store
+import ../share/game { Rainfall }
+import ./game/season { Season }
 import ./game/village { Village }
 import ./roles { Role }
+import ./rules/season_rules
 import ./rules/village_rules
 
 // A form shows the message that follows each `where`.
@@ -20,13 +24,29 @@ pub VillageIndexes is store.Indexes<Text, Village> {
   }
 }
 
+// A village's id, and the season's number there, counting from 1.
+pub type SeasonKey = (Text, Int)
+
 pub type State {
   // By user id. Show these to others, and not email addresses.
   pub names: store.Table<Text, UserName> = store.Table(),
   pub villages: store.Table<Text, Village, store.InMemory, VillageIndexes> = store.Table(),
+  pub seasons: store.Table<SeasonKey, Season> = store.Table(),
+
+  // By the season's key and then the id of the player, who is the row's owner.
+  pub rainfall: store.Table<(Text, Int, Text), Private<Rainfall>> = store.Table(),
 }
 
 pub State is store.Tables
+
+pub fn State.season_count(self, village_id: Str) -> Int { @seasons.count_under(village_id) }
+
+pub fn State.running_season(self, village_id: Str) -> Season? {
+  count = @season_count(village_id)
+  if count == 0 { return none }
+  latest = @seasons.get((village_id, count)) else panic("seasons are numbered with no gaps")
+  if latest.is_over() { none } else { latest }
+}
 
 pub const database = saved_state.Database<State>.new()
 
@@ -50,7 +70,7 @@ pub State is saved_state.Stored {
   // nothing is saved. To add a rule, copy one of these, and test it in state.tests.
   fn rules(before: State, after: State, edit tx: saved_state.Tx) {
     // A new table won't compile until it's listed here. Give it a rule, or write `name: _`.
-    State { names, villages } = after
+    State { names, villages, seasons, rainfall: _ } = after
 
     only_own_name = names.all_changes(before.names, (member_id, _, _) => member_id == tx.user_id)
     tx.guard_rule(
@@ -78,5 +98,28 @@ pub State is saved_state.Stored {
 
     kept_hosting = tx.keeps_rule("only the host hands the village over", hosting)
     proved require kept_hosting
+
+    starting = seasons.all_changes(before.seasons, (key, was, now) => {
+      (none, some(season)) = (was, now) else return true
+      season_rules.is_started_by_host(before, key, season, tx.user_id)
+    })
+
+    kept_starting = tx.keeps_rule(
+      "only the host starts a season, with every neighbor and nothing built",
+      starting,
+    )
+    proved require kept_starting
+
+    order = seasons.all_changes(before.seasons, (key, was, now) => {
+      (none, some(_)) = (was, now) else return true
+      season_rules.follows_a_flood(before, key)
+    })
+
+    kept_order = tx.keeps_rule("a village plays one season at a time", order)
+    proved require kept_order
+
+    rain = season_rules.keeps_rainfall(before, after)
+    kept_rain = tx.keeps_rule("rainfall never changes once a season has begun", rain)
+    proved require kept_rain
   }
 }

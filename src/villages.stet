@@ -72,10 +72,20 @@ export mutation remove_neighbor(user: User, edit db: State, id: Text, neighbor_i
 }
 
 fn move_out(edit db: State, id: Str, home: Village, leaver_id: Str) {
+  if db.running_season(id) is some(season) and season.players.has(leaver_id) {
+    fail calls.invalid("Nobody who is building can leave before the flood.")
+  }
+
   match home.without(leaver_id) {
     some(smaller) => db.villages.put(id, smaller)
-    none => db.villages.remove(id)
+    none => close(edit db, id)
   }
+}
+
+fn close(edit db: State, id: Str) {
+  db.villages.remove(id)
+  _ = db.seasons.remove_range(:under(id))
+  _ = db.rainfall.remove_range(:under(id))
 }
 
 fn new_invitation() -> Text { codec.hex(Random.bytes(12)) }

@@ -1,0 +1,32 @@
+// Starting a season, and seeing how it stands.
+import calls
+import server/backend { Tx, User }
+import server/private_rows { Private }
+import ../share/game { Pace, Rainfall, least_rain, min_players, most_rain }
+import ./access
+import ./board { Board }
+import ./game/season { Season }
+import ./state { State }
+
+// The season that's being played, or else the last one. It's none in a new village.
+export query latest(user: User, db: State, id: Text) -> Board? {
+  _ = access.village(db, user, id)
+  number = db.season_count(id)
+  if number == 0 { none } else { board.seen_by(user, db, (id, number)) }
+}
+
+export mutation start(user: User, edit db: State, edit tx: Tx, id: Text, pace: Pace) {
+  players = access.hosted_village(db, user, id).neighbors
+  if players.size < min_players { fail calls.invalid("A season needs at least two neighbors.") }
+  if db.running_season(id) is not none { fail calls.invalid("A season has already begun.") }
+
+  earlier_count = db.season_count(id)
+  number = earlier_count + 1
+  opener = earlier_count % players.size
+  db.seasons.insert((id, number), Season { players, opener, pace, deadline: tx.now + pace.turn })
+  for player_id in players {
+    db.rainfall.insert((id, number, player_id), Private(player_id, random_rainfall()))
+  }
+}
+
+fn random_rainfall() -> Rainfall { least_rain + Random.below(most_rain - least_rain + 1) }
