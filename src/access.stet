@@ -49,6 +49,20 @@ pub fn season(db: State, user: User, key: SeasonKey) -> Season {
   db.seasons.get(key) else fail calls.not_found("This village has had no such season.")
 }
 
+// Returns the season if `turn` is the one that it's waiting for, and is the user's.
+pub fn season_to_build_in(db: State, user: User, key: SeasonKey, turn: Int) -> Season {
+  current = season(db, user, key)
+  if current.is_over() or turn < current.builds.size {
+    fail calls.invalid("That turn is over, so nothing was built.")
+  }
+
+  if turn > current.builds.size or current.next_player() != user.id {
+    fail calls.forbidden("It isn't your turn.")
+  }
+
+  current
+}
+
 // Returns none if `user` isn't one of the season's players.
 pub fn own_rainfall(db: State, user: User, key: SeasonKey) -> Rainfall? {
   claim if result is not none { db.rainfall.row((key.0, key.1, user.id))?.owner == user.id }

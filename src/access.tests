@@ -1,9 +1,10 @@
 import server/access_test { Customer }
-import server/scenarios { anonymous }
+import server/scenarios { Call, TestClient, anonymous }
 import server/two_worlds
 import ./account { joined, signed_in }
 import ./main { play }
 import ./people { id_of, invited }
+import ./seasons { Game }
 import ./villages { settled }
 
 // This fails if a user can see or change what's another's, or use what's only for staff. It finds
@@ -50,9 +51,10 @@ fn set_up_users(name: Str) -> Customer {
     (invited("clerk-{name}", :staff), invited("left-{name}", :staff))
 
   (friend, lodger) = (joined("friend-{name}"), joined("lodger-{name}"))
-  id = settled(user, [copy friend, copy leaver, copy lodger, joined("pest-{name}")], name: name)
+  start_playing(name, [copy user, copy friend])
+  id = settled(user, [copy friend, copy leaver, joined("pest-{name}")], name: name)
   neighbors = user.send(Server.villages.show(id)).neighbors
-  user.send(Server.villages.remove_neighbor(id, neighbors[4].id))
+  user.send(Server.villages.remove_neighbor(id, neighbors[3].id))
 
   admin.send(Server.people.invite("late-{name}", "late-{name}@example.com", :member))
   admin.send(Server.people.withdraw(id_of(admin, "late-{name}")))
@@ -63,7 +65,22 @@ fn set_up_users(name: Str) -> Customer {
     refused: [(signed_out, "/_calls/account/my_name"), (clerk, only_for_admins)],
     leavers: [
       (leaver, admin.new_call(Server.people.set_disabled(leaver_id, true))),
-      (lodger, user.new_call(Server.villages.remove_neighbor(id, neighbors[3].id))),
+      (copy lodger, eviction(name, admin, lodger)),
     ],
   }
+}
+
+// This takes a village of its own, since nobody can be removed from one during a season.
+fn start_playing(name: Str, players: List<TestClient>) {
+  game = Game { id: settled(players[0], players[1..], name: "Upper {name}"), players }
+  players[0].send(Server.seasons.start(game.id, :slow))
+  game.take_turns([1])
+}
+
+// Returns the call that removes the lodger from a new village. The admin hosts it, since the test
+// may first change anyone else's role, which signs them out.
+fn eviction(name: Str, admin: TestClient, lodger: TestClient) -> Call {
+  id = settled(admin, [lodger], name: "Lower {name}")
+  lodger_id = admin.send(Server.villages.show(id)).neighbors[1].id
+  admin.new_call(Server.villages.remove_neighbor(id, lodger_id))
 }

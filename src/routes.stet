@@ -1,6 +1,7 @@
 // The server's routes.
 import server/backend
 import server/http
+import server/jobs
 import ./account
 import ./account_mail
 import ./invitations
@@ -8,6 +9,7 @@ import ./people
 import ./reset
 import ./seasons
 import ./state { database }
+import ./turn_clock
 import ./villages
 
 // To keep one user from filling the server, add `calls_per_tenant` (`stet doc OVERLOAD`).
@@ -28,6 +30,9 @@ pub fn add(edit router: backend.Router) {
   backend.add_sign_out(edit router, database)
   router.background(() => account_mail.send_codes(database))
   router.background(() => account_mail.send_links(database))
+  router.background(() => {
+    jobs.when_due(database, db => db.seasons.times(it => it.deadline), turn_clock.take_due_turn)
+  })
 }
 
 // Says who sent each request.

@@ -1,4 +1,4 @@
-// Starting a season, and seeing how it stands.
+// Starting a season, building in it, and seeing how it stands.
 import calls
 import server/backend { Tx, User }
 import server/private_rows { Private }
@@ -30,3 +30,27 @@ export mutation start(user: User, edit db: State, edit tx: Tx, id: Text, pace: P
 }
 
 fn random_rainfall() -> Rainfall { least_rain + Random.below(most_rain - least_rain + 1) }
+
+// `number` and `turn` are those of the season and the turn that the player was looking at. So a
+// screen that's out of date can't spend a later turn's timber.
+export mutation build(
+  user: User,
+  edit db: State,
+  edit tx: Tx,
+  id: Text,
+  number: Int,
+  turn: Int,
+  rooms: Int,
+) {
+  var season = access.season_to_build_in(db, user, (id, number), turn)
+  if tx.now >= season.deadline {
+    fail calls.invalid("Your time ran out, so this timber goes into stilts.")
+  }
+
+  if not season.can_afford(rooms) {
+    fail calls.invalid("This round's timber can't build that many rooms.")
+  }
+
+  season.build(rooms, tx.now)
+  db.seasons.put((id, number), season)
+}

@@ -1,3 +1,4 @@
+import tasks
 import server/scenarios { TestClient, anonymous, kill }
 import ./account { joined, signed_in }
 import ./invitations
@@ -16,6 +17,15 @@ pub fn begun(names: [Str], pace: Pace = :easy) -> Game {
 
 pub fn Game.board(self, seat: Int = 0) -> Board {
   @players[seat].send(Server.seasons.latest(@id)) else panic("a season has begun")
+}
+
+// Has whoever is next build each number of rooms.
+pub fn Game.take_turns(self, rooms_by_turn: [Int]) {
+  for rooms in rooms_by_turn {
+    seen = @board()
+    turn = seen.turn else panic("the season is over")
+    @players[turn.seat].send(Server.seasons.build(@id, seen.number, turn.number, rooms))
+  }
 }
 
 test "only the host starts a season, with company, and one at a time" with scenarios {
@@ -67,4 +77,79 @@ test "players stay until the flood, but a latecomer only watches, and may go" wi
       and seen.my_rainfall is none
     cy.send(Server.villages.leave(id))
   })
+}
+
+test "the flood comes with the last build, and is the sum of what each player was told"
+    with scenarios {
+  play(() => {
+    game = begun(["Ann", "Bo", "Cy"])
+    told = List.filled_by(3, seat => game.board(seat: seat).my_rainfall else never)
+    game.take_turns([1; 11])
+    expect game.board().aftermath is none
+    game.take_turns([1])
+    aftermath = game.board().aftermath else never
+    expect aftermath.fates.map(fate => fate.rainfall) == told
+    expect aftermath.height == told[0] + told[1] + told[2] and game.board().turn is none
+  })
+}
+
+test "a build is refused out of turn, beyond the timber, or from a stranger" with scenarios {
+  play(() => {
+    game = begun(["Ann", "Bo"])
+    (id, ann, bo) = (game.id, game.players[0], game.players[1])
+    expect bo.send(Server.seasons.build(id, 1, 0, 0)) fails e and e.message == "It isn't your turn."
+    expect ann.send(Server.seasons.build(id, 1, 3, 0)) fails e
+      and e.message == "It isn't your turn."
+    expect ann.send(Server.seasons.build(id, 2, 0, 0)) fails e and e.kind is :not_found
+    expect joined("Mal").send(Server.seasons.build(id, 1, 0, 0)) fails e and e.kind is :not_found
+    for rooms in [-1, 3, 256] {
+      expect ann.send(Server.seasons.build(id, 1, 0, rooms)) fails e
+        and e.message == "This round's timber can't build that many rooms."
+    }
+
+    expect game.board().moves.is_empty()
+  })
+}
+
+test "two devices that take the same turn at once build once, though the next is theirs too"
+    with scenarios {
+  play(() => {
+    game = begun(["Ann", "Bo"])
+    game.take_turns([0])
+    replies = simulate(only: [], () => {
+      tasks.map_index(
+        2,
+        rooms => game.players[1].post_call(Server.seasons.build(game.id, 1, 1, rooms)),
+      )
+    })
+
+    expect replies.count(reply => reply.status() == 200) == 1
+    expect game.board().moves.size == 2 and game.board().turn?.seat == 1
+  })
+}
+
+test "a build is saved once, even if the server crashes or its disk fails" with scenarios {
+  play(() => {
+    game = begun(["Ann", "Bo"], pace: :slow)
+    same_call = game.players[0].with_header("idempotency-key", "first-build")
+    _ = simulate(() => same_call.post_call(Server.seasons.build(game.id, 1, 0, 1)))
+    same_call.send(Server.seasons.build(game.id, 1, 0, 1))
+    expect game.board().moves.size == 1 and game.board().plots[0].rooms == 2
+  })
+}
+
+test "the next player opens the next season, which an old screen can't build in" with scenarios {
+  play(() => {
+    game = begun(["Ann", "Bo"])
+    game.take_turns([0; 8])
+    game.players[0].send(Server.seasons.start(game.id, :easy))
+    expect game.board().number == 2 and game.board().turn?.seat == 1
+    expect game.players[1].send(Server.seasons.build(game.id, 1, 0, 0)) fails e
+      and e.message == "That turn is over, so nothing was built."
+  })
+}
+
+test "a valley gets from 1 to 6 feet of rain, each about as often" {
+  rolls = List.filled_by(6_000, _ => random_rainfall())
+  for feet in 1..=6 { expect 850 < rolls.count(roll => roll == feet) < 1_150 }
 }

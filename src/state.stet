@@ -27,11 +27,19 @@ pub VillageIndexes is store.Indexes<Text, Village> {
 // A village's id, and the season's number there, counting from 1.
 pub type SeasonKey = (Text, Int)
 
+pub data SeasonIndexes { deadline: store.Due }
+
+pub SeasonIndexes is store.Indexes<SeasonKey, Season> {
+  fn add_keys(edit self, _key: SeasonKey, season: Season) {
+    if not season.is_over() { @deadline.add(season.deadline) }
+  }
+}
+
 pub type State {
   // By user id. Show these to others, and not email addresses.
   pub names: store.Table<Text, UserName> = store.Table(),
   pub villages: store.Table<Text, Village, store.InMemory, VillageIndexes> = store.Table(),
-  pub seasons: store.Table<SeasonKey, Season> = store.Table(),
+  pub seasons: store.Table<SeasonKey, Season, store.InMemory, SeasonIndexes> = store.Table(),
 
   // By the season's key and then the id of the player, who is the row's owner.
   pub rainfall: store.Table<(Text, Int, Text), Private<Rainfall>> = store.Table(),
@@ -121,5 +129,14 @@ pub State is saved_state.Stored {
     rain = season_rules.keeps_rainfall(before, after)
     kept_rain = tx.keeps_rule("rainfall never changes once a season has begun", rain)
     proved require kept_rain
+
+    timber = season_rules.keeps_timber(before, after)
+    kept_timber = tx.keeps_rule("timber already used can't be moved", timber)
+    proved require kept_timber
+
+    turns = season_rules.keeps_turns(before, after, tx.user_id, tx.now)
+    kept_turns =
+      tx.keeps_rule("each turn is its player's, and spends exactly the round's timber", turns)
+    proved require kept_turns
   }
 }

@@ -1,5 +1,6 @@
 // How a season and its rainfall may change. `State.rules` names each of these.
-import ../game/season { Season }
+import ../../share/game { room_cost }
+import ../game/season { Build, Season }
 import ../state { SeasonKey, State }
 
 pub fn is_started_by_host(before: State, key: SeasonKey, season: Season, user_id: Str) -> Bool {
@@ -23,4 +24,31 @@ pub fn keeps_rainfall(before: State, after: State) -> Bool {
       now is none and not after.villages.has(village_id)
     }
   })
+}
+
+// Builds are only ever added, and a season is removed only with its village.
+pub fn keeps_timber(before: State, after: State) -> Bool {
+  after.seasons.all_changes(before.seasons, (key, was, now) => {
+    earlier = was else return true
+    later = now else return not after.villages.has(key.0)
+    later.players == earlier.players
+      and later.builds.size >= earlier.builds.size
+      and later.builds[..earlier.builds.size] == earlier.builds
+  })
+}
+
+// All that can happen to a season that has begun is one turn.
+pub fn keeps_turns(before: State, after: State, user_id: Str, time: Moment) -> Bool {
+  after.seasons.all_changes(before.seasons, (_, was, now) => {
+    (some(earlier), some(later)) = (was, now) else return true
+    later.builds.size == earlier.builds.size + 1
+      and (later.opener, later.pace) == (earlier.opener, earlier.pace)
+      and is_fair_turn(earlier, later.builds[earlier.builds.size], user_id, time)
+  })
+}
+
+fn is_fair_turn(season: Season, build: Build, user_id: Str, time: Moment) -> Bool {
+  cost = Int(build.stilts) + Int(build.rooms) * room_cost
+  if build.seat != season.next_seat() or cost != season.timber() { return false }
+  if time < season.deadline { user_id == season.next_player() } else { build.rooms == 0 }
 }
