@@ -17,9 +17,14 @@ import ./people
 import ./routes
 import ./secrecy  // so that a release proves it
 import ./state { database }
+import ./turn_clock
 
 // Nothing else can look at a valley's rainfall.
-claim never uses private_rows.read_as except [access.own_rainfall, access.flood]
+claim never uses private_rows.read_as except [
+  access.own_rainfall,
+  access.flood,
+  turn_clock.take_due_turn,
+]
 
 fn main() {
   system.private_file_modes()  // so that this machine's other users can't read what it saves

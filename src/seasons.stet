@@ -23,7 +23,9 @@ export mutation start(user: User, edit db: State, edit tx: Tx, id: Text, pace: P
   earlier_count = db.season_count(id)
   number = earlier_count + 1
   opener = earlier_count % players.size
-  db.seasons.insert((id, number), Season { players, opener, pace, deadline: tx.now + pace.turn })
+  var season = Season { players, opener, pace, deadline: tx.now }
+  season.start_clock(tx.now)
+  db.seasons.insert((id, number), season)
   for player_id in players {
     db.rainfall.insert((id, number, player_id), Private(player_id, random_rainfall()))
   }

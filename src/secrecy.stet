@@ -1,14 +1,15 @@
 // Proves that no query about a village gives away another valley's rainfall before the flood.
-// Nothing calls this code.
+// It also proves that the computers don't peek. Nothing calls this code.
 import calls { CallError }
 import error
-import server/backend { User }
+import server/backend { Tx, User }
 import server/private_rows { Private }
 import ../share/game { Rainfall }
 import ./board
 import ./invitations
 import ./seasons
-import ./state { State }
+import ./state { SeasonKey, State }
+import ./turn_clock
 import ./villages
 
 // A valley, and some other rainfall that it might have had.
@@ -66,4 +67,25 @@ fn ask(db: State, user: User, question: Question) -> Answer {
     :invitation(code) => :invitation(invitations.show(user, db, code))
     :latest_season(id) => :season(seasons.latest(user, db, id))
   }
+}
+
+// A computer builds the same whatever has fallen in the other valleys.
+pub fn computers_do_not_peek(
+  edit db: State,
+  edit tx: Tx,
+  key: SeasonKey,
+  secret: Valley,
+) -> ProofOnly<Bool> fails nothing {
+  claim result
+
+  Valley { village_id, number, player_id, other_rainfall } = secret
+  if db.seasons.get(key)?.next_player() == player_id { return proof_only(true) }
+
+  var other = copy db
+
+  // allow(lost-edit): This copy is only compared.
+  other.rainfall.put((village_id, number, player_id), Private(player_id, other_rainfall))
+  turn_clock.take_due_turn(edit db, edit tx, key)
+  turn_clock.take_due_turn(edit other, edit tx, key)
+  proof_only(identical(db.seasons.get(key), other.seasons.get(key)))
 }

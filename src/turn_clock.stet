@@ -1,11 +1,25 @@
-// Takes the turns that nobody has taken in time, so that one absent friend can't stall a season.
+// Takes the computers' turns, and those of people who run out of time, so that one absent friend
+// can't stall a season.
 import server/backend { Tx }
+import server/private_rows
+import ../share/computers
+import ./game/strategy
 import ./state { SeasonKey, State }
 
 // This runs when a season's deadline has passed.
 pub fn take_due_turn(edit db: State, edit tx: Tx, key: SeasonKey) {
   var season = db.seasons.get(key) else return
   if season.is_over() or tx.now < season.deadline { return }
-  season.build(0, tx.now, is_late: true)
+
+  player_id = season.next_player()
+  if computers.with_id(player_id) is some(computer) {
+    // This isn't in a helper, since a query could then call that to see a computer's rainfall.
+    stored = db.rainfall.get((key.0, key.1, player_id)) else panic("every player has a valley")
+    rainfall = stored.read(private_rows.read_as(player_id)) else panic("it owns its valley's row")
+    season.build(strategy.choose_rooms(computer, season, rainfall), tx.now)
+  } else {
+    season.build(0, tx.now, is_late: true)
+  }
+
   db.seasons.put(key, season)
 }

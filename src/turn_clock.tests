@@ -1,8 +1,10 @@
 import server/scenarios { kill, move_clock, start, wait }
 import ../share/game { Pace }
+import ./account { joined }
 import ./board { Move }
 import ./main { play }
-import ./seasons { begun }
+import ./seasons { Game, begun }
+import ./villages { settled }
 
 test "when a player's time runs out, their timber goes into stilts" with scenarios {
   play(() => {
@@ -43,5 +45,24 @@ test "a season that everyone abandons still ends" with scenarios {
     game = begun(["Ann", "Bo"], pace: :brisk)
     wait(5m)
     expect game.board().aftermath is some(ended) and ended.fates.all(fate => fate.points == 1)
+  })
+}
+
+test "computers take their own turns within seconds, even when they open a season" with scenarios {
+  play(() => {
+    ann = joined("Ann")
+    game = Game { id: settled(ann, []), players: [copy ann] }
+    ann.send(Server.villages.add_computer(game.id, :heron))
+    ann.send(Server.villages.add_computer(game.id, :otter))
+    for _ in 0..2 {
+      ann.send(Server.seasons.start(game.id, :slow))
+      for _ in 0..4 {
+        wait(12s)
+        game.take_turns([1])
+      }
+
+      wait(12s)
+      expect game.board().aftermath is not none and game.board().moves.all(move => not move.is_late)
+    }
   })
 }

@@ -2,6 +2,7 @@
 import calls
 import codec
 import server/backend { Tx, User }
+import ../share/computers { Computer }
 import ./access
 import ./account
 import ./game/village { Village }
@@ -14,7 +15,7 @@ const max_villages = 50
 
 pub data ListedVillage { key id: Text, name: Text, neighbors: List<Text> }
 
-pub data Neighbor { key id: Text, name: Text, is_host: Bool, is_me: Bool }
+pub data Neighbor { key id: Text, name: Text, is_host: Bool, is_me: Bool, computer: Computer? }
 
 pub data ShownVillage {
   id: Text,
@@ -45,6 +46,7 @@ export query show(user: User, db: State, id: Text) -> ShownVillage {
       name: account.name_of(db, neighbor_id),
       is_host: neighbor_id == home.host_id,
       is_me: neighbor_id == user.id,
+      computer: computers.with_id(neighbor_id),
     }),
     invitation: home.invitation,
     is_hosted_by_me: access.is_host(user, home),
@@ -58,6 +60,16 @@ export mutation found(user: User, edit db: State, edit tx: Tx, name: VillageName
   invitation = new_invitation()
   db.villages.insert(id, Village { name, host_id: user.id, neighbors: [user.id], invitation })
   id
+}
+
+export mutation add_computer(user: User, edit db: State, id: Text, computer: Computer) {
+  home = access.hosted_village(db, user, id)
+  if home.neighbors.has(computer.id()) {
+    fail calls.invalid("{computer.title} already lives here.")
+  }
+
+  if home.is_full() { fail calls.invalid("This village is full.") }
+  db.villages.put(id, home.with_neighbor(computer.id()))
 }
 
 export mutation leave(user: User, edit db: State, id: Text) {

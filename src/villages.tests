@@ -83,3 +83,27 @@ test "a host who leaves hands over, and the last one out closes the village"
     expect ann.send(Server.invitations.accept(code)) fails e and e.kind is :not_found
   })
 }
+
+test "only the host adds a computer, which takes a plot but never hosts" with scenarios, test_tabs {
+  play(() => {
+    (ann, guests) = (joined("Ann"), ["Bo", "Cy", "Di", "Ed"].map(name => joined(name)))
+    id = settled(ann, [])
+    tab = ann.open_tab("/villages/{id}")
+    tab.click("Add Otter")
+    expect tab.texts(css(".neighbors .name")) == ["Ann", "Otter"]
+      and not tab.is_visible("Add Otter")
+    expect ann.send(Server.villages.add_computer(id, :otter)) fails e
+      and e.message == "Otter already lives here."
+
+    for guest in guests {
+      _ = guest.send(Server.invitations.accept(invitation_to(id, ann)))
+    }
+
+    adding = Server.villages.add_computer(id, :heron)
+    expect guests[0].send(adding) fails e and e.kind is :forbidden
+    expect ann.send(adding) fails e and e.message == "This village is full."
+
+    ann.send(Server.villages.leave(id))
+    expect guests[0].send(Server.villages.show(id)).host_name == "Bo"
+  })
+}

@@ -5,6 +5,7 @@ import icons { Icon }
 import router
 import widgets/dialog
 import widgets/toasts
+import ../../share/computers { Computer }
 import ../../share/game { max_players }
 import ../../src/villages { Neighbor, ShownVillage }
 
@@ -14,7 +15,10 @@ pub view Neighbors(village: ShownVillage) {
     <ul class="neighbors">
       for neighbor in village.neighbors { <NeighborRow village={village} neighbor={neighbor}/> }
     </ul>
-    if village.neighbors.size < max_players { <InvitationLink code={village.invitation}/> }
+    if village.neighbors.size < max_players {
+      <InvitationLink code={village.invitation}/>
+      if village.is_hosted_by_me { <ComputerButtons village={village}/> }
+    }
   </section>
 }
 
@@ -49,6 +53,9 @@ view NeighborRow(village: ShownVillage, neighbor: Neighbor) {
     <Avatar name={neighbor.name}/>
     <span class="name">{neighbor.name}</span>
     if neighbor.is_host { <span class="badge">"Host"</span> }
+    if neighbor.computer is some(computer) {
+      <span class="badge"><Icon name={icons.bot}/>{computer.habit}</span>
+    }
     if neighbor.is_me {
       <button class="ghost small" aria-label="Leave the village" on.click={await leave()}>
         "Leave"
@@ -59,6 +66,26 @@ view NeighborRow(village: ShownVillage, neighbor: Neighbor) {
       </button>
     }
   </li>
+}
+
+view ComputerButtons(village: ShownVillage) {
+  live absent =
+    Computer.all.filter(computer => village.neighbors.all(it => it.computer != computer))
+
+  if not @absent.is_empty() {
+    <div class="computers">
+      <p class="muted">"Or fill a plot with a computer neighbor."</p>
+      for computer in @absent {
+        <button
+          class="small"
+          aria-label="Add {computer.title}"
+          on.click={await Server.villages.add_computer(village.id, computer)}
+        >
+          <Icon name={icons.plus}/>{computer.title}
+        </button>
+      }
+    </div>
+  }
 }
 
 view InvitationLink(code: Text) {

@@ -1,6 +1,10 @@
 // One monsoon season: whose turn it is, and what has been built. Every neighbor may see all of
 // this, so the rainfall is kept elsewhere.
+import ../../share/computers { is_computer }
 import ../../share/game { Pace, max_players, min_players, room_cost, round_count, timber_per_round }
+
+// A computer waits this long, so that people can follow what it does.
+const computer_pause = 2s
 
 // A player's place along the river, counting from 0.
 pub type Seat = Int where 0 <= it < max_players
@@ -55,7 +59,11 @@ pub fn Season.build(edit self, rooms: Int, now: Moment, is_late: Bool = false) {
 
   stilts = @timber() - rooms * room_cost
   @builds.push(Build { seat: @next_seat(), rooms: u8(rooms), stilts: u8(stilts), is_late })
-  @deadline = now + @pace.turn
+  @start_clock(now)
+}
+
+pub fn Season.start_clock(edit self, now: Moment) {
+  @deadline = now + if is_computer(@next_player()) { computer_pause } else { @pace.turn }
 }
 
 // A round has as many turns as seats, so this means that everyone builds once in each.

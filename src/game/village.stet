@@ -1,4 +1,5 @@
 // A village is a group of friends who play one season after another.
+import ../../share/computers { is_computer }
 import ../../share/game { max_players }
 
 pub type VillageName = Text
@@ -22,11 +23,17 @@ pub fn Village.with_neighbor(self, newcomer_id: Text) -> Village {
   Village { ..self, neighbors: @neighbors + [newcomer_id] }
 }
 
-// If the host goes, whoever has been here longest takes over. Returns none if nobody is left.
+// If the host goes, the person who has been here longest takes over. Returns none if there isn't
+// one.
 pub fn Village.without(self, leaver_id: Str) -> Village? {
   place = @neighbors.find(leaver_id) else return self
   var neighbors = copy @neighbors
   _ = neighbors.remove(place)
-  host_id = if leaver_id == @host_id { try neighbors.first() } else { @host_id }
+  host_id = if leaver_id == @host_id {
+    try neighbors.first_where(id => not is_computer(id))
+  } else {
+    @host_id
+  }
+
   Village { ..self, host_id, neighbors }
 }

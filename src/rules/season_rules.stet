@@ -1,4 +1,5 @@
 // How a season and its rainfall may change. `State.rules` names each of these.
+import ../../share/computers { is_computer }
 import ../../share/game { room_cost }
 import ../game/season { Build, Season }
 import ../state { SeasonKey, State }
@@ -50,5 +51,6 @@ pub fn keeps_turns(before: State, after: State, user_id: Str, time: Moment) -> B
 fn is_fair_turn(season: Season, build: Build, user_id: Str, time: Moment) -> Bool {
   cost = Int(build.stilts) + Int(build.rooms) * room_cost
   if build.seat != season.next_seat() or cost != season.timber() { return false }
-  if time < season.deadline { user_id == season.next_player() } else { build.rooms == 0 }
+  if time < season.deadline { return user_id == season.next_player() }
+  build.rooms == 0 or is_computer(season.next_player())
 }

@@ -1,10 +1,12 @@
 // How a village may change. Each rule compares a row before a change and after it, and gets none
 // for one that didn't exist or no longer does. `State.rules` names them.
+import ../../share/computers { is_computer }
 import ../game/village { Village }
 
 pub fn joins_freely(was: Village?, now: Village?, user_id: Str) -> Bool {
   village = now else return true
-  village.neighbors.all(id => id == user_id or lives_in(was, id))
+  is_host = was?.host_id == user_id
+  village.neighbors.all(id => id == user_id or lives_in(was, id) or (is_host and is_computer(id)))
 }
 
 pub fn leaves_freely(was: Village?, now: Village?, user_id: Str) -> Bool {

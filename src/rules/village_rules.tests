@@ -39,3 +39,8 @@ test "only the host hands the village over" {
   expect rule_against("ann", ["bo", "cy"]) is none
   expect rule_against("bo", ["bo", "ann", "cy"]) == "only the host hands the village over"
 }
+
+test "only the host adds a computer" {
+  expect rule_against("ann", ["ann", "bo", "cy", "computer:otter"]) is none
+  expect rule_against("bo", ["ann", "bo", "cy", "computer:otter"]) is not none
+}
