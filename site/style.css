@@ -7,7 +7,38 @@
   --radius: .7rem;
   --font-heading: "Iowan Old Style", "Palatino Linotype", Palatino, Georgia, serif;
   --background: light-dark(#fcfaf5, #121719);
+  --wood: light-dark(#96683a, #a67c4e);
+  --dark-wood: light-dark(#5d3d20, #86603a);
 }
+
+/* Each player's color, for their roof and their name. */
+.seat-0 { --seat: light-dark(#b8432a, #f08a70) }
+.seat-1 { --seat: light-dark(#22609f, #7db6f0) }
+.seat-2 { --seat: light-dark(#8f6400, #e8bc4f) }
+.seat-3 { --seat: light-dark(#7a45a5, #c49cec) }
+.seat-4 { --seat: light-dark(#0e7160, #5fd0b7) }
+.seat-5 { --seat: light-dark(#b03572, #f28fbf) }
+
+/* A village's screens have a heading, the game, and a column beside it. */
+.table-top {
+  --gap: 1rem;
+  display: grid;
+  grid-template-columns: minmax(0, 1fr);
+  align-content: start;
+  align-items: start;
+  gap: 1rem;
+  width: 100%;
+  max-width: 82rem;
+  margin-inline: auto;
+  padding: 1rem clamp(.6rem, 2vw, 1.5rem) 3rem;
+}
+.table-top > header { grid-column: 1 / -1; display: flex; flex-wrap: wrap; align-items: baseline; gap: .1rem 1rem }
+@media (width >= 62rem) { .table-top:has(> aside) { grid-template-columns: minmax(0, 1fr) 21rem } }
+
+/* The picture and the figures under it leave the same room for the gauge, so that they line up. */
+.riverside { --gauge: 1.3rem; overflow: hidden; border: 1px solid var(--border); border-radius: var(--radius); background: var(--card) }
+
+h1, h2, p { overflow-wrap: anywhere }
 
 .brand { font-family: var(--font-heading); font-size: 1.1rem }
 .account { text-decoration: none }

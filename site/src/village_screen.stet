@@ -1,14 +1,54 @@
 // A village's own screen, where the game is played.
-import ../../src/villages
+import icons { Icon }
+import ../../share/game { Pace, min_players, round_count }
+import ../../src/board { Board }
+import ../../src/seasons
+import ../../src/villages { ShownVillage }
 import ./layout { Shell }
 import ./neighbors { Neighbors }
+import ./season/season_view { SeasonView }
 
 view VillageScreen(id: Text) at "/villages/{id}" in Shell {
   live village = await Server.villages.show(id)
+  live board = await Server.seasons.latest(id)
 
   <title>{@village.name}</title>
-  <main class="flow">
-    <h1>{@village.name}</h1>
-    <Neighbors village={@village}/>
+  <main class="table-top">
+    <header>
+      <h1>{@village.name}</h1>
+      <p class="muted stage">{stage(@board)}</p>
+    </header>
+    <div class="stack">
+      if @board is some(board) { <SeasonView key={board.number} board={board}/> }
+      if @board?.turn is none { <NextSeason village={@village}/> }
+    </div>
+    <aside class="stack"><Neighbors village={@village}/></aside>
   </main>
+}
+
+fn stage(latest: Board?) -> Text {
+  board = latest else return "The rains haven't come yet"
+  turn = board.turn else return "Season {board.number}, the flood"
+  "Season {board.number}, round {turn.round} of {round_count}"
+}
+
+view NextSeason(village: ShownVillage) {
+  <section class="card stack next-season">
+    <h2>"The next monsoon"</h2>
+    if not village.is_hosted_by_me {
+      <p>"Waiting for {village.host_name} to start a season."</p>
+    } else if village.neighbors.size < min_players {
+      <p>"You need a neighbor first. Send a friend the invitation link, or add a computer."</p>
+    } else {
+      <form class="start" on.submit={await Server.seasons.start(village.id, form)}>
+        <label>
+          "Time for each turn"
+          <select name="pace" value="easy">
+            for pace in Pace.all { <option value={pace.name}>{pace.label}</option> }
+          </select>
+        </label>
+        <button class="primary"><Icon name={icons.cloud_rain}/>"Start the monsoon"</button>
+      </form>
+    }
+  </section>
 }

@@ -1,0 +1,38 @@
+// The picture of a season: a cloud over each player's valley, and their houses along the river.
+import ../../../share/game { most_rain, round_count, timber_per_round }
+import ../../../src/board { Plot }
+import ./cabin { Cabin }
+
+// `cloud` draws what's known of one player's rainfall.
+pub view Scene(plots: List<Plot>, cloud: view(Plot)) {
+  // The gauge fits both the tallest stilts and the highest flood that there could be.
+  live top = max(round_count * timber_per_round(plots.size), most_rain * plots.size)
+
+  <div class="scene" style.--plots={plots.size}>
+    <Hills/>
+    <div class="rain"></div>
+    <div class="clouds">
+      for plot in plots {
+        <div class="cloud" class.mine={plot.is_mine}>cloud(plot)</div>
+      }
+    </div>
+    <div class="bank" aria-hidden="true">
+      for feet in 0..=@top by 5 {
+        <div class="tick" style.bottom="{percent_of(feet, @top)}%">"{feet}"</div>
+      }
+      for plot in plots {
+        <Cabin seat={plot.seat} rooms={plot.rooms} height={percent_of(plot.stilts, @top)}/>
+      }
+    </div>
+  </div>
+}
+
+fn percent_of(feet: Int, top: Int) -> F64 { 100.0 * F64(feet) / F64(top) }
+
+view Hills() {
+  <svg class="hills" viewBox="0 0 120 40" preserveAspectRatio="none" aria-hidden="true">
+    <path d="M0 14Q7 2 14 9T28 8T44 11T60 6T78 10T96 5T120 12V40H0Z"/>
+    <path d="M0 18Q10 26 20 19T42 20T64 18T88 21T120 16V40H0Z"/>
+    <path d="M0 31Q16 25 32 30T66 30T96 29T120 31V40H0Z"/>
+  </svg>
+}
