@@ -1,13 +1,21 @@
 // A season as one neighbor may see it. This is all that the page is told about one.
 import server/backend { User }
+import ../share/computers { is_computer }
 import ../share/game { Rainfall }
 import ./access
 import ./account
 import ./game/flood { Flood }
-import ./game/season { Build, Season }
+import ./game/season { Build, House, Season }
 import ./state { SeasonKey, State }
 
-pub data Plot { key seat: Int, name: Text, is_mine: Bool, stilts: Int, rooms: Int }
+pub data Plot {
+  key seat: Int,
+  name: Text,
+  is_mine: Bool,
+  is_computer: Bool,
+  stilts: Int,
+  rooms: Int,
+}
 
 pub data Move { seat: Int, round: Int, rooms: Int, stilts: Int, is_late: Bool }
 
@@ -44,9 +52,15 @@ pub fn seen_by(user: User, db: State, key: SeasonKey) -> Board {
 
 fn plots(season: Season, names: [Text], viewer_id: Str) -> List<Plot> {
   List.filled_by(season.players.size, seat => {
-    house = season.house(seat)
-    is_mine = season.players[seat] == viewer_id
-    Plot { seat, name: names[seat], is_mine, stilts: house.stilts, rooms: house.rooms }
+    (id, House { stilts, rooms }) = (season.players[seat], season.house(seat))
+    Plot {
+      seat,
+      name: names[seat],
+      is_mine: id == viewer_id,
+      is_computer: is_computer(id),
+      stilts,
+      rooms,
+    }
   })
 }
 

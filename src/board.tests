@@ -1,6 +1,6 @@
 // These scenes read a season back from the page.
 import test_tabs { BrowserTab, css }
-import server/scenarios { becomes_true }
+import server/scenarios { becomes_true, move_clock, wait }
 import ./account { joined }
 import ./main { play }
 import ./seasons { Game, begun }
@@ -43,5 +43,52 @@ test "the figures and the drawing show what each player has built" with scenario
       expect tab.attribute(css(".seat-{seat} .stilts"), "style") is some(style)
         and style.contains("height: {height}")
     }
+  })
+}
+
+test "a player chooses while they wait, and builds when their turn comes"
+    with scenarios, test_tabs {
+  play(() => {
+    game = begun(["Ann", "Bo", "Cy"])
+    (ann, bo) = (tab_of(game, 0), tab_of(game, 1))
+    expect bo.texts(css(".gain")) == ["5 ft", "0 rooms", "3 ft", "1 room", "1 ft", "2 rooms"]
+    bo.click("5 ft of stilts")
+    expect bo.is_visible("Ann is building…") and bo.is_disabled("Build")
+    expect ann.title() == "Your turn!" and ann.is_disabled("Build")
+
+    ann.click("1 ft of stilts and 2 rooms")
+    ann.click("Build")
+    wait(2s)
+    expect bo.is_visible("Ann built 1 ft of stilts and 2 rooms.") and bo.is_visible("Your turn")
+    bo.click("Build")
+    expect bo.texts(css(".size")) == ["1 ft 3 rooms", "5 ft 1 room", "0 ft 1 room"]
+  })
+}
+
+test "one press builds once on a bad network, though the next turn is theirs too"
+    with scenarios, test_tabs {
+  play(() => {
+    game = begun(["Ann", "Bo"])
+    game.take_turns([0])
+    tab = tab_of(game, 1)
+    tab.click("2 rooms")
+    tab.set_network(each(:lost_request(1), :lost_reply(1), :repeat(5s)))
+    tab.click("Build")
+    wait(15s)
+    expect tab.texts(css(".size")) == ["4 ft 1 room", "0 ft 3 rooms"]
+    expect tab.is_visible("Your turn") and tab.is_disabled("Build")
+  })
+}
+
+test "the countdown follows the server's clock, and a missed turn is explained"
+    with scenarios, test_tabs {
+  play(() => {
+    move_clock(3h)
+    tab = tab_of(begun(["Ann", "Bo"], pace: :brisk), 0)
+    expect becomes_true(12s, () => tab.texts(css("[role=timer]")) == ["0:20"])
+    wait(17s)
+    expect tab.is_visible("Your turn")
+    wait(7s)
+    expect tab.is_visible("You ran out of time, and got 4 ft of stilts.")
   })
 }

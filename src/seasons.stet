@@ -1,6 +1,6 @@
 // Starting a season, building in it, and seeing how it stands.
 import calls
-import server/backend { Tx, User }
+import server/backend { Now, Tx, User }
 import server/private_rows { Private }
 import ../share/game { Pace, Rainfall, least_rain, min_players, most_rain }
 import ./access
@@ -14,6 +14,8 @@ export query latest(user: User, db: State, id: Text) -> Board? {
   number = db.season_count(id)
   if number == 0 { none } else { board.seen_by(user, db, (id, number)) }
 }
+
+export query server_time(_user: User, now: Now) -> Moment { now }
 
 export mutation start(user: User, edit db: State, edit tx: Tx, id: Text, pace: Pace) {
   players = access.hosted_village(db, user, id).neighbors

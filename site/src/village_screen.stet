@@ -19,7 +19,9 @@ view VillageScreen(id: Text) at "/villages/{id}" in Shell {
       <p class="muted stage">{stage(@board)}</p>
     </header>
     <div class="stack">
-      if @board is some(board) { <SeasonView key={board.number} board={board}/> }
+      if @board is some(board) {
+        <SeasonView key={board.number} village_id={id} board={board}/>
+      }
       if @board?.turn is none { <NextSeason village={@village}/> }
     </div>
     <aside class="stack"><Neighbors village={@village}/></aside>

@@ -31,7 +31,7 @@ fn percent_of(feet: Int, top: Int) -> F64 { 100.0 * F64(feet) / F64(top) }
 
 view Hills() {
   <svg class="hills" viewBox="0 0 120 40" preserveAspectRatio="none" aria-hidden="true">
-    <path d="M0 14Q7 2 14 9T28 8T44 11T60 6T78 10T96 5T120 12V40H0Z"/>
+    <path d="M0 12Q8 0 16 8T32 8T48 8T66 7T84 8T102 7T120 9V40H0Z"/>
     <path d="M0 18Q10 26 20 19T42 20T64 18T88 21T120 16V40H0Z"/>
     <path d="M0 31Q16 25 32 30T66 30T96 29T120 31V40H0Z"/>
   </svg>

@@ -2,8 +2,9 @@
 import ../../../src/board { Board }
 import ./plates { Plates }
 import ./scene { Scene }
+import ./turn_panel { TurnPanel }
 
-pub view SeasonView(board: Board) {
+pub view SeasonView(village_id: Text, board: Board) {
   <div class="riverside">
     <Scene plots={board.plots}>
       view cloud(plot) {
@@ -12,4 +13,7 @@ pub view SeasonView(board: Board) {
     </Scene>
     <Plates board={board}/>
   </div>
+  if board.turn is some(turn) {
+    <TurnPanel village_id={village_id} board={board} turn={turn}/>
+  }
 }

@@ -1,0 +1,25 @@
+.turn { display: grid; gap: .7rem; padding: .9rem 1rem }
+.turn.mine { border-color: var(--ring); box-shadow: 0 0 0 2px var(--ring) }
+.turn > * { margin: 0 }
+
+header, footer { display: flex; flex-wrap: nowrap; align-items: center; justify-content: space-between; gap: 1rem }
+header > div { display: flex; flex-wrap: wrap; align-items: baseline; gap: 0 .75rem }
+header p, footer p { font-size: .875rem }
+footer button { flex: none; padding-inline: 1.5rem }
+
+.choices { display: grid; grid-template-columns: repeat(auto-fit, minmax(8.5rem, 1fr)); gap: .5rem }
+
+.choice {
+  display: flex;
+  flex-wrap: wrap;
+  justify-content: space-between;
+  gap: .35rem .3rem;
+  padding: .6rem;
+  border: 1px solid var(--input);
+  border-radius: var(--radius);
+}
+.choice:hover { background: var(--muted) }
+.choice[aria-pressed=true] { border-color: var(--ring); background: var(--selected); box-shadow: inset 0 0 0 1px var(--ring) }
+
+.gain { display: inline-flex; align-items: center; gap: .2rem; font-weight: 700; white-space: nowrap }
+.gain.nothing { color: var(--muted-foreground); font-weight: 400 }

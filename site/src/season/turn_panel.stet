@@ -1,0 +1,78 @@
+// Whose turn it is, and the ways to spend a round's timber.
+import icons { Icon }
+import ../../../share/game { room_cost, round_count, timber_per_round }
+import ../../../src/board { Board, Plot, Turn }
+import ../../../src/seasons
+import ./countdown { Countdown }
+import ./words
+
+pub view TurnPanel(village_id: Text, board: Board, turn: Turn) {
+  live builder = board.plots[turn.seat]
+
+  if @builder.is_mine { <title>"Your turn!"</title> }
+  <section class="card turn" class.mine={@builder.is_mine}>
+    <header>
+      <div role="status">
+        <h2>
+          if @builder.is_mine { "Your turn" } else { "{@builder.name} is building…" }
+        </h2>
+        if board.moves.last() is some(move) {
+          <p class="muted">{words.move(board.plots[move.seat], move)}</p>
+        }
+      </div>
+      if not @builder.is_computer { <Countdown deadline={turn.deadline}/> }
+    </header>
+    if board.plots.first_where(plot => plot.is_mine) is some(mine) {
+      built = board.moves.count(move => move.seat == mine.seat)
+      if built < round_count {
+        <BuildForm key={built} village_id={village_id} board={board} turn={turn} mine={mine}/>
+      } else {
+        <p>"Your house is finished. Now wait for the water."</p>
+      }
+    } else {
+      <p>"This season began before you came. You'll build in the next one."</p>
+    }
+  </section>
+}
+
+// A player can make their choice while they wait, and build when their turn comes.
+view BuildForm(village_id: Text, board: Board, turn: Turn, mine: Plot) {
+  live timber = timber_per_round(board.plots.size)
+  var chosen_rooms: Int? = none
+
+  fn build() {
+    rooms = @chosen_rooms else return
+    await Server.seasons.build(village_id, board.number, turn.number, rooms)
+  }
+
+  <div class="choices" role="group" aria-label="Ways to spend your timber">
+    for rooms in 0..=@timber / room_cost {
+      stilts = @timber - rooms * room_cost
+      <button
+        class="plain choice"
+        aria-label={words.build(stilts, rooms)}
+        aria-pressed={@chosen_rooms == rooms}
+        on.click={@chosen_rooms = rooms}
+      >
+        <span class="gain" class.nothing={stilts == 0}>
+          <Icon name={icons.arrow_up_from_line}/>"{stilts} ft"
+        </span>
+        <span class="gain" class.nothing={rooms == 0}>
+          <Icon name={icons.house_plus}/>{words.rooms(rooms)}
+        </span>
+      </button>
+    }
+  </div>
+  <footer>
+    <p class="muted">
+      "Spend {@timber} timber. A foot of stilts costs 1, and a room costs {room_cost}."
+    </p>
+    <button
+      class="primary"
+      disabled={turn.seat != mine.seat or @chosen_rooms is none}
+      on.click={await build()}
+    >
+      <Icon name={icons.hammer}/>"Build"
+    </button>
+  </footer>
+}
