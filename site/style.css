@@ -7,6 +7,7 @@
   --radius: .7rem;
   --font-heading: "Iowan Old Style", "Palatino Linotype", Palatino, Georgia, serif;
   --background: light-dark(#fcfaf5, #121719);
+  --water: light-dark(#3f97b8, #3d8fb3);
   --wood: light-dark(#96683a, #a67c4e);
   --dark-wood: light-dark(#5d3d20, #86603a);
 }

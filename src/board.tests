@@ -92,3 +92,50 @@ test "the countdown follows the server's clock, and a missed turn is explained"
     expect tab.is_visible("You ran out of time, and got 4 ft of stilts.")
   })
 }
+
+test "the forecast follows a player's rainfall and hunches, which last a season"
+    with scenarios, test_tabs {
+  play(() => {
+    game = begun(["Ann", "Bo", "Cy"])
+    (tab, own) = (tab_of(game, 0), game.board().my_rainfall else never)
+    unguessed = "The flood will be {own + 2} to {own + 12} ft."
+    expect tab.is_visible("{own} ft fell in your valley") and tab.is_visible(unguessed)
+    expect tab.count(css(".odds div")) == 11
+    expect tab.texts(css(".odds span")) == [2, 4, 6, 8, 10, 12].map(feet => "{own + feet}")
+
+    tab.type("Your hunch for Bo's valley", "5 ft?")
+    tab.type("Your hunch for Cy's valley", "2 ft?")
+    tab.reload()
+    expect tab.is_visible("If your hunches are right, the flood will be {own + 7} ft.")
+    tab.type("Your hunch for Cy's valley", "?")
+    expect tab.is_visible(
+      "If your hunches are right, the flood will be {own + 6} to {own + 11} ft."
+    )
+
+    game.take_turns([0; 12])
+    game.players[0].send(Server.seasons.start(game.id, :easy))
+    wait(2s)
+    expect tab.has_text(css(".range"), "The flood will be")
+  })
+}
+
+test "each choice shows how high the house can get, and its chance of staying dry"
+    with scenarios, test_tabs {
+  play(() => {
+    game = begun(["Ann", "Bo"])
+    (tab, own) = (tab_of(game, 0), game.board().my_rainfall else never)
+
+    // By how many of the six rainfalls in Bo's valley would leave the house dry.
+    percents = [0, 17, 33, 50, 67, 83, 100]
+    expect tab.texts(css(".outlook")) == [16, 14, 12].map(feet => {
+      "Can still reach {feet} ft {percents[min(feet - own - 1, 6)]}% dry at best"
+    })
+
+    // Ann has 6 ft before the last turn.
+    game.take_turns([1; 7])
+    wait(2s)
+    expect tab.texts(css(".outlook")) == [10, 8, 6].map(feet => {
+      "Ends at {feet} ft {percents[(feet - own - 1).clamp(0, 6)]}% to stay dry"
+    })
+  })
+}

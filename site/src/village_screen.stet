@@ -6,6 +6,7 @@ import ../../src/seasons
 import ../../src/villages { ShownVillage }
 import ./layout { Shell }
 import ./neighbors { Neighbors }
+import ./season/forecast_card { ForecastCard }
 import ./season/season_view { SeasonView }
 
 view VillageScreen(id: Text) at "/villages/{id}" in Shell {
@@ -24,7 +25,12 @@ view VillageScreen(id: Text) at "/villages/{id}" in Shell {
       }
       if @board?.turn is none { <NextSeason village={@village}/> }
     </div>
-    <aside class="stack"><Neighbors village={@village}/></aside>
+    <aside class="stack">
+      if @board is some(board) and board.turn is not none {
+        <ForecastCard village_id={id} board={board}/>
+      }
+      <Neighbors village={@village}/>
+    </aside>
   </main>
 }
 

@@ -5,9 +5,10 @@ import ../../../src/seasons
 pub view Countdown(deadline: Moment) {
   var server_time: Moment? = none
 
-  // The server's clock decides when a turn ends, and this device's may be wrong.
+  // The server's clock decides when a turn ends, so this device's is only a fallback.
   task keep_time {
-    offset = (await Server.seasons.server_time()) - Clock.now()
+    told = await Server.seasons.server_time() catch _ { Clock.now() }
+    offset = told - Clock.now()
     loop {
       @server_time = Clock.now() + offset
       await sleep(1s)

@@ -23,3 +23,12 @@ footer button { flex: none; padding-inline: 1.5rem }
 
 .gain { display: inline-flex; align-items: center; gap: .2rem; font-weight: 700; white-space: nowrap }
 .gain.nothing { color: var(--muted-foreground); font-weight: 400 }
+
+.outlook { display: grid; width: 100%; color: var(--muted-foreground); font-size: .8rem; line-height: 1.35; text-align: start }
+.outlook::after {
+  content: "";
+  height: 4px;
+  margin-top: .3rem;
+  border-radius: 2px;
+  background: linear-gradient(to right, var(--success-mark) var(--chance), var(--accent) 0);
+}

@@ -4,6 +4,7 @@ import ../../../share/game { room_cost, round_count, timber_per_round }
 import ../../../src/board { Board, Plot, Turn }
 import ../../../src/seasons
 import ./countdown { Countdown }
+import ./hunches
 import ./words
 
 pub view TurnPanel(village_id: Text, board: Board, turn: Turn) {
@@ -25,7 +26,14 @@ pub view TurnPanel(village_id: Text, board: Board, turn: Turn) {
     if board.plots.first_where(plot => plot.is_mine) is some(mine) {
       built = board.moves.count(move => move.seat == mine.seat)
       if built < round_count {
-        <BuildForm key={built} village_id={village_id} board={board} turn={turn} mine={mine}/>
+        <BuildForm
+          key={built}
+          village_id={village_id}
+          board={board}
+          turn={turn}
+          mine={mine}
+          later_rounds={round_count - built - 1}
+        />
       } else {
         <p>"Your house is finished. Now wait for the water."</p>
       }
@@ -36,8 +44,9 @@ pub view TurnPanel(village_id: Text, board: Board, turn: Turn) {
 }
 
 // A player can make their choice while they wait, and build when their turn comes.
-view BuildForm(village_id: Text, board: Board, turn: Turn, mine: Plot) {
+view BuildForm(village_id: Text, board: Board, turn: Turn, mine: Plot, later_rounds: Int) {
   live timber = timber_per_round(board.plots.size)
+  live forecast = hunches.forecast_for(village_id, board)
   var chosen_rooms: Int? = none
 
   fn build() {
@@ -51,6 +60,7 @@ view BuildForm(village_id: Text, board: Board, turn: Turn, mine: Plot) {
       <button
         class="plain choice"
         aria-label={words.build(stilts, rooms)}
+        aria-describedby="outlook-{rooms}"
         aria-pressed={@chosen_rooms == rooms}
         on.click={@chosen_rooms = rooms}
       >
@@ -60,6 +70,13 @@ view BuildForm(village_id: Text, board: Board, turn: Turn, mine: Plot) {
         <span class="gain" class.nothing={rooms == 0}>
           <Icon name={icons.house_plus}/>{words.rooms(rooms)}
         </span>
+        reach = mine.stilts + stilts + later_rounds * @timber
+        <Outlook
+          id="outlook-{rooms}"
+          reach={reach}
+          percent={@forecast.percent_dry(reach)}
+          is_final={later_rounds == 0}
+        />
       </button>
     }
   </div>
@@ -75,4 +92,16 @@ view BuildForm(village_id: Text, board: Board, turn: Turn, mine: Plot) {
       <Icon name={icons.hammer}/>"Build"
     </button>
   </footer>
+}
+
+// `reach` is how tall the stilts get if all later timber goes into them, and `percent` is the
+// chance that that's enough.
+view Outlook(reach: Int, percent: Int, is_final: Bool, ...span) {
+  <span class="outlook" style.--chance="{percent}%" ...>
+    if is_final {
+      <span>"Ends at {reach} ft"</span> " " <span>"{percent}% to stay dry"</span>
+    } else {
+      <span>"Can still reach {reach} ft"</span> " " <span>"{percent}% dry at best"</span>
+    }
+  </span>
 }
