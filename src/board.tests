@@ -139,3 +139,31 @@ test "each choice shows how high the house can get, and its chance of staying dr
     })
   })
 }
+
+test "the flood rises a valley at a time, and then the dry rooms score" with scenarios, test_tabs {
+  play(() => {
+    // Ann ends with 14 ft, which no flood reaches, and Bo with 2 ft, which every flood does.
+    game = begun(["Ann", "Bo"])
+    tab = tab_of(game, 0)
+    (anns, bos) =
+      (game.board(seat: 0).my_rainfall else never, game.board(seat: 1).my_rainfall else never)
+    game.take_turns([1, 1, 2, 0, 0, 2, 2, 0])
+    expect becomes_true(3s, () => tab.texts(css(".water span")) == ["{anns} ft"])
+    expect tab.texts(css(".cloud")) == ["{anns} ft", "?"] and tab.count(css(".results")) == 0
+
+    wait(4s)
+    expect tab.texts(css(".cloud")) == ["{anns} ft", "{bos} ft"]
+    expect tab.is_visible("You win!") and tab.is_visible("The flood rose to {anns + bos} ft.")
+    expect tab.texts(css(".results tbody tr"))
+      == ["You {anns} ft 14 ft 2 2", "Bo {bos} ft 2 ft 8 Flooded"]
+    expect tab.count(css(".flooded")) == 1 and tab.count(css(".flooded.seat-1")) == 1
+
+    pixels_per_foot = tab.bounding_box(css(".seat-0 .stilts")).height / 14.0
+    expect (tab.bounding_box(css(".water")).height - pixels_per_foot * F64(anns + bos)).abs() < 1.0
+    expect tab_of(game, 1).is_visible("Ann wins")
+
+    tab.click("Watch again")
+    expect tab.is_visible("The water is rising…")
+    expect becomes_true(5s, () => tab.is_visible("You win!"))
+  })
+}

@@ -63,5 +63,9 @@
   box-shadow: 0 0 7px #ffc93c;
 }
 
+/* The lamps go out once the water has had time to reach them. */
+.flooded .cabin { filter: saturate(.35) brightness(.85); rotate: -5deg; transition: filter .5s .8s, rotate .8s .8s }
+.flooded .room::after { background: #2c3438; box-shadow: none; transition: all .3s .8s }
+
 @starting-style { .room { scale: 0 } }
 @media (prefers-reduced-motion: reduce) { .stilts, .room { transition: none } }

@@ -69,4 +69,26 @@
   line-height: 1.3;
 }
 
-@media (prefers-reduced-motion: reduce) { .rain { animation: none } }
+.water {
+  position: absolute;
+  inset: auto 0 0;
+  background: linear-gradient(#3f97b8a8, #17566ed0);
+  transition: height 1.1s ease-in-out;
+}
+
+/* Ripples, which stay under the surface so that they never seem to wet a dry floor. */
+.water::before {
+  content: "";
+  position: absolute;
+  inset: 0;
+  background: radial-gradient(16px 6px at 50% 0, #e3f6ffb0 92%, transparent) 0 0 / 30px 8px repeat-x;
+  animation: drift 2s linear infinite;
+}
+@keyframes drift { to { background-position-x: 30px } }
+
+.water span { position: absolute; bottom: calc(100% - .7rem); left: .2rem; padding: 0 .45rem; border-radius: 1rem; background: #124e61; color: #fff; font-size: .8rem; font-weight: 700; line-height: 1.4rem }
+
+@media (prefers-reduced-motion: reduce) {
+  .rain, .water::before { animation: none }
+  .water { transition: none }
+}

@@ -3,8 +3,9 @@ import ../../../share/game { most_rain, round_count, timber_per_round }
 import ../../../src/board { Plot }
 import ./cabin { Cabin }
 
-// `cloud` draws what's known of one player's rainfall.
-pub view Scene(plots: List<Plot>, cloud: view(Plot)) {
+// `water` is in feet, and is 0 until the flood. `cloud` draws what's known of one player's
+// rainfall.
+pub view Scene(plots: List<Plot>, water: Int, cloud: view(Plot)) {
   // The gauge fits both the tallest stilts and the highest flood that there could be.
   live top = max(round_count * timber_per_round(plots.size), most_rain * plots.size)
 
@@ -21,8 +22,16 @@ pub view Scene(plots: List<Plot>, cloud: view(Plot)) {
         <div class="tick" style.bottom="{percent_of(feet, @top)}%">"{feet}"</div>
       }
       for plot in plots {
-        <Cabin seat={plot.seat} rooms={plot.rooms} height={percent_of(plot.stilts, @top)}/>
+        <Cabin
+          seat={plot.seat}
+          rooms={plot.rooms}
+          height={percent_of(plot.stilts, @top)}
+          is_flooded={water > 0 and plot.stilts <= water}
+        />
       }
+      <div class="water" style.height="{percent_of(water, @top)}%">
+        if water > 0 { <span>"{water} ft"</span> }
+      </div>
     </div>
   </div>
 }
