@@ -21,7 +21,7 @@
 .seat-5 { --seat: light-dark(#b03572, #f28fbf) }
 
 /* A village's screens have a heading, the game, and a column beside it. */
-.table-top {
+.village-page {
   --gap: 1rem;
   display: grid;
   grid-template-columns: minmax(0, 1fr);
@@ -33,9 +33,9 @@
   margin-inline: auto;
   padding: 1rem clamp(.6rem, 2vw, 1.5rem) 3rem;
 }
-.table-top > header { grid-column: 1 / -1; display: flex; flex-wrap: wrap; align-items: baseline; gap: .1rem 1rem; margin: 0 }
-.table-top > header > * { margin-block: 0 }
-@media (width >= 62rem) { .table-top:has(> aside) { grid-template-columns: minmax(0, 1fr) 21rem } }
+.village-page > header { grid-column: 1 / -1; display: flex; flex-wrap: wrap; align-items: baseline; gap: .1rem 1rem; margin: 0 }
+.village-page > header > * { margin-block: 0 }
+@media (width >= 62rem) { .village-page:has(> aside) { grid-template-columns: minmax(0, 1fr) 21rem } }
 
 /* The picture and the figures under it leave the same room for the gauge, so that they line up. */
 .riverside { --gauge: 1.3rem; overflow: hidden; border: 1px solid var(--border); border-radius: var(--radius); background: var(--card) }

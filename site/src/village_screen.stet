@@ -14,7 +14,7 @@ view VillageScreen(id: Text) at "/villages/{id}" in Shell {
   live board = await Server.seasons.latest(id)
 
   <title>{@village.name}</title>
-  <main class="table-top">
+  <main class="village-page">
     <header>
       <h1>{@village.name}</h1>
       <p class="muted stage">{stage(@board)}</p>
