@@ -7,7 +7,7 @@ import ../share/game { Rainfall }
 import ./game/flood { Flood }
 import ./game/season { Season }
 import ./game/village { Village }
-import ./state { SeasonKey, State }
+import ./state { Remark, SeasonKey, State }
 
 // ## Villages
 
@@ -41,6 +41,12 @@ pub fn inviting_village(db: State, code: Str) -> (Text, Village) {
 }
 
 pub fn is_neighbor(user: User, home: Village) -> Bool { home.neighbors.has(user.id) }
+
+// Each with its key, oldest first.
+pub fn remarks(db: State, user: User, village_id: Str) -> List<((Text, Text), Remark)> {
+  _ = village(db, user, village_id)
+  db.remarks.all().under(village_id).to_list()
+}
 
 // ## Seasons
 

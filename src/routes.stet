@@ -9,6 +9,7 @@ import ./people
 import ./reset
 import ./seasons
 import ./state { database }
+import ./talk
 import ./turn_clock
 import ./villages
 
@@ -26,6 +27,7 @@ pub fn add(edit router: backend.Router) {
   people.add_routes(edit router)
   reset.add_routes(edit router)
   seasons.add_routes(edit router)
+  talk.add_routes(edit router)
   villages.add_routes(edit router)
   backend.add_sign_out(edit router, database)
   router.background(() => account_mail.send_codes(database))

@@ -9,6 +9,7 @@ import ./board
 import ./invitations
 import ./seasons
 import ./state { SeasonKey, State }
+import ./talk
 import ./turn_clock
 import ./villages
 
@@ -21,12 +22,14 @@ pub type Question =
   | village(id: Text)
   | invitation(code: Text)
   | latest_season(id: Text)
+  | talk(id: Text)
 
 type Answer =
   | my_villages(List<villages.ListedVillage>)
   | village(villages.ShownVillage)
   | invitation(invitations.Welcome)
   | season(board.Board?)
+  | talk(List<talk.ShownRemark>)
   | refusal(CallError)
   | failure(error.Error)
 
@@ -66,6 +69,7 @@ fn ask(db: State, user: User, question: Question) -> Answer {
     :village(id) => :village(villages.show(user, db, id))
     :invitation(code) => :invitation(invitations.show(user, db, code))
     :latest_season(id) => :season(seasons.latest(user, db, id))
+    :talk(id) => :talk(talk.recent(user, db, id))
   }
 }
 

@@ -15,6 +15,11 @@ import ./rules/village_rules
 pub type UserName = Text
   where not it.is_blank() and it.char_count() <= 100, "Enter a name of up to 100 characters."
 
+pub type RemarkText = Text
+  where not it.is_blank() and it.char_count() <= 200, "Say something, in up to 200 characters."
+
+pub data Remark { author_id: Text, text: RemarkText }
+
 pub data VillageIndexes { neighbor: store.Index<Text>, invitation: store.Index<Text> }
 
 pub VillageIndexes is store.Indexes<Text, Village> {
@@ -43,6 +48,9 @@ pub type State {
 
   // By the season's key and then the id of the player, who is the row's owner.
   pub rainfall: store.Table<(Text, Int, Text), Private<Rainfall>> = store.Table(),
+
+  // By the village's id and then their own, which puts them in the order that they were made.
+  pub remarks: store.Table<(Text, Text), Remark> = store.Table(),
 }
 
 pub State is store.Tables
@@ -78,7 +86,7 @@ pub State is saved_state.Stored {
   // nothing is saved. To add a rule, copy one of these, and test it in state.tests.
   fn rules(before: State, after: State, edit tx: saved_state.Tx) {
     // A new table won't compile until it's listed here. Give it a rule, or write `name: _`.
-    State { names, villages, seasons, rainfall: _ } = after
+    State { names, villages, seasons, rainfall: _, remarks } = after
 
     only_own_name = names.all_changes(before.names, (member_id, _, _) => member_id == tx.user_id)
     tx.guard_rule(
@@ -138,5 +146,13 @@ pub State is saved_state.Stored {
     kept_turns =
       tx.keeps_rule("each turn is its player's, and spends exactly the round's timber", turns)
     proved require kept_turns
+
+    talking = remarks.all_changes(before.remarks, (key, _, now) => {
+      remark = now else return true
+      remark.author_id == tx.user_id and village_rules.lives_in(villages.get(key.0), tx.user_id)
+    })
+
+    kept_talking = tx.keeps_rule("only a neighbor talks, and in their own name", talking)
+    proved require kept_talking
   }
 }

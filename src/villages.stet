@@ -98,6 +98,7 @@ fn close(edit db: State, id: Str) {
   db.villages.remove(id)
   _ = db.seasons.remove_range(:under(id))
   _ = db.rainfall.remove_range(:under(id))
+  _ = db.remarks.remove_range(:under(id))
 }
 
 fn new_invitation() -> Text { codec.hex(Random.bytes(12)) }

@@ -3,15 +3,18 @@ import icons { Icon }
 import ../../share/game { Pace, min_players, round_count }
 import ../../src/board { Board }
 import ../../src/seasons
+import ../../src/talk
 import ../../src/villages { ShownVillage }
 import ./layout { Shell }
 import ./neighbors { Neighbors }
 import ./season/forecast_card { ForecastCard }
 import ./season/season_view { SeasonView }
+import ./talk_card { TalkCard }
 
 view VillageScreen(id: Text) at "/villages/{id}" in Shell {
   live village = await Server.villages.show(id)
   live board = await Server.seasons.latest(id)
+  live remarks = await Server.talk.recent(id)
 
   <title>{@village.name}</title>
   <main class="village-page">
@@ -29,6 +32,7 @@ view VillageScreen(id: Text) at "/villages/{id}" in Shell {
       if @board is some(board) and board.turn is not none {
         <ForecastCard village_id={id} board={board}/>
       }
+      <TalkCard village_id={id} remarks={@remarks}/>
       <Neighbors village={@village}/>
     </aside>
   </main>

@@ -19,4 +19,6 @@ pub fn keeps_host(was: Village?, now: Village?, user_id: Str) -> Bool {
   village.host_id == user_id or now?.host_id == village.host_id
 }
 
-fn lives_in(row: Village?, id: Str) -> Bool { row is some(village) and village.neighbors.has(id) }
+pub fn lives_in(row: Village?, id: Str) -> Bool {
+  row is some(village) and village.neighbors.has(id)
+}
