@@ -33,8 +33,6 @@
   margin-inline: auto;
   padding: 1rem clamp(.6rem, 2vw, 1.5rem) 3rem;
 }
-.village-page > header { grid-column: 1 / -1; display: flex; flex-wrap: wrap; align-items: baseline; gap: .1rem 1rem; margin: 0 }
-.village-page > header > * { margin-block: 0 }
 @media (width >= 62rem) { .village-page:has(> aside) { grid-template-columns: minmax(0, 1fr) 21rem } }
 
 /* The picture and the figures under it leave the same room for the gauge, so that they line up. */

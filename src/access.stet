@@ -50,6 +50,12 @@ pub fn remarks(db: State, user: User, village_id: Str) -> List<((Text, Text), Re
 
 // ## Seasons
 
+// Each with its key, oldest first.
+pub fn seasons(db: State, user: User, village_id: Str) -> List<(SeasonKey, Season)> {
+  _ = village(db, user, village_id)
+  db.seasons.all().under(village_id).to_list()
+}
+
 pub fn season(db: State, user: User, key: SeasonKey) -> Season {
   _ = village(db, user, key.0)
   db.seasons.get(key) else fail calls.not_found("This village has had no such season.")

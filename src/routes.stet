@@ -4,6 +4,7 @@ import server/http
 import server/jobs
 import ./account
 import ./account_mail
+import ./almanac
 import ./invitations
 import ./people
 import ./reset
@@ -23,6 +24,7 @@ pub fn config() -> http.Config {
 // A file's add_routes serves its queries and mutations.
 pub fn add(edit router: backend.Router) {
   account.add_routes(edit router)
+  almanac.add_routes(edit router)
   invitations.add_routes(edit router)
   people.add_routes(edit router)
   reset.add_routes(edit router)

@@ -15,6 +15,10 @@ export query latest(user: User, db: State, id: Text) -> Board? {
   if number == 0 { none } else { board.seen_by(user, db, (id, number)) }
 }
 
+export query show(user: User, db: State, id: Text, number: Int) -> Board {
+  board.seen_by(user, db, (id, number))
+}
+
 export query server_time(_user: User, now: Now) -> Moment { now }
 
 export mutation start(user: User, edit db: State, edit tx: Tx, id: Text, pace: Pace) {

@@ -5,6 +5,7 @@ import error
 import server/backend { Tx, User }
 import server/private_rows { Private }
 import ../share/game { Rainfall }
+import ./almanac
 import ./board
 import ./invitations
 import ./seasons
@@ -22,6 +23,8 @@ pub type Question =
   | village(id: Text)
   | invitation(code: Text)
   | latest_season(id: Text)
+  | season(id: Text, number: Int)
+  | almanac(id: Text)
   | talk(id: Text)
 
 type Answer =
@@ -29,6 +32,7 @@ type Answer =
   | village(villages.ShownVillage)
   | invitation(invitations.Welcome)
   | season(board.Board?)
+  | almanac(almanac.Almanac)
   | talk(List<talk.ShownRemark>)
   | refusal(CallError)
   | failure(error.Error)
@@ -69,6 +73,8 @@ fn ask(db: State, user: User, question: Question) -> Answer {
     :village(id) => :village(villages.show(user, db, id))
     :invitation(code) => :invitation(invitations.show(user, db, code))
     :latest_season(id) => :season(seasons.latest(user, db, id))
+    :season(id, number) => :season(seasons.show(user, db, id, number))
+    :almanac(id) => :almanac(almanac.show(user, db, id))
     :talk(id) => :talk(talk.recent(user, db, id))
   }
 }

@@ -4,6 +4,7 @@ import calls { CallError }
 import site
 import ./layout { Porch }
 import ./account_screen
+import ./almanac_screens
 import ./home_screen
 import ./invitation_screen
 import ./people_screen

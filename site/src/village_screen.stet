@@ -10,6 +10,7 @@ import ./neighbors { Neighbors }
 import ./season/forecast_card { ForecastCard }
 import ./season/season_view { SeasonView }
 import ./talk_card { TalkCard }
+import ./village_header { VillageHeader }
 
 view VillageScreen(id: Text) at "/villages/{id}" in Shell {
   live village = await Server.villages.show(id)
@@ -18,10 +19,7 @@ view VillageScreen(id: Text) at "/villages/{id}" in Shell {
 
   <title>{@village.name}</title>
   <main class="village-page">
-    <header>
-      <h1>{@village.name}</h1>
-      <p class="muted stage">{stage(@board)}</p>
-    </header>
+    <VillageHeader village={@village} subtitle={stage(@board)}/>
     <div class="stack">
       if @board is some(board) {
         <SeasonView key={board.number} village_id={id} board={board}/>

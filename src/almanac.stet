@@ -1,0 +1,59 @@
+// A village's record of its floods, and of who has done best over all of them.
+import fields
+import server/backend { User }
+import ./access
+import ./account
+import ./game/flood { Flood }
+import ./state { State }
+
+pub data Standing {
+  id: Text,
+  name: Text,
+  seasons: Int = 0,
+  floodings: Int = 0,
+  wins: Int = 0,
+  points: Int = 0,
+}
+
+pub Standing is fields.Fields
+
+pub data PastSeason { number: Int, flood: Int, winners: List<Text> }
+
+// `standings` has everyone who has played, even if they have left since.
+pub data Almanac { standings: List<Standing>, seasons: List<PastSeason> }
+
+// `ids` and `names` are the players', by seat.
+data Entry { number: Int, ids: List<Text>, names: List<Text>, flood: Flood? }
+
+export query show(user: User, db: State, id: Text) -> Almanac {
+  add_up(access.seasons(db, user, id).map(((key, season)) => Entry {
+    number: key.1,
+    ids: season.players,
+    names: season.players.map(player_id => account.name_of(db, player_id)),
+    flood: access.flood(db, key),
+  }))
+}
+
+fn add_up(entries: [Entry]) -> Almanac {
+  var standings = Map<Text, Standing>(), seasons = List<PastSeason>()
+  for entry in entries {
+    flood = entry.flood else continue
+    var winners = List<Text>()
+    for seat, id in entry.ids {
+      name = entry.names[seat]
+      standings.get_or_insert(id, Standing { id, name }).add(flood, seat)
+      if flood.is_winner(seat) { winners.push(name) }
+    }
+
+    seasons.push(PastSeason { number: entry.number, flood: flood.height, winners })
+  }
+
+  Almanac { standings: standings.values(), seasons }
+}
+
+fn Standing.add(edit self, flood: Flood, seat: Int) {
+  @seasons += 1
+  @points += flood.points[seat]
+  if flood.points[seat] == 0 { @floodings += 1 }
+  if flood.is_winner(seat) { @wins += 1 }
+}

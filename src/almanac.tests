@@ -1,0 +1,55 @@
+import test_tabs { css }
+import server/scenarios
+import ./board { tab_of }
+import ./main { play }
+import ./seasons { begun }
+
+test "the almanac adds up the finished seasons, and opens each one" with scenarios, test_tabs {
+  play(() => {
+    // No flood reaches 14 ft, and every flood reaches 2 ft. So Ann scores 2 and Bo is flooded, then
+    // both score 1, and then Ann scores 1 and Bo 2.
+    game = begun(["Ann", "Bo"])
+    var heights = List<Int>()
+    for turns in [[1, 1, 2, 0, 0, 2, 2, 0], [0; 8], [0, 1, 0, 0, 0, 0, 0, 0]] {
+      game.take_turns(turns)
+      heights.push(game.board().aftermath?.height else never)
+      game.players[0].send(Server.seasons.start(game.id, :easy))
+    }
+
+    tab = tab_of(game, 1)
+    tab.click("Almanac")
+    expect tab.texts(css(".standings tbody tr")) == ["Ann 3 0 2 4", "Bo 3 1 2 3"]
+    expect tab.texts(css(".floods tbody tr")) == [
+      "Season 3 {heights[2]} ft Bo",
+      "Season 2 {heights[1]} ft Ann, Bo",
+      "Season 1 {heights[0]} ft Ann",
+    ]
+    tab.click("Season 1")
+    expect tab.is_visible("Ann wins")
+      and tab.texts(css(".size")) == ["14 ft 2 rooms", "2 ft 8 rooms"]
+  })
+}
+
+test "a season that's being played isn't in the almanac, and its address tells no more"
+    with scenarios, test_tabs {
+  play(() => {
+    game = begun(["Ann", "Bo"])
+    game.take_turns([0; 7])
+    tab = game.players[0].open_tab("/villages/{game.id}/almanac")
+    expect tab.is_visible("The almanac begins with the first flood.")
+    expect game.players[0].send(Server.seasons.show(game.id, 1)) == game.board()
+    tab.visit("/villages/{game.id}/seasons/2")
+    expect tab.is_visible("This village has had no such season.")
+  })
+}
+
+test "points follow a player from seat to seat, and not their name" {
+  flood = Flood { rainfall: [1, 1], height: 2, points: [5, 0] }
+  almanac = add_up([
+    Entry { number: 1, ids: ["a", "b"], names: ["Sam", "Sam"], flood },
+    Entry { number: 2, ids: ["b", "c"], names: ["Sam", "Cy"], flood },
+  ])
+
+  expect almanac.standings.map(it => "{it.id} {it.seasons} {it.points}")
+    == ["a 1 5", "b 2 5", "c 1 0"]
+}
