@@ -74,6 +74,8 @@ fn set_up_users(name: Str) -> Customer {
 fn start_playing(name: Str, players: List<TestClient>) {
   game = Game { id: settled(players[0], players[1..], name: "Upper {name}"), players }
   players[0].send(Server.seasons.start(game.id, :slow))
+  game.take_turns([0; 8])
+  players[0].send(Server.seasons.start(game.id, :slow))
   game.take_turns([1])
 }
 
