@@ -13,9 +13,18 @@ pub type VillageName = village.VillageName
 // This keeps one account from filling the server.
 const max_villages = 50
 
-pub data ListedVillage { key id: Text, name: Text, neighbors: List<Text> }
+pub type Progress = between_seasons | my_turn(round: Int) | their_turn(round: Int, name: Text)
 
-pub data Neighbor { key id: Text, name: Text, is_host: Bool, is_me: Bool, computer: Computer? }
+pub data ListedVillage { key id: Text, name: Text, neighbors: List<Text>, progress: Progress }
+
+pub data Neighbor {
+  key id: Text,
+  name: Text,
+  is_host: Bool,
+  is_me: Bool,
+  is_building: Bool,
+  computer: Computer?,
+}
 
 pub data ShownVillage {
   id: Text,
@@ -32,7 +41,18 @@ export query mine(user: User, db: State) -> List<ListedVillage> {
     id,
     name: home.name,
     neighbors: home.neighbors.map(neighbor => account.name_of(db, neighbor)),
+    progress: progress(db, user, id),
   })
+}
+
+fn progress(db: State, user: User, id: Str) -> Progress {
+  season = db.running_season(id) else return :between_seasons
+  (round, builder_id) = (season.round_at(season.builds.size), season.next_player())
+  if builder_id == user.id {
+    :my_turn(round)
+  } else {
+    :their_turn(round, account.name_of(db, builder_id))
+  }
 }
 
 export query show(user: User, db: State, id: Text) -> ShownVillage {
@@ -46,6 +66,7 @@ export query show(user: User, db: State, id: Text) -> ShownVillage {
       name: account.name_of(db, neighbor_id),
       is_host: neighbor_id == home.host_id,
       is_me: neighbor_id == user.id,
+      is_building: is_building(db, id, neighbor_id),
       computer: computers.with_id(neighbor_id),
     }),
     invitation: home.invitation,
@@ -84,7 +105,7 @@ export mutation remove_neighbor(user: User, edit db: State, id: Text, neighbor_i
 }
 
 fn move_out(edit db: State, id: Str, home: Village, leaver_id: Str) {
-  if db.running_season(id) is some(season) and season.players.has(leaver_id) {
+  if is_building(db, id, leaver_id) {
     fail calls.invalid("Nobody who is building can leave before the flood.")
   }
 
@@ -92,6 +113,10 @@ fn move_out(edit db: State, id: Str, home: Village, leaver_id: Str) {
     some(smaller) => db.villages.put(id, smaller)
     none => close(edit db, id)
   }
+}
+
+fn is_building(db: State, id: Str, neighbor_id: Str) -> Bool {
+  db.running_season(id) is some(season) and season.players.has(neighbor_id)
 }
 
 fn close(edit db: State, id: Str) {

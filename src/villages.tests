@@ -1,7 +1,8 @@
 import test_tabs { css, open_tab }
-import server/scenarios { TestClient }
+import server/scenarios { TestClient, becomes_true }
 import ./account { join_by_form, joined }
 import ./main { play }
+import ./seasons { begun }
 import ./invitations
 
 // Has the host found a village and the guests join it, and returns its id.
@@ -105,5 +106,27 @@ test "only the host adds a computer, which takes a plot but never hosts" with sc
 
     ann.send(Server.villages.leave(id))
     expect guests[0].send(Server.villages.show(id)).host_name == "Bo"
+  })
+}
+
+test "the list of villages says whose turn it is" with scenarios, test_tabs {
+  play(() => {
+    game = begun(["Ann", "Bo"])
+    tab = game.players[0].open_tab("/")
+    expect tab.texts(css(".village")) == ["Reed Bend Ann, Bo Round 1: your turn"]
+    game.take_turns([0; 2])
+    expect becomes_true(2s, () => tab.is_visible("Round 2: Bo is building"))
+    game.take_turns([0; 6])
+    expect becomes_true(2s, () => tab.is_visible("Between seasons"))
+  })
+}
+
+test "leaving and removing are offered only after the flood" with scenarios, test_tabs {
+  play(() => {
+    game = begun(["Ann", "Bo"])
+    tab = game.players[0].open_tab("/villages/{game.id}")
+    expect tab.count(css(".neighbors button")) == 0
+    game.take_turns([0; 8])
+    expect becomes_true(2s, () => tab.texts(css(".neighbors button")) == ["Leave", "Remove"])
   })
 }

@@ -24,6 +24,13 @@ view VillageCard(home: ListedVillage) {
   <a class="card village" href="/villages/{home.id}">
     <h2>{home.name}</h2>
     <p class="muted">{home.neighbors.join(", ")}</p>
+    match home.progress {
+      :between_seasons => <span class="badge">"Between seasons"</span>
+      :my_turn(round) => <span class="badge warning">"Round {round}: your turn"</span>
+      :their_turn(round, name) => <span class="badge primary">
+        "Round {round}: {name} is building"
+      </span>
+    }
   </a>
 }
 

@@ -56,11 +56,11 @@ view NeighborRow(village: ShownVillage, neighbor: Neighbor) {
     if neighbor.computer is some(computer) {
       <span class="badge"><Icon name={icons.bot}/>{computer.habit}</span>
     }
-    if neighbor.is_me {
+    if neighbor.is_me and not neighbor.is_building {
       <button class="ghost small" aria-label="Leave the village" on.click={await leave()}>
         "Leave"
       </button>
-    } else if village.is_hosted_by_me {
+    } else if village.is_hosted_by_me and not neighbor.is_building {
       <button class="ghost small" aria-label="Remove {neighbor.name}" on.click={await remove()}>
         "Remove"
       </button>
