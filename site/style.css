@@ -41,7 +41,6 @@
 h1, h2, p { overflow-wrap: anywhere }
 
 .brand { font-family: var(--font-heading); font-size: 1.1rem }
-.account { text-decoration: none }
 
 .sign-in { width: 100%; max-width: 24rem; margin-inline: auto }
 .signed-out { visibility: hidden }

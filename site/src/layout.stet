@@ -2,9 +2,11 @@
 import avatar { Avatar }
 import icons { Icon }
 import widgets/dialog
+import widgets/menus
 import widgets/toasts
 import widgets/tooltips
 import ../../src/account
+import ./how_to_play { HowToPlay }
 import ./sign_in { SignInAgain }
 
 // Goes around every screen.
@@ -19,7 +21,7 @@ pub view Layout(children: view()) {
   if Server.session_ended { <title>"Sign in again"</title> }
 }
 
-// Goes around the screens that a visitor may see.
+// Goes around the forms that a visitor may use.
 pub view Porch(children: view()) in Layout {
   <div class="shell">
     <header><Brand/></header>
@@ -38,8 +40,12 @@ pub view Shell(children: view()) in Layout {
     <header>
       <Brand/>
       <div class="row end">
-        <a href="/account" class="account" aria-label="Your account"><Avatar name={@name}/></a>
-        <button class="ghost small" on.click={Server.sign_out("/")}>"Sign out"</button>
+        <RulesButton/>
+        <menus.Menu class="plain" aria-label="Account">
+          view label() { <Avatar name={@name}/> }
+          <menus.MenuLink href="/account">"Your account"</menus.MenuLink>
+          <menus.MenuItem on.click={Server.sign_out("/")}>"Sign out"</menus.MenuItem>
+        </menus.Menu>
       </div>
     </header>
     children()
@@ -52,7 +58,24 @@ pub view Shell(children: view()) in Layout {
 // Goes around the screens that are mostly a form.
 pub view Narrow(children: view()) in Shell { <main class="flow narrow">children()</main> }
 
-view Brand() {
+view RulesButton() {
+  var is_open = false
+
+  <button class="ghost" aria-label="How to play" on.click={@is_open = true}>
+    <Icon name={icons.circle_question_mark}/><span class="wide-only">"How to play"</span>
+  </button>
+  if @is_open {
+    <dialog.Dialog aria-label="The rules" on.close={@is_open = false}>
+      <div class="stack">
+        <h2>"How to play"</h2>
+        <HowToPlay/>
+        <button on.click={@is_open = false}>"Got it"</button>
+      </div>
+    </dialog.Dialog>
+  }
+}
+
+pub view Brand() {
   <a class="brand" href="/"><Icon name={icons.cloud_rain}/>"Before the Water Rises"</a>
 }
 

@@ -5,9 +5,11 @@ import ../../src/board { Board }
 import ../../src/seasons
 import ../../src/talk
 import ../../src/villages { ShownVillage }
+import ./how_to_play { HowToPlay }
 import ./layout { Shell }
 import ./neighbors { Neighbors }
 import ./season/forecast_card { ForecastCard }
+import ./season/scene { Scene, bare_plot }
 import ./season/season_view { SeasonView }
 import ./talk_card { TalkCard }
 import ./village_header { VillageHeader }
@@ -23,16 +25,22 @@ view VillageScreen(id: Text) at "/villages/{id}" in Shell {
     <div class="stack">
       if @board is some(board) {
         <SeasonView key={board.number} village_id={id} board={board}/>
+      } else {
+        <FirstRains village={@village}/>
       }
-      if @board?.turn is none { <NextSeason village={@village}/> }
     </div>
     <aside class="stack">
       if @board is some(board) and board.turn is not none {
         <ForecastCard village_id={id} board={board}/>
+      } else {
+        <NextSeason village={@village}/>
       }
       <TalkCard village_id={id} remarks={@remarks}/>
-      <Neighbors village={@village}/>
+      if @board is not none { <Neighbors village={@village}/> }
     </aside>
+    if @board is none {
+      <section class="card stack rules"><h2>"How to play"</h2><HowToPlay/></section>
+    }
   </main>
 }
 
@@ -40,6 +48,16 @@ fn stage(latest: Board?) -> Text {
   board = latest else return "The rains haven't come yet"
   turn = board.turn else return "Season {board.number}, the flood"
   "Season {board.number}, round {turn.round} of {round_count}"
+}
+
+// Before its first season, a village's main business is gathering neighbors.
+view FirstRains(village: ShownVillage) {
+  <div class="riverside gathering" aria-hidden="true">
+    <Scene plots={List.filled_by(village.neighbors.size, bare_plot)} water={0}>
+      view cloud(_plot) { "?" }
+    </Scene>
+  </div>
+  <Neighbors village={village}/>
 }
 
 view NextSeason(village: ShownVillage) {

@@ -57,7 +57,7 @@
 .cloud.mine { background: #fff; color: #124e61 }
 
 /* The margin is for the rooms of a house whose stilts reach the top. */
-.bank { height: clamp(10rem, 100dvh - 38rem, 19rem); margin-top: 2.8rem }
+.bank { height: var(--bank-height, clamp(10rem, min(100dvh - 35rem, 42vw), 20rem)); margin-top: 2.8rem }
 
 .tick {
   position: absolute;

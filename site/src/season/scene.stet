@@ -36,6 +36,11 @@ pub view Scene(plots: List<Plot>, water: Int, cloud: view(Plot)) {
   </div>
 }
 
+// A house as it begins, for a picture that isn't of a real season.
+pub fn bare_plot(seat: Int) -> Plot {
+  Plot { seat, name: "", is_mine: false, is_computer: false, stilts: 0, rooms: 1 }
+}
+
 fn percent_of(feet: Int, top: Int) -> F64 { 100.0 * F64(feet) / F64(top) }
 
 view Hills() {
