@@ -97,11 +97,12 @@ export mutation leave(user: User, edit db: State, id: Text) {
   move_out(edit db, id, access.village(db, user, id), user.id)
 }
 
-// This replaces the invitation, or they could walk straight back in.
+// Removing a person replaces the invitation, or they could walk straight back in.
 export mutation remove_neighbor(user: User, edit db: State, id: Text, neighbor_id: Text) {
   home = access.hosted_village(db, user, id)
   if not home.neighbors.has(neighbor_id) { fail calls.invalid("They have already left.") }
-  move_out(edit db, id, Village { ..home, invitation: new_invitation() }, neighbor_id)
+  invitation = if computers.is_computer(neighbor_id) { home.invitation } else { new_invitation() }
+  move_out(edit db, id, Village { ..home, invitation }, neighbor_id)
 }
 
 fn move_out(edit db: State, id: Str, home: Village, leaver_id: Str) {

@@ -130,3 +130,16 @@ test "leaving and removing are offered only after the flood" with scenarios, tes
     expect becomes_true(2s, () => tab.texts(css(".neighbors button")) == ["Leave", "Remove"])
   })
 }
+
+test "removing a computer to make room leaves the link that was sent working"
+    with scenarios, test_tabs {
+  play(() => {
+    ann = joined("Ann")
+    id = settled(ann, [])
+    code = invitation_to(id, ann)
+    ann.send(Server.villages.add_computer(id, :heron))
+    ann.open_tab("/villages/{id}").click("Remove Heron")
+    _ = joined("Bo").send(Server.invitations.accept(code))
+    expect ann.send(Server.villages.mine())[0].neighbors == ["Ann", "Bo"]
+  })
+}

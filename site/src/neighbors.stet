@@ -39,12 +39,13 @@ view NeighborRow(village: ShownVillage, neighbor: Neighbor) {
 
   fn remove() {
     detail = "The village gets a new invitation link, and the old one stops working."
-    if await dialog.confirm(
-      "Remove {neighbor.name}?",
-      detail: detail,
-      accept: "Remove",
-      is_destructive: true,
-    ) {
+    if neighbor.computer is not none
+        or await dialog.confirm(
+          "Remove {neighbor.name}?",
+          detail: detail,
+          accept: "Remove",
+          is_destructive: true,
+        ) {
       await Server.villages.remove_neighbor(village.id, neighbor.id)
     }
   }
