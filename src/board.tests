@@ -167,3 +167,14 @@ test "the flood rises a valley at a time, and then the dry rooms score" with sce
     expect becomes_true(5s, () => tab.is_visible("You win!"))
   })
 }
+
+test "a hidden tab's title calls a player to their turn" with scenarios, test_tabs {
+  play(() => {
+    game = begun(["Ann", "Bo"])
+    tab = tab_of(game, 1)
+    tab.hide()
+    expect tab.title() == "Reed Bend"
+    game.take_turns([0])
+    expect becomes_true(7s, () => tab.title() == "Your turn!")
+  })
+}
