@@ -57,10 +57,14 @@ pub State is store.Tables
 
 pub fn State.season_count(self, village_id: Str) -> Int { @seasons.count_under(village_id) }
 
-pub fn State.running_season(self, village_id: Str) -> Season? {
+pub fn State.latest_season(self, village_id: Str) -> Season? {
   count = @season_count(village_id)
   if count == 0 { return none }
-  latest = @seasons.get((village_id, count)) else panic("seasons are numbered with no gaps")
+  @seasons.get((village_id, count)) else panic("seasons are numbered with no gaps")
+}
+
+pub fn State.running_season(self, village_id: Str) -> Season? {
+  latest = try @latest_season(village_id)
   if latest.is_over() { none } else { latest }
 }
 

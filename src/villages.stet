@@ -5,6 +5,7 @@ import server/backend { Tx, User }
 import ../share/computers { Computer }
 import ./access
 import ./account
+import ./game/season { House }
 import ./game/village { Village }
 import ./state { State }
 
@@ -15,7 +16,14 @@ const max_villages = 50
 
 pub type Progress = between_seasons | my_turn(round: Int) | their_turn(round: Int, name: Text)
 
-pub data ListedVillage { key id: Text, name: Text, neighbors: List<Text>, progress: Progress }
+// `houses` are those of the latest season, by seat.
+pub data ListedVillage {
+  key id: Text,
+  name: Text,
+  neighbors: List<Text>,
+  houses: List<House>,
+  progress: Progress,
+}
 
 pub data Neighbor {
   key id: Text,
@@ -41,8 +49,14 @@ export query mine(user: User, db: State) -> List<ListedVillage> {
     id,
     name: home.name,
     neighbors: home.neighbors.map(neighbor => account.name_of(db, neighbor)),
+    houses: latest_houses(db, id),
     progress: progress(db, user, id),
   })
+}
+
+fn latest_houses(db: State, id: Str) -> List<House> {
+  season = db.latest_season(id) else return []
+  List.filled_by(season.players.size, seat => season.house(seat))
 }
 
 fn progress(db: State, user: User, id: Str) -> Progress {

@@ -114,8 +114,9 @@ test "the list of villages says whose turn it is" with scenarios, test_tabs {
     game = begun(["Ann", "Bo"])
     tab = game.players[0].open_tab("/")
     expect tab.texts(css(".village")) == ["Reed Bend Ann, Bo Round 1: your turn"]
-    game.take_turns([0; 2])
+    game.take_turns([0, 2])
     expect becomes_true(2s, () => tab.is_visible("Round 2: Bo is building"))
+    expect tab.count(css(".seat-0 .room")) == 1 and tab.count(css(".seat-1 .room")) == 3
     game.take_turns([0; 6])
     expect becomes_true(2s, () => tab.is_visible("Between seasons"))
   })

@@ -1,7 +1,9 @@
 // The first screen lists the villages that someone lives in, and lets them found another.
 import router
 import ../../src/villages { ListedVillage }
+import ./how_to_play { HowToPlay }
 import ./layout { Field, Shell }
+import ./season/scene { Postcard }
 
 view HomeScreen() at "/" in Shell {
   live homes = await Server.villages.mine()
@@ -17,11 +19,13 @@ view HomeScreen() at "/" in Shell {
       for home in @homes { <VillageCard home={home}/> }
       <FoundingForm/>
     </div>
+    <section><h2>"How to play"</h2><HowToPlay/></section>
   </main>
 }
 
 view VillageCard(home: ListedVillage) {
   <a class="card village" href="/villages/{home.id}">
+    <Postcard houses={home.houses}/>
     <h2>{home.name}</h2>
     <p class="muted">{home.neighbors.join(", ")}</p>
     match home.progress {

@@ -2,7 +2,7 @@
 
 /* Two posts, with braces between them. */
 .stilts {
-  --room: min(28px, 22cqw);
+  --room: min(var(--largest-room, 28px), 22cqw);
   --brace: transparent calc(50% - 1.2px), var(--wood) 0 calc(50% + 1.2px), transparent 0;
   position: absolute;
   inset: auto 0 0;

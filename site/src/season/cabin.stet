@@ -1,7 +1,7 @@
 // The drawing of one house.
 
 // `height` is that of its floor, as a percentage of the box that it stands in.
-pub view Cabin(seat: Int, rooms: Int, height: F64, is_flooded: Bool) {
+pub view Cabin(seat: Int, rooms: Int, height: F64, is_flooded: Bool = false) {
   live per_floor = if rooms > 9 { 4 } else if rooms > 4 { 3 } else { 2 }
 
   <div class="house seat-{seat}" class.flooded={is_flooded} style.--across={min(rooms, @per_floor)}>

@@ -6,6 +6,8 @@
   background: linear-gradient(light-dark(#8aa5b3, #141f2b), light-dark(#e4e6d5, #2c4049) 55%);
 }
 
+.postcard { --gauge: 0; --bank-height: 5rem; --largest-room: 16px; padding-top: 0; border-radius: .6rem }
+
 .hills { position: absolute; inset: auto 0 0; width: 100%; height: 76% }
 .hills :nth-child(1) { fill: light-dark(#b4cbc1, #29423f) }
 .hills :nth-child(2) { fill: light-dark(#a0c0a6, #243d35) }

@@ -1,13 +1,13 @@
 // The picture of a season: a cloud over each player's valley, and their houses along the river.
 import ../../../share/game { most_rain, round_count, timber_per_round }
 import ../../../src/board { Plot }
+import ../../../src/game/season { House }
 import ./cabin { Cabin }
 
 // `water` is in feet, and is 0 until the flood. `cloud` draws what's known of one player's
 // rainfall.
 pub view Scene(plots: List<Plot>, water: Int, cloud: view(Plot)) {
-  // The gauge fits both the tallest stilts and the highest flood that there could be.
-  live top = max(round_count * timber_per_round(plots.size), most_rain * plots.size)
+  live top = gauge_height(plots.size)
 
   <div class="scene" style.--plots={plots.size}>
     <Hills/>
@@ -36,9 +36,27 @@ pub view Scene(plots: List<Plot>, water: Int, cloud: view(Plot)) {
   </div>
 }
 
+// A small picture of just the houses.
+pub view Postcard(houses: List<House>) {
+  <div class="scene postcard" style.--plots={max(1, houses.size)} aria-hidden="true">
+    <Hills/>
+    <div class="bank">
+      for seat, house in houses key seat {
+        height = percent_of(house.stilts, gauge_height(houses.size))
+        <Cabin seat={seat} rooms={house.rooms} height={height}/>
+      }
+    </div>
+  </div>
+}
+
 // A house as it begins, for a picture that isn't of a real season.
 pub fn bare_plot(seat: Int) -> Plot {
   Plot { seat, name: "", is_mine: false, is_computer: false, stilts: 0, rooms: 1 }
+}
+
+// The gauge fits both the tallest stilts and the highest flood that there could be.
+fn gauge_height(player_count: Int) -> Int {
+  max(round_count * timber_per_round(player_count), most_rain * player_count)
 }
 
 fn percent_of(feet: Int, top: Int) -> F64 { 100.0 * F64(feet) / F64(top) }
