@@ -6,7 +6,7 @@
 :root {
   --radius: .7rem;
   --font-heading: "Iowan Old Style", "Palatino Linotype", Palatino, Georgia, serif;
-  --background: light-dark(#fcfaf5, #121719);
+  --background: light-dark(#fcfaf5, #13110f);
   --water: light-dark(#3f97b8, #3d8fb3);
   --wood: light-dark(#96683a, #a67c4e);
   --dark-wood: light-dark(#5d3d20, #86603a);
@@ -38,9 +38,16 @@
 /* The picture and the figures under it leave the same room for the gauge, so that they line up. */
 .riverside { --gauge: 1.3rem; overflow: hidden; border: 1px solid var(--border); border-radius: var(--radius); background: var(--card) }
 
+/* On a phone, the tables of scores close up so that every column fits. */
+@media (width < 32rem) {
+  .village-page .card { padding-inline: .8rem }
+  .village-page table :is(th, td) { min-width: 0; padding-inline: .15rem; font-size: .8rem }
+  .village-page table td:first-child { overflow-wrap: anywhere }
+}
+
 h1, h2, p { overflow-wrap: anywhere }
 
-.brand { font-family: var(--font-heading); font-size: 1.1rem }
+.brand { margin-inline: 0 auto; font-family: var(--font-heading); font-size: 1.1rem }
 
 .sign-in { width: 100%; max-width: 24rem; margin-inline: auto }
 .signed-out { visibility: hidden }

@@ -178,3 +178,17 @@ test "a hidden tab's title calls a player to their turn" with scenarios, test_ta
     expect becomes_true(7s, () => tab.title() == "Your turn!")
   })
 }
+
+test "six players' scores fit on a phone, even with a long name" with scenarios, test_tabs {
+  play(() => {
+    game = begun(["Ann", "Bo", "Cy", "Di", "Ed", "Wolfeschlegelsteinhausenbergerdorff"])
+    game.take_turns([4; 24])
+    tab = tab_of(game, 0)
+    tab.resize(360, 800)
+    for screen in ["Play", "Almanac"] {
+      tab.click(screen)
+      expect not tab.overflows_horizontally(css("html"))
+      expect tab.bounding_boxes(css("td")).all(cell => cell.x + cell.width <= 345.0)
+    }
+  })
+}

@@ -19,7 +19,7 @@ view HomeScreen() at "/" in Shell {
       for home in @homes { <VillageCard home={home}/> }
       <FoundingForm/>
     </div>
-    <section><h2>"How to play"</h2><HowToPlay/></section>
+    <HowToPlay class="card"/>
   </main>
 }
 

@@ -2,21 +2,24 @@
 import icons { Icon }
 import ../../share/game { least_rain, most_rain, room_cost, round_count }
 
-pub view HowToPlay() {
-  <ol>
-    <Step icon={icons.cloud_rain} title="Learn one valley's rain">
-      "From {least_rain} to {most_rain} feet falls in each player's valley. You're told only your own."
-    </Step>
-    <Step icon={icons.hammer} title="Build in the open">
-      "Take turns for {round_count} rounds. A foot of stilts costs 1 timber, and a room costs {room_cost}. Timber can't be saved or moved, and if your time runs out it goes into stilts."
-    </Step>
-    <Step icon={icons.eye} title="Read your neighbors">
-      "One who builds high may know something, or may be luring you into wasting wood."
-    </Step>
-    <Step icon={icons.droplets} title="Stay above the flood">
-      "It rises to the total of all the rain. If your stilts are higher, each room scores a point. If they're level with it or lower, you score nothing."
-    </Step>
-  </ol>
+pub view HowToPlay(...div) {
+  <div ...>
+    <h2>"How to play"</h2>
+    <ol>
+      <Step icon={icons.cloud_rain} title="Learn one valley's rain">
+        "From {least_rain} to {most_rain} feet falls in each player's valley. You're told only your own."
+      </Step>
+      <Step icon={icons.hammer} title="Build in the open">
+        "Take turns for {round_count} rounds. A foot of stilts costs 1 timber, and a room costs {room_cost}. Timber can't be saved or moved, and if your time runs out it goes into stilts."
+      </Step>
+      <Step icon={icons.eye} title="Read your neighbors">
+        "One who builds high may know something, or may be luring you into wasting wood."
+      </Step>
+      <Step icon={icons.droplets} title="Stay above the flood">
+        "It rises to the total of all the rain. If your stilts are higher, each room scores a point. If they're level with it or lower, you score nothing."
+      </Step>
+    </ol>
+  </div>
 }
 
 view Step(icon: icons.Drawing, title: Str, children: view()) {

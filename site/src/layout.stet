@@ -67,7 +67,6 @@ view RulesButton() {
   if @is_open {
     <dialog.Dialog aria-label="The rules" on.close={@is_open = false}>
       <div class="stack">
-        <h2>"How to play"</h2>
         <HowToPlay/>
         <button on.click={@is_open = false}>"Got it"</button>
       </div>

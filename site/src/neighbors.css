@@ -9,4 +9,4 @@ h2 small { font: .85rem var(--font-sans); margin-inline-start: .3rem }
 .invitation input { min-width: 0; width: 100%; text-overflow: ellipsis }
 
 .computers { display: flex; flex-wrap: wrap; gap: .5rem }
-.computers p { width: 100%; font-size: .875rem }
+.computers p { width: 100%; margin: 0; font-size: .875rem }

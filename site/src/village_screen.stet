@@ -39,7 +39,7 @@ view VillageScreen(id: Text) at "/villages/{id}" in Shell {
       if @board is not none { <Neighbors village={@village}/> }
     </aside>
     if @board is none {
-      <section class="card stack rules"><h2>"How to play"</h2><HowToPlay/></section>
+      <HowToPlay class="card rules"/>
     }
   </main>
 }

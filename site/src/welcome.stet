@@ -31,7 +31,7 @@ pub view Welcome() {
           <SignInForm/>
         </div>
       </div>
-      <section><h2>"How to play"</h2><HowToPlay/></section>
+      <HowToPlay class="card"/>
     </main>
   </div>
 }

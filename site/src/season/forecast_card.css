@@ -1,5 +1,6 @@
 .forecast { display: grid; gap: .45rem }
 .forecast > * { margin: 0 }
+strong { white-space: nowrap }
 .muted { font-size: .875rem }
 
 .forecast > .odds { display: flex; align-items: end; gap: 2px; height: 2.6rem; margin-bottom: 1.2rem }

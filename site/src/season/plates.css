@@ -18,7 +18,7 @@ strong { display: block; overflow: hidden; color: var(--seat); text-overflow: el
 
 .history { display: inline-grid; grid-template-columns: repeat(4, 1.55rem); gap: 2px; margin: 0; padding: 0; list-style: none; vertical-align: top }
 .history li { height: 1.25rem; margin: 0; border-radius: 4px; background: color-mix(in srgb, var(--seat) 22%, transparent); font-size: .75rem; line-height: 1.25rem }
-.history li:empty { background: none; box-shadow: inset 0 0 0 1px var(--border) }
+.history li:empty { background: none; box-shadow: inset 0 0 0 1px color-mix(in srgb, var(--seat) 25%, transparent) }
 .history .late { background: var(--accent); color: var(--muted-foreground); font-style: italic }
 
 @container (width < 6.6rem) {

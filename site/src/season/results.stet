@@ -45,7 +45,7 @@ pub view Results(plots: List<Plot>, aftermath: Aftermath, on.replay) {
         match field {
           "rainfall" => "{score.rainfall} ft"
           "stilts" => "{score.stilts} ft"
-          "points" if score.points == 0 => <span class="badge danger">"Flooded"</span>
+          "points" if score.points == 0 => <span class="danger">"Flooded"</span>
           "points" => <strong>"{score.points}"</strong>
           else => "{@table.cell_text(score, field)}"
         }

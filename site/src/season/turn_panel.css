@@ -4,7 +4,8 @@
 
 header, footer { display: flex; flex-wrap: nowrap; align-items: center; justify-content: space-between; gap: 1rem }
 header > div { display: flex; flex-wrap: wrap; align-items: baseline; gap: 0 .75rem }
-header p, footer p { font-size: .875rem }
+header h2 { margin: 0 }
+header p, footer p { margin: 0; font-size: .875rem }
 footer button { flex: none; padding-inline: 1.5rem }
 
 .choices { display: grid; grid-template-columns: repeat(auto-fit, minmax(8.5rem, 1fr)); gap: .5rem }
