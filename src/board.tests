@@ -4,7 +4,7 @@ import server/scenarios { becomes_true, move_clock, wait }
 import ./account { joined }
 import ./main { play }
 import ./seasons { Game, begun }
-import ./villages { settled }
+import ./villages { invitation_to, settled }
 
 pub fn tab_of(game: Game, seat: Int) -> BrowserTab {
   game.players[seat].open_tab("/villages/{game.id}")
@@ -107,6 +107,7 @@ test "the forecast follows a player's rainfall and hunches, which last a season"
     tab.type("Your hunch for Cy's valley", "2 ft?")
     tab.reload()
     expect tab.is_visible("If your hunches are right, the flood will be {own + 7} ft.")
+    expect tab.has_text(css(".turn"), "The chances trust your hunches.")
     tab.type("Your hunch for Cy's valley", "?")
     expect tab.is_visible(
       "If your hunches are right, the flood will be {own + 6} to {own + 11} ft."
@@ -137,6 +138,14 @@ test "each choice shows how high the house can get, and its chance of staying dr
     expect tab.texts(css(".outlook")) == [10, 8, 6].map(feet => {
       "Ends at {feet} ft {percents[(feet - own - 1).clamp(0, 6)]}% to stay dry"
     })
+
+    // With this hunch, the flood is 7 ft.
+    tab.type("Your hunch for Bo's valley", "{7 - own} ft?")
+    expect tab.texts(css(".outlook")) == [
+      "Ends at 10 ft 100% to stay dry",
+      "Ends at 8 ft 100% to stay dry",
+      "Ends at 6 ft 0% to stay dry",
+    ]
   })
 }
 
@@ -190,5 +199,43 @@ test "six players' scores fit on a phone, even with a long name" with scenarios,
       expect not tab.overflows_horizontally(css("html"))
       expect tab.bounding_boxes(css("td")).all(cell => cell.x + cell.width <= 345.0)
     }
+  })
+}
+
+test "a house that's exactly level with the flood is drawn and scored as flooded"
+    with scenarios, test_tabs {
+  play(() => {
+    // Finished stilts are always an even height, so this waits for an even flood.
+    game = begun(["Ann", "Bo"])
+    while coming_flood(game) % 2 == 1 {
+      game.take_turns([0; 8])
+      game.players[0].send(Server.seasons.start(game.id, :easy))
+    }
+
+    // Bo builds only stilts, and Ann as many rooms as leave her level with the water.
+    var rooms_left = (16 - coming_flood(game)) / 2
+    for _ in 0..8 {
+      rooms = if game.board().turn?.seat == 0 { min(rooms_left, 2) } else { 0 }
+      game.take_turns([rooms])
+      rooms_left -= rooms
+    }
+
+    tab = tab_of(game, 0)
+    expect game.board().plots[0].stilts == game.board().aftermath?.height
+    expect tab.is_visible("Bo wins") and tab.count(css(".flooded.seat-0")) == 1
+  })
+}
+
+fn coming_flood(game: Game) -> Int {
+  [0, 1].sum(seat => game.board(seat: seat).my_rainfall else panic("both are playing"))
+}
+
+test "a latecomer watches, with no rainfall and nothing to build" with scenarios, test_tabs {
+  play(() => {
+    game = begun(["Ann", "Bo"])
+    tab = joined("Cy").open_tab("/join/{invitation_to(game.id, game.players[0])}")
+    tab.click("Move in")
+    expect tab.is_visible("This season began before you came. You'll build in the next one.")
+    expect tab.is_visible("The flood will be 2 to 12 ft.") and tab.count(css(".choice")) == 0
   })
 }

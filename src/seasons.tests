@@ -75,6 +75,7 @@ test "players stay until the flood, but a latecomer only watches, and may go" wi
     expect cy.send(Server.seasons.latest(id)) is some(seen)
       and seen.plots.size == 2
       and seen.my_rainfall is none
+    expect cy.send(Server.seasons.build(id, 1, 0, 0)) fails e and e.kind is :forbidden
     cy.send(Server.villages.leave(id))
   })
 }

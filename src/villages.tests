@@ -1,6 +1,8 @@
 import test_tabs { css, open_tab }
+import server/private_rows { Private }
 import server/scenarios { TestClient, becomes_true }
 import ./account { join_by_form, joined }
+import ./game/season { season_of }
 import ./main { play }
 import ./seasons { begun }
 import ./invitations
@@ -63,6 +65,8 @@ test "only the host removes a neighbor, who can't come back by the old link"
     tab.click("Remove")
     expect tab.texts(css(".neighbors .name")) == ["Ann", "Bo"]
     expect cy.send(Server.villages.show(id)) fails e and e.kind is :not_found
+    expect cy.send(Server.villages.remove_neighbor(id, seen.neighbors[1].id)) fails e
+      and e.kind is :not_found
     expect cy.send(Server.invitations.accept(seen.invitation)) fails e and e.kind is :not_found
   })
 }
@@ -143,4 +147,18 @@ test "removing a computer to make room leaves the link that was sent working"
     _ = joined("Bo").send(Server.invitations.accept(code))
     expect ann.send(Server.villages.mine())[0].neighbors == ["Ann", "Bo"]
   })
+}
+
+test "closing a village removes its seasons, rainfall and talk, and no other's" {
+  var db = State {}
+  for id in ["ford", "ford2"] {
+    db.seasons.put((id, 1), season_of(["ann", "bo"]))
+    db.rainfall.put((id, 1, "ann"), Private("ann", 3))
+    db.remarks.put((id, "1"), state.Remark { author_id: "ann", text: "Hello" })
+  }
+
+  close(edit db, "ford")
+  expect db.seasons.all().keys().map(key => key.0) == ["ford2"]
+  expect db.rainfall.all().keys().map(key => key.0) == ["ford2"]
+  expect db.remarks.all().keys().map(key => key.0) == ["ford2"]
 }

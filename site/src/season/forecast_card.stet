@@ -5,8 +5,7 @@ import ./hunches
 
 pub view ForecastCard(village_id: Text, board: Board) {
   live forecast = hunches.forecast_for(village_id, board)
-  live has_hunches =
-    board.plots.any(plot => hunches.hunch(village_id, board.number, plot.seat) is not none)
+  live has_hunches = hunches.has_any(village_id, board)
 
   <section class="card forecast">
     if board.my_rainfall is some(feet) {

@@ -10,7 +10,7 @@ Hunch is Json
 
 live hunches = storage.slot("hunches", List<Hunch>())
 
-pub fn hunch(village_id: Str, season: Int, seat: Int) -> Rainfall? {
+fn hunch(village_id: Str, season: Int, seat: Int) -> Rainfall? {
   @hunches.value.first_where(
     it => it.village_id == village_id and it.season == season and it.seat == seat
   )?.feet
@@ -22,6 +22,10 @@ fn set_hunch(village_id: Text, season: Int, seat: Int, guess: Rainfall?) {
     all.retain(it => it.village_id != village_id or it.seat != seat)
     if guess is some(feet) { all.push(Hunch { village_id, season, seat, feet }) }
   })
+}
+
+pub fn has_any(village_id: Str, board: Board) -> Bool {
+  board.plots.any(plot => hunch(village_id, board.number, plot.seat) is not none)
 }
 
 pub fn forecast_for(village_id: Str, board: Board) -> Forecast {

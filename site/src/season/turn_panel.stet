@@ -94,6 +94,7 @@ view BuildForm(village_id: Text, board: Board, turn: Turn, mine: Plot, later_rou
   <footer>
     <p class="muted">
       "Spend {@timber} timber. A foot of stilts costs 1, and a room costs {room_cost}."
+      if hunches.has_any(village_id, board) { " The chances trust your hunches." }
     </p>
     <button
       class="primary"
