@@ -85,8 +85,15 @@ pub fn own_rainfall(db: State, user: User, key: SeasonKey) -> Rainfall? {
 
 // This opens every valley's rainfall, so it returns none until the last build.
 pub fn flood(db: State, key: SeasonKey) -> Flood? {
-  claim if result is not none {
-    db.seasons.row(key) is some(saved) and saved.builds.size == 4 * saved.players.size
+  claim (result is not none)
+    == (db.seasons.row(key) is some(saved) and saved.builds.size == 4 * saved.players.size)
+
+  // Each valley brings the rain that was dealt to its player.
+  claim if result is some(risen) and db.seasons.row(key) is some(saved) {
+    risen.rainfall.size == saved.players.size and every seat, id in saved.players {
+      db.rainfall.row((key.0, key.1, id)) is some(dealt)
+        and dealt.read(private_rows.read_as(id)) == risen.rainfall[seat]
+    }
   }
 
   played = try db.seasons.get(key)

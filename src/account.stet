@@ -1,6 +1,7 @@
 // Joining, signing in, and a user's own account.
 import calls
 import server/backend { Password, Session, User }
+import server/store
 import ../share/computers
 import ../share/joining { anyone_may_join }
 import ./account_mail
@@ -9,9 +10,16 @@ import ./state { database, State }
 
 pub type UserName = state.UserName
 
-pub fn name_of(db: State, user_id: Str) -> Text {
+pub fn name_of(db: State, user_id: Str) -> Text { look_up(db.names, user_id) }
+
+// This takes just the one table, so the proofs in secrecy.stet needn't look inside it.
+pub fn names_of(names: store.Table<Text, UserName>, user_ids: [Text]) -> List<Text> {
+  user_ids.map(id => look_up(names, id))
+}
+
+fn look_up(names: store.Table<Text, UserName>, user_id: Str) -> Text {
   if computers.with_id(user_id) is some(computer) { return computer.title }
-  db.names.get(user_id) else ""
+  names.get(user_id) else ""
 }
 
 export query my_name(user: User, db: State) -> Text { name_of(db, user.id) }

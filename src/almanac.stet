@@ -29,7 +29,7 @@ export query show(user: User, db: State, id: Text) -> Almanac {
   add_up(access.seasons(db, user, id).map(((key, season)) => Entry {
     number: key.1,
     ids: season.players,
-    names: season.players.map(player_id => account.name_of(db, player_id)),
+    names: account.names_of(db.names, season.players),
     flood: access.flood(db, key),
   }))
 }

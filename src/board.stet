@@ -42,7 +42,7 @@ pub fn seen_by(user: User, db: State, key: SeasonKey) -> Board {
   season = access.season(db, user, key)
   Board {
     number: key.1,
-    plots: plots(season, season.players.map(id => account.name_of(db, id)), user.id),
+    plots: plots(season, account.names_of(db.names, season.players), user.id),
     moves: moves(season),
     my_rainfall: access.own_rainfall(db, user, key),
     turn: turn(season),
@@ -83,6 +83,8 @@ fn turn(season: Season) -> Turn? {
 }
 
 fn aftermath(flood: Flood) -> Aftermath {
+  claim result.height == flood.height and result.fates.map(fate => fate.points) == flood.points
+
   fates = List.filled_by(flood.points.size, seat => Fate {
     rainfall: flood.rainfall[seat],
     points: flood.points[seat],

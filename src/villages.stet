@@ -48,7 +48,7 @@ export query mine(user: User, db: State) -> List<ListedVillage> {
   access.villages(db, user).reversed().map(((id, home)) => ListedVillage {
     id,
     name: home.name,
-    neighbors: home.neighbors.map(neighbor => account.name_of(db, neighbor)),
+    neighbors: account.names_of(db.names, home.neighbors),
     houses: latest_houses(db, id),
     progress: progress(db, user, id),
   })

@@ -57,6 +57,12 @@ pub fn Season.can_afford(self, rooms: Int) -> Bool { 0 <= rooms <= @timber() / r
 pub fn Season.build(edit self, rooms: Int, now: Moment, is_late: Bool = false) {
   require not @is_over() and @can_afford(rooms)
 
+  // The builder gets the rooms that they asked for, and no other house changes.
+  spec seat = (old self).next_seat()
+  claim @house(seat).rooms == (old self).house(seat).rooms + rooms
+  claim @house(seat).stilts == (old self).house(seat).stilts + @timber() - rooms * room_cost
+  claim every other in 0..max_players { other == seat or @house(other) == (old self).house(other) }
+
   stilts = @timber() - rooms * room_cost
   @builds.push(Build { seat: @next_seat(), rooms: u8(rooms), stilts: u8(stilts), is_late })
   @start_clock(now)
