@@ -43,6 +43,11 @@ test "the figures and the drawing show what each player has built" with scenario
       expect tab.attribute(css(".seat-{seat} .stilts"), "style") is some(style)
         and style.contains("height: {height}")
     }
+
+    // Ann's floor is level with the gauge's line for 5 feet.
+    line = tab.bounding_boxes(css(".tick"))[1]
+    expect tab.texts(css(".tick")) == ["0", "5", "10", "15", "20"]
+    expect (line.y + line.height - tab.bounding_box(css(".seat-0 .stilts")).y).abs() < 1.0
   })
 }
 
@@ -100,7 +105,9 @@ test "the forecast follows a player's rainfall and hunches, which last a season"
     (tab, own) = (tab_of(game, 0), game.board().my_rainfall else never)
     unguessed = "The flood will be {own + 2} to {own + 12} ft."
     expect tab.is_visible("{own} ft fell in your valley") and tab.is_visible(unguessed)
-    expect tab.count(css(".odds div")) == 11
+    bars = tab.bounding_boxes(css(".odds div"))
+    sixths = bars.map(bar => (6.0 * bar.height / bars[5].height).round().to_int_clamped(0, 99))
+    expect sixths == [1, 2, 3, 4, 5, 6, 5, 4, 3, 2, 1]
     expect tab.texts(css(".odds span")) == [2, 4, 6, 8, 10, 12].map(feet => "{own + feet}")
 
     tab.type("Your hunch for Bo's valley", "5 ft?")
@@ -223,6 +230,7 @@ test "a house that's exactly level with the flood is drawn and scored as flooded
     tab = tab_of(game, 0)
     expect game.board().plots[0].stilts == game.board().aftermath?.height
     expect tab.is_visible("Bo wins") and tab.count(css(".flooded.seat-0")) == 1
+    expect tab.texts(css(".results td:first-child")) == ["Bo", "You"]
   })
 }
 
@@ -237,5 +245,17 @@ test "a latecomer watches, with no rainfall and nothing to build" with scenarios
     tab.click("Move in")
     expect tab.is_visible("This season began before you came. You'll build in the next one.")
     expect tab.is_visible("The flood will be 2 to 12 ft.") and tab.count(css(".choice")) == 0
+  })
+}
+
+test "a finished house gets no more choices" with scenarios, test_tabs {
+  play(() => {
+    game = begun(["Ann", "Bo"])
+    game.take_turns([0; 7])
+    tab = tab_of(game, 1)
+    expect tab.is_visible("Your house is finished. Now wait for the water.")
+    expect tab.count(css(".choice")) == 0
+    expect game.players[1].send(Server.seasons.build(game.id, 1, 7, 0)) fails e
+      and e.kind is :forbidden
   })
 }

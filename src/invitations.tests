@@ -50,3 +50,12 @@ test "when three people race for the last plot, one gets it" with scenarios {
     expect ann.send(Server.villages.show(id)).neighbors.size == 6
   })
 }
+
+test "an invitation to a full village says so" with scenarios, test_tabs {
+  play(() => {
+    ann = joined("Ann")
+    id = settled(ann, ["Bo", "Cy", "Di", "Ed", "Flo"].map(name => joined(name)))
+    tab = joined("Gus").open_tab("/join/{invitation_to(id, ann)}")
+    expect tab.is_visible("This village is full.") and not tab.is_visible("Move in")
+  })
+}
