@@ -20,9 +20,9 @@ test "the almanac adds up the finished seasons, and opens each one" with scenari
     tab.click("Almanac")
     expect tab.texts(css(".standings tbody tr")) == ["Ann 3 0 2 4", "Bo 3 1 2 3"]
     expect tab.texts(css(".floods tbody tr")) == [
-      "Season 3 {heights[2]} ft Bo",
-      "Season 2 {heights[1]} ft Ann, Bo",
-      "Season 1 {heights[0]} ft Ann",
+      "Season 3 Bo {heights[2]} ft",
+      "Season 2 Ann, Bo {heights[1]} ft",
+      "Season 1 Ann {heights[0]} ft",
     ]
     tab.click("Season 1")
     expect tab.is_visible("Ann wins")

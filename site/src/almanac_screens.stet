@@ -55,8 +55,8 @@ view Floods(village_id: Text, past: List<PastSeason>) {
 
   live columns = [
     data_table.column("number", "Season"),
-    data_table.column("flood", "Flood"),
     data_table.column("winners", "Won by", cell_class: "wrap"),
+    data_table.column("flood", "Flood"),
   ]
   live table = data_table.table(@rows, it => "{it.number}", @columns, default_sort: "-number")
 

@@ -1,8 +1,15 @@
 // Where an invitation's link leads.
 import router
 import ../../share/game { max_players }
+import ../../src/game/season { House }
 import ../../src/invitations
+import ./how_to_play { HowToPlay }
 import ./layout { Narrow }
+import ./season/scene { Postcard }
+
+// These are made up, since only neighbors may see the real ones.
+const pictured_houses: List<House> =
+  [3, 5, 2, 6, 4, 3].map(rooms => House { stilts: 15 - 2 * rooms, rooms })
 
 view InvitationScreen(code: Text) at "/join/{code}" in Narrow {
   live welcome = await Server.invitations.show(code)
@@ -10,6 +17,7 @@ view InvitationScreen(code: Text) at "/join/{code}" in Narrow {
 
   <title>"Join {@welcome.village_name}"</title>
   <div class="card stack">
+    <Postcard houses={pictured_houses[..@welcome.neighbor_count]}/>
     <h1>"Come and build in {@welcome.village_name}"</h1>
     <p>
       "{@welcome.host_name} is the host, and {@welcome.neighbor_count} of its {max_players} plots {@verb} taken."
@@ -31,4 +39,5 @@ view InvitationScreen(code: Text) at "/join/{code}" in Narrow {
       </button>
     }
   </div>
+  <HowToPlay class="card"/>
 }
