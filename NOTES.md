@@ -30,3 +30,13 @@ The brief leaves these open. Each says what the game does today.
 - A village plays one season at a time, has at most six neighbors, and has nobody in it twice.
 
 ## Other rules
+- The host picks the time for each turn as a season starts: 30 seconds, 2 minutes or a day. A computer takes 2 seconds. If the server is down, only the turn that was running is lost.
+- Each round starts one seat further along than the last, and so does each season.
+- The most points win a season, and a tie is shared. Nobody wins if every house floods.
+- Someone who joins during a season watches it, and plays from the next. Its players can't leave or be removed until the flood.
+- If the host leaves, the person who has lived there longest takes over. When the last person leaves, the village and all its records are deleted.
+- Removing a person replaces the village's invitation link. Leaving, or removing a computer, doesn't.
+- The almanac counts every finished season, and keeps the points of those who have left.
+- A village keeps its last 100 remarks, of up to 200 characters each. Newcomers can read them.
+- Hunches stay in the player's browser, and last for one season. The chances that the page shows take them as true, and treat every other unknown valley as a fair die.
+- Nobody lives in more than 50 villages.
