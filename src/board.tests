@@ -184,11 +184,15 @@ test "the flood rises a valley at a time, and then the dry rooms score" with sce
   })
 }
 
-test "a hidden tab's title calls a player to their turn" with scenarios, test_tabs {
+test "a hidden tab's title calls a player to their turn, even from the lobby"
+    with scenarios, test_tabs {
   play(() => {
-    game = begun(["Ann", "Bo"])
+    (ann, bo) = (joined("Ann"), joined("Bo"))
+    game = Game { id: settled(ann, [copy bo]), players: [copy ann, bo] }
     tab = tab_of(game, 1)
     tab.hide()
+    ann.send(Server.seasons.start(game.id, :easy))
+    wait(7s)
     expect tab.title() == "Reed Bend"
     game.take_turns([0])
     expect becomes_true(7s, () => tab.title() == "Your turn!")

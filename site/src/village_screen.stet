@@ -1,5 +1,6 @@
 // A village's own screen, where the game is played.
 import icons { Icon }
+import tab
 import ../../share/game { Pace, min_players, round_count }
 import ../../src/board { Board }
 import ../../src/seasons
@@ -18,6 +19,16 @@ view VillageScreen(id: Text) at "/villages/{id}" in Shell {
   live village = await Server.villages.show(id)
   live board = await Server.seasons.latest(id)
   live remarks = await Server.talk.recent(id)
+
+  // A hidden tab doesn't follow changes, but its title should still call a player to their turn.
+  task keep_watch {
+    run while not tab.visible
+
+    loop {
+      await sleep(5s)
+      Server.refresh()
+    }
+  }
 
   <title>{@village.name}</title>
   <main class="village-page">
@@ -61,7 +72,7 @@ view FirstRains(village: ShownVillage) {
 }
 
 view NextSeason(village: ShownVillage) {
-  <section class="card stack next-season">
+  <section class="card stack">
     <h2>"The next monsoon"</h2>
     if not village.is_hosted_by_me {
       <p>"Waiting for {village.host_name} to start a season."</p>

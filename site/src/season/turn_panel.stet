@@ -1,6 +1,5 @@
 // Whose turn it is, and the ways to spend a round's timber.
 import icons { Icon }
-import tab
 import ../../../share/game { room_cost, round_count, timber_per_round }
 import ../../../src/board { Board, Plot, Turn }
 import ../../../src/seasons
@@ -10,16 +9,6 @@ import ./words
 
 pub view TurnPanel(village_id: Text, board: Board, turn: Turn) {
   live builder = board.plots[turn.seat]
-
-  // A hidden tab doesn't follow changes, but its title should still call a player to their turn.
-  task keep_watch {
-    run while not tab.visible
-
-    loop {
-      await sleep(5s)
-      Server.refresh()
-    }
-  }
 
   if @builder.is_mine { <title>"Your turn!"</title> }
   <section class="card turn" class.mine={@builder.is_mine}>
