@@ -82,11 +82,11 @@
 .water::before {
   content: "";
   position: absolute;
-  inset: 0;
+  inset: 0 0 0 -30px;
   background: radial-gradient(16px 6px at 50% 0, #e3f6ffb0 92%, transparent) 0 0 / 30px 8px repeat-x;
   animation: drift 2s linear infinite;
 }
-@keyframes drift { to { background-position-x: 30px } }
+@keyframes drift { to { transform: translateX(30px) } }
 
 .water span { position: absolute; bottom: calc(100% - .7rem); left: .2rem; padding: 0 .45rem; border-radius: 1rem; background: #124e61; color: #fff; font-size: .8rem; font-weight: 700; line-height: 1.4rem }
 
