@@ -4,8 +4,10 @@ import server/two_worlds
 import ./account { joined, signed_in }
 import ./main { play }
 import ./people { id_of, invited }
-import ./seasons { Game }
+import ./seasons { Game, begun }
 import ./villages { settled }
+import ./almanac
+import ./talk
 
 // This fails if a user can see or change what's another's, or use what's only for staff. It finds
 // each export by itself, so keep it when you replace the example. If the app is meant to share
@@ -33,6 +35,19 @@ test "only staff can tell what a member's email address is" with scenarios {
       () => admin.post_call(Server.people.invite("Ann", "ann@example.com", :member)),
       () => admin.post_call(Server.people.invite("Ann", "amy@example.com", :member)),
     )
+  })
+}
+
+// The first test lets staff see everything, so this one checks that they can't.
+test "an admin can't look into a village that they don't live in" with scenarios {
+  play(() => {
+    (id, admin) = (begun(["Ann", "Bo"]).id, signed_in("admin"))
+    expect admin.send(Server.villages.mine()).is_empty()
+    expect admin.send(Server.villages.show(id)) fails e and e.kind is :not_found
+    expect admin.send(Server.seasons.latest(id)) fails e and e.kind is :not_found
+    expect admin.send(Server.seasons.show(id, 1)) fails e and e.kind is :not_found
+    expect admin.send(Server.almanac.show(id)) fails e and e.kind is :not_found
+    expect admin.send(Server.talk.recent(id)) fails e and e.kind is :not_found
   })
 }
 
