@@ -24,6 +24,7 @@ The brief leaves these open. Each says what the game does today.
 - Timber already used can't be moved.
 - Everyone builds once in each of four rounds, and spends exactly that round's timber.
 - Nobody builds out of turn, or on someone else's house. If a person's time runs out, their timber goes into stilts.
+- Each turn gets exactly its time, counted from the start or the build before it. A build is marked late just when a person's time ran out.
 - The flood is the sum of every player's rainfall, and comes only after the last build.
 - A house stays dry only when its stilts are strictly higher than the flood.
 - Every room of a dry house scores a point, and a flooded house scores nothing.

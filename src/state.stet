@@ -152,6 +152,14 @@ pub State is saved_state.Stored {
       tx.keeps_rule("each turn is its player's, and spends exactly the round's timber", turns)
     proved require kept_turns
 
+    clock = season_rules.keeps_clock(before, after, tx.now)
+    kept_clock = tx.keeps_rule("each turn gets exactly its time", clock)
+    proved require kept_clock
+
+    lateness = season_rules.marks_late_builds(before, after, tx.now)
+    kept_lateness = tx.keeps_rule("a build is late just when a person's time ran out", lateness)
+    proved require kept_lateness
+
     talking = remarks.all_changes(before.remarks, (key, _, now) => {
       remark = now else return true
       remark.author_id == tx.user_id and village_rules.lives_in(villages.get(key.0), tx.user_id)

@@ -1,6 +1,6 @@
 // How a season and its rainfall may change. `State.rules` names each of these.
 import ../../share/computers { is_computer }
-import ../../share/game { room_cost }
+import ../../share/game { Pace, room_cost }
 import ../game/season { Build, Season }
 import ../state { SeasonKey, State }
 
@@ -53,4 +53,29 @@ fn is_fair_turn(season: Season, build: Build, user_id: Str, time: Moment) -> Boo
   if build.seat != season.next_seat() or cost != season.timber() { return false }
   if time < season.deadline { return user_id == season.next_player() }
   build.rooms == 0 or is_computer(season.next_player())
+}
+
+// `is_fair_turn` goes by the deadline, so this says what a start or a build has to set that to.
+pub fn keeps_clock(before: State, after: State, time: Moment) -> Bool {
+  after.seasons.all_changes(before.seasons, (_, _, now) => {
+    season = now else return true
+    season.is_over()
+      or season.deadline == time + time_for_turn(season.pace, is_computer(season.next_player()))
+  })
+}
+
+// This doesn't use `Pace.turn`, or a mistake there would change the rule along with the code.
+table time_for_turn(pace: Pace, is_for_computer: Bool) -> Duration {
+  _      | true  => 2s
+  :brisk | false => 30s
+  :easy  | false => 2m
+  :slow  | false => 24h
+}
+
+pub fn marks_late_builds(before: State, after: State, time: Moment) -> Bool {
+  after.seasons.all_changes(before.seasons, (_, was, now) => {
+    (some(earlier), some(later)) = (was, now) else return true
+    build = later.builds.get(earlier.builds.size) else return true
+    build.is_late == (time >= earlier.deadline and not is_computer(earlier.next_player()))
+  })
 }

@@ -40,7 +40,7 @@ test "rainfall never changes once a season has begun" {
 }
 
 // Ann has taken the first turn, so it's Bo's, and he has this long left.
-fn rule_against_editing(user_id: Str, time_left: Duration = 1m, change: fn(edit Season)) -> Text? {
+fn rule_against_editing(user_id: Str, time_left: Duration = 2m, change: fn(edit Season)) -> Text? {
   var before = after_turns(1)
   _ = before.seasons.update(("ford", 1), season => { season.deadline = Moment.epoch() + time_left })
   broken_rule(before, user_id, db => { _ = db.seasons.update(("ford", 1), change) })
@@ -74,10 +74,54 @@ test "a turn is its player's, on their own house, with exactly the round's timbe
 }
 
 test "once time is up, a turn can only go into stilts" {
-  expect rule_against_editing("", time_left: 0s, season => season.build(0, Moment.epoch())) is none
+  expect rule_against_editing(
+    "",
+    time_left: 0s,
+    season => season.build(0, Moment.epoch(), is_late: true),
+  ) is none
   expect rule_against_editing(
     each("", "bo"),
     time_left: 0s,
     season => season.build(1, Moment.epoch()),
   ) == turn_rule
+}
+
+const clock_rule = "each turn gets exactly its time"
+
+test "a start or a build gives the next turn exactly its time" {
+  deadline = Moment.epoch() + each(-1s, 0s, 2s, 30s, 2m - 1ms, 2m + 1ms, 24h)
+  fresh = Season { ..season_of(["ann", "bo"]), deadline }
+  expect rule_against_starting(after_turns(8), "ann", 2, fresh) == clock_rule
+  expect rule_against_editing("bo", season => {
+    season.build(1, Moment.epoch())
+    season.deadline = deadline
+  }) == clock_rule
+}
+
+test "a build can't leave the next player just what remains of its own time" {
+  fair = Build { seat: 1, rooms: 1, stilts: 2 }
+  expect rule_against_editing("bo", time_left: 1m, season => season.builds.push(fair)) == clock_rule
+  expect rule_against_editing("bo", time_left: 1m, season => season.build(1, Moment.epoch()))
+    is none
+}
+
+const late_rule = "a build is late just when a person's time ran out"
+
+test "a person's build is late just when their time ran out" {
+  (time_left, is_late) = each((1ms, true), (0s, false))
+  expect rule_against_editing("bo", time_left: time_left, season => {
+    season.build(0, Moment.epoch(), is_late: is_late)
+  }) == late_rule
+}
+
+test "a computer's build is never late" {
+  var before = State {}, season = season_of(["ann", "computer:otter"], [1])
+  season.deadline = Moment.epoch()
+  before.villages.put("ford", village_of(season.players))
+  before.seasons.put(("ford", 1), season)
+
+  is_late = each(false, true)
+  season.build(1, Moment.epoch(), is_late: is_late)
+  rule = broken_rule(before, "", db => db.seasons.put(("ford", 1), season))
+  expect if is_late { rule == late_rule } else { rule is none }
 }
