@@ -20,6 +20,7 @@ The brief leaves these open. Each says what the game does today.
 
 ### The game
 - Nobody sees another valley's rainfall before the flood. Nor does a computer neighbor.
+- A season has exactly one rainfall for each of its players, who owns it.
 - Rainfall never changes once a season has begun.
 - Timber already used can't be moved.
 - Everyone builds once in each of four rounds, and spends exactly that round's timber.

@@ -8,6 +8,7 @@ import ../share/game { Rainfall }
 import ./game/season { Season }
 import ./game/village { Village }
 import ./roles { Role }
+import ./rules/invariants
 import ./rules/season_rules
 import ./rules/village_rules
 
@@ -167,5 +168,20 @@ pub State is saved_state.Stored {
 
     kept_talking = tx.keeps_rule("only a neighbor talks, and in their own name", talking)
     proved require kept_talking
+  }
+
+  // This runs after every change too, and on all the rows when a new release starts.
+  fn invariants(before: State, after: State, edit checks: saved_state.Checks) {
+    dealing = invariants.seasons_are_dealt(before, after)
+    kept_dealing = checks.keeps_rule("each player of a season has a rainfall", dealing)
+    proved require kept_dealing
+
+    owning = invariants.rainfall_is_owned(before, after)
+    kept_owning = checks.keeps_rule("each rainfall is owned by a player of its season", owning)
+    proved require kept_owning
+
+    proved require if invariants.is_valid(before) and checks.have_passed() {
+      invariants.is_valid(after)
+    }
   }
 }

@@ -4,16 +4,20 @@ import ../state { broken_rule }
 import ./village_rules { village_of }
 
 // Ann hosts Bo, and this many of their first season's eight turns have been taken.
-fn after_turns(count: Int) -> State {
+pub fn after_turns(count: Int) -> State {
   var db = State {}
   db.villages.put("ford", village_of(["ann", "bo"]))
-  db.seasons.put(("ford", 1), season_of(["ann", "bo"], List.filled(count, 1)))
-  db.rainfall.put(("ford", 1, "ann"), Private("ann", 3))
+  deal(edit db, 1, season_of(["ann", "bo"], List.filled(count, 1)))
   db
 }
 
+pub fn deal(edit db: State, number: Int, season: Season) {
+  db.seasons.put(("ford", number), season)
+  for id in season.players { db.rainfall.put(("ford", number, id), Private(id, 3)) }
+}
+
 fn rule_against_starting(before: State, user_id: Str, number: Int, season: Season) -> Text? {
-  broken_rule(before, user_id, db => db.seasons.put(("ford", number), season))
+  broken_rule(before, user_id, db => deal(edit db, number, season))
 }
 
 test "only the host starts a season, with every neighbor and nothing built" {
