@@ -17,6 +17,8 @@ The brief leaves these open. Each says what the game does today.
 - Only the **host** may start a season, add a computer neighbor, or remove someone else. The host sees no more than any other neighbor.
 - **Staff and admins** look after accounts. That gives them no way into a village.
 - Nobody is put in a village by someone else.
+- A season's players can't leave or be removed until the flood.
+- A village is deleted when its last person leaves, and only then. All its records go with it.
 
 ### The game
 - Nobody sees another valley's rainfall before the flood. Nor does a computer neighbor.
@@ -35,8 +37,8 @@ The brief leaves these open. Each says what the game does today.
 - The host picks the time for each turn as a season starts: 30 seconds, 2 minutes or a day. A computer takes 2 seconds. If the server is down, only the turn that was running is lost.
 - Each round starts one seat further along than the last, and so does each season.
 - The most points win a season, and a tie is shared. Nobody wins if every house floods.
-- Someone who joins during a season watches it, and plays from the next. Its players can't leave or be removed until the flood.
-- If the host leaves, the person who has lived there longest takes over. When the last person leaves, the village and all its records are deleted.
+- Someone who joins during a season watches it, and plays from the next.
+- If the host leaves, the person who has lived there longest takes over.
 - Removing a person replaces the village's invitation link. Leaving, or removing a computer, doesn't.
 - The almanac counts every finished season, and keeps the points of those who have left.
 - A village keeps its last 100 remarks, of up to 200 characters each. Newcomers can read them.

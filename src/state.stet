@@ -121,6 +121,19 @@ pub State is saved_state.Stored {
     kept_hosting = tx.keeps_rule("only the host hands the village over", hosting)
     proved require kept_hosting
 
+    closing = villages.all_changes(before.villages, (_, was, now) => {
+      village_rules.closes_with_last_person(was, now, tx.user_id)
+    })
+
+    kept_closing = tx.keeps_rule("a village closes only when its last person leaves", closing)
+    proved require kept_closing
+
+    staying = season_rules.keeps_players(before, after)
+    tx.guard_rule("a season's players stay until the flood", staying)
+    if not tx.skips_proof {
+      proved require if invariants.is_valid(before) { staying }
+    }
+
     starting = seasons.all_changes(before.seasons, (key, was, now) => {
       (none, some(season)) = (was, now) else return true
       season_rules.is_started_by_host(before, key, season, tx.user_id)
@@ -180,7 +193,10 @@ pub State is saved_state.Stored {
     kept_owning = checks.keeps_rule("each rainfall is owned by a player of its season", owning)
     proved require kept_owning
 
-    proved require if invariants.is_valid(before) and checks.have_passed() {
+    // `before` is empty when a release starts. Later changes don't pay for this, since it's proved.
+    agreeing = before.villages.size() > 0 or invariants.all_rows_agree(after)
+    checks.guard_rule("seasons, rainfall and talk agree with their villages", agreeing)
+    proved require if agreeing and checks.have_passed() and invariants.is_valid(before) {
       invariants.is_valid(after)
     }
   }

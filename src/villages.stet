@@ -7,6 +7,7 @@ import ./access
 import ./account
 import ./game/season { House }
 import ./game/village { Village }
+import ./rules/invariants
 import ./state { State }
 
 pub type VillageName = village.VillageName
@@ -135,6 +136,8 @@ fn is_building(db: State, id: Str, neighbor_id: Str) -> Bool {
 }
 
 fn close(edit db: State, id: Str) {
+  claim if invariants.is_valid(old db) { invariants.is_valid(db) }
+
   db.villages.remove(id)
   _ = db.seasons.remove_range(:under(id))
   _ = db.rainfall.remove_range(:under(id))

@@ -26,6 +26,19 @@ pub fn Village.with_neighbor(self, newcomer_id: Text) -> Village {
 // If the host goes, the person who has been here longest takes over. Returns none if there isn't
 // one.
 pub fn Village.without(self, leaver_id: Str) -> Village? {
+  claim (result is none)
+    == (leaver_id == @host_id and @neighbors.all(id => id == leaver_id or is_computer(id)))
+  claim if result is some(smaller) {
+    every id: Text {
+      smaller.neighbors.has(id) == (@neighbors.has(id) and id != leaver_id)
+    }
+  }
+
+  claim if result is some(smaller) {
+    heir_id = smaller.neighbors.first_where(id => not is_computer(id))
+    if leaver_id == @host_id { smaller.host_id == heir_id } else { smaller.host_id == @host_id }
+  }
+
   place = @neighbors.find(leaver_id) else return self
   var neighbors = copy @neighbors
   _ = neighbors.remove(place)

@@ -1,7 +1,8 @@
 import server/private_rows { Private }
 import ../game/season { season_of }
-import ../state { broken_rule }
+import ../state { Remark, broken_rule }
 import ./season_rules { after_turns, deal }
+import ./village_rules { village_of }
 
 // Ann starts a second season with Bo, and makes this mistake in the same change.
 fn rule_against_misdeal(mistake: fn(edit State)) -> Text? {
@@ -22,4 +23,32 @@ test "each rainfall is owned by a player of its season" {
   expect rule_against_misdeal(
     db => db.rainfall.put(("ford", number, player_id), Private(owner_id, 3))
   ) == "each rainfall is owned by a player of its season"
+}
+
+// Ann and Bo's first season is running, and the rows then get this damage.
+fn agrees_after(damage: fn(edit State)) -> Bool {
+  var db = after_turns(3)
+  damage(edit db)
+  all_rows_agree(db)
+}
+
+test "a starting release notices rows that don't agree" {
+  expect agrees_after(_ => {})
+  expect not agrees_after(db => db.villages.remove("ford"))
+  expect not agrees_after(db => db.villages.put("ford", village_of(["ann"])))
+  expect not agrees_after(db => db.villages.put("ford", village_of(["cy", "ann", "bo"])))
+  expect not agrees_after(db => deal(edit db, 2, season_of(["ann", "bo"])))
+  expect not agrees_after(db => db.seasons.remove(("ford", 1)))
+  expect not agrees_after(db => db.rainfall.remove(("ford", 1, "bo")))
+  expect not agrees_after(db => db.remarks.put(("gone", "1"), Remark {
+    author_id: "bo",
+    text: "Hi",
+  }))
+}
+
+test "all the rows are checked when there was no village before, as at a start" {
+  var orphaned = after_turns(8)
+  orphaned.villages.remove("ford")
+  expect broken_rule(orphaned, "", _ => {})
+    == "seasons, rainfall and talk agree with their villages"
 }

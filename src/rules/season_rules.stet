@@ -3,6 +3,7 @@ import ../../share/computers { is_computer }
 import ../../share/game { Pace, room_cost }
 import ../game/season { Build, Season }
 import ../state { SeasonKey, State }
+import ./village_rules { lives_in }
 
 pub fn is_started_by_host(before: State, key: SeasonKey, season: Season, user_id: Str) -> Bool {
   village = before.villages.get(key.0) else return false
@@ -13,6 +14,14 @@ pub fn follows_a_flood(before: State, key: SeasonKey) -> Bool {
   (village_id, number) = key
   if number <= 1 { return number == 1 }
   before.seasons.get((village_id, number - 1)) is some(previous) and previous.is_over()
+}
+
+// This also keeps a village from closing during a season.
+pub fn keeps_players(before: State, after: State) -> Bool {
+  after.villages.all_changes(before.villages, (village_id, was, now) => {
+    season = before.running_season(village_id) else return true
+    season.players.all(id => lives_in(now, id) or not lives_in(was, id))
+  })
 }
 
 // Rainfall is written as its season starts, and removed only with its village.

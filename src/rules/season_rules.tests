@@ -34,6 +34,28 @@ test "a village plays one season at a time" {
   expect rule_against_starting(after_turns(7), "ann", each(0, 2, 3), fresh) == rule
 }
 
+const staying_rule = "a season's players stay until the flood"
+
+test "a season's players stay until the flood, but a latecomer may go" {
+  (user_id, stayer_id) = each(("ann", "ann"), ("ann", "bo"), ("bo", "ann"))
+  smaller = village_of([stayer_id])
+  expect broken_rule(after_turns(7), user_id, db => db.villages.put("ford", smaller))
+    == staying_rule
+  expect broken_rule(after_turns(8), user_id, db => db.villages.put("ford", smaller)) is none
+
+  var watched = after_turns(7)
+  watched.villages.put("ford", village_of(["ann", "bo", "cy"]))
+  expect broken_rule(watched, "cy", db => db.villages.put("ford", village_of(["ann", "bo"])))
+    is none
+}
+
+test "not even its last person closes a village during a season" {
+  var before = State {}
+  before.villages.put("ford", village_of(["ann", "computer:otter"]))
+  deal(edit before, 1, season_of(["ann", "computer:otter"]))
+  expect broken_rule(before, "ann", db => db.villages.remove("ford")) == staying_rule
+}
+
 test "rainfall never changes once a season has begun" {
   (started, rule) = (after_turns(each(0, 8)), "rainfall never changes once a season has begun")
   for id in ["ann", "bo"] {

@@ -19,6 +19,12 @@ pub fn keeps_host(was: Village?, now: Village?, user_id: Str) -> Bool {
   village.host_id == user_id or now?.host_id == village.host_id
 }
 
+// A village's seasons and rainfall may only go when it does, so this protects those too.
+pub fn closes_with_last_person(was: Village?, now: Village?, user_id: Str) -> Bool {
+  (some(village), none) = (was, now) else return true
+  village.neighbors.all(id => id == user_id or is_computer(id))
+}
+
 pub fn lives_in(row: Village?, id: Str) -> Bool {
   row is some(village) and village.neighbors.has(id)
 }

@@ -40,6 +40,14 @@ test "only the host hands the village over" {
   expect rule_against("bo", ["bo", "ann", "cy"]) == "only the host hands the village over"
 }
 
+test "a village closes only when its last person leaves" {
+  expect rule_against("ann", []) == "a village closes only when its last person leaves"
+
+  var before = State {}
+  before.villages.put("ford", village_of(["ann", "computer:otter"]))
+  expect broken_rule(before, "ann", db => db.villages.remove("ford")) is none
+}
+
 test "only the host adds a computer" {
   expect rule_against("ann", ["ann", "bo", "cy", "computer:otter"]) is none
   expect rule_against("bo", ["ann", "bo", "cy", "computer:otter"]) is not none
