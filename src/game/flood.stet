@@ -25,6 +25,7 @@ fn score(house: House, flood_height: Int) -> Int {
 // Those who tie share the win, but nobody wins a season in which every house floods.
 pub fn Flood.is_winner(self, seat: Int) -> Bool {
   require 0 <= seat < @points.size
+  claim result == (@points[seat] > 0 and @points.max() == @points[seat])
 
   @points[seat] > 0 and @points.all(other => other <= @points[seat])
 }

@@ -24,9 +24,18 @@ pub data Season {
 
 pub data House { stilts: Int, rooms: Int }
 
-pub fn Season.timber(self) -> Int { timber_per_round(@players.size) }
+// The rules share this and `is_over` with the code, so their claims spell out the numbers.
+pub fn Season.timber(self) -> Int {
+  claim result == @players.size + 2
 
-pub fn Season.is_over(self) -> Bool { @builds.size == round_count * @players.size }
+  timber_per_round(@players.size)
+}
+
+pub fn Season.is_over(self) -> Bool {
+  claim result == (@builds.size >= 4 * @players.size)
+
+  @builds.size == round_count * @players.size
+}
 
 // Turns count from 0, and rounds from 1.
 pub fn Season.round_at(self, turn: Size) -> Int { turn / @players.size + 1 }
@@ -44,6 +53,8 @@ pub fn Season.next_player(self) -> Text { @players[@next_seat()] }
 
 // A house begins as one room on the ground.
 pub fn Season.house(self, seat: Int) -> House {
+  claim if @builds.is_empty() { result == House { stilts: 0, rooms: 1 } }
+
   own = @builds.filter(build => build.seat == seat)
   House {
     stilts: own.sum(build => Int(build.stilts)),
@@ -58,9 +69,9 @@ pub fn Season.build(edit self, rooms: Int, now: Moment, is_late: Bool = false) {
   require not @is_over() and @can_afford(rooms)
 
   // The builder gets the rooms that they asked for, and no other house changes.
-  spec seat = (old self).next_seat()
+  spec seat = (old self).seat_at(old @builds.size)
   claim @house(seat).rooms == (old self).house(seat).rooms + rooms
-  claim @house(seat).stilts == (old self).house(seat).stilts + @timber() - rooms * room_cost
+  claim @house(seat).stilts == (old self).house(seat).stilts + @timber() - rooms * 2
   claim every other in 0..max_players { other == seat or @house(other) == (old self).house(other) }
 
   stilts = @timber() - rooms * room_cost
@@ -70,6 +81,21 @@ pub fn Season.build(edit self, rooms: Int, now: Moment, is_late: Bool = false) {
 
 pub fn Season.start_clock(edit self, now: Moment) {
   @deadline = now + if is_computer(@next_player()) { computer_pause } else { @pace.turn }
+}
+
+// The opener starts the first round, and each later one starts a seat further along.
+pub proof fn rounds_start_further_along(season: Season, earlier_rounds: Size) {
+  require earlier_rounds < 4
+  claim season.round_at(earlier_rounds * season.players.size) == earlier_rounds + 1
+  claim season.seat_at(earlier_rounds * season.players.size)
+    == (season.opener + earlier_rounds) % season.players.size
+}
+
+// Within a round, the turn passes to the next seat.
+pub proof fn turns_pass_along(season: Season, turn: Size) {
+  require turn < 4 * season.players.size and (turn + 1) % season.players.size != 0
+  claim season.round_at(turn + 1) == season.round_at(turn)
+  claim season.seat_at(turn + 1) == (season.seat_at(turn) + 1) % season.players.size
 }
 
 // A round has as many turns as seats, so this means that everyone builds once in each.
