@@ -6,6 +6,7 @@ import ../share/game { Pace, Rainfall, least_rain, min_players, most_rain }
 import ./access
 import ./board { Board }
 import ./game/season { Season }
+import ./rules/village_rules { lives_in }
 import ./state { State }
 
 // The season that's being played, or else the last one. It's none in a new village.
@@ -22,6 +23,14 @@ export query show(user: User, db: State, id: Text, number: Int) -> Board {
 export query server_time(_user: User, now: Now) -> Moment { now }
 
 export mutation start(user: User, edit db: State, edit tx: Tx, id: Text, pace: Pace) {
+  spec count = (old db).seasons.count_in(:under(id))
+  claim succeeds
+    == ((old db).villages.row(id) is some(home)
+      and home.host_id == user.id
+      and home.neighbors.size >= 2
+      and (count == 0 or (old db).seasons.row((id, count))?.is_over() == true))
+  claim if succeeds { db.seasons.row((id, count + 1))?.pace == pace }
+
   players = access.hosted_village(db, user, id).neighbors
   if players.size < min_players { fail calls.invalid("A season needs at least two neighbors.") }
   if db.running_season(id) is not none { fail calls.invalid("A season has already begun.") }
@@ -50,6 +59,18 @@ export mutation build(
   turn: Int,
   rooms: Int,
 ) {
+  claim succeeds
+    == (lives_in((old db).villages.row(id), user.id)
+      and (old db).seasons.row((id, number)) is some(saved)
+      and is_fair_build(saved, user.id, turn, rooms, old tx.now))
+  claim if succeeds {
+    (old db).seasons.row((id, number)) is some(earlier)
+      and db.seasons.row((id, number)) is some(later)
+      and later.adds_one_build(earlier, rooms)
+  }
+
+  claim if succeeds { db.seasons.differs_only_at(old db.seasons, (id, number)) }
+
   var season = access.season_to_build_in(db, user, (id, number), turn)
   if tx.now >= season.deadline {
     fail calls.invalid("Your time ran out, so this timber goes into stilts.")
@@ -61,4 +82,12 @@ export mutation build(
 
   season.build(rooms, tx.now)
   db.seasons.put((id, number), season)
+}
+
+spec fn is_fair_build(season: Season, user_id: Str, turn: Int, rooms: Int, time: Moment) -> Bool {
+  turn == season.builds.size
+    and turn < 4 * season.players.size
+    and season.players[season.seat_at(season.builds.size)] == user_id
+    and time < season.deadline
+    and 0 <= 2 * rooms <= season.players.size + 2
 }

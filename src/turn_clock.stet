@@ -8,6 +8,13 @@ import ./state { SeasonKey, State }
 
 // This runs when a season's deadline has passed.
 pub fn take_due_turn(edit db: State, edit tx: Tx, key: SeasonKey) {
+  // A turn is taken just when it's due. `State.rules` says what it may build.
+  claim if (old db).seasons.row(key) is some(earlier) {
+    is_due = old tx.now >= earlier.deadline and not earlier.is_over()
+    db.seasons.row(key) is some(later)
+      and later.builds.size == earlier.builds.size + if is_due { 1 } else { 0 }
+  }
+
   var season = db.seasons.get(key) else return
   if season.is_over() or tx.now < season.deadline { return }
 
