@@ -1,11 +1,13 @@
 // A season as one neighbor may see it. This is all that the page is told about one.
 import server/backend { User }
+import server/private_rows
 import ../share/computers { is_computer }
 import ../share/game { Rainfall }
 import ./access
 import ./account
 import ./game/flood { Flood }
 import ./game/season { Build, House, Season }
+import ./rules/village_rules { lives_in }
 import ./state { SeasonKey, State }
 
 pub data Plot {
@@ -39,6 +41,9 @@ pub data Board {
 }
 
 pub fn seen_by(user: User, db: State, key: SeasonKey) -> Board {
+  claim succeeds == (lives_in(db.villages.row(key.0), user.id) and db.seasons.has(key))
+  claim if succeeds { result.is_true_to(db, key, user.id) }
+
   season = access.season(db, user, key)
   Board {
     number: key.1,
@@ -84,6 +89,9 @@ fn turn(season: Season) -> Turn? {
 
 fn aftermath(flood: Flood) -> Aftermath {
   claim result.height == flood.height and result.fates.map(fate => fate.points) == flood.points
+  claim every fate in result.fates {
+    fate.is_winner == (fate.points > 0 and result.fates.all(other => other.points <= fate.points))
+  }
 
   fates = List.filled_by(flood.points.size, seat => Fate {
     rainfall: flood.rainfall[seat],
@@ -92,4 +100,67 @@ fn aftermath(flood: Flood) -> Aftermath {
   })
 
   Aftermath { height: flood.height, fates }
+}
+
+// ## What a board has to show
+
+// Whether this is the saved season as `viewer_id` may see it, seat by seat and turn by turn.
+pub spec fn Board.is_true_to(self, db: State, key: SeasonKey, viewer_id: Str) -> Bool {
+  season = db.seasons.row(key) else return false
+  @number == key.1
+    and @shows_houses(season, viewer_id)
+    and @shows_builds(season)
+    and @shows_turn(season)
+    and @my_rainfall == dealt_rainfall(db, key, viewer_id)
+    and @shows_flood(db, key, season)
+}
+
+spec fn Board.shows_houses(self, season: Season, viewer_id: Str) -> Bool {
+  @plots.size == season.players.size and every seat, plot in @plots {
+    plot.seat == seat
+      and plot.is_mine == (season.players[seat] == viewer_id)
+      and plot.stilts == season.house(seat).stilts
+      and plot.rooms == season.house(seat).rooms
+  }
+}
+
+spec fn Board.shows_builds(self, season: Season) -> Bool {
+  @moves.size == season.builds.size and every number, move in @moves {
+    build = season.builds[number]
+    move.seat == build.seat
+      and move.round == season.round_at(number)
+      and move.rooms == build.rooms
+      and move.stilts == build.stilts
+      and move.is_late == build.is_late
+  }
+}
+
+spec fn Board.shows_turn(self, season: Season) -> Bool {
+  next = @turn else return season.is_over()
+  number = season.builds.size
+  not season.is_over()
+    and next.number == number
+    and next.round == season.round_at(number)
+    and next.seat == season.seat_at(number)
+    and next.deadline == season.deadline
+}
+
+// The points go by the figures that the board itself shows.
+spec fn Board.shows_flood(self, db: State, key: SeasonKey, season: Season) -> Bool {
+  flood = @aftermath else return not season.is_over()
+  season.is_over()
+    and flood.height == flood.fates.map(fate => fate.rainfall).sum(feet => Int(feet))
+    and flood.fates.size == season.players.size == @plots.size
+    and every seat, fate in flood.fates {
+      (id, plot) = (season.players[seat], @plots[seat])
+      dealt_rainfall(db, key, id) == fate.rainfall
+        and fate.points == (if plot.stilts > flood.height { plot.rooms } else { 0 })
+        and fate.is_winner
+          == (fate.points > 0 and flood.fates.all(other => other.points <= fate.points))
+    }
+}
+
+spec fn dealt_rainfall(db: State, key: SeasonKey, player_id: Str) -> Rainfall? {
+  valley = try db.rainfall.row((key.0, key.1, player_id))
+  valley.read(private_rows.read_as(player_id))
 }

@@ -11,12 +11,17 @@ import ./state { State }
 
 // The season that's being played, or else the last one. It's none in a new village.
 export query latest(user: User, db: State, id: Text) -> Board? {
+  spec count = db.seasons.count_in(:under(id))
+  claim if succeeds { if result is some(shown) { shown.is_true_to(db, (id, count), user.id) } else { count == 0 } }
+
   _ = access.village(db, user, id)
   number = db.season_count(id)
   if number == 0 { none } else { board.seen_by(user, db, (id, number)) }
 }
 
 export query show(user: User, db: State, id: Text, number: Int) -> Board {
+  claim if succeeds { result.is_true_to(db, (id, number), user.id) }
+
   board.seen_by(user, db, (id, number))
 }
 
