@@ -3,6 +3,7 @@ import calls
 import server/backend { User }
 import ./access
 import ./account
+import ./rules/village_rules { lives_in }
 import ./state { State }
 import ./villages
 
@@ -16,6 +17,8 @@ pub data Welcome {
 }
 
 export query show(user: User, db: State, code: Text) -> Welcome {
+  claim succeeds == any id: Text { db.villages.row(id)?.invitation == code }
+
   (id, village) = access.inviting_village(db, code)
   Welcome {
     village_name: village.name,
@@ -28,6 +31,12 @@ export query show(user: User, db: State, code: Text) -> Welcome {
 
 // Returns the village's id.
 export mutation accept(user: User, edit db: State, code: Text) -> Text {
+  claim if succeeds {
+    (old db).villages.row(result)?.invitation == code and lives_in(db.villages.row(result), user.id)
+  }
+
+  claim if succeeds { db.villages.differs_only_at(old db.villages, result) }
+
   (id, village) = access.inviting_village(db, code)
   if access.is_neighbor(user, village) { return id }
   if village.is_full() { fail calls.invalid("This village is full.") }

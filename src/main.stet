@@ -17,6 +17,7 @@ import ./people
 import ./routes
 import ./secrecy  // so that a release proves it
 import ./state { database }
+import ./strangers  // and this
 import ./turn_clock
 
 // Nothing else can look at a valley's rainfall.

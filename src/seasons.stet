@@ -12,7 +12,9 @@ import ./state { State }
 // The season that's being played, or else the last one. It's none in a new village.
 export query latest(user: User, db: State, id: Text) -> Board? {
   spec count = db.seasons.count_in(:under(id))
-  claim if succeeds { if result is some(shown) { shown.is_true_to(db, (id, count), user.id) } else { count == 0 } }
+  claim if succeeds {
+    if result is some(shown) { shown.is_true_to(db, (id, count), user.id) } else { count == 0 }
+  }
 
   _ = access.village(db, user, id)
   number = db.season_count(id)

@@ -25,6 +25,14 @@ pub data VillageIndexes { neighbor: store.Index<Text>, invitation: store.Index<T
 
 pub VillageIndexes is store.Indexes<Text, Village> {
   fn add_keys(edit self, _id: Text, village: Village) {
+    claim every id: Text {
+      @neighbor.has(id) == ((old @neighbor).has(id) or village.neighbors.has(id))
+    }
+
+    claim every code: Text {
+      @invitation.has(code) == ((old @invitation).has(code) or code == village.invitation)
+    }
+
     for id in village.neighbors { @neighbor.add(id) }
     @invitation.add_unique(village.invitation)
   }

@@ -8,6 +8,7 @@ import ./account
 import ./game/season { House }
 import ./game/village { Village }
 import ./rules/invariants
+import ./rules/village_rules { lives_in }
 import ./state { State }
 
 pub type VillageName = village.VillageName
@@ -46,6 +47,10 @@ pub data ShownVillage {
 
 // Gives the newest first.
 export query mine(user: User, db: State) -> List<ListedVillage> {
+  claim succeeds and every id: Text {
+    result.any(listed => listed.id == id) == lives_in(db.villages.row(id), user.id)
+  }
+
   access.villages(db, user).reversed().map(((id, home)) => ListedVillage {
     id,
     name: home.name,

@@ -82,7 +82,8 @@ pub fn Season.build(edit self, rooms: Int, now: Moment, is_late: Bool = false) {
 // Whether this is `earlier` after its next turn, spent on `rooms` rooms and the rest on stilts.
 pub spec fn Season.adds_one_build(self, earlier: Season, rooms: Int) -> Bool {
   turn = earlier.builds.size
-  @builds.size == turn + 1 and @builds[..turn] == earlier.builds
+  @builds.size == turn + 1
+    and @builds[..turn] == earlier.builds
     and @builds[turn].seat == earlier.seat_at(turn)
     and @builds[turn].rooms == rooms
     and @builds[turn].stilts == earlier.players.size + 2 - 2 * rooms
