@@ -1,4 +1,4 @@
-// Proves that no query about a village gives away another valley's rainfall before the flood.
+// Proves that no call about a village gives away another valley's rainfall before the flood.
 // It also proves that the computers don't peek. Nothing calls this code.
 import server/backend { Tx, User }
 import server/private_rows { Private }
@@ -8,6 +8,7 @@ import ./board
 import ./invitations
 import ./seasons
 import ./state { SeasonKey, State }
+import ./strangers { Mutation }
 import ./talk
 import ./turn_clock
 import ./villages
@@ -98,6 +99,42 @@ pub fn talk_hides(edit db: State, user: User, valley: Valley, id: Text) -> Proof
   claim result
 
   hides(edit db, user, valley, saved => talk.recent(user, saved, id))
+}
+
+// ## Mutations
+
+// A mutation is accepted or refused in the same way whatever has fallen in any valley.
+pub fn mutations_hide(
+  edit db: State,
+  edit tx: Tx,
+  user: User,
+  valley: Valley,
+  id: Text,
+  mutation: Mutation,
+) -> ProofOnly<Bool> fails nothing {
+  claim result
+
+  var other = copy db
+
+  // allow(lost-edit): This copy is only compared.
+  change_rainfall(edit other, valley)
+  first = outcome(() => strangers.attempt(user, edit db, edit tx, id, mutation))
+  second = outcome(() => strangers.attempt(user, edit other, edit tx, id, mutation))
+  prove identical(first, second) by { cases mutation }
+  proof_only(identical(first, second))
+}
+
+pub fn accepting_hides(edit db: State, user: User, valley: Valley, code: Text) -> ProofOnly<Bool>
+    fails nothing {
+  claim result
+
+  var other = copy db
+
+  // allow(lost-edit): This copy is only compared.
+  change_rainfall(edit other, valley)
+  first = outcome(() => invitations.accept(user, edit db, code))
+  second = outcome(() => invitations.accept(user, edit other, code))
+  proof_only(identical(first, second))
 }
 
 // ## Computers

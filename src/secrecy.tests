@@ -1,0 +1,57 @@
+// The proofs only cover the exports that they list. This test finds every route by itself.
+import server/scenarios { Reply, TestClient, anonymous }
+import server/two_worlds
+import ./account { joined, signed_in }
+import ./main { play }
+import ./seasons { Game }
+import ./villages { invitation_to, settled }
+
+test "no route tells anyone else what fell in Bo's valley" with scenarios {
+  set_time_limit(5m)
+
+  // The routes are tried as the season begins, and with one turn left.
+  turn_count = each(0, 11)
+  two_worlds.run(play, worlds => {
+    (ann, bo, cy, latecomer) = (joined("Ann"), joined("Bo"), joined("Cy"), joined("Di"))
+    game = Game { id: settled(ann, [copy bo, copy cy]), players: [copy ann, copy bo, copy cy] }
+
+    // A finished season gives the almanac something to show.
+    ann.send(Server.seasons.start(game.id, :slow))
+    game.take_turns([0; 12])
+
+    _ = worlds.secretly_either(
+      owner: bo,
+      outsiders: [copy ann, copy cy, copy latecomer, signed_in("admin"), anonymous()],
+      () => fix_next_rainfall(bo, [3, 1, 4]),
+      () => fix_next_rainfall(bo, [3, 6, 4]),
+    )
+
+    ann.send(Server.seasons.start(game.id, :slow))
+    expect game.board(seat: 0).my_rainfall == 3 and game.board(seat: 2).my_rainfall == 4
+    _ = latecomer.send(Server.invitations.accept(invitation_to(game.id, ann)))
+
+    // Eleven turns leave every house at 9 or 12 feet, which is dry in just one of the worlds.
+    game.take_turns(List.filled(turn_count, 1))
+    provoke_refusals(game, [ann, cy, latecomer])
+  })
+}
+
+// `secretly_either` wants a reply, but doesn't compare it. So the season isn't started here.
+fn fix_next_rainfall(owner: TestClient, feet_by_seat: [Int]) -> Reply {
+  reply = owner.post_call(Server.account.my_name())
+  for feet in feet_by_seat { Random.below.answer_next(feet - 1) }
+  reply
+}
+
+// These need several arguments to agree, so `two_worlds` wouldn't come up with them.
+fn provoke_refusals(game: Game, callers: [TestClient]) {
+  seen = game.board()
+  turn = seen.turn else panic("the flood hasn't come")
+  bo_id = game.players[0].send(Server.villages.show(game.id)).neighbors[1].id
+  for caller in callers {
+    expect caller.send(Server.villages.remove_neighbor(game.id, bo_id)) fails _
+    for number in turn.number - 1..=turn.number + 1 {
+      expect caller.send(Server.seasons.build(game.id, seen.number, number, 9)) fails _
+    }
+  }
+}
