@@ -15,6 +15,7 @@ import server/saved_state
 import ./access
 import ./people
 import ./routes
+import ./seasons
 import ./secrecy  // so that a release proves it
 import ./state { database }
 import ./strangers  // and this
@@ -26,6 +27,9 @@ claim never uses private_rows.read_as except [
   access.flood,
   turn_clock.take_due_turn,
 ]
+
+// Nor can it make up a row, and test a guess by comparing that with the saved one.
+claim never uses private_rows.Private.new except [seasons.start]
 
 fn main() {
   system.private_file_modes()  // so that this machine's other users can't read what it saves

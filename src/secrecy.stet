@@ -120,7 +120,14 @@ pub fn mutations_hide(
   change_rainfall(edit other, valley)
   first = outcome(() => strangers.attempt(user, edit db, edit tx, id, mutation))
   second = outcome(() => strangers.attempt(user, edit other, edit tx, id, mutation))
-  prove identical(first, second) by { cases mutation }
+
+  // One search for them all only just succeeds, so this takes each in turn.
+  prove if mutation is :start(_) { identical(first, second) }
+  prove if mutation is :build(_, _, _) { identical(first, second) }
+  prove if mutation is :add_computer(_) { identical(first, second) }
+  prove if mutation is :remove_neighbor(_) { identical(first, second) }
+  prove if mutation is :leave { identical(first, second) }
+  prove if mutation is :say(_) { identical(first, second) }
   proof_only(identical(first, second))
 }
 
