@@ -42,9 +42,13 @@ export mutation start(user: User, edit db: State, edit tx: Tx, id: Text, pace: P
   if players.size < min_players { fail calls.invalid("A season needs at least two neighbors.") }
   if db.running_season(id) is not none { fail calls.invalid("A season has already begun.") }
 
-  earlier_count = db.season_count(id)
-  number = earlier_count + 1
-  opener = earlier_count % players.size
+  number = db.season_count(id) + 1
+  opener = if db.latest_season(id) is some(previous) {
+    (previous.opener + 1) % players.size
+  } else {
+    0
+  }
+
   var season = Season { players, opener, pace, deadline: tx.now }
   season.start_clock(tx.now)
   db.seasons.insert((id, number), season)

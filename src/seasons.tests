@@ -150,6 +150,28 @@ test "the next player opens the next season, which an old screen can't build in"
   })
 }
 
+test "the opener moves one seat along even when a neighbor has come or gone" with scenarios {
+  play(() => {
+    var game = begun(["Ann", "Bo"])
+    for _ in 0..2 {
+      game.take_turns([0; 8])
+      game.players[0].send(Server.seasons.start(game.id, :easy))
+    }
+
+    expect game.board().turn?.seat == 0
+    game.take_turns([0; 8])
+    game.players.push(joined("Cy"))
+    _ = game.players[2].send(Server.invitations.accept(invitation_to(game.id, game.players[0])))
+    game.players[0].send(Server.seasons.start(game.id, :easy))
+    expect game.board().turn?.seat == 1
+
+    game.take_turns([0; 12])
+    game.players[2].send(Server.villages.leave(game.id))
+    game.players[0].send(Server.seasons.start(game.id, :easy))
+    expect game.board().turn?.seat == 0
+  })
+}
+
 test "a valley gets from 1 to 6 feet of rain, each about as often" {
   rolls = List.filled_by(6_000, _ => random_rainfall())
   for feet in 1..=6 { expect 850 < rolls.count(roll => roll == feet) < 1_150 }

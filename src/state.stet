@@ -161,6 +161,10 @@ pub State is saved_state.Stored {
     kept_order = tx.keeps_rule("a village plays one season at a time", order)
     proved require kept_order
 
+    rotation = season_rules.rotates_opener(before, after)
+    kept_rotation = tx.keeps_rule("each season opens one seat further along", rotation)
+    proved require kept_rotation
+
     rain = season_rules.keeps_rainfall(before, after)
     kept_rain = tx.keeps_rule("rainfall never changes once a season has begun", rain)
     proved require kept_rain

@@ -7,7 +7,7 @@ import ./village_rules { village_of }
 // Ann starts a second season with Bo, and makes this mistake in the same change.
 fn rule_against_misdeal(mistake: fn(edit State)) -> Text? {
   broken_rule(after_turns(8), "ann", db => {
-    deal(edit db, 2, season_of(["ann", "bo"]))
+    deal(edit db, 2, season_of(["ann", "bo"], opener: 1))
     mistake(edit db)
   })
 }

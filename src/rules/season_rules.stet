@@ -16,6 +16,16 @@ pub fn follows_a_flood(before: State, key: SeasonKey) -> Bool {
   before.seasons.get((village_id, number - 1)) is some(previous) and previous.is_over()
 }
 
+pub fn rotates_opener(before: State, after: State) -> Bool {
+  after.seasons.all_changes(before.seasons, (key, was, now) => {
+    (none, some(season)) = (was, now) else return true
+    (village_id, number) = key
+    if number <= 1 { return season.opener == 0 }
+    previous = before.seasons.get((village_id, number - 1)) else return false
+    season.opener == (previous.opener + 1) % season.players.size
+  })
+}
+
 // This also keeps a village from closing during a season.
 pub fn keeps_players(before: State, after: State) -> Bool {
   after.villages.all_changes(before.villages, (village_id, was, now) => {

@@ -23,8 +23,8 @@ fn rule_against_starting(before: State, user_id: Str, number: Int, season: Seaso
 test "only the host starts a season, with every neighbor and nothing built" {
   (flooded, rule) =
     (after_turns(8), "only the host starts a season, with every neighbor and nothing built")
-  expect rule_against_starting(flooded, "ann", 2, season_of(["ann", "bo"])) is none
-  expect rule_against_starting(flooded, "bo", 2, season_of(["ann", "bo"])) == rule
+  expect rule_against_starting(flooded, "ann", 2, season_of(["ann", "bo"], opener: 1)) is none
+  expect rule_against_starting(flooded, "bo", 2, season_of(["ann", "bo"], opener: 1)) == rule
   expect rule_against_starting(flooded, "ann", 2, season_of(["ann", "cy"])) == rule
   expect rule_against_starting(flooded, "ann", 2, season_of(["ann", "bo"], [0])) == rule
 }
@@ -32,6 +32,16 @@ test "only the host starts a season, with every neighbor and nothing built" {
 test "a village plays one season at a time" {
   (fresh, rule) = (season_of(["ann", "bo"]), "a village plays one season at a time")
   expect rule_against_starting(after_turns(7), "ann", each(0, 2, 3), fresh) == rule
+}
+
+test "each season opens one seat further along" {
+  rule = "each season opens one seat further along"
+  expect rule_against_starting(
+    after_turns(8),
+    "ann",
+    2,
+    season_of(["ann", "bo"], opener: each(0, 2)),
+  ) == rule
 }
 
 const staying_rule = "a season's players stay until the flood"
@@ -116,7 +126,7 @@ const clock_rule = "each turn gets exactly its time"
 
 test "a start or a build gives the next turn exactly its time" {
   deadline = Moment.epoch() + each(-1s, 0s, 2s, 30s, 2m - 1ms, 2m + 1ms, 24h)
-  fresh = Season { ..season_of(["ann", "bo"]), deadline }
+  fresh = Season { ..season_of(["ann", "bo"], opener: 1), deadline }
   expect rule_against_starting(after_turns(8), "ann", 2, fresh) == clock_rule
   expect rule_against_editing("bo", season => {
     season.build(1, Moment.epoch())
