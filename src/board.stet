@@ -108,16 +108,17 @@ fn aftermath(flood: Flood) -> Aftermath {
 pub spec fn Board.is_true_to(self, db: State, key: SeasonKey, viewer_id: Str) -> Bool {
   season = db.seasons.row(key) else return false
   @number == key.1
-    and @shows_houses(season, viewer_id)
+    and @shows_houses(db, season, viewer_id)
     and @shows_builds(season)
     and @shows_turn(season)
     and @my_rainfall == dealt_rainfall(db, key, viewer_id)
     and @shows_flood(db, key, season)
 }
 
-spec fn Board.shows_houses(self, season: Season, viewer_id: Str) -> Bool {
+spec fn Board.shows_houses(self, db: State, season: Season, viewer_id: Str) -> Bool {
   @plots.size == season.players.size and every seat, plot in @plots {
     plot.seat == seat
+      and plot.name == account.name_of(db, season.players[seat])
       and plot.is_mine == (season.players[seat] == viewer_id)
       and plot.stilts == season.house(seat).stilts
       and plot.rooms == season.house(seat).rooms

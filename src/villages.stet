@@ -61,6 +61,10 @@ export query mine(user: User, db: State) -> List<ListedVillage> {
 }
 
 fn latest_houses(db: State, id: Str) -> List<House> {
+  claim if succeeds and db.seasons.row((id, db.seasons.count_in(:under(id)))) is some(saved) {
+    result.size == saved.players.size and every seat, house in result { house == saved.house(seat) }
+  }
+
   season = db.latest_season(id) else return []
   List.filled_by(season.players.size, seat => season.house(seat))
 }
@@ -114,6 +118,11 @@ export mutation add_computer(user: User, edit db: State, id: Text, computer: Com
 }
 
 export mutation leave(user: User, edit db: State, id: Text) {
+  spec latest = (old db).seasons.row((id, (old db).seasons.count_in(:under(id))))
+  spec is_playing = latest is some(season) and not season.is_over() and season.players.has(user.id)
+  claim succeeds == (lives_in((old db).villages.row(id), user.id) and not is_playing)
+  claim if succeeds { not lives_in(db.villages.row(id), user.id) }
+
   move_out(edit db, id, access.village(db, user, id), user.id)
 }
 

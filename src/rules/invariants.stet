@@ -1,4 +1,5 @@
 // How the saved rows agree with one another. `State.invariants` names each guard.
+import ../access
 import ../game/season { Season }
 import ../state { SeasonKey, State }
 
@@ -12,6 +13,14 @@ pub spec fn is_valid(db: State) -> Bool {
 }
 
 pub proof fn new_state_is_valid() { claim is_valid(State {}) }
+
+// So `access.flood` never meets a missing valley. Nothing calls this.
+pub fn flood_finds_every_valley(db: State, key: SeasonKey) {
+  proved require is_valid(db)
+  claim never panics
+
+  _ = access.flood(db, key)
+}
 
 spec fn has_valid_seasons(db: State) -> Bool {
   every key: SeasonKey {
