@@ -1,6 +1,8 @@
 import test_tabs { css }
 import server/scenarios
+import ../share/game { Rainfall }
 import ./board { tab_of }
+import ./game/season { season_of }
 import ./main { play }
 import ./seasons { begun }
 
@@ -52,4 +54,52 @@ test "points follow a player from seat to seat, and not their name" {
 
   expect almanac.standings.map(it => "{it.id} {it.seasons} {it.points}")
     == ["a 1 5", "b 2 5", "c 1 0"]
+}
+
+type Person = ann | bo | cy
+type Rooms = Int where 0 <= it <= 2
+
+// A player who builds the same number of rooms in every round.
+data Player { person: Person, rainfall: Rainfall, rooms: Rooms }
+data Duel { first: Player, second: Player, is_over: Bool } where first.person != second.person
+
+fn Duel.entry(self, number: Int) -> Entry {
+  ids: List<Text> = [@first.person.name, @second.person.name]
+  (firsts, seconds) = (Int(@first.rooms), Int(@second.rooms))
+  played = season_of(ids, [firsts, seconds, seconds, firsts, firsts, seconds, seconds, firsts])
+  flood = Flood(played, [@first.rainfall, @second.rainfall])
+  Entry { number, ids, names: ids, flood: if @is_over { flood } else { none } }
+}
+
+// Two players get 16 timber each.
+fn points_by_hand(player: Player, rival: Player) -> Int {
+  if 16 - 8 * player.rooms > player.rainfall + rival.rainfall { 1 + 4 * player.rooms } else { 0 }
+}
+
+test "the standings agree with a count by hand" (duels: List<Duel>) {
+  almanac = add_up(List.filled_by(duels.size, i => duels[i].entry(i + 1)))
+  expect almanac.seasons.size == duels.count(duel => duel.is_over)
+  for person in Person.all {
+    // Their points and their rival's, in each season that they finished.
+    var scores = List<(Int, Int)>()
+    for duel in duels.filter(duel => duel.is_over) {
+      for (own, rival) in [(duel.first, duel.second), (duel.second, duel.first)] {
+        if own.person == person {
+          scores.push((points_by_hand(own, rival), points_by_hand(rival, own)))
+        }
+      }
+    }
+
+    expected = Standing {
+      id: person.name,
+      name: person.name,
+      seasons: scores.size,
+      floodings: scores.count(score => score.0 == 0),
+      wins: scores.count(score => score.0 > 0 and score.0 >= score.1),
+      points: scores.sum(score => score.0),
+    }
+
+    found = almanac.standings.filter(standing => standing.id == person.name)
+    expect if scores.is_empty() { found.is_empty() } else { found == [expected] }
+  }
 }

@@ -129,6 +129,28 @@ test "two devices that take the same turn at once build once, though the next is
   })
 }
 
+test "a neighbor who leaves just as the host starts either plays or has gone" with scenarios {
+  play(() => {
+    (ann, bo, cy) = (joined("Ann"), joined("Bo"), joined("Cy"))
+    game = Game { id: settled(ann, [bo, copy cy]), players: [copy ann] }
+    (started, left) = simulate(
+      only: [],
+      () => tasks.all(
+        () => ann.post_call(Server.seasons.start(game.id, :easy)),
+        () => cy.post_call(Server.villages.leave(game.id)),
+      ),
+    )
+
+    names = game.board().plots.map(plot => plot.name)
+    expect started.status() == 200 and names == ann.send(Server.villages.mine())[0].neighbors
+    if left.status() == 200 {
+      expect names == ["Ann", "Bo"]
+    } else {
+      expect names == ["Ann", "Bo", "Cy"] and left.contains("before the flood")
+    }
+  })
+}
+
 test "a build is saved once, even if the server crashes or its disk fails" with scenarios {
   play(() => {
     game = begun(["Ann", "Bo"], pace: :slow)

@@ -50,6 +50,18 @@ test "nobody lives in more than 50 villages" with scenarios {
   })
 }
 
+test "an invitation doesn't get anyone into a 51st village" with scenarios {
+  play(() => {
+    (ann, bo) = (joined("Ann"), joined("Bo"))
+    ids = List.filled_by(50, number => ann.send(Server.villages.found("Village {number}")))
+    accepting = Server.invitations.accept(invitation_to(settled(bo, []), bo))
+    expect ann.send(accepting) fails e
+      and e.message == "You already live in 50 villages. Leave one first."
+    ann.send(Server.villages.leave(ids[0]))
+    expect ann.send(accepting) succeeds
+  })
+}
+
 test "only the host removes a neighbor, who can't come back by the old link"
     with scenarios, test_tabs {
   play(() => {
