@@ -161,7 +161,7 @@ spec fn Board.shows_flood(self, db: State, key: SeasonKey, season: Season) -> Bo
     }
 }
 
-spec fn dealt_rainfall(db: State, key: SeasonKey, player_id: Str) -> Rainfall? {
+pub spec fn dealt_rainfall(db: State, key: SeasonKey, player_id: Str) -> Rainfall? {
   valley = try db.rainfall.row((key.0, key.1, player_id))
   valley.read(private_rows.read_as(player_id))
 }

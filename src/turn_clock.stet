@@ -3,6 +3,7 @@
 import server/backend { Tx }
 import server/private_rows
 import ../share/computers
+import ./board { dealt_rainfall }
 import ./game/strategy
 import ./state { SeasonKey, State }
 
@@ -13,6 +14,16 @@ pub fn take_due_turn(edit db: State, edit tx: Tx, key: SeasonKey) {
     is_due = old tx.now >= earlier.deadline and not earlier.is_over()
     db.seasons.row(key) is some(later)
       and later.builds.size == earlier.builds.size + if is_due { 1 } else { 0 }
+  }
+
+  // A computer builds what its habit makes of its own valley's rainfall.
+  claim if (old db).seasons.row(key) is some(earlier)
+      and old tx.now >= earlier.deadline
+      and not earlier.is_over()
+      and computers.with_id(earlier.next_player()) is some(builder)
+      and dealt_rainfall(old db, key, earlier.next_player()) is some(feet) {
+    db.seasons.row(key) is some(later)
+      and later.adds_one_build(earlier, strategy.choose_rooms(builder, earlier, feet))
   }
 
   var season = db.seasons.get(key) else return
