@@ -2,12 +2,14 @@
 import calls
 import server/backend { Now, Tx, User }
 import server/private_rows { Private }
+import server/store
 import ../share/game { Pace, Rainfall, least_rain, min_players, most_rain }
 import ./access
 import ./board { Board }
 import ./game/season { Season }
+import ./rules/invariants
 import ./rules/village_rules { lives_in }
-import ./state { State }
+import ./state { SeasonKey, State }
 
 // The season that's being played, or else the last one. It's none in a new village.
 export query latest(user: User, db: State, id: Text) -> Board? {
@@ -37,6 +39,7 @@ export mutation start(user: User, edit db: State, edit tx: Tx, id: Text, pace: P
       and home.neighbors.size >= 2
       and (count == 0 or (old db).seasons.row((id, count))?.is_over() == true))
   claim if succeeds { db.seasons.row((id, count + 1))?.pace == pace }
+  claim if succeeds and invariants.is_valid(old db) { invariants.is_valid(db) }
 
   players = access.hosted_village(db, user, id).neighbors
   if players.size < min_players { fail calls.invalid("A season needs at least two neighbors.") }
@@ -52,8 +55,34 @@ export mutation start(user: User, edit db: State, edit tx: Tx, id: Text, pace: P
   var season = Season { players, opener, pace, deadline: tx.now }
   season.start_clock(tx.now)
   db.seasons.insert((id, number), season)
-  for player_id in players {
-    db.rainfall.insert((id, number, player_id), Private(player_id, random_rainfall()))
+  deal_rainfall(edit db.rainfall, (id, number), players)
+}
+
+type Valleys = store.Table<(Text, Int, Text), Private<Rainfall>>
+
+fn deal_rainfall(edit valleys: Valleys, key: SeasonKey, players: [Text]) {
+  claim adds_valleys(valleys, old valleys, key, players)
+
+  for seat, player_id in players {
+    invariant adds_valleys(valleys, old valleys, key, players[..seat])
+
+    valleys.insert((key.0, key.1, player_id), Private(player_id, random_rainfall()))
+  }
+}
+
+// Whether `later` is `earlier` with a new row for each player, which they own.
+spec fn adds_valleys(
+  later: Valleys,
+  earlier: Valleys,
+  season_key: SeasonKey,
+  players: [Text],
+) -> Bool {
+  later.has_same_origin(earlier) and every key: (Text, Int, Text) {
+    if (key.0, key.1) == season_key and players.has(key.2) {
+      earlier.row(key) is none and later.row(key)?.owner == key.2
+    } else {
+      identical(later.row(key), earlier.row(key))
+    }
   }
 }
 
