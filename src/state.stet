@@ -161,9 +161,14 @@ pub State is saved_state.Stored {
     kept_order = tx.keeps_rule("a village plays one season at a time", order)
     proved require kept_order
 
-    rotation = season_rules.rotates_opener(before, after)
-    kept_rotation = tx.keeps_rule("each season opens one seat further along", rotation)
-    proved require kept_rotation
+    new_opener = season_rules.changes_opener(before, after)
+    tx.guard_rule("nobody opens two seasons running", new_opener)
+    in_line = season_rules.opens_with_first_in_line(before, after)
+    tx.guard_rule("the first in line opens a season", in_line)
+    if not tx.skips_proof {
+      proved require if invariants.is_valid(before) { new_opener }
+      proved require if invariants.is_valid(before) { in_line }
+    }
 
     rain = season_rules.keeps_rainfall(before, after)
     kept_rain = tx.keeps_rule("rainfall never changes once a season has begun", rain)

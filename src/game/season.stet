@@ -37,6 +37,11 @@ pub fn Season.is_over(self) -> Bool {
   @builds.size == round_count * @players.size
 }
 
+// Otherwise someone would have two places in the line to open the next season.
+pub fn Season.seats_each_player_once(self) -> Bool {
+  every seat in 0..@players.size { @players.find(@players[seat]) == seat }
+}
+
 // Turns count from 0, and rounds from 1.
 pub fn Season.round_at(self, turn: Size) -> Int { turn / @players.size + 1 }
 

@@ -30,7 +30,10 @@ spec fn has_valid_seasons(db: State) -> Bool {
 
 spec fn is_valid_season(db: State, key: SeasonKey, season: Season) -> Bool {
   is_latest = key.1 == db.seasons.count_in(:under(key.0))
-  is_dealt(db, key, season) and fits_village(db, key.0, season) and (is_latest or season.is_over())
+  season.seats_each_player_once()
+    and is_dealt(db, key, season)
+    and fits_village(db, key.0, season)
+    and (is_latest or season.is_over())
 }
 
 spec fn has_valid_rainfall(db: State) -> Bool {
@@ -95,6 +98,7 @@ fn all_seasons_agree(db: State) -> Bool {
   for done, (key, season) in rows {
     invariant every i in 0..done { is_valid_season(db, rows[i].0, rows[i].1) }
 
+    if not season.seats_each_player_once() { return false }
     if not is_dealt(db, key, season) or not fits_village(db, key.0, season) { return false }
     if not season.is_over() and key.1 != db.season_count(key.0) { return false }
   }

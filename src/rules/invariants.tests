@@ -38,6 +38,7 @@ test "a starting release notices rows that don't agree" {
   expect not agrees_after(db => db.villages.put("ford", village_of(["ann"])))
   expect not agrees_after(db => db.villages.put("ford", village_of(["cy", "ann", "bo"])))
   expect not agrees_after(db => deal(edit db, 2, season_of(["ann", "bo"])))
+  expect not agrees_after(db => deal(edit db, 1, season_of(["ann", "bo", "ann"])))
   expect not agrees_after(db => db.seasons.remove(("ford", 1)))
   expect not agrees_after(db => db.rainfall.remove(("ford", 1, "bo")))
   expect not agrees_after(db => db.remarks.put(("gone", "1"), Remark {

@@ -1,6 +1,7 @@
 // How a season and its rainfall may change. `State.rules` names each of these.
 import ../../share/computers { is_computer }
 import ../../share/game { Pace, room_cost }
+import ../game/opening { is_first_in_line }
 import ../game/season { Build, Season }
 import ../state { SeasonKey, State }
 import ./village_rules { lives_in }
@@ -16,13 +17,25 @@ pub fn follows_a_flood(before: State, key: SeasonKey) -> Bool {
   before.seasons.get((village_id, number - 1)) is some(previous) and previous.is_over()
 }
 
-pub fn rotates_opener(before: State, after: State) -> Bool {
+// Seats shift as neighbors come and go, so this and the next rule compare players, and not seats.
+pub fn changes_opener(before: State, after: State) -> Bool {
+  after.seasons.all_changes(before.seasons, (key, was, now) => {
+    (none, some(season)) = (was, now) else return true
+    (village_id, number) = key
+    if number <= 1 { return true }
+    previous = before.seasons.get((village_id, number - 1)) else return false
+    season.players[season.seat_at(0)] != previous.players[previous.seat_at(0)]
+  })
+}
+
+// `is_started_by_host` says that a new season's players are those who live in the village.
+pub fn opens_with_first_in_line(before: State, after: State) -> Bool {
   after.seasons.all_changes(before.seasons, (key, was, now) => {
     (none, some(season)) = (was, now) else return true
     (village_id, number) = key
     if number <= 1 { return season.opener == 0 }
     previous = before.seasons.get((village_id, number - 1)) else return false
-    season.opener == (previous.opener + 1) % season.players.size
+    is_first_in_line(previous, season.players, season.opener)
   })
 }
 

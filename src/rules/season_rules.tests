@@ -1,5 +1,6 @@
 import server/private_rows { Private }
-import ../game/season { season_of }
+import ../../share/game { max_players }
+import ../game/season { Seat, season_of }
 import ../state { broken_rule }
 import ./village_rules { village_of }
 
@@ -34,14 +35,57 @@ test "a village plays one season at a time" {
   expect rule_against_starting(after_turns(7), "ann", each(0, 2, 3), fresh) == rule
 }
 
-test "each season opens one seat further along" {
-  rule = "each season opens one seat further along"
-  expect rule_against_starting(
-    after_turns(8),
-    "ann",
-    2,
-    season_of(["ann", "bo"], opener: each(0, 2)),
-  ) == rule
+const repeat_rule = "nobody opens two seasons running"
+const line_rule = "the first in line opens a season"
+
+fn ids_in(text: Str) -> List<Text> { text.words().list().map(id => Text(id)) }
+
+// Bo opened the last season. Now these neighbors live in the village, and this seat opens the next.
+fn rule_against_opener(last_players: List<Text>, neighbors: List<Text>, opener: Seat) -> Text? {
+  bo_seat = last_players.find("bo") else never
+  previous = season_of(last_players, List.filled(4 * last_players.size, 0), opener: bo_seat)
+  var before = State {}
+  before.villages.put("ford", village_of(neighbors))
+  deal(edit before, 1, previous)
+  rule_against_starting(before, neighbors[0], 2, season_of(neighbors, opener: opener))
+}
+
+test "nobody opens two seasons running, wherever they sit now" {
+  ids = ids_in(each("ann bo cy", "bo cy", "ann cy bo", "dee bo"))
+  bo_seat = ids.find("bo") else never
+  expect rule_against_opener(["ann", "bo", "cy"], ids, bo_seat) == repeat_rule
+}
+
+test "a village's first season opens at its first seat" {
+  var before = State {}
+  before.villages.put("ford", village_of(["ann", "bo"]))
+  expect rule_against_starting(before, "ann", 1, season_of(["ann", "bo"])) is none
+  expect rule_against_starting(before, "ann", 1, season_of(["ann", "bo"], opener: each(1, 2)))
+    == line_rule
+}
+
+test "only the first in line who lives in the village opens a later season" {
+  (last_players, neighbors, first_id) = each(
+    ("bo ann", "bo ann", "ann"),
+    ("ann bo", "ann bo", "ann"),
+    ("ann bo cy", "ann bo cy dee", "cy"),
+    ("ann bo cy dee", "ann cy dee", "cy"),
+    ("ann bo cy dee", "ann bo dee eve cy", "cy"),
+    ("ann bo cy", "ann bo dee eve", "dee"),
+    ("ann cy bo", "ann bo dee cy", "dee"),
+    ("ann cy bo", "cy bo ann", "ann"),
+    ("bo ann", "cy dee", "cy"),
+  )
+
+  ids = ids_in(neighbors)
+  for seat in 0..max_players {
+    rule = rule_against_opener(ids_in(last_players), ids, seat)
+    if ids.get(seat) == first_id {
+      expect rule is none
+    } else {
+      expect rule == if ids[seat % ids.size] == "bo" { repeat_rule } else { line_rule }
+    }
+  }
 }
 
 const staying_rule = "a season's players stay until the flood"
