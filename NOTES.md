@@ -31,11 +31,17 @@ The brief leaves these open. Each says what the game does today.
 - The flood is the sum of every player's rainfall, and comes only after the last build.
 - A house stays dry only when its stilts are strictly higher than the flood.
 - Every room of a dry house scores a point, and a flooded house scores nothing.
+- Nobody opens two seasons running in a village, whoever comes or goes.
+- A village's first season opens at its first seat. A later one is opened by the first in this line who lives in the village:
+  1. Last season's players who sat after its opener, in seat order.
+  2. Neighbors who didn't play last season, in seat order.
+  3. The rest of last season's players, from the first seat up to its opener.
+- In that line, computers count like people, and being removed counts like leaving. Someone who played last season, left and came back keeps their place, though their seat is now at the end.
 - A village plays one season at a time, has at most six neighbors, and has nobody in it twice.
 
 ## Other rules
 - The host picks the time for each turn as a season starts: 30 seconds, 2 minutes or a day. A computer takes 2 seconds. If the server is down, only the turn that was running is lost.
-- Each round starts one seat further along than the last, and so does each season.
+- Each round starts one seat further along than the last.
 - The most points win a season, and a tie is shared. Nobody wins if every house floods.
 - Someone who joins during a season watches it, and plays from the next.
 - If the host leaves, the person who has lived there longest takes over.

@@ -126,6 +126,29 @@ test "an opener in the last seat who leaves and comes back isn't a newcomer" wit
   })
 }
 
+test "the next to open keeps their place if they leave and come back" with scenarios {
+  play(() => {
+    var friends = ann_with(["Bo", "Cy", "Dee"])
+    expect friends.openers(1) == ["Ann"]
+    friends.leave("Bo")
+    friends.join("Bo")
+
+    // Bo then opens from the last seat, so the line after his season starts again with Ann.
+    expect friends.openers(4) == ["Bo", "Ann", "Cy", "Dee"]
+  })
+}
+
+test "someone who sat a season out comes back as a newcomer" with scenarios {
+  play(() => {
+    var friends = ann_with(["Bo", "Cy"])
+    expect friends.openers(2) == ["Ann", "Bo"]
+    friends.leave("Bo")
+    expect friends.openers(1) == ["Cy"]
+    friends.join("Bo")
+    expect friends.openers(2) == ["Bo", "Ann"]
+  })
+}
+
 test "if all of last season's players have left, the first newcomer opens" with scenarios {
   play(() => {
     var friends = ann_with(["Bo"])

@@ -6,6 +6,7 @@ import server/store
 import ../share/game { Pace, Rainfall, least_rain, min_players, most_rain }
 import ./access
 import ./board { Board }
+import ./game/opening { next_opener }
 import ./game/season { Season }
 import ./rules/invariants
 import ./rules/village_rules { lives_in }
@@ -46,12 +47,7 @@ export mutation start(user: User, edit db: State, edit tx: Tx, id: Text, pace: P
   if db.running_season(id) is not none { fail calls.invalid("A season has already begun.") }
 
   number = db.season_count(id) + 1
-  opener = if db.latest_season(id) is some(previous) {
-    (previous.opener + 1) % players.size
-  } else {
-    0
-  }
-
+  opener = if db.latest_season(id) is some(previous) { next_opener(previous, players) } else { 0 }
   var season = Season { players, opener, pace, deadline: tx.now }
   season.start_clock(tx.now)
   db.seasons.insert((id, number), season)

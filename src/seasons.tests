@@ -172,7 +172,7 @@ test "the next player opens the next season, which an old screen can't build in"
   })
 }
 
-test "the opener moves one seat along even when a neighbor has come or gone" with scenarios {
+test "the opener moves one seat along when the last seat is filled or emptied" with scenarios {
   play(() => {
     var game = begun(["Ann", "Bo"])
     for _ in 0..2 {
