@@ -1,12 +1,7 @@
 # Notes
 
 ## Open questions
-The brief leaves these open. Each says what the game does today.
-
-- **What does "openly" mean for the order of play?** Neighbors take turns, and each build shows at once. If they built whenever they liked, everyone would wait to go last.
-- **May a round's timber be split, or saved?** It may be split between stilts and rooms, but not saved. Otherwise everyone would keep it all for the last round, and there would be no stilts to read.
-- **How much rain and timber is there?** A valley gets 1 to 6 feet, all equally likely. Each round a player gets as much timber as there are players, and 2 more. A foot of stilts costs 1, and a room costs 2. A house begins as one room on the ground.
-- **What if someone stops playing?** Each turn has a time limit, after which its timber goes into stilts. Nobody can call a season off, not even the host.
+- **Should leaving and coming back make others wait longer to open?** Today it can, by the line below. Ann, Bo, Cy and Dee sit in that order, and Ann opens. Bo leaves and comes back, so he opens next, from the last seat. Ann then opens again, before Cy or Dee has.
 
 ## Rules that must always hold
 
@@ -24,9 +19,13 @@ The brief leaves these open. Each says what the game does today.
 - Nobody sees another valley's rainfall before the flood. Nor does a computer neighbor.
 - A season has exactly one rainfall for each of its players, who owns it.
 - Rainfall never changes once a season has begun.
+- A valley gets 1 to 6 feet of rain, all equally likely.
 - Timber already used can't be moved.
-- Everyone builds once in each of four rounds, and spends exactly that round's timber.
-- Nobody builds out of turn, or on someone else's house. If a person's time runs out, their timber goes into stilts.
+- Each round a player gets as much timber as there are players, and 2 more. A foot of stilts costs 1, and a room costs 2. A house begins as one room on the ground.
+- Everyone builds once in each of four rounds, and spends exactly that round's timber. It may be split between stilts and rooms, but not saved.
+- Neighbors take turns, and each build shows at once. Nobody builds out of turn, or on someone else's house.
+- If a person's time runs out, their timber goes into stilts.
+- Nobody can call a season off, not even the host.
 - Each turn gets exactly its time, counted from the start or the build before it. A build is marked late just when a person's time ran out.
 - The flood is the sum of every player's rainfall, and comes only after the last build.
 - A house stays dry only when its stilts are strictly higher than the flood.
