@@ -1,6 +1,6 @@
-import test_tabs { css, open_tab }
+import test_tabs { css, open_tab, role }
 import server/private_rows { Private }
-import server/scenarios { TestClient, becomes_true }
+import server/scenarios { TestClient, becomes_true, wait }
 import ./account { join_by_form, joined }
 import ./game/season { season_of }
 import ./main { play }
@@ -80,6 +80,33 @@ test "only the host removes a neighbor, who can't come back by the old link"
     expect cy.send(Server.villages.remove_neighbor(id, seen.neighbors[1].id)) fails e
       and e.kind is :not_found
     expect cy.send(Server.invitations.accept(seen.invitation)) fails e and e.kind is :not_found
+  })
+}
+
+test "leaving just before being removed doesn't keep the old link working" with scenarios {
+  play(() => {
+    (ann, bo) = (joined("Ann"), joined("Bo"))
+    id = settled(ann, [copy bo])
+    seen = bo.send(Server.villages.show(id))
+    bo.send(Server.villages.leave(id))
+    _ = ann.post_call(Server.villages.remove_neighbor(id, seen.neighbors[1].id))
+    expect bo.send(Server.invitations.accept(seen.invitation)) fails e and e.kind is :not_found
+  })
+}
+
+test "the host can still remove someone who leaves while the question is open"
+    with scenarios, test_tabs {
+  play(() => {
+    (ann, bo) = (joined("Ann"), joined("Bo"))
+    id = settled(ann, [copy bo])
+    (tab, code) = (ann.open_tab("/villages/{id}"), invitation_to(id, bo))
+    tab.click("Remove Bo")
+    bo.send(Server.villages.leave(id))
+    wait(2s)
+    expect tab.is_visible(role(:button, "Remove"))
+    tab.click("Remove")
+    expect tab.texts(css(".neighbors .name")) == ["Ann"]
+    expect bo.send(Server.invitations.accept(code)) fails e and e.kind is :not_found
   })
 }
 
