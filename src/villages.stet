@@ -118,9 +118,8 @@ export mutation add_computer(user: User, edit db: State, id: Text, computer: Com
 }
 
 export mutation leave(user: User, edit db: State, id: Text) {
-  spec latest = (old db).seasons.row((id, (old db).seasons.count_in(:under(id))))
-  spec is_playing = latest is some(season) and not season.is_over() and season.players.has(user.id)
-  claim succeeds == (lives_in((old db).villages.row(id), user.id) and not is_playing)
+  claim succeeds
+    == (lives_in((old db).villages.row(id), user.id) and not is_playing(old db, id, user.id))
   claim if succeeds { not lives_in(db.villages.row(id), user.id) }
 
   move_out(edit db, id, access.village(db, user, id), user.id)
@@ -128,10 +127,34 @@ export mutation leave(user: User, edit db: State, id: Text) {
 
 // Removing a person replaces the invitation, or they could walk straight back in.
 export mutation remove_neighbor(user: User, edit db: State, id: Text, neighbor_id: Text) {
+  // Only playing can keep someone from being removed, whatever else they do.
+  claim succeeds
+    == ((old db).villages.row(id)?.host_id == user.id and not is_playing(old db, id, neighbor_id))
+  claim if succeeds
+      and (old db).villages.row(id) is some(before)
+      and db.villages.row(id) is some(after) {
+    every other_id: Text {
+      after.neighbors.has(other_id) == (before.neighbors.has(other_id) and other_id != neighbor_id)
+    }
+  }
+
+  claim if succeeds and db.villages.row(id) is some(after) {
+    if computers.is_computer(neighbor_id) {
+      after.invitation == (old db).villages.row(id)?.invitation
+    } else {
+      any new_invitation() returned drawn { after.invitation == drawn }
+    }
+  }
+
   home = access.hosted_village(db, user, id)
   if not home.neighbors.has(neighbor_id) { fail calls.invalid("They have already left.") }
   invitation = if computers.is_computer(neighbor_id) { home.invitation } else { new_invitation() }
   move_out(edit db, id, Village { ..home, invitation }, neighbor_id)
+}
+
+spec fn is_playing(db: State, id: Str, neighbor_id: Str) -> Bool {
+  latest = db.seasons.row((id, db.seasons.count_in(:under(id))))
+  latest is some(season) and not season.is_over() and season.players.has(neighbor_id)
 }
 
 fn move_out(edit db: State, id: Str, home: Village, leaver_id: Str) {
