@@ -44,7 +44,7 @@
 - The most points win a season, and a tie is shared. Nobody wins if every house floods.
 - Someone who joins during a season watches it, and plays from the next.
 - If the host leaves, the person who has lived there longest takes over.
-- Removing a person replaces the village's invitation link. Leaving, or removing a computer, doesn't.
+- Removing a person replaces the village's invitation link, even if they have just left. Leaving, or removing a computer, doesn't.
 - The almanac counts every finished season, and keeps the points of those who have left.
 - A village keeps its last 100 remarks, of up to 200 characters each. Newcomers can read them.
 - Hunches stay in the player's browser, and last for one season. The chances that the page shows take them as true, and treat every other unknown valley as a fair die.

@@ -125,7 +125,8 @@ export mutation leave(user: User, edit db: State, id: Text) {
   move_out(edit db, id, access.village(db, user, id), user.id)
 }
 
-// Removing a person replaces the invitation, or they could walk straight back in.
+// Removing a person replaces the invitation, or they could walk straight back in. That goes for one
+// who has just left too.
 export mutation remove_neighbor(user: User, edit db: State, id: Text, neighbor_id: Text) {
   // Only playing can keep someone from being removed, whatever else they do.
   claim succeeds
@@ -147,7 +148,6 @@ export mutation remove_neighbor(user: User, edit db: State, id: Text, neighbor_i
   }
 
   home = access.hosted_village(db, user, id)
-  if not home.neighbors.has(neighbor_id) { fail calls.invalid("They have already left.") }
   invitation = if computers.is_computer(neighbor_id) { home.invitation } else { new_invitation() }
   move_out(edit db, id, Village { ..home, invitation }, neighbor_id)
 }

@@ -73,8 +73,11 @@ test "only the host removes a neighbor, who can't come back by the old link"
       and e.message == "Only the village's host can do that."
 
     tab = ann.open_tab("/villages/{id}")
+    tab.click("Remove Bo")
+    tab.click("Cancel")
     tab.click("Remove Cy")
     tab.click("Remove")
+    expect tab.count(css("dialog[open]")) == 0
     expect tab.texts(css(".neighbors .name")) == ["Ann", "Bo"]
     expect cy.send(Server.villages.show(id)) fails e and e.kind is :not_found
     expect cy.send(Server.villages.remove_neighbor(id, seen.neighbors[1].id)) fails e

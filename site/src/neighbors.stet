@@ -10,19 +10,44 @@ import ../../share/game { max_players }
 import ../../src/villages { Neighbor, ShownVillage }
 
 pub view Neighbors(village: ShownVillage) {
+  var unwanted: Neighbor? = none
+
   <section class="card stack" aria-label="Neighbors">
     <h2>"Neighbors " <small class="muted">"{village.neighbors.size} of {max_players}"</small></h2>
     <ul class="neighbors">
-      for neighbor in village.neighbors { <NeighborRow village={village} neighbor={neighbor}/> }
+      for neighbor in village.neighbors { <NeighborRow village={village} neighbor={neighbor} on.ask_to_remove={@unwanted = neighbor}/> }
     </ul>
     if village.neighbors.size < max_players {
       <InvitationLink code={village.invitation}/>
       if village.is_hosted_by_me { <ComputerButtons village={village}/> }
     }
   </section>
+  if @unwanted is some(person) {
+    <RemovalDialog village_id={village.id} person={person} on.close={@unwanted = none}/>
+  }
 }
 
-view NeighborRow(village: ShownVillage, neighbor: Neighbor) {
+// `dialog.confirm` would withdraw its question if the person left meanwhile, and so they'd keep a
+// link that works.
+view RemovalDialog(village_id: Text, person: Neighbor, on.close) {
+  <dialog.AlertDialog aria-label="Remove {person.name}?" on.close={on.close()}>
+    <form
+      on.submit={
+        await Server.villages.remove_neighbor(village_id, person.id)
+        await on.close()
+      }
+    >
+      <h2>"Remove {person.name}?"</h2>
+      <p class="muted">"The village gets a new invitation link, and the old one stops working."</p>
+      <footer>
+        <button type="button" autofocus on.click={on.close()}>"Cancel"</button>
+        <button class="danger">"Remove"</button>
+      </footer>
+    </form>
+  </dialog.AlertDialog>
+}
+
+view NeighborRow(village: ShownVillage, neighbor: Neighbor, on.ask_to_remove) {
   fn leave() {
     detail =
       "You'll need an invitation to come back. A village is deleted when its last person leaves."
@@ -38,16 +63,8 @@ view NeighborRow(village: ShownVillage, neighbor: Neighbor) {
   }
 
   fn remove() {
-    detail = "The village gets a new invitation link, and the old one stops working."
-    if neighbor.computer is not none
-        or await dialog.confirm(
-          "Remove {neighbor.name}?",
-          detail: detail,
-          accept: "Remove",
-          is_destructive: true,
-        ) {
-      await Server.villages.remove_neighbor(village.id, neighbor.id)
-    }
+    if neighbor.computer is none { return on.ask_to_remove() }
+    await Server.villages.remove_neighbor(village.id, neighbor.id)
   }
 
   <li>
