@@ -1,0 +1,69 @@
+// In a scene the page and the server share one clock, so these tests use a fake server.
+import test_server { TestRequest, TestResponse, text_response }
+import test_tabs { BrowserTab, css, open_tab, wait }
+
+// Its clock is `lead` ahead of the device's, and the turn ends at `deadline` by that clock.
+shared type FakeServer {
+  lead: Duration = 0s,
+  deadline: Moment = Moment.epoch(),
+  tells_time: Bool = true,
+}
+
+FakeServer is Server {
+  fn handle(edit self, request: TestRequest) -> TestResponse? {
+    body: Text = match request.path {
+      "/_calls/seasons/server_time" if @tells_time => "\"{Clock.now() + @lead}\""
+      "/_calls/seasons/server_time" => return text_response(503, "")
+      "/_calls/account/my_name" => `"Ann"`
+      "/_calls/villages/show" => village_json
+      "/_calls/seasons/show" => board_json.replace("DEADLINE", "{@deadline}")
+      else => return none
+    }
+
+    TestResponse { ..text_response(200, body), headers: [("content-type", "application/json")] }
+  }
+}
+
+const village_json: Text = `{"id": "ford", "name": "Ford", "host_name": "Ann", "neighbors": [],`
+  + `"invitation": "", "is_hosted_by_me": true}`
+
+const board_json: Text = `{"number": 1, "moves": [], "plots": [{"seat": 0, "name": "Bo",`
+  + `"is_mine": false, "is_computer": false, "stilts": 0, "rooms": 1}],`
+  + `"turn": {"number": 0, "round": 1, "seat": 0, "deadline": "DEADLINE"}}`
+
+with test_tabs, Server = FakeServer {}
+
+// The countdown rounds down, and the spare half second keeps it clear of a tick.
+fn watch_turn(lead: Duration, time_left: Duration) -> BrowserTab {
+  Server.lead = lead
+  Server.deadline = Clock.now() + lead + time_left + 0.5s
+  open_tab("/villages/ford/seasons/1")
+}
+
+fn countdown_in(tab: BrowserTab) -> Text { tab.texts(css("[role=timer]")).join(" ") }
+
+test "the countdown goes by the server's clock, and not the device's" {
+  tab = watch_turn(each(-3h, 20s), 2m)
+  wait(5s)
+  expect countdown_in(tab) == "1:55"
+}
+
+test "the countdown recovers if the server didn't answer at first" {
+  Server.tells_time = false
+  tab = watch_turn(20s, 2m)
+  wait(10s)
+  expect countdown_in(tab) == "2:10"
+  Server.tells_time = true
+  wait(20s)
+  expect countdown_in(tab) == "1:30"
+}
+
+test "the countdown recovers if the device's clock is put right" {
+  tab = watch_turn(-20s, 2m)
+  wait(5s)
+
+  // The device's clock goes back, so by that clock it's as if the server's had gone forward.
+  Server.lead = 0s
+  wait(15s)
+  expect countdown_in(tab) == "1:20"
+}
