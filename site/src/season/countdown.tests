@@ -62,8 +62,32 @@ test "the countdown recovers if the device's clock is put right" {
   tab = watch_turn(-20s, 2m)
   wait(5s)
 
-  // The device's clock goes back, so by that clock it's as if the server's had gone forward.
+  // A test can't set the device's clock, so this closes the gap from the server's side.
   Server.lead = 0s
   wait(15s)
   expect countdown_in(tab) == "1:20"
+}
+
+type Trouble = clock_forward | clock_back | outage | hidden_tab
+
+test "whatever has gone wrong, the countdown is right 15 seconds later" {
+  set_time_limit(120s)
+  (first, second) = (each(Trouble.all), each(Trouble.all))
+  Server.tells_time = first is not :outage
+  tab = watch_turn(-3h, 10m)
+  for trouble in [first, second] {
+    match trouble {
+      :clock_forward => Server.lead -= 7s
+      :clock_back => Server.lead += 40s
+      :outage => Server.tells_time = false
+      :hidden_tab => tab.hide()
+    }
+
+    wait(15s)
+  }
+
+  Server.tells_time = true
+  tab.show()
+  wait(15s)
+  expect countdown_in(tab) == time_left(Server.deadline - (Clock.now() + Server.lead))
 }
