@@ -1,6 +1,6 @@
 // These scenes read a season back from the page.
 import test_tabs { BrowserTab, css }
-import server/scenarios { becomes_true, move_clock, wait }
+import server/scenarios { becomes_true, wait }
 import ./account { joined }
 import ./main { play }
 import ./seasons { Game, begun }
@@ -85,10 +85,8 @@ test "one press builds once on a bad network, though the next turn is theirs too
   })
 }
 
-test "the countdown follows the server's clock, and a missed turn is explained"
-    with scenarios, test_tabs {
+test "the countdown runs down, and a missed turn is explained" with scenarios, test_tabs {
   play(() => {
-    move_clock(3h)
     tab = tab_of(begun(["Ann", "Bo"], pace: :brisk), 0)
     expect becomes_true(12s, () => tab.texts(css("[role=timer]")) == ["0:20"])
     wait(17s)

@@ -1,16 +1,32 @@
 // The time that's left for a turn.
 import icons { Icon }
+import tab
 import ../../../src/seasons
 
 pub view Countdown(deadline: Moment) {
   var server_time: Moment? = none
 
   // The server's clock decides when a turn ends, so this device's is only a fallback.
-  task keep_time {
-    told = await Server.seasons.server_time() catch _ { Clock.now() }
-    offset = told - Clock.now()
+  var server_lead: Duration? = none
+
+  // This keeps asking, since a call may fail and a device's clock may be changed.
+  task compare_clocks {
+    run while tab.visible
+
     loop {
-      @server_time = Clock.now() + offset
+      @server_lead = (await Server.seasons.server_time() - Clock.now()) catch _ {
+        @server_lead else 0s
+      }
+
+      await sleep(10s)
+    }
+  }
+
+  task keep_time {
+    run while @server_lead is not none
+
+    loop {
+      @server_time = @server_lead.map(lead => Clock.now() + lead)
       await sleep(1s)
     }
   }
