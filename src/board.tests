@@ -1,5 +1,5 @@
 // These scenes read a season back from the page.
-import test_tabs { BrowserTab, css }
+import test_tabs { BrowserTab, css, role }
 import server/scenarios { becomes_true, wait }
 import ./account { joined }
 import ./main { play }
@@ -94,6 +94,28 @@ test "the countdown runs down, and a missed turn is explained" with scenarios, t
     wait(7s)
     expect tab.is_visible("You ran out of time, and got 4 ft of stilts.")
   })
+}
+
+test "the keyboard can find out that an earlier turn was missed" with scenarios, test_tabs {
+  play(() => {
+    game = begun(["Ann", "Bo"], pace: :brisk)
+    wait(31s)
+    game.take_turns([1])
+    tips = tips_by_keyboard(tab_of(game, 1))
+    expect tips.any(tip => tip.starts_with("Ann") and tip.contains("ran out of time"))
+  })
+}
+
+// Presses Tab until it has been all round the page, and returns the tooltips that this shows.
+fn tips_by_keyboard(tab: BrowserTab) -> Set<Text> {
+  var tips = Set<Text>()
+  for _ in 0..30 {
+    tab.press("tab")
+    wait(0.4s)
+    for tip in tab.texts(role(:tooltip)) { tips.add(tip) }
+  }
+
+  tips
 }
 
 test "the forecast follows a player's rainfall and hunches, which last a season"
