@@ -106,6 +106,19 @@ test "the keyboard can find out that an earlier turn was missed" with scenarios,
   })
 }
 
+test "the keyboard can open every tooltip on a village's screens" with scenarios, test_tabs {
+  set_time_limit(120s)
+  play(() => {
+    game = begun(["Ann", "Bo", "Cy"])
+    game.take_turns(List.filled(each(0, 5, 12), 1))
+    tab = tab_of(game, 0)
+    for screen in ["Play", "Almanac"] {
+      tab.click(screen)
+      expect tips_by_keyboard(tab).size == tab.count(css("[data-tip], [title]"))
+    }
+  })
+}
+
 // Presses Tab until it has been all round the page, and returns the tooltips that this shows.
 fn tips_by_keyboard(tab: BrowserTab) -> Set<Text> {
   var tips = Set<Text>()
