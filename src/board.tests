@@ -102,7 +102,8 @@ test "the keyboard can find out that an earlier turn was missed" with scenarios,
     wait(31s)
     game.take_turns([1])
     tips = tips_by_keyboard(tab_of(game, 1))
-    expect tips.any(tip => tip.starts_with("Ann") and tip.contains("ran out of time"))
+    expect tips.has("Ann's house. Round 1: ran out of time, and got 4 ft of stilts.")
+    expect tips.has("Bo's house. Round 1: built 2 ft of stilts and 1 room.")
   })
 }
 

@@ -2,6 +2,7 @@
 import avatar { Avatar }
 import icons { Icon }
 import widgets/dialog
+import widgets/floating
 import widgets/menus
 import widgets/toasts
 import widgets/tooltips
@@ -52,7 +53,9 @@ pub view Shell(children: view()) in Layout {
   </div>
   <dialog.ConfirmDialog/>
   <toasts.ToastList/>
-  <tooltips.Tooltips/>
+
+  // Below a house, a tooltip would cover the ways to spend timber.
+  <tooltips.Tooltips placement={floating.Placement { side: :top, align: :center }}/>
 }
 
 // Goes around the screens that are mostly a form.

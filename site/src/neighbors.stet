@@ -15,7 +15,9 @@ pub view Neighbors(village: ShownVillage) {
   <section class="card stack" aria-label="Neighbors">
     <h2>"Neighbors " <small class="muted">"{village.neighbors.size} of {max_players}"</small></h2>
     <ul class="neighbors">
-      for neighbor in village.neighbors { <NeighborRow village={village} neighbor={neighbor} on.ask_to_remove={@unwanted = neighbor}/> }
+      for neighbor in village.neighbors {
+        <NeighborRow village={village} neighbor={neighbor} on.ask_to_remove={@unwanted = neighbor}/>
+      }
     </ul>
     if village.neighbors.size < max_players {
       <InvitationLink code={village.invitation}/>

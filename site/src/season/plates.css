@@ -8,7 +8,7 @@
   text-align: center;
 }
 
-.plates > li { padding: .4rem .15rem .65rem; container-type: inline-size }
+.plates > li { padding: .4rem .15rem .65rem; container-type: inline-size; outline-offset: -2px }
 .plates > .next { background: color-mix(in srgb, var(--seat) 13%, transparent); box-shadow: inset 0 -3px var(--seat) }
 
 strong { display: block; overflow: hidden; color: var(--seat); text-overflow: ellipsis; white-space: nowrap }

@@ -13,7 +13,15 @@ pub fn build(stilts: Int, room_count: Int) -> Text {
   "{stilts} ft of stilts and {rooms(room_count)}"
 }
 
-pub fn move(plot: Plot, made: Move) -> Text {
+pub fn move(plot: Plot, made: Move) -> Text { "{name(plot)} {outcome(made)}." }
+
+// Everything that one player has built so far.
+pub fn history(plot: Plot, moves: [Move]) -> Text {
+  rounds = moves.map(made => "Round {made.round}: {outcome(made)}.")
+  "{plot.name}'s house. {if rounds.is_empty() { "Nothing built yet." } else { rounds.join(" ") }}"
+}
+
+fn outcome(made: Move) -> Text {
   verb = if made.is_late { "ran out of time, and got" } else { "built" }
-  "{name(plot)} {verb} {build(made.stilts, made.rooms)}."
+  "{verb} {build(made.stilts, made.rooms)}"
 }
