@@ -21,14 +21,18 @@ import ./state { database }
 import ./strangers  // and this
 import ./turn_clock
 
-// Nothing else can look at a valley's rainfall.
+// Nothing else can open a valley's rainfall.
 claim never uses private_rows.read_as except [
   access.own_rainfall,
   access.flood,
   turn_clock.take_due_turn,
 ]
 
-// Nor can it make up a row, and test a guess by comparing that with the saved one.
+// Nor can anything put rainfall in an index, which any query could search.
+claim never uses private_rows.Private.read_for_index
+
+// Only a start can make a row, so nothing else can make one up to compare with a hidden one. An
+// earlier season's row would still do for that, which is left to secrecy.stet and its tests.
 claim never uses private_rows.Private.new except [seasons.start]
 
 fn main() {

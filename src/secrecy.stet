@@ -103,7 +103,8 @@ pub fn talk_hides(edit db: State, user: User, valley: Valley, id: Text) -> Proof
 
 // ## Mutations
 
-// A mutation is accepted or refused in the same way whatever has fallen in any valley.
+// A mutation is accepted or refused in the same way whatever has fallen in any valley. It doesn't
+// even open its caller's rainfall, which it might then save where others can see it.
 pub fn mutations_hide(
   edit db: State,
   edit tx: Tx,
@@ -113,6 +114,7 @@ pub fn mutations_hide(
   mutation: Mutation,
 ) -> ProofOnly<Bool> fails nothing {
   claim result
+  claim never uses private_rows.read_as
 
   var other = copy db
 
@@ -134,6 +136,7 @@ pub fn mutations_hide(
 pub fn accepting_hides(edit db: State, user: User, valley: Valley, code: Text) -> ProofOnly<Bool>
     fails nothing {
   claim result
+  claim never uses private_rows.read_as
 
   var other = copy db
 
