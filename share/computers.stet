@@ -10,4 +10,9 @@ pub fn Computer.id(self) -> Text { "computer:{@name}" }
 
 pub fn with_id(id: Str) -> Computer? { Computer.all.first_where(computer => computer.id() == id) }
 
-pub fn is_computer(id: Str) -> Bool { with_id(id) is not none }
+// The rules share this with the code, so its claim spells out the ids.
+pub fn is_computer(id: Str) -> Bool {
+  claim result == (id == "computer:heron" or id == "computer:otter" or id == "computer:macaque")
+
+  with_id(id) is not none
+}

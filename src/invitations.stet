@@ -37,6 +37,16 @@ export mutation accept(user: User, edit db: State, code: Text) -> Text {
 
   claim if succeeds { db.villages.differs_only_at(old db.villages, result) }
 
+  // A good invitation is only refused if there's no room.
+  claim every id: Text {
+    if (old db).villages.row(id) is some(home) and home.invitation == code {
+      succeeds
+        == (home.neighbors.has(user.id)
+          or (home.neighbors.size < 6
+            and (old db).villages.rows_with(it => it.neighbor, user.id).size() < 50))
+    }
+  }
+
   (id, village) = access.inviting_village(db, code)
   if access.is_neighbor(user, village) { return id }
   if village.is_full() { fail calls.invalid("This village is full.") }

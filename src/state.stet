@@ -129,6 +129,13 @@ pub State is saved_state.Stored {
     kept_hosting = tx.keeps_rule("only the host hands the village over", hosting)
     proved require kept_hosting
 
+    heir = villages.all_changes(
+      before.villages,
+      (_, was, now) => village_rules.passes_to_person(was, now),
+    )
+    kept_heir = tx.keeps_rule("a village is never left to a computer", heir)
+    proved require kept_heir
+
     closing = villages.all_changes(before.villages, (_, was, now) => {
       village_rules.closes_with_last_person(was, now, tx.user_id)
     })

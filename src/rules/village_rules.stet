@@ -19,6 +19,12 @@ pub fn keeps_host(was: Village?, now: Village?, user_id: Str) -> Bool {
   village.host_id == user_id or now?.host_id == village.host_id
 }
 
+// The host is always a neighbor, so this also keeps a village from outlasting its last person.
+pub fn passes_to_person(was: Village?, now: Village?) -> Bool {
+  (some(earlier), some(later)) = (was, now) else return true
+  later.host_id == earlier.host_id or not is_computer(later.host_id)
+}
+
 // A village's seasons and rainfall may only go when it does, so this protects those too.
 pub fn closes_with_last_person(was: Village?, now: Village?, user_id: Str) -> Bool {
   (some(village), none) = (was, now) else return true

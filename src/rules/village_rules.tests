@@ -40,6 +40,13 @@ test "only the host hands the village over" {
   expect rule_against("bo", ["bo", "ann", "cy"]) == "only the host hands the village over"
 }
 
+test "a village is never left to a computer" {
+  rule = "a village is never left to a computer"
+  expect rule_against("ann", ["bo", "computer:otter"]) is none
+  expect rule_against("ann", ["computer:otter", "bo"]) == rule
+  expect rule_against("ann", ["computer:otter"]) == rule
+}
+
 test "a village closes only when its last person leaves" {
   expect rule_against("ann", []) == "a village closes only when its last person leaves"
 
