@@ -3,6 +3,7 @@ import server/scenarios { Reply, TestClient, anonymous }
 import server/two_worlds
 import ./account { joined, signed_in }
 import ./main { play }
+import ./people { invited }
 import ./seasons { Game }
 import ./villages { invitation_to, settled }
 
@@ -33,6 +34,9 @@ test "no route tells anyone else what fell in Bo's valley" with scenarios {
     // Eleven turns leave every house at 9 or 12 feet, which is dry in just one of the worlds.
     game.take_turns(List.filled(turn_count, 1))
     provoke_refusals(game, [ann, cy, latecomer])
+
+    // This sets a password by a mailed code, which `two_worlds` couldn't do by itself.
+    _ = invited("ed")
   })
 }
 

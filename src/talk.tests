@@ -3,6 +3,7 @@ import server/scenarios { anonymous, becomes_true }
 import server/two_worlds
 import ./account { joined, signed_in }
 import ./main { play }
+import ./people { invited }
 import ./villages { settled }
 
 test "neighbors hear each other as they speak" with scenarios, test_tabs {
@@ -48,5 +49,8 @@ test "nobody outside a village can tell what's said there, even an admin" with s
       () => ann.post_call(Server.talk.say(id, "It's pouring")),
       () => ann.post_call(Server.talk.say(id, "It's dry")),
     )
+
+    // This sets a password by a mailed code, which `two_worlds` couldn't do by itself.
+    _ = invited("cy")
   })
 }

@@ -1,3 +1,4 @@
+import tasks
 import test_tabs { css, open_tab, role }
 import server/private_rows { Private }
 import server/scenarios { TestClient, becomes_true, wait }
@@ -93,6 +94,25 @@ test "leaving just before being removed doesn't keep the old link working" with 
     seen = bo.send(Server.villages.show(id))
     bo.send(Server.villages.leave(id))
     _ = ann.post_call(Server.villages.remove_neighbor(id, seen.neighbors[1].id))
+    expect bo.send(Server.invitations.accept(seen.invitation)) fails e and e.kind is :not_found
+  })
+}
+
+test "someone who comes and goes as they're being removed ends up outside" with scenarios {
+  play(() => {
+    (ann, bo) = (joined("Ann"), joined("Bo"))
+    id = settled(ann, [copy bo])
+    seen = bo.send(Server.villages.show(id))
+    (removal, _, _) = simulate(
+      only: [],
+      () => tasks.all(
+        () => ann.post_call(Server.villages.remove_neighbor(id, seen.neighbors[1].id)),
+        () => bo.post_call(Server.villages.leave(id)),
+        () => bo.post_call(Server.invitations.accept(seen.invitation)),
+      ),
+    )
+
+    expect removal.status() == 200 and bo.send(Server.villages.mine()).is_empty()
     expect bo.send(Server.invitations.accept(seen.invitation)) fails e and e.kind is :not_found
   })
 }
