@@ -1,7 +1,15 @@
 # Notes
 
 ## Open questions
-- **Should leaving and coming back make others wait longer to open?** Today it can, by the line below. Ann, Bo, Cy and Dee sit in that order, and Ann opens. Bo leaves and comes back, so he opens next, from the last seat. Ann then opens again, before Cy or Dee has.
+- **Should coming and going be able to put off someone's turn to open?** Today it can, by the line below. The alternative is that whoever has gone longest without opening is next.
+  - Ann, Bo, Cy and Dee sit in that order, and Ann opens. Bo leaves and comes back, so he opens next, from the last seat. Ann then opens again, before Cy or Dee has.
+  - Once the last seat has opened, a host who swaps one computer for another before each season makes a computer open every time. No person ever opens again.
+- **Should a player be able to say "I'll leave after this flood"?** Today they can only leave between seasons. A host who starts each season as the last ends keeps them in the village for good.
+- **Should the host be able to replace the invitation link at any time?** Today only removing a person does. Someone who joins, talks and leaves before the host sees them can keep doing so.
+- **Should a village pass on when its host is disabled or never returns?** Today nobody else can start a season there, so the rest have to found a new village and lose their almanac.
+- **Should the next season wait until everyone has seen the flood?** Today a start replaces it on every screen, even while the water is rising, and it's then only in the almanac.
+- **Should names be told apart?** Today two neighbors can have the same name, and a person can be called "Heron", or "You", which is also what the page calls the viewer. Names could be refused, or numbered.
+- **Should a village keep only so many seasons?** Today it keeps them all in memory. Two accounts can save about 20,000 a day, and their almanac is then 1 MB.
 
 ## Rules that must always hold
 

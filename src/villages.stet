@@ -13,7 +13,7 @@ import ./state { State }
 
 pub type VillageName = village.VillageName
 
-// This keeps one account from filling the server.
+// This limits one account's villages and talk. Nothing limits a village's seasons.
 const max_villages = 50
 
 pub type Progress = between_seasons | my_turn(round: Int) | their_turn(round: Int, name: Text)
