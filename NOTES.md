@@ -1,29 +1,25 @@
 # Notes
 
 ## Open questions
-- **Should coming and going be able to put off someone's turn to open?** Today it can, by the line below. The alternative is that whoever has gone longest without opening is next.
-  - Ann, Bo, Cy and Dee sit in that order, and Ann opens. Bo leaves and comes back, so he opens next, from the last seat. Ann then opens again, before Cy or Dee has.
-  - Once the last seat has opened, a host who swaps one computer for another before each season makes a computer open every time. No person ever opens again.
-- **Should a player be able to say "I'll leave after this flood"?** Today they can only leave between seasons. A host who starts each season as the last ends keeps them in the village for good.
-- **Should the host be able to replace the invitation link at any time?** Today only removing a person does. Someone who joins, talks and leaves before the host sees them can keep doing so.
-- **Should a village pass on when its host is disabled or never returns?** Today nobody else can start a season there, so the rest have to found a new village and lose their almanac.
-- **Should the next season wait until everyone has seen the flood?** Today a start replaces it on every screen, even while the water is rising, and it's then only in the almanac.
-- **Should names be told apart?** Today two neighbors can have the same name, and a person can be called "Heron", or "You", which is also what the page calls the viewer. Names could be refused, or numbered.
-- **Should a village keep only so many seasons?** Today it keeps them all in memory. Two accounts can save about 20,000 a day, and their almanac is then 1 MB.
+None.
 
 ## Rules that must always hold
 
 ### Who may see and do what
 - A **visitor** may read how to play, create an account and sign in.
 - Anyone who is **signed in** may found a village and be its host, or join one whose invitation they have. An invitation shows just the village's name, its host and how many live there.
-- A **neighbor** may see their village, its houses, its talk and its past seasons. They may invite others, talk, build their own house on their turn, and leave. Nobody else can see any of that.
-- Only the **host** may start a season, add a computer neighbor, or remove someone else. The host sees no more than any other neighbor.
+- A **neighbor** may see their village, its houses, its talk and its past seasons. They may invite others, talk, build their own house on their turn, sit out, and leave. Nobody else can see any of that.
+- Only the **host** may start a season, add a computer neighbor, replace the invitation, or remove someone else. The host sees no more than any other neighbor.
 - **Staff and admins** look after accounts. That gives them no way into a village.
 - Nobody is put in a village by someone else.
+- A person gets into a village only by founding it, or by its current invitation.
+- Only a person decides whether they're sitting out. It lasts until they change it or leave, and never changes a season that has begun.
+- A remark never changes. It goes only with its village, or as the oldest of 100 when another is said.
 - A season's players can't leave or be removed until the flood.
 - A village is deleted when its last person leaves, and only then. All its records go with it.
 
 ### The game
+- A new season's players are the neighbors who aren't sitting out, in seat order. It needs two, and one of them must be a person.
 - Nobody sees another valley's rainfall before the flood. Nor does a computer neighbor.
 - A season has exactly one rainfall for each of its players, who owns it.
 - Rainfall never changes once a season has begun.
@@ -39,7 +35,7 @@
 - A house stays dry only when its stilts are strictly higher than the flood.
 - Every room of a dry house scores a point, and a flooded house scores nothing.
 - Nobody opens two seasons running in a village, whoever comes or goes.
-- A village's first season opens at its first seat. A later one is opened by the first in this line who lives in the village:
+- A village's first season opens with its first player. A later one is opened by the first in this line who plays in it, so the line passes over whoever has left or is sitting out:
   1. Last season's players who sat after its opener, in seat order.
   2. Neighbors who didn't play last season, in seat order.
   3. The rest of last season's players, from the first seat up to its opener.
@@ -51,9 +47,16 @@
 - Each round starts one seat further along than the last.
 - The most points win a season, and a tie is shared. Nobody wins if every house floods.
 - Someone who joins during a season watches it, and plays from the next.
-- If the host leaves, the person who has lived there longest takes over.
+- A person may sit out or play again at any time, and every neighbor sees who's sitting out. They keep their seat, count toward the six, and watch and talk as a latecomer does. They can leave or be removed whenever they aren't playing.
+- Coming and going may put off someone's turn to open. So may sitting out, since whoever missed a season stands in the line's second part.
+- A village passes on only when its host leaves, and then to the person who has lived there longest, even one who is sitting out. A host who sits out still hosts, and may leave during a season that they aren't playing.
+- The host may replace the invitation link at any time, even in a full village. The old one is then refused like one that never existed, and nobody is removed.
 - Removing a person replaces the village's invitation link, even if they have just left. Leaving, or removing a computer, doesn't.
-- The almanac counts every finished season, and keeps the points of those who have left.
+- Between seasons, every neighbor's page says why the next can't start, if it can't.
+- The host's page offers no start while the water is rising there, even in a replay. The server doesn't wait for any page.
+- While a season runs, its page says in one line how the one before ended, and links to it. That gives the flood's height, who won or that nobody did, and the viewer's own result if they played.
+- Names may repeat, and a person may have a computer's name or be called "You".
+- A village keeps every season. The almanac counts each finished one, and keeps the points of those who have left.
 - A village keeps its last 100 remarks, of up to 200 characters each. Newcomers can read them.
 - Hunches stay in the player's browser, and last for one season. The chances that the page shows take them as true, and treat every other unknown valley as a fair die.
 - Nobody lives in more than 50 villages.
