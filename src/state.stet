@@ -10,6 +10,7 @@ import ./game/village { Village }
 import ./roles { Role }
 import ./rules/invariants
 import ./rules/season_rules
+import ./rules/talk_rules
 import ./rules/village_rules
 
 // A form shows the message that follows each `where`.
@@ -205,6 +206,10 @@ pub State is saved_state.Stored {
 
     kept_talking = tx.keeps_rule("only a neighbor talks, and in their own name", talking)
     proved require kept_talking
+
+    lasting = talk_rules.keeps_remarks(before, after)
+    kept_lasting = tx.keeps_rule("a remark never changes, or goes before its time", lasting)
+    proved require kept_lasting
   }
 
   // This runs after every change too, and on all the rows when a new release starts.

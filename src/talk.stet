@@ -22,6 +22,6 @@ export query recent(user: User, db: State, id: Text) -> List<ShownRemark> {
 
 export mutation say(user: User, edit db: State, edit tx: Tx, id: Text, text: RemarkText) {
   earlier = access.remarks(db, user, id)
-  if earlier.size >= remarks_kept { db.remarks.remove(earlier[0].0) }
   db.remarks.insert((id, tx.new_id()), Remark { author_id: user.id, text })
+  if earlier.size >= remarks_kept { db.remarks.remove(earlier[0].0) }
 }
