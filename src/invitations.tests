@@ -3,6 +3,8 @@ import test_tabs { css, open_tab }
 import server/scenarios { becomes_true }
 import ./account { join_by_form, joined }
 import ./main { play }
+import ./seasons { begun }
+import ./talk
 import ./villages { invitation_to, settled }
 
 test "a friend with no account follows a copied link, and the host sees them arrive"
@@ -57,5 +59,91 @@ test "an invitation to a full village says so" with scenarios, test_tabs {
     id = settled(ann, ["Bo", "Cy", "Di", "Ed", "Flo"].map(name => joined(name)))
     tab = joined("Gus").open_tab("/join/{invitation_to(id, ann)}")
     expect tab.is_visible("This village is full.") and not tab.is_visible("Move in")
+  })
+}
+
+test "a new link shuts out someone who came, talked and left, and the season goes on"
+    with scenarios {
+  play(() => {
+    (game, cy, dee) = (begun(["Ann", "Bo"]), joined("Cy"), joined("Dee"))
+    (id, ann, bo) = (game.id, game.players[0], game.players[1])
+    old_code = invitation_to(id, ann)
+    _ = cy.send(Server.invitations.accept(old_code))
+    cy.send(Server.talk.say(id, "Boo"))
+    cy.send(Server.villages.leave(id))
+
+    replacing = Server.villages.replace_invitation(id)
+    expect bo.send(replacing) fails e and e.message == "Only the village's host can do that."
+    expect invitation_to(id, bo) == old_code
+    before = game.board()
+    ann.send(replacing)
+    expect game.board() == before
+    game.take_turns([0, 0])
+
+    refusal = "This invitation no longer works. Ask a neighbor for a new one."
+    for code in [old_code, "a-guess"] {
+      expect cy.send(Server.invitations.show(code)) fails e
+        and (e.kind, e.message) == (:not_found, refusal)
+      expect cy.send(Server.invitations.accept(code)) fails e
+        and (e.kind, e.message) == (:not_found, refusal)
+    }
+
+    _ = dee.send(Server.invitations.accept(invitation_to(id, bo)))
+    expect ann.send(Server.villages.mine())[0].neighbors == ["Ann", "Bo", "Dee"]
+  })
+}
+
+test "only the host has a button for a new link, which asks first" with scenarios, test_tabs {
+  play(() => {
+    (ann, bo) = (joined("Ann"), joined("Bo"))
+    id = settled(ann, [copy bo])
+    (host, guest) = (ann.open_tab("/villages/{id}"), bo.open_tab("/villages/{id}"))
+    old_code = invitation_to(id, ann)
+    expect not guest.is_visible("New link")
+    host.click("New link")
+    host.click("Cancel")
+    expect invitation_to(id, ann) == old_code
+
+    host.click("New link")
+    host.click("Replace")
+    code = invitation_to(id, ann)
+    expect code != old_code and host.value("Invitation link").ends_with("/join/{code}")
+    expect becomes_true(2s, () => guest.value("Invitation link").ends_with("/join/{code}"))
+  })
+}
+
+test "the host can replace the link during a season, even as the village fills"
+    with scenarios, test_tabs {
+  play(() => {
+    (game, flo) = (begun(["Ann", "Bo", "Cy", "Di", "Ed"]), joined("Flo"))
+    (id, ann) = (game.id, game.players[0])
+    (tab, old_code) = (ann.open_tab("/villages/{id}"), invitation_to(id, ann))
+    tab.click("New link")
+    _ = flo.send(Server.invitations.accept(old_code))
+    expect becomes_true(2s, () => tab.count(css(".invitation")) == 0)
+    tab.click("Replace")
+    expect tab.is_visible("New link") and tab.count(css(".neighbors li")) == 6
+
+    flo.send(Server.villages.leave(id))
+    expect flo.send(Server.invitations.accept(old_code)) fails e and e.kind is :not_found
+  })
+}
+
+test "someone who joins just as the link is replaced is either in, or out for good" with scenarios {
+  play(() => {
+    (ann, bo) = (joined("Ann"), joined("Bo"))
+    id = settled(ann, [])
+    accepting = Server.invitations.accept(invitation_to(id, ann))
+    (replaced, accepted) = simulate(
+      only: [],
+      () => tasks.all(
+        () => ann.post_call(Server.villages.replace_invitation(id)),
+        () => bo.post_call(accepting),
+      ),
+    )
+
+    neighbors = ann.send(Server.villages.mine())[0].neighbors
+    expect replaced.status() == 200 and bo.send(accepting) fails e and e.kind is :not_found
+    expect (accepted.status(), neighbors.size) is (200, 2) | (404, 1)
   })
 }

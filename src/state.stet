@@ -130,6 +130,13 @@ pub State is saved_state.Stored {
     kept_hosting = tx.keeps_rule("only the host hands the village over", hosting)
     proved require kept_hosting
 
+    inviting = villages.all_changes(before.villages, (_, was, now) => {
+      village_rules.keeps_invitation(was, now, tx.user_id)
+    })
+
+    kept_inviting = tx.keeps_rule("only the host replaces the invitation", inviting)
+    proved require kept_inviting
+
     heir = villages.all_changes(
       before.villages,
       (_, was, now) => village_rules.passes_to_person(was, now),

@@ -24,6 +24,7 @@ pub type Mutation =
   | build(number: Int, turn: Int, rooms: Int)
   | add_computer(Computer)
   | remove_neighbor(neighbor_id: Text)
+  | replace_invitation
   | leave
   | say(RemarkText)
 
@@ -54,6 +55,7 @@ pub fn attempt(user: User, edit db: State, edit tx: Tx, id: Text, mutation: Muta
     :build(number, turn, rooms) => seasons.build(user, edit db, edit tx, id, number, turn, rooms)
     :add_computer(computer) => villages.add_computer(user, edit db, id, computer)
     :remove_neighbor(neighbor_id) => villages.remove_neighbor(user, edit db, id, neighbor_id)
+    :replace_invitation => villages.replace_invitation(user, edit db, id)
     :leave => villages.leave(user, edit db, id)
     :say(text) => talk.say(user, edit db, edit tx, id, text)
   }

@@ -117,6 +117,19 @@ export mutation add_computer(user: User, edit db: State, id: Text, computer: Com
   db.villages.put(id, home.with_neighbor(computer.id()))
 }
 
+// This shuts out whoever has the old link but doesn't live there.
+export mutation replace_invitation(user: User, edit db: State, id: Text) {
+  claim succeeds == ((old db).villages.row(id)?.host_id == user.id)
+  claim if succeeds and (old db).villages.row(id) is some(before) {
+    db.villages.row(id) is some(after)
+      and after.neighbors == before.neighbors
+      and any new_invitation() returned drawn { after.invitation == drawn }
+  }
+
+  home = access.hosted_village(db, user, id)
+  db.villages.put(id, Village { ..home, invitation: new_invitation() })
+}
+
 export mutation leave(user: User, edit db: State, id: Text) {
   claim succeeds
     == (lives_in((old db).villages.row(id), user.id) and not is_playing(old db, id, user.id))

@@ -13,7 +13,12 @@ pub view Neighbors(village: ShownVillage) {
   var unwanted: Neighbor? = none
 
   <section class="card stack" aria-label="Neighbors">
-    <h2>"Neighbors " <small class="muted">"{village.neighbors.size} of {max_players}"</small></h2>
+    <div class="row">
+      <h2>"Neighbors " <small class="muted">"{village.neighbors.size} of {max_players}"</small></h2>
+
+      // A full village shows no link, but its old one would work again once someone left.
+      if village.is_hosted_by_me { <NewLinkButton village_id={village.id}/> }
+    </div>
     <ul class="neighbors">
       for neighbor in village.neighbors {
         <NeighborRow village={village} neighbor={neighbor} on.ask_to_remove={@unwanted = neighbor}/>
@@ -127,4 +132,22 @@ view InvitationLink(code: Text) {
     <label>"Invitation link" <input readonly value={@link}/></label>
     <button on.click={await copy_link()}><Icon name={icons.link}/>"Copy"</button>
   </div>
+}
+
+view NewLinkButton(village_id: Text) {
+  fn replace_link() {
+    if await dialog.confirm(
+      "Replace the invitation link?",
+      detail: "The old link stops working. Everyone who lives here stays.",
+      accept: "Replace",
+      is_destructive: true,
+    ) {
+      await Server.villages.replace_invitation(village_id)
+      toasts.show("The village has a new link, and the old one no longer works.", kind: :success)
+    }
+  }
+
+  <button class="ghost small end" on.click={await replace_link()}>
+    <Icon name={icons.refresh_cw}/>"New link"
+  </button>
 }

@@ -19,6 +19,11 @@ pub fn keeps_host(was: Village?, now: Village?, user_id: Str) -> Bool {
   village.host_id == user_id or now?.host_id == village.host_id
 }
 
+pub fn keeps_invitation(was: Village?, now: Village?, user_id: Str) -> Bool {
+  (some(earlier), some(later)) = (was, now) else return true
+  earlier.host_id == user_id or later.invitation == earlier.invitation
+}
+
 // The host is always a neighbor, so this also keeps a village from outlasting its last person.
 pub fn passes_to_person(was: Village?, now: Village?) -> Bool {
   (some(earlier), some(later)) = (was, now) else return true

@@ -40,6 +40,15 @@ test "only the host hands the village over" {
   expect rule_against("bo", ["bo", "ann", "cy"]) == "only the host hands the village over"
 }
 
+test "only the host replaces the invitation" {
+  var before = State {}
+  before.villages.put("ford", village_of(["ann", "bo"]))
+  relinked = Village { ..village_of(["ann", "bo"]), invitation: "new" }
+  expect broken_rule(before, "ann", db => db.villages.put("ford", relinked)) is none
+  expect broken_rule(before, each("bo", "di", ""), db => db.villages.put("ford", relinked))
+    == "only the host replaces the invitation"
+}
+
 test "a village is never left to a computer" {
   rule = "a village is never left to a computer"
   expect rule_against("ann", ["bo", "computer:otter"]) is none
