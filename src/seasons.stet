@@ -3,11 +3,13 @@ import calls
 import server/backend { Now, Tx, User }
 import server/private_rows { Private }
 import server/store
-import ../share/game { Pace, Rainfall, least_rain, min_players, most_rain }
+import ../share/computers { is_computer }
+import ../share/game { Pace, Rainfall, least_rain, most_rain }
 import ./access
 import ./board { Board }
 import ./game/opening { next_opener }
 import ./game/season { Season }
+import ./game/village { Village }
 import ./rules/invariants
 import ./rules/village_rules { lives_in }
 import ./state { SeasonKey, State }
@@ -37,21 +39,27 @@ export mutation start(user: User, edit db: State, edit tx: Tx, id: Text, pace: P
   claim succeeds
     == ((old db).villages.row(id) is some(home)
       and home.host_id == user.id
-      and home.neighbors.size >= 2
+      and has_enough_players(home)
       and (count == 0 or (old db).seasons.row((id, count))?.is_over() == true))
   claim if succeeds { db.seasons.row((id, count + 1))?.pace == pace }
   claim if succeeds and invariants.is_valid(old db) { invariants.is_valid(db) }
 
-  players = access.hosted_village(db, user, id).neighbors
-  if players.size < min_players { fail calls.invalid("A season needs at least two neighbors.") }
+  village = access.hosted_village(db, user, id)
   if db.running_season(id) is not none { fail calls.invalid("A season has already begun.") }
+  if village.why_no_season() is some(reason) { fail calls.invalid(reason) }
 
+  players = village.next_players()
   number = db.season_count(id) + 1
   opener = if db.latest_season(id) is some(previous) { next_opener(previous, players) } else { 0 }
   var season = Season { players, opener, pace, deadline: tx.now }
   season.start_clock(tx.now)
   db.seasons.insert((id, number), season)
   deal_rainfall(edit db.rainfall, (id, number), players)
+}
+
+spec fn has_enough_players(home: Village) -> Bool {
+  home.neighbors.count(id => not home.sitting_out.has(id)) >= 2
+    and home.neighbors.any(id => not home.sitting_out.has(id) and not is_computer(id))
 }
 
 type Valleys = store.Table<(Text, Int, Text), Private<Rainfall>>

@@ -130,6 +130,7 @@ pub fn mutations_hide(
   prove if mutation is :add_computer(_) { identical(first, second) }
   prove if mutation is :remove_neighbor(_) { identical(first, second) }
   prove if mutation is :replace_invitation { identical(first, second) }
+  prove if mutation is :set_sitting_out(_) { identical(first, second) }
   prove if mutation is :leave { identical(first, second) }
   prove if mutation is :say(_) { identical(first, second) }
   proof_only(identical(first, second))

@@ -123,6 +123,13 @@ pub State is saved_state.Stored {
     kept_leaving = tx.keeps_rule("only the host removes someone else", leaving)
     proved require kept_leaving
 
+    choosing = villages.all_changes(before.villages, (_, was, now) => {
+      village_rules.sits_out_freely(was, now, tx.user_id)
+    })
+
+    kept_choosing = tx.keeps_rule("only they decide whether someone sits out", choosing)
+    proved require kept_choosing
+
     hosting = villages.all_changes(before.villages, (_, was, now) => {
       village_rules.keeps_host(was, now, tx.user_id)
     })
@@ -157,16 +164,32 @@ pub State is saved_state.Stored {
       proved require if invariants.is_valid(before) { staying }
     }
 
+    sparing = seasons.all_changes(before.seasons, (key, was, now) => {
+      (none, some(season)) = (was, now) else return true
+      season_rules.spares_those_sitting_out(before, after, key, season)
+    })
+
+    kept_sparing = tx.keeps_rule("nobody is dealt in while they're sitting out", sparing)
+    proved require kept_sparing
+
     starting = seasons.all_changes(before.seasons, (key, was, now) => {
       (none, some(season)) = (was, now) else return true
       season_rules.is_started_by_host(before, key, season, tx.user_id)
     })
 
     kept_starting = tx.keeps_rule(
-      "only the host starts a season, with every neighbor and nothing built",
+      "only the host starts a season, with all who will play and nothing built",
       starting,
     )
     proved require kept_starting
+
+    peopled = seasons.all_changes(before.seasons, (_, was, now) => {
+      (none, some(season)) = (was, now) else return true
+      season.has_person()
+    })
+
+    kept_peopled = tx.keeps_rule("a season has a person among its players", peopled)
+    proved require kept_peopled
 
     order = seasons.all_changes(before.seasons, (key, was, now) => {
       (none, some(_)) = (was, now) else return true

@@ -25,6 +25,7 @@ pub type Mutation =
   | add_computer(Computer)
   | remove_neighbor(neighbor_id: Text)
   | replace_invitation
+  | set_sitting_out(Bool)
   | leave
   | say(RemarkText)
 
@@ -56,6 +57,7 @@ pub fn attempt(user: User, edit db: State, edit tx: Tx, id: Text, mutation: Muta
     :add_computer(computer) => villages.add_computer(user, edit db, id, computer)
     :remove_neighbor(neighbor_id) => villages.remove_neighbor(user, edit db, id, neighbor_id)
     :replace_invitation => villages.replace_invitation(user, edit db, id)
+    :set_sitting_out(choice) => villages.set_sitting_out(user, edit db, id, choice)
     :leave => villages.leave(user, edit db, id)
     :say(text) => talk.say(user, edit db, edit tx, id, text)
   }

@@ -33,6 +33,7 @@ pub data Neighbor {
   is_host: Bool,
   is_me: Bool,
   is_building: Bool,
+  is_sitting_out: Bool,
   computer: Computer?,
 }
 
@@ -91,6 +92,7 @@ export query show(user: User, db: State, id: Text) -> ShownVillage {
       is_host: neighbor_id == home.host_id,
       is_me: neighbor_id == user.id,
       is_building: is_building(db, id, neighbor_id),
+      is_sitting_out: home.sitting_out.has(neighbor_id),
       computer: computers.with_id(neighbor_id),
     }),
     invitation: home.invitation,
@@ -128,6 +130,21 @@ export mutation replace_invitation(user: User, edit db: State, id: Text) {
 
   home = access.hosted_village(db, user, id)
   db.villages.put(id, Village { ..home, invitation: new_invitation() })
+}
+
+// This is only about seasons that haven't begun.
+export mutation set_sitting_out(user: User, edit db: State, id: Text, is_sitting_out: Bool) {
+  claim succeeds == lives_in((old db).villages.row(id), user.id)
+  claim if succeeds and (old db).villages.row(id) is some(before) {
+    db.villages.row(id) is some(after)
+      and after.neighbors == before.neighbors
+      and after.sitting_out.has(user.id) == is_sitting_out
+  }
+
+  claim identical(db.seasons, old db.seasons)
+
+  home = access.village(db, user, id)
+  db.villages.put(id, home.with_sitting_out(user.id, is_sitting_out))
 }
 
 export mutation leave(user: User, edit db: State, id: Text) {

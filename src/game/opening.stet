@@ -1,4 +1,4 @@
-// Who opens a village's next season. Its neighbors stand in a line of three parts:
+// Who opens a village's next season. The neighbors who will play it stand in a line of three parts:
 // 1. Last season's players who sat after its opener.
 // 2. Those who didn't play last season.
 // 3. The rest of last season's players, ending with its opener.
@@ -11,7 +11,7 @@ pub fn next_opener(previous: Season, neighbors: [Text]) -> Seat {
   claim never panics
   claim if previous.seats_each_player_once() { is_first_in_line(previous, neighbors, result) }
 
-  // The last opener only opens again if nobody else lives there.
+  // The last opener only opens again if nobody else plays.
   spec last_id = previous.players[previous.seat_at(0)]
   claim if previous.seats_each_player_once() and neighbors[result] == last_id {
     neighbors.all(id => id == last_id)

@@ -37,6 +37,8 @@ pub fn Season.is_over(self) -> Bool {
   @builds.size == round_count * @players.size
 }
 
+pub fn Season.has_person(self) -> Bool { @players.any(id => not is_computer(id)) }
+
 // Otherwise someone would have two places in the line to open the next season.
 pub fn Season.seats_each_player_once(self) -> Bool {
   every seat in 0..@players.size { @players.find(@players[seat]) == seat }

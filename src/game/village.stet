@@ -1,13 +1,22 @@
 // A village is a group of friends who play one season after another.
 import ../../share/computers { is_computer }
-import ../../share/game { max_players }
+import ../../share/game { max_players, min_players }
 
 pub type VillageName = Text
   where not it.is_blank() and it.char_count() <= 40, "Enter a name of up to 40 characters."
 
 // `neighbors` has their ids, in the order that they came. Whoever has the `invitation` may join.
-pub data Village { name: VillageName, host_id: Text, neighbors: List<Text>, invitation: Text }
-  where neighbors.size <= max_players and has_no_repeats(neighbors) and neighbors.has(host_id)
+// Those who are `sitting_out` keep their seats, but aren't dealt into a new season.
+pub data Village {
+  name: VillageName,
+  host_id: Text,
+  neighbors: List<Text>,
+  invitation: Text,
+  sitting_out: List<Text> = [],
+} where neighbors.size <= max_players
+  and has_no_repeats(neighbors)
+  and neighbors.has(host_id)
+  and sitting_out.all(id => neighbors.has(id))
 
 fn has_no_repeats(ids: [Text]) -> Bool {
   every later in 0..ids.size {
@@ -16,6 +25,31 @@ fn has_no_repeats(ids: [Text]) -> Bool {
 }
 
 pub fn Village.is_full(self) -> Bool { @neighbors.size >= max_players }
+
+// Who would play a season that began now, in seat order.
+pub fn Village.next_players(self) -> List<Text> {
+  @neighbors.filter(id => not @sitting_out.has(id))
+}
+
+// Returns none if the village has the players for a season.
+pub fn Village.why_no_season(self) -> Text? {
+  if @neighbors.size < min_players { return "A season needs at least two neighbors." }
+  players = @next_players()
+  if players.size < min_players { return "A season needs two neighbors who aren't sitting out." }
+  if players.all(id => is_computer(id)) {
+    return "A season needs a person to play, and every person is sitting out."
+  }
+
+  none
+}
+
+pub fn Village.with_sitting_out(self, neighbor_id: Text, is_sitting_out: Bool) -> Village {
+  require @neighbors.has(neighbor_id)
+
+  var sitting_out = @sitting_out.filter(id => id != neighbor_id)
+  if is_sitting_out { sitting_out.push(neighbor_id) }
+  Village { ..self, sitting_out }
+}
 
 pub fn Village.with_neighbor(self, newcomer_id: Text) -> Village {
   require not @is_full() and not @neighbors.has(newcomer_id)
@@ -48,5 +82,5 @@ pub fn Village.without(self, leaver_id: Str) -> Village? {
     @host_id
   }
 
-  Village { ..self, host_id, neighbors }
+  Village { ..self, host_id, neighbors, sitting_out: @sitting_out.filter(id => id != leaver_id) }
 }

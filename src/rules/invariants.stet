@@ -50,11 +50,11 @@ fn is_dealt(db: State, key: SeasonKey, season: Season) -> Bool {
   every seat in 0..season.players.size { db.rainfall.has((key.0, key.1, season.players[seat])) }
 }
 
-// The host is a player, and so stays. That's why a village never closes on its computers' season.
+// A person is playing, and so stays. That's why a village never closes on its computers' season.
 fn fits_village(db: State, village_id: Str, season: Season) -> Bool {
   village = db.villages.get(village_id) else return false
   if season.is_over() { return true }
-  season.players.has(village.host_id)
+  season.has_person()
     and every seat in 0..season.players.size { village.neighbors.has(season.players[seat]) }
 }
 

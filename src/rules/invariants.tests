@@ -36,7 +36,13 @@ test "a starting release notices rows that don't agree" {
   expect agrees_after(_ => {})
   expect not agrees_after(db => db.villages.remove("ford"))
   expect not agrees_after(db => db.villages.put("ford", village_of(["ann"])))
-  expect not agrees_after(db => db.villages.put("ford", village_of(["cy", "ann", "bo"])))
+  expect agrees_after(db => db.villages.put("ford", village_of(["cy", "ann", "bo"])))
+  expect not agrees_after(db => {
+    db.villages.put("ford", village_of(["ann", "computer:otter", "computer:heron"]))
+    db.rainfall.clear()
+    deal(edit db, 1, season_of(["computer:otter", "computer:heron"]))
+  })
+
   expect not agrees_after(db => deal(edit db, 2, season_of(["ann", "bo"])))
   expect not agrees_after(db => deal(edit db, 1, season_of(["ann", "bo", "ann"])))
   expect not agrees_after(db => db.seasons.remove(("ford", 1)))

@@ -4,11 +4,24 @@ import ../../share/game { Pace, room_cost }
 import ../game/opening { is_first_in_line }
 import ../game/season { Build, Season }
 import ../state { SeasonKey, State }
-import ./village_rules { lives_in }
+import ./village_rules { lives_in, sits_out }
 
 pub fn is_started_by_host(before: State, key: SeasonKey, season: Season, user_id: Str) -> Bool {
   village = before.villages.get(key.0) else return false
-  village.host_id == user_id and season.players == village.neighbors and season.builds.is_empty()
+  village.host_id == user_id
+    and season.players == village.neighbors.filter(id => not village.sitting_out.has(id))
+    and season.builds.is_empty()
+}
+
+// This looks at both ends of the change, so it holds even if that also sets who's sitting out.
+pub fn spares_those_sitting_out(
+  before: State,
+  after: State,
+  key: SeasonKey,
+  season: Season,
+) -> Bool {
+  (was, now) = (before.villages.get(key.0), after.villages.get(key.0))
+  season.players.all(id => not sits_out(was, id) and not sits_out(now, id))
 }
 
 pub fn follows_a_flood(before: State, key: SeasonKey) -> Bool {
@@ -28,7 +41,7 @@ pub fn changes_opener(before: State, after: State) -> Bool {
   })
 }
 
-// `is_started_by_host` says that a new season's players are those who live in the village.
+// `is_started_by_host` says who a new season's players are.
 pub fn opens_with_first_in_line(before: State, after: State) -> Bool {
   after.seasons.all_changes(before.seasons, (key, was, now) => {
     (none, some(season)) = (was, now) else return true

@@ -1,6 +1,7 @@
 import server/private_rows { Private }
 import ../../share/game { max_players }
 import ../game/season { Seat, season_of }
+import ../game/village { Village }
 import ../state { broken_rule }
 import ./village_rules { village_of }
 
@@ -21,13 +22,42 @@ fn rule_against_starting(before: State, user_id: Str, number: Int, season: Seaso
   broken_rule(before, user_id, db => deal(edit db, number, season))
 }
 
-test "only the host starts a season, with every neighbor and nothing built" {
+test "only the host starts a season, with all who will play and nothing built" {
   (flooded, rule) =
-    (after_turns(8), "only the host starts a season, with every neighbor and nothing built")
+    (after_turns(8), "only the host starts a season, with all who will play and nothing built")
   expect rule_against_starting(flooded, "ann", 2, season_of(["ann", "bo"], opener: 1)) is none
   expect rule_against_starting(flooded, "bo", 2, season_of(["ann", "bo"], opener: 1)) == rule
   expect rule_against_starting(flooded, "ann", 2, season_of(["ann", "cy"])) == rule
   expect rule_against_starting(flooded, "ann", 2, season_of(["ann", "bo"], [0])) == rule
+}
+
+// Ann hosts these guests in a new village, and these of them all are sitting out.
+fn gathered(guests: List<Text>, sitting_out: List<Text>) -> State {
+  var db = State {}
+  db.villages.put("ford", Village { ..village_of(["ann"] + guests), sitting_out })
+  db
+}
+
+test "a season's players are just those who aren't sitting out, in seat order" {
+  before = gathered(["bo", "cy", "di"], ["bo"])
+  expect rule_against_starting(before, "ann", 1, season_of(["ann", "cy", "di"])) is none
+  expect rule_against_starting(before, "ann", 1, season_of(ids_in(each("ann cy", "ann di cy"))))
+    == "only the host starts a season, with all who will play and nothing built"
+}
+
+test "nobody is dealt in while they're sitting out, even by the change that sets that" {
+  (id, sat_out, sits_out_now) = each(("bo", true, true), ("ann", true, false), ("ann", false, true))
+  expect broken_rule(gathered(["bo"], if sat_out { [id] } else { [] }), "ann", db => {
+    _ = db.villages.update("ford", home => { home = home.with_sitting_out(id, sits_out_now) })
+    deal(edit db, 1, season_of(["ann", "bo"]))
+  }) == "nobody is dealt in while they're sitting out"
+}
+
+test "computers don't play a season by themselves" {
+  computers: List<Text> = ["computer:otter", "computer:heron"]
+  season = Season { ..season_of(computers), deadline: Moment.epoch() + 2s }
+  expect rule_against_starting(gathered(computers, ["ann"]), "ann", 1, season)
+    == "a season has a person among its players"
 }
 
 test "a village plays one season at a time" {

@@ -14,6 +14,12 @@ pub fn leaves_freely(was: Village?, now: Village?, user_id: Str) -> Bool {
   village.host_id == user_id or village.neighbors.all(id => id == user_id or lives_in(now, id))
 }
 
+// `Village` only lets a neighbor sit out, so whoever leaves and comes back starts afresh.
+pub fn sits_out_freely(was: Village?, now: Village?, user_id: Str) -> Bool {
+  village = now else return true
+  village.neighbors.all(id => id == user_id or sits_out(now, id) == sits_out(was, id))
+}
+
 pub fn keeps_host(was: Village?, now: Village?, user_id: Str) -> Bool {
   village = was else return true
   village.host_id == user_id or now?.host_id == village.host_id
@@ -38,4 +44,8 @@ pub fn closes_with_last_person(was: Village?, now: Village?, user_id: Str) -> Bo
 
 pub fn lives_in(row: Village?, id: Str) -> Bool {
   row is some(village) and village.neighbors.has(id)
+}
+
+pub fn sits_out(row: Village?, id: Str) -> Bool {
+  row is some(village) and village.sitting_out.has(id)
 }

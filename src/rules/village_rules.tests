@@ -35,6 +35,22 @@ test "only the host removes someone else" {
   expect rule_against("bo", []) == "only the host removes someone else"
 }
 
+test "only they decide whether someone sits out, and the host has no more say" {
+  (user_id, was_sitting_out) = (each("ann", "bo", "cy", ""), each(false, true))
+  home = village_of(["ann", "bo", "cy"]).with_sitting_out("bo", was_sitting_out)
+  var before = State {}
+  before.villages.put("ford", home)
+  rule = broken_rule(before, user_id, db => {
+    db.villages.put("ford", home.with_sitting_out("bo", not was_sitting_out))
+  })
+
+  expect if user_id == "bo" {
+    rule is none
+  } else {
+    rule == "only they decide whether someone sits out"
+  }
+}
+
 test "only the host hands the village over" {
   expect rule_against("ann", ["bo", "cy"]) is none
   expect rule_against("bo", ["bo", "ann", "cy"]) == "only the host hands the village over"

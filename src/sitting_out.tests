@@ -1,0 +1,182 @@
+// Staying in a village without playing its seasons.
+import tasks
+import server/scenarios { TestClient, kill, wait }
+import ./account { joined }
+import ./main { play }
+import ./seasons { Game, begun }
+import ./villages { invitation_to, settled }
+import ./almanac
+import ./invitations
+import ./talk
+
+fn sit_out(id: Str, person: TestClient) { person.send(Server.villages.set_sitting_out(id, true)) }
+
+fn play_again(id: Str, person: TestClient) {
+  person.send(Server.villages.set_sitting_out(id, false))
+}
+
+fn sitting_out(id: Str, viewer: TestClient) -> List<Text> {
+  viewer.send(Server.villages.show(id)).neighbors.filter(it => it.is_sitting_out).map(it => it.name)
+}
+
+// The players of the season that has just begun, by seat, and then who opens it.
+fn lineup(game: Game) -> Text {
+  seen = game.board()
+  turn = seen.turn else panic("a season is running")
+  "{seen.plots.map(plot => plot.name).join(", ")}; {seen.plots[turn.seat].name} opens"
+}
+
+// Bo sits out during the first season, and Ann starts the second as soon as that has ended.
+fn second_season_without_bo() -> (Game, TestClient) {
+  first = begun(["Ann", "Bo", "Cy"])
+  (id, ann, bo, cy) = (first.id, first.players[0], first.players[1], first.players[2])
+  before = first.board(seat: 1)
+  sit_out(id, bo)
+  expect first.board(seat: 1) == before
+  expect bo.send(Server.villages.leave(id)) fails e
+    and e.message == "Nobody who is building can leave before the flood."
+  first.take_turns([0; 12])
+  expect first.board().moves.count(move => move.seat == 1 and not move.is_late) == 4
+
+  ann.send(Server.seasons.start(id, :easy))
+  (Game { id, players: [ann, cy] }, bo)
+}
+
+test "whoever sits out finishes their season, watches the next, and may go during it"
+    with scenarios {
+  play(() => {
+    (game, bo) = second_season_without_bo()
+    expect lineup(game) == "Ann, Cy; Cy opens"
+    game.take_turns([0])
+    expect bo.send(Server.seasons.latest(game.id)) is some(seen)
+      and seen.plots.map(plot => plot.stilts) == [0, 4]
+      and seen.my_rainfall is none
+    expect bo.send(Server.seasons.build(game.id, 2, 1, 0)) fails e and e.kind is :forbidden
+    bo.send(Server.talk.say(game.id, "Higher!"))
+
+    ann = game.players[0]
+    bo_id = ann.send(Server.villages.show(game.id)).neighbors[1].id
+    if each(true, false) {
+      bo.send(Server.villages.leave(game.id))
+    } else {
+      ann.send(Server.villages.remove_neighbor(game.id, bo_id))
+    }
+
+    expect ann.send(Server.villages.mine())[0].neighbors == ["Ann", "Cy"]
+  })
+}
+
+test "sitting out outlasts a restart, and playing again counts from the next season"
+    with scenarios {
+  play(() => {
+    (second, bo) = second_season_without_bo()
+    (id, ann, cy) = (second.id, second.players[0], second.players[1])
+    kill()
+    scenarios.start([])
+    for viewer in [ann, bo, cy] { expect sitting_out(id, viewer) == ["Bo"] }
+
+    play_again(id, bo)
+    expect bo.send(Server.seasons.latest(id)) is some(seen)
+      and seen.plots.size == 2
+      and seen.my_rainfall is none
+    second.take_turns([0; 8])
+    ann.send(Server.seasons.start(id, :easy))
+    third = Game { id, players: [ann, bo, cy] }
+    expect lineup(third) == "Ann, Bo, Cy; Bo opens"
+
+    third.take_turns([0; 12])
+    standings = ann.send(Server.almanac.show(id)).standings
+    expect standings.map(it => "{it.name} {it.seasons}") == ["Ann 3", "Bo 2", "Cy 3"]
+  })
+}
+
+test "a season needs two players and a person, but not the host" with scenarios {
+  play(() => {
+    (ann, bo) = (joined("Ann"), joined("Bo"))
+    id = settled(ann, [copy bo])
+    starting = Server.seasons.start(id, :easy)
+    sit_out(id, ann)
+    expect ann.send(starting) fails e
+      and e.message == "A season needs two neighbors who aren't sitting out."
+
+    ann.send(Server.villages.add_computer(id, :otter))
+    ann.send(Server.villages.add_computer(id, :heron))
+    sit_out(id, bo)
+    expect ann.send(starting) fails e
+      and e.message == "A season needs a person to play, and every person is sitting out."
+
+    play_again(id, bo)
+    ann.send(starting)
+    expect lineup(Game { id, players: [bo] }) == "Bo, Otter, Heron; Bo opens"
+  })
+}
+
+test "sitting out is each person's own choice, in one village, until they leave" with scenarios {
+  play(() => {
+    (ann, bo, cy) = (joined("Ann"), joined("Bo"), joined("Cy"))
+    (id, other_id) = (settled(ann, [copy bo, copy cy]), settled(ann, [copy bo]))
+    for _ in 0..2 { sit_out(id, bo) }
+    for other in [ann, cy] { play_again(id, other) }
+    expect sitting_out(id, cy) == ["Bo"] and sitting_out(other_id, ann).is_empty()
+
+    bo.send(Server.villages.leave(id))
+    expect sit_out(id, bo) fails e and e.kind is :not_found
+    _ = bo.send(Server.invitations.accept(invitation_to(id, ann)))
+    expect sitting_out(id, bo).is_empty()
+    for other in [ann, cy] { sit_out(id, other) }
+    expect sitting_out(id, bo) == ["Ann", "Cy"]
+  })
+}
+
+test "whoever sits out still takes one of the six plots" with scenarios {
+  play(() => {
+    (ann, guests) = (joined("Ann"), ["Bo", "Cy", "Di", "Ed", "Flo"].map(name => joined(name)))
+    id = settled(ann, guests)
+    sit_out(id, guests[0])
+    expect joined("Gus").send(Server.invitations.accept(invitation_to(id, ann))) fails e
+      and e.message == "This village is full."
+  })
+}
+
+test "a host who sits out may leave during a season, which goes on to its flood" with scenarios {
+  play(() => {
+    (ann, bo, cy) = (joined("Ann"), joined("Bo"), joined("Cy"))
+    id = settled(ann, [copy bo, copy cy])
+    ann.send(Server.villages.add_computer(id, :otter))
+    for person in [ann, bo] { sit_out(id, person) }
+    ann.send(Server.seasons.start(id, :brisk))
+    ann.send(Server.villages.leave(id))
+    expect cy.send(Server.villages.show(id)).host_name == "Bo" and sitting_out(id, cy) == ["Bo"]
+    bo.send(Server.villages.leave(id))
+    expect cy.send(Server.villages.leave(id)) fails e and e.kind is :invalid
+
+    wait(5m)
+    expect cy.send(Server.seasons.latest(id))?.aftermath is not none
+  })
+}
+
+test "of two who sit out just as the host starts, each is in the season whole or not at all"
+    with scenarios {
+  play(() => {
+    (ann, bo, cy) = (joined("Ann"), joined("Bo"), joined("Cy"))
+    id = settled(ann, [copy bo, copy cy])
+    (started, _, _) = simulate(
+      only: [],
+      () => tasks.all(
+        () => ann.post_call(Server.seasons.start(id, :easy)),
+        () => sit_out(id, bo),
+        () => sit_out(id, cy),
+      ),
+    )
+
+    expect sitting_out(id, ann) == ["Bo", "Cy"]
+    expect started.status() == 200 or started.contains("who aren't sitting out")
+    for person in [ann, bo, cy] {
+      seen = person.send(Server.seasons.latest(id))
+      expect (seen is not none) == (started.status() == 200)
+      if seen is some(board) {
+        expect board.plots.any(plot => plot.is_mine) == (board.my_rainfall is not none)
+      }
+    }
+  })
+}
