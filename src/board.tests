@@ -281,7 +281,7 @@ test "a latecomer watches, with no rainfall and nothing to build" with scenarios
     game = begun(["Ann", "Bo"])
     tab = joined("Cy").open_tab("/join/{invitation_to(game.id, game.players[0])}")
     tab.click("Move in")
-    expect tab.is_visible("This season began before you came. You'll build in the next one.")
+    expect tab.is_visible("This season began without you. You'll build in the next one.")
     expect tab.is_visible("The flood will be 2 to 12 ft.") and tab.count(css(".choice")) == 0
   })
 }

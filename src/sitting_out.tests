@@ -1,7 +1,9 @@
 // Staying in a village without playing its seasons.
 import tasks
-import server/scenarios { TestClient, kill, wait }
+import test_tabs { css }
+import server/scenarios { TestClient, becomes_true, kill, wait }
 import ./account { joined }
+import ./board { tab_of }
 import ./main { play }
 import ./seasons { Game, begun }
 import ./villages { invitation_to, settled }
@@ -178,5 +180,67 @@ test "of two who sit out just as the host starts, each is in the season whole or
         expect board.plots.any(plot => plot.is_mine) == (board.my_rainfall is not none)
       }
     }
+  })
+}
+
+test "a player chooses on the page, and every neighbor sees it" with scenarios, test_tabs {
+  play(() => {
+    game = begun(["Ann", "Bo", "Cy"])
+    (bo, cy) = (tab_of(game, 1), tab_of(game, 2))
+    bo.click("Sit out")
+    expect bo.is_visible("You'll finish this season, and then sit out.")
+    expect bo.count(css(".choice")) == 3 and not bo.is_visible("Leave the village")
+    expect becomes_true(2s, () => cy.texts(css(".neighbors li:has(.warning) .name")) == ["Bo"])
+    expect cy.is_visible("Sitting out") and not cy.is_visible("Play again")
+
+    bo.click("Play again")
+    expect bo.is_visible("You're in for the next season.")
+    expect becomes_true(2s, () => not cy.is_visible("Sitting out"))
+  })
+}
+
+test "the page tells a watcher whether they'll build in the next season" with scenarios, test_tabs {
+  play(() => {
+    (game, bo) = second_season_without_bo()
+    tab = bo.open_tab("/villages/{game.id}")
+    expect tab.texts(css(".plates strong")) == ["Ann", "Cy"] and tab.count(css(".cloud.mine")) == 0
+    expect tab.is_visible("You're sitting out, so you're only watching.")
+    expect tab.is_visible("Leave the village") and tab.count(css(".choice")) == 0
+
+    tab.click("Play again")
+    expect tab.is_visible("This season began without you. You'll build in the next one.")
+    expect tab.count(css(".choice")) == 0
+  })
+}
+
+test "everyone's page says why a season can't start" with scenarios, test_tabs {
+  play(() => {
+    (ann, bo) = (joined("Ann"), joined("Bo"))
+    id = settled(ann, [])
+    host = ann.open_tab("/villages/{id}")
+    expect host.has_text(css("aside"), "You need a neighbor first.")
+    _ = bo.send(Server.invitations.accept(invitation_to(id, ann)))
+    guest = bo.open_tab("/villages/{id}")
+
+    host.click("Sit out")
+    wait(2s)
+    for tab in [host, guest] {
+      expect tab.is_visible("A season needs two neighbors who aren't sitting out.")
+      expect not tab.is_visible("Start the monsoon")
+    }
+
+    host.click("Add Otter")
+    host.click("Add Heron")
+    guest.click("Sit out")
+    wait(2s)
+    for tab in [host, guest] {
+      expect tab.is_visible("A season needs a person to play, and every person is sitting out.")
+      expect not tab.is_visible("Start the monsoon")
+    }
+
+    guest.click("Play again")
+    wait(2s)
+    host.click("Start the monsoon")
+    expect host.texts(css(".plates strong")) == ["Bo", "Otter", "Heron"]
   })
 }

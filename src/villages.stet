@@ -37,6 +37,7 @@ pub data Neighbor {
   computer: Computer?,
 }
 
+// `why_no_season` is none if the village has the players for one.
 pub data ShownVillage {
   id: Text,
   name: Text,
@@ -44,6 +45,7 @@ pub data ShownVillage {
   neighbors: List<Neighbor>,
   invitation: Text,
   is_hosted_by_me: Bool,
+  why_no_season: Text?,
 }
 
 // Gives the newest first.
@@ -97,6 +99,7 @@ export query show(user: User, db: State, id: Text) -> ShownVillage {
     }),
     invitation: home.invitation,
     is_hosted_by_me: access.is_host(user, home),
+    why_no_season: home.why_no_season(),
   }
 }
 

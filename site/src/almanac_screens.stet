@@ -84,6 +84,6 @@ view PastSeasonScreen(id: Text, number: Int) at "/villages/{id}/seasons/{number}
   <title>"Season {number} in {@village.name}"</title>
   <main class="village-page">
     <VillageHeader village={@village} subtitle="Season {number}" is_almanac={true}/>
-    <div class="stack"><SeasonView village_id={id} board={@board}/></div>
+    <div class="stack"><SeasonView village={@village} board={@board}/></div>
   </main>
 }

@@ -1,9 +1,13 @@
-h2 small { font: .85rem var(--font-sans); margin-inline-start: .3rem }
+h2 small { display: inline; font: .85rem var(--font-sans); margin-inline-start: .3rem }
 
 .neighbors { display: grid; gap: .5rem; margin: 0; padding: 0; list-style: none }
 .neighbors li { display: flex; align-items: center; gap: .6rem; min-width: 0 }
 .neighbors button { margin-inline-start: auto; color: var(--muted-foreground) }
+.who { display: flex; flex-wrap: wrap; align-items: center; gap: .15rem .6rem; min-width: 0 }
 .name { overflow: hidden; text-overflow: ellipsis; white-space: nowrap }
+
+.sit-out { display: grid; grid-template-columns: 1fr auto; align-items: center; gap: .5rem }
+.sit-out p { margin: 0; font-size: .875rem }
 
 .invitation { display: grid; grid-template-columns: 1fr auto; align-items: end; gap: .5rem }
 .invitation input { min-width: 0; width: 100%; text-overflow: ellipsis }

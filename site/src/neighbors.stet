@@ -24,6 +24,9 @@ pub view Neighbors(village: ShownVillage) {
         <NeighborRow village={village} neighbor={neighbor} on.ask_to_remove={@unwanted = neighbor}/>
       }
     </ul>
+    if village.neighbors.first_where(it => it.is_me) is some(me) {
+      <SitOutChoice village_id={village.id} me={me}/>
+    }
     if village.neighbors.size < max_players {
       <InvitationLink code={village.invitation}/>
       if village.is_hosted_by_me { <ComputerButtons village={village}/> }
@@ -76,11 +79,14 @@ view NeighborRow(village: ShownVillage, neighbor: Neighbor, on.ask_to_remove) {
 
   <li>
     <Avatar name={neighbor.name}/>
-    <span class="name">{neighbor.name}</span>
-    if neighbor.is_host { <span class="badge">"Host"</span> }
-    if neighbor.computer is some(computer) {
-      <span class="badge"><Icon name={icons.bot}/>{computer.habit}</span>
-    }
+    <div class="who">
+      <span class="name">{neighbor.name}</span>
+      if neighbor.is_host { <span class="badge">"Host"</span> }
+      if neighbor.is_sitting_out { <span class="badge warning">"Sitting out"</span> }
+      if neighbor.computer is some(computer) {
+        <span class="badge"><Icon name={icons.bot}/>{computer.habit}</span>
+      }
+    </div>
     if neighbor.is_me and not neighbor.is_building {
       <button class="ghost small" aria-label="Leave the village" on.click={await leave()}>
         "Leave"
@@ -91,6 +97,26 @@ view NeighborRow(village: ShownVillage, neighbor: Neighbor, on.ask_to_remove) {
       </button>
     }
   </li>
+}
+
+view SitOutChoice(village_id: Text, me: Neighbor) {
+  <div class="sit-out">
+    <p class="muted" role="status">
+      if not me.is_sitting_out {
+        "You're in for the next season."
+      } else if me.is_building {
+        "You'll finish this season, and then sit out."
+      } else {
+        "You'll watch until you choose to play."
+      }
+    </p>
+    <button
+      class="small"
+      on.click={await Server.villages.set_sitting_out(village_id, not me.is_sitting_out)}
+    >
+      if me.is_sitting_out { "Play again" } else { "Sit out" }
+    </button>
+  </div>
 }
 
 view ComputerButtons(village: ShownVillage) {

@@ -35,7 +35,7 @@ view VillageScreen(id: Text) at "/villages/{id}" in Shell {
     <VillageHeader village={@village} subtitle={stage(@board)}/>
     <div class="stack">
       if @board is some(board) {
-        <SeasonView key={board.number} village_id={id} board={board}/>
+        <SeasonView key={board.number} village={@village} board={board}/>
       } else {
         <FirstRains village={@village}/>
       }
@@ -74,10 +74,12 @@ view FirstRains(village: ShownVillage) {
 view NextSeason(village: ShownVillage) {
   <section class="card stack">
     <h2>"The next monsoon"</h2>
-    if not village.is_hosted_by_me {
-      <p>"Waiting for {village.host_name} to start a season."</p>
-    } else if village.neighbors.size < min_players {
+    if village.neighbors.size < min_players {
       <p>"You need a neighbor first. Send a friend the invitation link, or add a computer."</p>
+    } else if village.why_no_season is some(reason) {
+      <p>{reason}</p>
+    } else if not village.is_hosted_by_me {
+      <p>"Waiting for {village.host_name} to start a season."</p>
     } else {
       <form class="start" on.submit={await Server.seasons.start(village.id, form)}>
         <label>

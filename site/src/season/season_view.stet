@@ -1,12 +1,13 @@
 // One season, from its first turn to its flood.
 import ../../../src/board { Board, Fate }
+import ../../../src/villages { ShownVillage }
 import ./hunches { HunchPicker }
 import ./plates { Plates }
 import ./results { Results }
 import ./scene { Scene }
 import ./turn_panel { TurnPanel }
 
-pub view SeasonView(village_id: Text, board: Board) {
+pub view SeasonView(village: ShownVillage, board: Board) {
   // For someone who is watching, the flood comes in steps: one for each valley, and then one for
   // the results. Someone who comes later starts at the end.
   var step = if board.aftermath is none { 0 } else { board.plots.size + 1 }
@@ -33,14 +34,14 @@ pub view SeasonView(village_id: Text, board: Board) {
         } else if board.turn is none {
           "?"
         } else {
-          <HunchPicker village_id={village_id} season={board.number} plot={plot}/>
+          <HunchPicker village_id={village.id} season={board.number} plot={plot}/>
         }
       }
     </Scene>
     <Plates board={board}/>
   </div>
   if board.turn is some(turn) {
-    <TurnPanel village_id={village_id} board={board} turn={turn}/>
+    <TurnPanel village={village} board={board} turn={turn}/>
   } else if @is_settled and board.aftermath is some(aftermath) {
     <Results plots={board.plots} aftermath={aftermath} on.replay={@step = 0}/>
   } else {

@@ -3,11 +3,12 @@ import icons { Icon }
 import ../../../share/game { room_cost, round_count, timber_per_round }
 import ../../../src/board { Board, Plot, Turn }
 import ../../../src/seasons
+import ../../../src/villages { ShownVillage }
 import ./countdown { Countdown }
 import ./hunches
 import ./words
 
-pub view TurnPanel(village_id: Text, board: Board, turn: Turn) {
+pub view TurnPanel(village: ShownVillage, board: Board, turn: Turn) {
   live builder = board.plots[turn.seat]
 
   if @builder.is_mine { <title>"Your turn!"</title> }
@@ -28,7 +29,7 @@ pub view TurnPanel(village_id: Text, board: Board, turn: Turn) {
       if built < round_count {
         <BuildForm
           key={built}
-          village_id={village_id}
+          village_id={village.id}
           board={board}
           turn={turn}
           mine={mine}
@@ -37,8 +38,10 @@ pub view TurnPanel(village_id: Text, board: Board, turn: Turn) {
       } else {
         <p>"Your house is finished. Now wait for the water."</p>
       }
+    } else if village.neighbors.any(it => it.is_me and it.is_sitting_out) {
+      <p>"You're sitting out, so you're only watching."</p>
     } else {
-      <p>"This season began before you came. You'll build in the next one."</p>
+      <p>"This season began without you. You'll build in the next one."</p>
     }
   </section>
 }
