@@ -20,6 +20,9 @@ view VillageScreen(id: Text) at "/villages/{id}" in Shell {
   live board = await Server.seasons.latest(id)
   live remarks = await Server.talk.recent(id)
 
+  // This is false all through a season, so the start can't show for a moment as the flood comes.
+  var is_settled = @board?.turn is none
+
   // A hidden tab doesn't follow changes, but its title should still call a player to their turn.
   task keep_watch {
     run while not tab.visible
@@ -35,7 +38,7 @@ view VillageScreen(id: Text) at "/villages/{id}" in Shell {
     <VillageHeader village={@village} subtitle={stage(@board)}/>
     <div class="stack">
       if @board is some(board) {
-        <SeasonView key={board.number} village={@village} board={board}/>
+        <SeasonView key={board.number} village={@village} board={board} on.settle={@is_settled = value}/>
       } else {
         <FirstRains village={@village}/>
       }
@@ -44,7 +47,7 @@ view VillageScreen(id: Text) at "/villages/{id}" in Shell {
       if @board is some(board) and board.turn is not none {
         <ForecastCard village_id={id} board={board}/>
       } else {
-        <NextSeason village={@village}/>
+        <NextSeason village={@village} is_settled={@is_settled}/>
       }
       <TalkCard village_id={id} remarks={@remarks}/>
       if @board is not none { <Neighbors village={@village}/> }
@@ -71,7 +74,7 @@ view FirstRains(village: ShownVillage) {
   <Neighbors village={village}/>
 }
 
-view NextSeason(village: ShownVillage) {
+view NextSeason(village: ShownVillage, is_settled: Bool) {
   <section class="card stack">
     <h2>"The next monsoon"</h2>
     if village.neighbors.size < min_players {
@@ -80,6 +83,8 @@ view NextSeason(village: ShownVillage) {
       <p>{reason}</p>
     } else if not village.is_hosted_by_me {
       <p>"Waiting for {village.host_name} to start a season."</p>
+    } else if not is_settled {
+      <p>"You can start it once the water has finished rising."</p>
     } else {
       <form class="start" on.submit={await Server.seasons.start(village.id, form)}>
         <label>

@@ -7,7 +7,8 @@ import ./results { Results }
 import ./scene { Scene }
 import ./turn_panel { TurnPanel }
 
-pub view SeasonView(village: ShownVillage, board: Board) {
+// `on.settle` is told whether the water has finished rising on this page, each time that changes.
+pub view SeasonView(village: ShownVillage, board: Board, on.settle: Bool) {
   // For someone who is watching, the flood comes in steps: one for each valley, and then one for
   // the results. Someone who comes later starts at the end.
   var step = if board.aftermath is none { 0 } else { board.plots.size + 1 }
@@ -22,6 +23,12 @@ pub view SeasonView(village: ShownVillage, board: Board) {
       await sleep(1.3s)
       @step += 1
     }
+  }
+
+  task report_water {
+    restart on @is_settled
+
+    on.settle(@is_settled)
   }
 
   <div class="riverside">
