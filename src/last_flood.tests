@@ -5,7 +5,8 @@ import ./account { joined }
 import ./board { tab_of }
 import ./main { play }
 import ./seasons { Game }
-import ./villages { settled }
+import ./villages { invitation_to, settled }
+import ./invitations
 
 // Ann gets 3 feet of rain in the first season, and Bo 4.
 fn seven_feet_coming() -> Game {
@@ -66,5 +67,50 @@ test "a host whose page missed a whole season can start the next" with scenarios
     host.set_network(:ok)
     expect becomes_true(40s, () => host.is_visible("Season 2, the flood"))
     expect becomes_true(5s, () => host.is_visible("Start the monsoon"))
+  })
+}
+
+fn last_flood_in(tab: BrowserTab) -> Text { tab.texts(css(".last-flood")).join(" ") }
+
+test "while a season runs, each page says how the one before ended, and links to it"
+    with scenarios, test_tabs {
+  set_time_limit(120s)
+  play(() => {
+    (game, cy) = (seven_feet_coming(), joined("Cy"))
+    (anns, bos) = (tab_of(game, 0), tab_of(game, 1))
+    expect anns.count(css(".last-flood")) == 0
+    game.take_turns(ann_stays_dry)
+    expect_start_only_after_flood(anns)
+    _ = cy.send(Server.invitations.accept(invitation_to(game.id, game.players[0])))
+    anns.click("Start the monsoon")
+    cys = cy.open_tab("/villages/{game.id}")
+    wait(2s)
+
+    ending = "Season 1's flood was 7 feet, and Ann won."
+    expect last_flood_in(anns) == "{ending} You scored 5."
+    expect last_flood_in(bos) == "{ending} Your house flooded."
+    expect last_flood_in(cys) == ending
+    for tab in [anns, bos, cys] {
+      tab.click("Season 1's flood")
+      expect tab.address() == "/villages/{game.id}/seasons/1"
+      expect tab.texts(css(".size")) == ["8 ft 5 rooms", "6 ft 6 rooms"]
+    }
+  })
+}
+
+test "the line follows the seasons, even if a start cuts off the flood" with scenarios, test_tabs {
+  play(() => {
+    game = seven_feet_coming()
+    (ann, tab) = (game.players[0], tab_of(game, 1))
+    game.take_turns(ann_stays_dry)
+    for feet in [6, 5] { Random.below.answer_next(feet - 1) }
+    ann.send(Server.seasons.start(game.id, :easy))
+    expect becomes_true(3s, () => last_flood_in(tab).starts_with("Season 1's flood was 7 feet"))
+
+    game.take_turns([2; 8])
+    expect becomes_true(2s, () => tab.count(css(".last-flood")) == 0)
+    ann.send(Server.seasons.start(game.id, :easy))
+    wait(2s)
+    expect last_flood_in(tab) == "Season 2's flood was 11 feet, and nobody won. Your house flooded."
   })
 }

@@ -60,5 +60,5 @@ fn verdict(winners: [Plot]) -> Text {
     return if last.is_mine { "You win!" } else { "{last.name} wins" }
   }
 
-  "{winners[..winners.size - 1].map(plot => plot.name).join(", ")} and {last.name} share the win"
+  "{words.names(winners)} share the win"
 }

@@ -2,6 +2,7 @@
 import ../../../src/board { Board, Fate }
 import ../../../src/villages { ShownVillage }
 import ./hunches { HunchPicker }
+import ./last_flood { LastFlood }
 import ./plates { Plates }
 import ./results { Results }
 import ./scene { Scene }
@@ -31,6 +32,9 @@ pub view SeasonView(village: ShownVillage, board: Board, on.settle: Bool) {
     on.settle(@is_settled)
   }
 
+  if board.turn is not none and board.number > 1 {
+    <LastFlood village_id={village.id} number={board.number - 1}/>
+  }
   <div class="riverside">
     <Scene plots={board.plots} water={@arrived.sum(feet => Int(feet))}>
       view cloud(plot) {

@@ -5,6 +5,14 @@ pub fn name(plot: Plot) -> Text {
   if plot.is_mine { "You" } else { plot.name }
 }
 
+// As in "Ann, Bo and Cy".
+pub fn names(plots: [Plot]) -> Text {
+  require not plots.is_empty()
+
+  (others, last) = (plots[..plots.size - 1].map(plot => plot.name), plots[plots.size - 1].name)
+  if others.is_empty() { last } else { "{others.join(", ")} and {last}" }
+}
+
 pub fn rooms(count: Int) -> Text { count.with_noun("room", "rooms") }
 
 pub fn build(stilts: Int, room_count: Int) -> Text {

@@ -1,0 +1,1 @@
+.last-flood { min-height: 1lh; margin: 0 }
