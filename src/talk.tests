@@ -1,10 +1,11 @@
 import test_tabs { css }
-import server/scenarios { anonymous, becomes_true }
+import server/scenarios { anonymous, becomes_true, wait }
 import server/two_worlds
 import ./account { joined, signed_in }
 import ./main { play }
 import ./people { invited }
 import ./villages { settled }
+import ./seasons
 
 test "neighbors hear each other as they speak" with scenarios, test_tabs {
   play(() => {
@@ -35,6 +36,27 @@ test "a village keeps its last hundred remarks, and only neighbors add to them" 
     expect bo.send(Server.talk.say(id, "And another thing")) fails e and e.kind is :not_found
     heard = ann.send(Server.talk.recent(id))
     expect heard.size == 100 and heard[0].text == "3" and heard[99].text == "102"
+  })
+}
+
+test "remarks outlast a new computer, a new link, a season and their author's removal"
+    with scenarios {
+  play(() => {
+    (ann, bo) = (joined("Ann"), joined("Bo"))
+    id = settled(ann, [copy bo])
+    ann.send(Server.talk.say(id, "Build high!"))
+    bo.send(Server.talk.say(id, "Nice try."))
+    said = ann.send(Server.talk.recent(id))
+    expect said.map(it => "{it.author}: {it.text}") == ["Ann: Build high!", "Bo: Nice try."]
+
+    ann.send(Server.villages.add_computer(id, :otter))
+    ann.send(Server.villages.replace_invitation(id))
+    ann.send(Server.seasons.start(id, :brisk))
+    wait(5m)
+    ann.send(
+      Server.villages.remove_neighbor(id, ann.send(Server.villages.show(id)).neighbors[1].id)
+    )
+    expect ann.send(Server.talk.recent(id)) == said
   })
 }
 
