@@ -51,6 +51,6 @@ export mutation accept(user: User, edit db: State, code: Text) -> Text {
   if access.is_neighbor(user, village) { return id }
   if village.is_full() { fail calls.invalid("This village is full.") }
   villages.check_has_space(db, user)
-  db.villages.put(id, village.with_neighbor(user.id))
+  db.villages.put(id, village.with_person(user.id))
   id
 }

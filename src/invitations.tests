@@ -1,6 +1,6 @@
 import tasks
 import test_tabs { css, open_tab }
-import server/scenarios { becomes_true }
+import server/scenarios { TestClient, becomes_true }
 import ./account { join_by_form, joined }
 import ./main { play }
 import ./seasons { begun }
@@ -146,4 +146,41 @@ test "someone who joins just as the link is replaced is either in, or out for go
     expect replaced.status() == 200 and bo.send(accepting) fails e and e.kind is :not_found
     expect (accepted.status(), neighbors.size) is (200, 2) | (404, 1)
   })
+}
+
+// The proofs trust src/invitations.stet and src/game/village.stet to add no second way in. This
+// finds every export by itself, and so would see one.
+test "no call gets a removed player back in, short of the current invitation" with scenarios {
+  play(() => {
+    game = begun(["Ann", "Bo"])
+    (id, ann, bo) = (game.id, game.players[0], game.players[1])
+    game.take_turns([0; 8])
+    seen = bo.send(Server.villages.show(id))
+    ann.send(Server.villages.remove_neighbor(id, seen.neighbors[1].id))
+
+    texts: List<Text> = [id, seen.invitation, seen.neighbors[0].id, seen.neighbors[1].id]
+    known = texts.map(text => "\"{text}\"") + ["1", "true"]
+    for (_, path) in scenarios.served_routes() {
+      if not path.starts_with("/_calls/") or path is "/_calls/sign_out" | "/_calls/live" {
+        continue
+      }
+
+      call_every_way(bo, path, known)
+      expect (path, ann.send(Server.villages.mine())[0].neighbors) == (path, ["Ann"])
+    }
+
+    // So it wasn't the way of calling that kept him out.
+    call_every_way(bo, "/_calls/invitations/accept", ["\"{invitation_to(id, ann)}\""])
+    expect ann.send(Server.villages.mine())[0].neighbors == ["Ann", "Bo"]
+  })
+}
+
+// Calls an export with each of these JSON values in each argument that it turns out to need.
+fn call_every_way(caller: TestClient, path: Str, values: [Text], arguments: List<Text> = []) {
+  reply = caller.post(path, "\{{arguments.join(", ")}}")
+  if not reply.contains(": is needed") { return }
+  name = reply.text_at("field")
+  for value in values {
+    call_every_way(caller, path, values, arguments: arguments + ["\"{name}\": {value}"])
+  }
 }

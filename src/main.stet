@@ -13,6 +13,8 @@ import server/http
 import server/private_rows
 import server/saved_state
 import ./access
+import ./game/village { Village }
+import ./invitations
 import ./people
 import ./routes
 import ./seasons
@@ -34,6 +36,10 @@ claim never uses private_rows.Private.read_for_index
 // Only a start can make a row, so nothing else can make one up to compare with a hidden one. An
 // earlier season's row would still do for that, which is left to secrecy.stet and its tests.
 claim never uses private_rows.Private.new except [seasons.start]
+
+// Apart from founding it, a person only gets into a village by `accept`, which claims that they gave
+// its current invitation. package.stet keeps other files from calling that with the saved one.
+claim never uses Village.with_person except [invitations.accept]
 
 fn main() {
   system.private_file_modes()  // so that this machine's other users can't read what it saves

@@ -107,8 +107,7 @@ export query show(user: User, db: State, id: Text) -> ShownVillage {
 export mutation found(user: User, edit db: State, edit tx: Tx, name: VillageName) -> Text {
   check_has_space(db, user)
   id = tx.new_id()
-  invitation = new_invitation()
-  db.villages.insert(id, Village { name, host_id: user.id, neighbors: [user.id], invitation })
+  db.villages.insert(id, Village(name, user.id, new_invitation()))
   id
 }
 
@@ -119,7 +118,7 @@ export mutation add_computer(user: User, edit db: State, id: Text, computer: Com
   }
 
   if home.is_full() { fail calls.invalid("This village is full.") }
-  db.villages.put(id, home.with_neighbor(computer.id()))
+  db.villages.put(id, home.with_computer(computer))
 }
 
 // This shuts out whoever has the old link but doesn't live there.
@@ -132,7 +131,7 @@ export mutation replace_invitation(user: User, edit db: State, id: Text) {
   }
 
   home = access.hosted_village(db, user, id)
-  db.villages.put(id, Village { ..home, invitation: new_invitation() })
+  db.villages.put(id, home.with_invitation(new_invitation()))
 }
 
 // This is only about seasons that haven't begun.
@@ -182,7 +181,7 @@ export mutation remove_neighbor(user: User, edit db: State, id: Text, neighbor_i
 
   home = access.hosted_village(db, user, id)
   invitation = if computers.is_computer(neighbor_id) { home.invitation } else { new_invitation() }
-  move_out(edit db, id, Village { ..home, invitation }, neighbor_id)
+  move_out(edit db, id, home.with_invitation(invitation), neighbor_id)
 }
 
 spec fn is_playing(db: State, id: Str, neighbor_id: Str) -> Bool {

@@ -1,5 +1,6 @@
 // A village is a group of friends who play one season after another.
-import ../../share/computers { is_computer }
+import server/store
+import ../../share/computers { Computer, is_computer }
 import ../../share/game { max_players, min_players }
 
 pub type VillageName = Text
@@ -7,21 +8,36 @@ pub type VillageName = Text
 
 // `neighbors` has their ids, in the order that they came. Whoever has the `invitation` may join.
 // Those who are `sitting_out` keep their seats, but aren't dealt into a new season.
-pub data Village {
-  name: VillageName,
-  host_id: Text,
-  neighbors: List<Text>,
-  invitation: Text,
-  sitting_out: List<Text> = [],
+// Only this file can make or edit one, so that a person can't be added except by `with_person`.
+pub type Village {
+  pub readonly name: VillageName,
+  pub readonly host_id: Text,
+  pub readonly neighbors: List<Text>,
+  pub readonly invitation: Text,
+  pub readonly sitting_out: List<Text> = [],
 } where neighbors.size <= max_players
   and has_no_repeats(neighbors)
   and neighbors.has(host_id)
   and sitting_out.all(id => neighbors.has(id))
 
+pub Village is store.Row
+
 fn has_no_repeats(ids: [Text]) -> Bool {
   every later in 0..ids.size {
     every earlier in 0..later { ids[earlier] != ids[later] }
   }
+}
+
+pub fn Village.new(name: VillageName, founder_id: Text, invitation: Text) -> Village {
+  claim result.neighbors == [founder_id]
+
+  Village { name, host_id: founder_id, neighbors: [founder_id], invitation }
+}
+
+pub fn Village.with_invitation(self, invitation: Text) -> Village {
+  claim result.neighbors == @neighbors
+
+  Village { ..self, invitation }
 }
 
 pub fn Village.is_full(self) -> Bool { @neighbors.size >= max_players }
@@ -45,16 +61,26 @@ pub fn Village.why_no_season(self) -> Text? {
 
 pub fn Village.with_sitting_out(self, neighbor_id: Text, is_sitting_out: Bool) -> Village {
   require @neighbors.has(neighbor_id)
+  claim result.neighbors == @neighbors
 
   var sitting_out = @sitting_out.filter(id => id != neighbor_id)
   if is_sitting_out { sitting_out.push(neighbor_id) }
   Village { ..self, sitting_out }
 }
 
-pub fn Village.with_neighbor(self, newcomer_id: Text) -> Village {
+// main.stet lets only an accepted invitation call this.
+pub fn Village.with_person(self, newcomer_id: Text) -> Village {
   require not @is_full() and not @neighbors.has(newcomer_id)
+  claim result.neighbors == @neighbors + [newcomer_id]
 
   Village { ..self, neighbors: @neighbors + [newcomer_id] }
+}
+
+pub fn Village.with_computer(self, computer: Computer) -> Village {
+  require not @is_full() and not @neighbors.has(computer.id())
+  claim result.neighbors == @neighbors + [computer.id()]
+
+  Village { ..self, neighbors: @neighbors + [computer.id()] }
 }
 
 // If the host goes, the person who has been here longest takes over. Returns none if there isn't

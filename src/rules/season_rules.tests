@@ -1,7 +1,6 @@
 import server/private_rows { Private }
 import ../../share/game { max_players }
 import ../game/season { Seat, season_of }
-import ../game/village { Village }
 import ../state { broken_rule }
 import ./village_rules { village_of }
 
@@ -33,8 +32,9 @@ test "only the host starts a season, with all who will play and nothing built" {
 
 // Ann hosts these guests in a new village, and these of them all are sitting out.
 fn gathered(guests: List<Text>, sitting_out: List<Text>) -> State {
-  var db = State {}
-  db.villages.put("ford", Village { ..village_of(["ann"] + guests), sitting_out })
+  var db = State {}, village = village_of(["ann"] + guests)
+  for id in sitting_out { village = village.with_sitting_out(id, true) }
+  db.villages.put("ford", village)
   db
 }
 

@@ -1,4 +1,3 @@
-import ../game/village { Village }
 import ../state { Remark, broken_rule }
 import ./village_rules { village_of }
 
@@ -8,7 +7,7 @@ const rule = "a remark never changes, or goes before its time"
 fn after_remarks(count: Int) -> State {
   var db = State {}
   db.villages.put("ford", village_of(["ann"]))
-  db.villages.put("weir", Village { ..village_of(["ann"]), invitation: "other" })
+  db.villages.put("weir", village_of(["ann"]).with_invitation("other"))
   for number in 1..=count { say(edit db, number) }
   db
 }

@@ -3,7 +3,9 @@ import ../state { Remark, State, broken_rule }
 
 // The first of them is the host.
 pub fn village_of(neighbors: List<Text>) -> Village {
-  Village { name: "Ford", host_id: neighbors[0], neighbors, invitation: "come" }
+  var village = Village("Ford", neighbors[0], "come")
+  for id in neighbors[1..] { village = village.with_person(id) }
+  village
 }
 
 // Returns the rule that `user_id` breaks by changing who lives in Ann, Bo and Cy's village.
@@ -59,7 +61,7 @@ test "only the host hands the village over" {
 test "only the host replaces the invitation" {
   var before = State {}
   before.villages.put("ford", village_of(["ann", "bo"]))
-  relinked = Village { ..village_of(["ann", "bo"]), invitation: "new" }
+  relinked = village_of(["ann", "bo"]).with_invitation("new")
   expect broken_rule(before, "ann", db => db.villages.put("ford", relinked)) is none
   expect broken_rule(before, each("bo", "di", ""), db => db.villages.put("ford", relinked))
     == "only the host replaces the invitation"
