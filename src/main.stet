@@ -37,8 +37,8 @@ claim never uses private_rows.Private.read_for_index
 // earlier season's row would still do for that, which is left to secrecy.stet and its tests.
 claim never uses private_rows.Private.new except [seasons.start]
 
-// Apart from founding it, a person only gets into a village by `accept`, which claims that they gave
-// its current invitation. package.stet keeps other files from calling that with the saved one.
+// Apart from founding it, a person only gets into a village by `accept`, which claims that they
+// gave its current invitation. package.stet keeps other files from calling that with the saved one.
 claim never uses Village.with_person except [invitations.accept]
 
 fn main() {

@@ -3,13 +3,11 @@ import calls
 import server/backend { Now, Tx, User }
 import server/private_rows { Private }
 import server/store
-import ../share/computers { is_computer }
 import ../share/game { Pace, Rainfall, least_rain, most_rain }
 import ./access
 import ./board { Board }
 import ./game/opening { next_opener }
 import ./game/season { Season }
-import ./game/village { Village }
 import ./rules/invariants
 import ./rules/village_rules { lives_in }
 import ./state { SeasonKey, State }
@@ -39,7 +37,7 @@ export mutation start(user: User, edit db: State, edit tx: Tx, id: Text, pace: P
   claim succeeds
     == ((old db).villages.row(id) is some(home)
       and home.host_id == user.id
-      and has_enough_players(home)
+      and home.has_enough_players()
       and (count == 0 or (old db).seasons.row((id, count))?.is_over() == true))
   claim if succeeds { db.seasons.row((id, count + 1))?.pace == pace }
   claim if succeeds and invariants.is_valid(old db) { invariants.is_valid(db) }
@@ -53,13 +51,17 @@ export mutation start(user: User, edit db: State, edit tx: Tx, id: Text, pace: P
   opener = if db.latest_season(id) is some(previous) { next_opener(previous, players) } else { 0 }
   var season = Season { players, opener, pace, deadline: tx.now }
   season.start_clock(tx.now)
+  prove season.seats_each_player_once() and season.has_person()
+  prove every seat in 0..season.players.size { village.neighbors.has(season.players[seat]) }
   db.seasons.insert((id, number), season)
   deal_rainfall(edit db.rainfall, (id, number), players)
-}
-
-spec fn has_enough_players(home: Village) -> Bool {
-  home.neighbors.count(id => not home.sitting_out.has(id)) >= 2
-    and home.neighbors.any(id => not home.sitting_out.has(id) and not is_computer(id))
+  prove db.seasons.row((id, number)) is some(saved)
+    and invariants.is_valid_season(db, (id, number), saved)
+  prove if invariants.is_valid(old db) {
+    every key: SeasonKey {
+      if (old db).seasons.row(key) is some(saved) { invariants.is_valid_season(db, key, saved) }
+    }
+  }
 }
 
 type Valleys = store.Table<(Text, Int, Text), Private<Rainfall>>

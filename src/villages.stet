@@ -154,7 +154,16 @@ export mutation leave(user: User, edit db: State, id: Text) {
     == (lives_in((old db).villages.row(id), user.id) and not is_playing(old db, id, user.id))
   claim if succeeds { not lives_in(db.villages.row(id), user.id) }
 
-  move_out(edit db, id, access.village(db, user, id), user.id)
+  home = access.village(db, user, id)
+
+  // A running season has a person in it, so a leaver who isn't playing can't be the last one.
+  prove if invariants.is_valid(db) and db.running_season(id) is some(season) {
+    season.players.any(
+      player_id => not computers.is_computer(player_id) and home.neighbors.has(player_id)
+    )
+  }
+
+  move_out(edit db, id, home, user.id)
 }
 
 // Removing a person replaces the invitation, or they could walk straight back in. That goes for one

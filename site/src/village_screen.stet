@@ -38,7 +38,12 @@ view VillageScreen(id: Text) at "/villages/{id}" in Shell {
     <VillageHeader village={@village} subtitle={stage(@board)}/>
     <div class="stack">
       if @board is some(board) {
-        <SeasonView key={board.number} village={@village} board={board} on.settle={@is_settled = value}/>
+        <SeasonView
+          key={board.number}
+          village={@village}
+          board={board}
+          on.settle={@is_settled = value}
+        />
       } else {
         <FirstRains village={@village}/>
       }

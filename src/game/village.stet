@@ -15,10 +15,11 @@ pub type Village {
   pub readonly neighbors: List<Text>,
   pub readonly invitation: Text,
   pub readonly sitting_out: List<Text> = [],
-} where neighbors.size <= max_players
-  and has_no_repeats(neighbors)
-  and neighbors.has(host_id)
-  and sitting_out.all(id => neighbors.has(id))
+}
+  where neighbors.size <= max_players
+    and has_no_repeats(neighbors)
+    and neighbors.has(host_id)
+    and sitting_out.all(id => neighbors.has(id))
 
 pub Village is store.Row
 
@@ -44,19 +45,31 @@ pub fn Village.is_full(self) -> Bool { @neighbors.size >= max_players }
 
 // Who would play a season that began now, in seat order.
 pub fn Village.next_players(self) -> List<Text> {
+  claim has_no_repeats(result)
+
   @neighbors.filter(id => not @sitting_out.has(id))
 }
 
 // Returns none if the village has the players for a season.
 pub fn Village.why_no_season(self) -> Text? {
+  claim (result is none) == @has_enough_players()
+
   if @neighbors.size < min_players { return "A season needs at least two neighbors." }
   players = @next_players()
-  if players.size < min_players { return "A season needs two neighbors who aren't sitting out." }
+  if players.size < min_players {
+    return "A season needs two neighbors who aren't sitting out."
+  }
+
   if players.all(id => is_computer(id)) {
     return "A season needs a person to play, and every person is sitting out."
   }
 
   none
+}
+
+pub spec fn Village.has_enough_players(self) -> Bool {
+  @neighbors.filter(id => not @sitting_out.has(id)).size >= 2
+    and @neighbors.any(id => not @sitting_out.has(id) and not is_computer(id))
 }
 
 pub fn Village.with_sitting_out(self, neighbor_id: Text, is_sitting_out: Bool) -> Village {

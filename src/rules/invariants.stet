@@ -28,7 +28,7 @@ spec fn has_valid_seasons(db: State) -> Bool {
   }
 }
 
-spec fn is_valid_season(db: State, key: SeasonKey, season: Season) -> Bool {
+pub spec fn is_valid_season(db: State, key: SeasonKey, season: Season) -> Bool {
   is_latest = key.1 == db.seasons.count_in(:under(key.0))
   season.seats_each_player_once()
     and is_dealt(db, key, season)
