@@ -9,7 +9,7 @@ limits src/main.stet
   may edit ($DATA or data) including $MORE_DATA
   // A mutation that called this wouldn't have to prove the rules in src/state.stet.
   nobody may use saved_state.Tx.skip_proof
-  // Other code could pass it a village's saved invitation, and so let in someone who doesn't have it.
+  // Other code could pass it a village's saved invitation, for someone who doesn't have that.
   only src/secrecy may use src/invitations.accept
 
 // The sites that the page may load from or send to. It checks each address against this as it runs (stet doc NEEDS, Pages).

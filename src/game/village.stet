@@ -84,14 +84,18 @@ pub fn Village.with_sitting_out(self, neighbor_id: Text, is_sitting_out: Bool) -
 // main.stet lets only an accepted invitation call this.
 pub fn Village.with_person(self, newcomer_id: Text) -> Village {
   require not @is_full() and not @neighbors.has(newcomer_id)
-  claim every id: Text { result.neighbors.has(id) == (@neighbors.has(id) or id == newcomer_id) }
+  claim every id: Text {
+    result.neighbors.has(id) == (@neighbors.has(id) or id == newcomer_id)
+  }
 
   Village { ..self, neighbors: @neighbors + [newcomer_id] }
 }
 
 pub fn Village.with_computer(self, computer: Computer) -> Village {
   require not @is_full() and not @neighbors.has(computer.id())
-  claim every id: Text { result.neighbors.has(id) == (@neighbors.has(id) or id == computer.id()) }
+  claim every id: Text {
+    result.neighbors.has(id) == (@neighbors.has(id) or id == computer.id())
+  }
 
   Village { ..self, neighbors: @neighbors + [computer.id()] }
 }
