@@ -8,8 +8,8 @@ None.
 ### Who may see and do what
 - A **visitor** may read how to play, create an account and sign in.
 - Anyone who is **signed in** may found a village and be its host, or join one whose invitation they have. An invitation shows just the village's name, its host and how many live there.
-- A **neighbor** may see their village, its houses, its talk and its past seasons. They may invite others, talk, build their own house on their turn, sit out, and leave. Nobody else can see any of that.
-- Only the **host** may start a season, add a computer neighbor, replace the invitation, or remove someone else. The host sees no more than any other neighbor.
+- A **neighbor** may see their village, its houses, its talk, and its past seasons and matches. They may invite others, talk, build their own house on their turn, sit out, and leave. Nobody else can see any of that.
+- Only the **host** may start a season or a match, add a computer neighbor, replace the invitation, or remove someone else. The host sees no more than any other neighbor.
 - **Staff and admins** look after accounts. That gives them no way into a village.
 - Nobody is put in a village by someone else.
 - A person gets into a village only by founding it, or by its current invitation.
@@ -19,7 +19,7 @@ None.
 - A village is deleted when its last person leaves, and only then. All its records go with it.
 
 ### The game
-- A new season's players are the neighbors who aren't sitting out, in seat order. It needs two, and one of them must be a person.
+- A new season's players are the neighbors who aren't sitting out, in seat order, unless it's a play-off. It needs two, and one of them must be a person.
 - Nobody sees another valley's rainfall before the flood. Nor does a computer neighbor.
 - A season has exactly one rainfall for each of its players, who owns it.
 - Rainfall never changes once a season has begun.
@@ -42,6 +42,15 @@ None.
 - In that line, computers count like people, and being removed counts like leaving. Someone who played last season, left and came back keeps their place, though their seat is now at the end.
 - A village plays one season at a time, has at most six neighbors, and has nobody in it twice.
 
+### Matches
+- A match is 3, 5 or 7 seasons, and its length never changes. It begins with its first season, and only when no other match is under way. Every season started before it ends belongs to it.
+- A match's totals are just the points scored in its own seasons, apart from a play-off. Its leaders have the highest total, unless that's 0.
+- Once a match has ended, its totals and champions never change, whoever comes or goes.
+- At the last season's flood, a sole leader is champion, and with no leader there's no champion. If several lead, no other season starts until the host has let them share the match or started its one play-off.
+- A play-off seats just the tied leaders, in seat order, and never anyone who's sitting out. So every leader has to live there, and one must be a person.
+- A play-off's winners are the champions. If every house floods, its players share the match.
+- Only the host ends a match by choice, never during a season, and never wins one by ending it early.
+
 ## Other rules
 - The host picks the time for each turn as a season starts: 30 seconds, 2 minutes or a day. A computer takes 2 seconds. If the server is down, only the turn that was running is lost.
 - Each round starts one seat further along than the last.
@@ -54,6 +63,16 @@ None.
 - Removing a person replaces the village's invitation link, even if they have just left. Leaving, or removing a computer, doesn't.
 - Between seasons, every neighbor's page says why the next can't start, if it can't.
 - The host's page offers no start while the water is rising there, even in a replay. The server doesn't wait for any page.
+- In a match, a missed season scores nothing, and computers count like people. Whoever leaves or is removed keeps their total, can still win, and carries on from it if they come back.
+- The host may end a match early between seasons, with some still to play, and the page asks first. The champions are then its leaders, apart from whoever is host at that moment. Nobody moves up in the host's place.
+- A tie isn't ended early, so a host who is one of its leaders shares the match. If the host leaves, the choice passes on with the village.
+- Ending a match, sharing it or starting its play-off is refused if another season has begun since the host's page was drawn.
+- A match's table has everyone who has been dealt into one of its seasons, highest total first. Equal totals are in the order that they first played.
+- A season's points, a tie and the champions show on the village's page only once the water has finished rising there, even in a replay. The champions stay until the next season starts.
+- A play-off has the usual timber, rain and opener, and the almanac counts it like any season. A shared match counts as won for each champion.
+- The page lists the turns that are still to come in the round.
+- In the list of neighbors, each has the color of their house in the picture. Anyone with no house there is gray.
+- The gauge leaves out any label that the flood's badge could touch.
 - While a season runs, its page says in one line how the one before ended, and links to it. That gives the flood's height, who won or that nobody did, and the viewer's own result if they played.
 - Names may repeat, and a person may have a computer's name or be called "You".
 - A village keeps every season. The almanac counts each finished one, and keeps the points of those who have left.
