@@ -21,3 +21,6 @@ pub table Pace | label: Str   | turn: Duration {
   easy         | "2 minutes"  | 2m
   slow         | "A day"      | 24h
 }
+
+// In seasons.
+pub type MatchLength = Int where it == 3 or it == 5 or it == 7, "A match is 3, 5 or 7 seasons."
