@@ -6,6 +6,7 @@ import server/private_rows
 import ../share/game { Rainfall }
 import ./game/flood { Flood }
 import ./game/season { Season }
+import ./game/tally { Match, Result, Tally }
 import ./game/village { Village }
 import ./state { Remark, SeasonKey, State }
 
@@ -31,6 +32,13 @@ pub fn hosted_village(db: State, user: User, id: Str) -> Village {
 
   home = village(db, user, id)
   if not is_host(user, home) { fail calls.forbidden("Only the village's host can do that.") }
+  home
+}
+
+// For what the host may only do while no season is running.
+pub fn village_between_seasons(db: State, user: User, id: Str) -> Village {
+  home = hosted_village(db, user, id)
+  if db.running_season(id) is not none { fail calls.invalid("A season has already begun.") }
   home
 }
 
@@ -102,4 +110,28 @@ pub fn flood(db: State, key: SeasonKey) -> Flood? {
     stored = db.rainfall.get((key.0, key.1, id)) else panic("every player has a valley")
     stored.read(private_rows.read_as(id)) else panic("each player owns their valley's row")
   }))
+}
+
+// ## Matches
+
+// This only learns of the rain from `flood`.
+pub fn tally(db: State, village_id: Str, saved: Match) -> Tally {
+  Tally {
+    saved,
+    seasons: List.filled_by(
+      saved.season_count(),
+      place => result_of(db, (village_id, saved.first_season + place)),
+    ),
+    play_off: saved.play_off().map(number => result_of(db, (village_id, number))),
+  }
+}
+
+// Only a village's latest match can still be under way.
+pub fn latest_tally(db: State, village_id: Str) -> Tally? {
+  tally(db, village_id, try db.matches.get((village_id, db.match_count(village_id))))
+}
+
+fn result_of(db: State, key: SeasonKey) -> Result {
+  played = db.seasons.get(key) else return Result {}
+  Result { players: played.players, flood: flood(db, key) }
 }

@@ -6,6 +6,7 @@ import ./account
 import ./account_mail
 import ./almanac
 import ./invitations
+import ./matches
 import ./people
 import ./reset
 import ./seasons
@@ -26,6 +27,7 @@ pub fn add(edit router: backend.Router) {
   account.add_routes(edit router)
   almanac.add_routes(edit router)
   invitations.add_routes(edit router)
+  matches.add_routes(edit router)
   people.add_routes(edit router)
   reset.add_routes(edit router)
   seasons.add_routes(edit router)

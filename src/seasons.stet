@@ -42,17 +42,19 @@ export mutation start(user: User, edit db: State, edit tx: Tx, id: Text, pace: P
   claim if succeeds { db.seasons.row((id, count + 1))?.pace == pace }
   claim if succeeds and invariants.is_valid(old db) { invariants.is_valid(db) }
 
-  village = access.hosted_village(db, user, id)
-  if db.running_season(id) is not none { fail calls.invalid("A season has already begun.") }
+  village = access.village_between_seasons(db, user, id)
   if village.why_no_season() is some(reason) { fail calls.invalid(reason) }
+  begin(edit db, id, village.next_players(), pace, tx.now)
+}
 
-  players = village.next_players()
+// Adds the village's next season, and deals its rain. main.stet lets only a start call this.
+pub fn begin(edit db: State, id: Text, players: List<Text>, pace: Pace, now: Moment) {
   number = db.season_count(id) + 1
   opener = if db.latest_season(id) is some(previous) { next_opener(previous, players) } else { 0 }
-  var season = Season { players, opener, pace, deadline: tx.now }
-  season.start_clock(tx.now)
+  var season = Season { players, opener, pace, deadline: now }
+  season.start_clock(now)
   prove season.seats_each_player_once() and season.has_person()
-  prove every seat in 0..season.players.size { village.neighbors.has(season.players[seat]) }
+  prove every seat in 0..season.players.size { lives_in(db.villages.row(id), season.players[seat]) }
   db.seasons.insert((id, number), season)
   deal_rainfall(edit db.rainfall, (id, number), players)
   prove db.seasons.row((id, number)) is some(saved)

@@ -3,12 +3,14 @@
 import server/backend { Tx, User }
 import server/private_rows { Private }
 import ../share/game { Rainfall }
+import ./access
 import ./almanac
 import ./board
 import ./invitations
+import ./matches
 import ./seasons
 import ./state { SeasonKey, State }
-import ./strangers { Mutation }
+import ./strangers { Decision, Mutation }
 import ./talk
 import ./turn_clock
 import ./villages
@@ -30,15 +32,18 @@ fn hides<T: Owned, E>(
   valley: Valley,
   ask: fn(State) -> T fails E,
 ) -> ProofOnly<Bool> fails nothing {
-  // This doesn't call `is_over`, or a mistake there would change the rule along with the code.
-  has_flooded = db.seasons.get((valley.village_id, valley.number)) is some(season)
-    and season.builds.size >= 4 * season.players.size
-  if has_flooded or valley.player_id == user.id { return proof_only(true) }
+  if has_flooded(db, valley) or valley.player_id == user.id { return proof_only(true) }
 
   before = outcome(() => ask(db))
   change_rainfall(edit db, valley)
   after = outcome(() => ask(db))
   proof_only(identical(before, after))
+}
+
+// This doesn't call `is_over`, or a mistake there would change the rule along with the code.
+fn has_flooded(db: State, valley: Valley) -> Bool {
+  db.seasons.get((valley.village_id, valley.number)) is some(season)
+    and season.builds.size >= 4 * season.players.size
 }
 
 fn change_rainfall(edit db: State, valley: Valley) {
@@ -69,6 +74,12 @@ pub fn any_season_hides(
   claim result
 
   hides(edit db, user, valley, saved => seasons.show(user, saved, key.0, key.1))
+}
+
+pub fn latest_match_hides(edit db: State, user: User, valley: Valley, id: Text) -> ProofOnly<Bool> {
+  claim result
+
+  hides(edit db, user, valley, saved => matches.latest(user, saved, id))
 }
 
 pub fn almanac_hides(edit db: State, user: User, valley: Valley, id: Text) -> ProofOnly<Bool> {
@@ -133,6 +144,30 @@ pub fn mutations_hide(
   prove if mutation is :set_sitting_out(_) { identical(first, second) }
   prove if mutation is :leave { identical(first, second) }
   prove if mutation is :say(_) { identical(first, second) }
+  proof_only(identical(first, second))
+}
+
+// A decision is accepted or refused in the same way whatever has fallen in a valley that hasn't
+// flooded, even its caller's. It opens rainfall only by `access.flood`.
+pub fn decisions_hide(
+  edit db: State,
+  edit tx: Tx,
+  user: User,
+  valley: Valley,
+  id: Text,
+  decision: Decision,
+) -> ProofOnly<Bool> fails nothing {
+  claim result
+  claim never uses private_rows.read_as except [access.flood]
+
+  if has_flooded(db, valley) { return proof_only(true) }
+
+  var other = copy db
+
+  // allow(lost-edit): This copy is only compared.
+  change_rainfall(edit other, valley)
+  first = outcome(() => strangers.decide(user, edit db, edit tx, id, decision))
+  second = outcome(() => strangers.decide(user, edit other, edit tx, id, decision))
   proof_only(identical(first, second))
 }
 

@@ -6,6 +6,7 @@ import server/saved_state
 import server/store
 import ../share/game { Rainfall }
 import ./game/season { Season }
+import ./game/tally { Match }
 import ./game/village { Village }
 import ./roles { Role }
 import ./rules/invariants
@@ -59,6 +60,9 @@ pub type State {
   // By the season's key and then the id of the player, who is the row's owner.
   pub rainfall: store.Table<(Text, Int, Text), Private<Rainfall>> = store.Table(),
 
+  // By the village's id and then their number there, counting from 1.
+  pub matches: store.Table<(Text, Int), Match> = store.Table(),
+
   // By the village's id and then their own, which puts them in the order that they were made.
   pub remarks: store.Table<(Text, Text), Remark> = store.Table(),
 }
@@ -77,6 +81,8 @@ pub fn State.running_season(self, village_id: Str) -> Season? {
   latest = try @latest_season(village_id)
   if latest.is_over() { none } else { latest }
 }
+
+pub fn State.match_count(self, village_id: Str) -> Int { @matches.count_under(village_id) }
 
 pub const database = saved_state.Database<State>.new()
 
@@ -101,7 +107,7 @@ pub State is saved_state.Stored {
   fn rules(before: State, after: State, edit tx: saved_state.Tx) {
     // A new table won't compile until it's listed here. Give it a rule, or write `name: _`.
     // `keeps_rainfall` reads its table for itself.
-    State { names, villages, seasons, rainfall: _, remarks } = after
+    State { names, villages, seasons, rainfall: _, matches: _, remarks } = after
 
     only_own_name = names.all_changes(before.names, (member_id, _, _) => member_id == tx.user_id)
     tx.guard_rule(

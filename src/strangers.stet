@@ -3,8 +3,9 @@
 import calls
 import server/backend { Tx, User }
 import ../share/computers { Computer }
-import ../share/game { Pace }
+import ../share/game { MatchLength, Pace }
 import ./almanac
+import ./matches
 import ./rules/village_rules { lives_in }
 import ./seasons
 import ./state { RemarkText, State }
@@ -16,6 +17,7 @@ pub type Query =
   | show_village
   | latest_season
   | show_season(number: Int)
+  | latest_match
   | show_almanac
   | recent_talk
 
@@ -29,6 +31,9 @@ pub type Mutation =
   | leave
   | say(RemarkText)
 
+// These mutations go by how a match stands, and so by the floods that have been.
+pub type Decision = | start_match(MatchLength, Pace)
+
 pub fn ask(user: User, db: State, id: Text, query: Query) {
   // A stranger gets one refusal, which doesn't even say whether the village exists.
   claim if not lives_in(db.villages.row(id), user.id) {
@@ -41,6 +46,7 @@ pub fn ask(user: User, db: State, id: Text, query: Query) {
     :show_village => _ = villages.show(user, db, id)
     :latest_season => _ = seasons.latest(user, db, id)
     :show_season(number) => _ = seasons.show(user, db, id, number)
+    :latest_match => _ = matches.latest(user, db, id)
     :show_almanac => _ = almanac.show(user, db, id)
     :recent_talk => _ = talk.recent(user, db, id)
   }
@@ -60,6 +66,16 @@ pub fn attempt(user: User, edit db: State, edit tx: Tx, id: Text, mutation: Muta
     :set_sitting_out(choice) => villages.set_sitting_out(user, edit db, id, choice)
     :leave => villages.leave(user, edit db, id)
     :say(text) => talk.say(user, edit db, edit tx, id, text)
+  }
+}
+
+pub fn decide(user: User, edit db: State, edit tx: Tx, id: Text, decision: Decision) {
+  claim if not lives_in((old db).villages.row(id), user.id) {
+    fails calls.CallError(refusal) and turns_away(refusal)
+  }
+
+  match decision {
+    :start_match(length, pace) => matches.start(user, edit db, edit tx, id, length, pace)
   }
 }
 

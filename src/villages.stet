@@ -219,6 +219,7 @@ fn close(edit db: State, id: Str) {
   db.villages.remove(id)
   _ = db.seasons.remove_range(:under(id))
   _ = db.rainfall.remove_range(:under(id))
+  _ = db.matches.remove_range(:under(id))
   _ = db.remarks.remove_range(:under(id))
 }
 

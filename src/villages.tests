@@ -4,6 +4,7 @@ import server/private_rows { Private }
 import server/scenarios { TestClient, becomes_true, wait }
 import ./account { join_by_form, joined }
 import ./game/season { season_of }
+import ./game/tally { Match }
 import ./main { play }
 import ./seasons { begun }
 import ./invitations
@@ -211,16 +212,18 @@ test "removing a computer to make room leaves the link that was sent working"
   })
 }
 
-test "closing a village removes its seasons, rainfall and talk, and no other's" {
+test "closing a village removes its seasons, rainfall, matches and talk, and no other's" {
   var db = State {}
   for id in ["ford", "ford2"] {
     db.seasons.put((id, 1), season_of(["ann", "bo"]))
     db.rainfall.put((id, 1, "ann"), Private("ann", 3))
+    db.matches.put((id, 1), Match { first_season: 1, length: 3 })
     db.remarks.put((id, "1"), state.Remark { author_id: "ann", text: "Hello" })
   }
 
   close(edit db, "ford")
   expect db.seasons.all().keys().map(key => key.0) == ["ford2"]
   expect db.rainfall.all().keys().map(key => key.0) == ["ford2"]
+  expect db.matches.all().keys().map(key => key.0) == ["ford2"]
   expect db.remarks.all().keys().map(key => key.0) == ["ford2"]
 }

@@ -15,6 +15,12 @@ pub fn Match.season_count(self) -> Int {
   if @choice is some(:ended_early(count, _)) { count } else { @length }
 }
 
+pub fn Match.play_off(self) -> Int? {
+  if @choice is some(:play_off(number)) { number } else { none }
+}
+
+pub fn Match.last_season(self) -> Int { @play_off() else (@first_season + @season_count() - 1) }
+
 // A season has no `players` until it begins, and no `flood` until it ends.
 pub data Result { players: List<Text> = [], flood: Flood? = none }
 

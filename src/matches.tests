@@ -1,0 +1,208 @@
+import tasks
+import server/scenarios { TestClient, kill, wait }
+import ./account { joined }
+import ./main { play }
+import ./seasons { Game }
+import ./villages { invitation_to, settled }
+import ./almanac
+import ./invitations
+
+// The seasons that the cases use: each seat's rain, and the rooms that its house ends with.
+pub data Deal { rain: List<Int>, rooms: List<Int> }
+
+pub const p = Deal { rain: [3, 3, 4], rooms: [5, 6, 4] }  // It scores 5, 0 and 4.
+pub const q = Deal { rain: [2, 2, 3], rooms: [4, 7, 5] }  // 4, 7 and 5
+pub const r = Deal { rain: [4, 4, 5], rooms: [5, 4, 4] }  // 0, 4 and 4
+pub const s = Deal { rain: [2, 3, 4], rooms: [4, 6, 3] }  // 4, 6 and 3
+pub const w = Deal { rain: [6, 6, 6], rooms: [5, 5, 5] }  // Every house floods.
+
+// Ann hosts a new village, with Bo and Cy.
+pub fn trio() -> Game {
+  players = ["Ann", "Bo", "Cy"].map(name => joined(name))
+  Game { id: settled(players[0], players[1..]), players }
+}
+
+pub fn fix_rain(deal: Deal) {
+  for feet in deal.rain { Random.below.answer_next(feet - 1) }
+}
+
+// Takes every turn of the season that has just begun.
+pub fn finish(game: Game, deal: Deal) {
+  var wanted = deal.rooms.map(rooms => rooms - 1)
+  while game.board().turn is some(turn) {
+    rooms = min(2, wanted[turn.seat])
+    wanted[turn.seat] -= rooms
+    game.take_turns([rooms])
+  }
+}
+
+pub fn play_seasons(game: Game, deals: [Deal]) {
+  for deal in deals {
+    fix_rain(deal)
+    game.players[0].send(Server.seasons.start(game.id, :easy))
+    finish(game, deal)
+  }
+}
+
+// Starts a match, and plays these seasons of it.
+pub fn play_match(game: Game, length: MatchLength, deals: [Deal]) {
+  fix_rain(deals[0])
+  game.players[0].send(Server.matches.start(game.id, length, :easy))
+  finish(game, deals[0])
+  play_seasons(game, deals[1..])
+}
+
+fn scores(game: Game) -> Scoreboard {
+  game.players[0].send(Server.matches.latest(game.id)) else panic("there's a match")
+}
+
+fn totals(game: Game) -> Text {
+  scores(game).contenders.map(it => "{it.name} {it.total}").join(", ")
+}
+
+fn champions(game: Game) -> List<Text> {
+  scores(game).contenders.filter(it => it.is_champion).map(it => it.name)
+}
+
+fn almanac_points(game: Game) -> List<Int> {
+  game.players[0].send(Server.almanac.show(game.id)).standings.map(it => it.points)
+}
+
+test "a match adds up just its own seasons, through a restart, and its leader is champion"
+    with scenarios {
+  play(() => {
+    game = trio()
+    (id, ann) = (game.id, game.players[0])
+    play_seasons(game, [q])
+    expect ann.send(Server.matches.latest(id)) is none
+    play_match(game, 3, [p])
+    fix_rain(q)
+    ann.send(Server.seasons.start(id, :slow))
+    kill()
+    scenarios.start([])
+    expect scores(game).seasons == [2, 3] and totals(game) == "Ann 5, Bo 0, Cy 4"
+
+    finish(game, q)
+    expect scores(game).stage is :under_way and champions(game).is_empty()
+    play_seasons(game, [r])
+    expect totals(game) == "Ann 9, Bo 11, Cy 13" and champions(game) == ["Cy"]
+    expect almanac_points(game) == [13, 18, 18]
+
+    ann.send(Server.seasons.start(id, :easy))
+    expect ann.send(Server.matches.latest(id)) is none
+  })
+}
+
+test "whoever leaves a match keeps their total, carries on from it, and can still win"
+    with scenarios {
+  play(() => {
+    (first, dee) = (trio(), joined("Dee"))
+    (id, ann, bo, cy) = (first.id, first.players[0], first.players[1], first.players[2])
+    play_match(first, 3, [p])
+    bo.send(Server.villages.leave(id))
+    _ = dee.send(Server.invitations.accept(invitation_to(id, ann)))
+    play_seasons(Game { id, players: [ann, cy, dee] }, [q])
+    cy_id = ann.send(Server.villages.show(id)).neighbors[1].id
+    ann.send(Server.villages.remove_neighbor(id, cy_id))
+    _ = bo.send(Server.invitations.accept(invitation_to(id, ann)))
+    play_seasons(Game { id, players: [ann, dee, bo] }, [r])
+
+    expect totals(first) == "Ann 9, Bo 4, Cy 11, Dee 9" and champions(first) == ["Cy"]
+    expect scores(first).contenders[1].points == [some(0), none, some(4)]
+    expect cy.send(Server.matches.latest(id)) fails e and e.kind is :not_found
+  })
+}
+
+test "a match in which every house floods ends with no champion" with scenarios {
+  play(() => {
+    game = trio()
+    play_match(game, 3, [w, w, w])
+    expect scores(game).stage is :ended and champions(game).is_empty()
+    game.players[0].send(Server.matches.start(game.id, 7, :easy))
+    expect (scores(game).number, scores(game).length) == (2, 7) and scores(game).seasons == [4]
+  })
+}
+
+test "only the host starts a match, of 3, 5 or 7, with company, and one at a time" with scenarios {
+  play(() => {
+    game = trio()
+    (id, ann, bo) = (game.id, game.players[0], game.players[1])
+    starting = Server.matches.start(id, 3, :easy)
+    expect bo.send(starting) fails e and e.message == "Only the village's host can do that."
+    for length in [-3, 0, 1, 4, 9] {
+      reply = ann.post(
+        "/_calls/matches/start",
+        `{"id": "` + id + "\", \"length\": {length}, " + `"pace": "easy"}`,
+      )
+      expect reply.contains("A match is 3, 5 or 7 seasons.")
+    }
+
+    expect ann.send(Server.seasons.latest(id)) is none
+    expect ann.send(Server.matches.start(settled(ann, []), 3, :easy)) fails e
+      and e.message == "A season needs at least two neighbors."
+
+    play_match(game, 5, [p])
+    expect ann.send(starting) fails e and e.message == "A match is already under way."
+    expect scores(game).length == 5 and game.board().number == 1
+  })
+}
+
+test "a season that began outside a match ends outside it, and the next match starts from 0"
+    with scenarios {
+  play(() => {
+    game = trio()
+    (id, ann) = (game.id, game.players[0])
+    play_seasons(game, [p, q])
+    fix_rain(r)
+    ann.send(Server.seasons.start(id, :easy))
+    expect ann.send(Server.matches.start(id, 3, :easy)) fails e
+      and e.message == "A season has already begun."
+    finish(game, r)
+    expect ann.send(Server.matches.latest(id)) is none
+
+    ann.send(Server.matches.start(id, 3, :easy))
+    expect scores(game).seasons == [4] and totals(game) == "Ann 0, Bo 0, Cy 0"
+  })
+}
+
+test "a computer counts like a person, and the clock can finish a match" with scenarios {
+  play(() => {
+    ann = joined("Ann")
+    game = Game { id: settled(ann, []), players: [copy ann] }
+    ann.send(Server.villages.add_computer(game.id, :heron))
+    var herons = 0
+    for season in 1..=3 {
+      fix_rain(Deal { rain: [1, 1], rooms: [] })
+      if season == 1 {
+        ann.send(Server.matches.start(game.id, 3, :brisk))
+      } else {
+        ann.send(Server.seasons.start(game.id, :brisk))
+      }
+
+      wait(3m)
+      herons += game.board().plots[1].rooms
+    }
+
+    expect totals(game) == "Ann 3, Heron {herons}" and champions(game) == ["Heron"]
+  })
+}
+
+test "of a season and two matches that are started at once, just one begins" with scenarios {
+  play(() => {
+    game = trio()
+    (id, ann) = (game.id, game.players[0])
+    (single, short, long) = simulate(
+      only: [],
+      () => tasks.all(
+        () => ann.post_call(Server.seasons.start(id, :easy)),
+        () => ann.post_call(Server.matches.start(id, 3, :easy)),
+        () => ann.post_call(Server.matches.start(id, 7, :easy)),
+      ),
+    )
+
+    expect [single, short, long].count(reply => reply.status() == 200) == 1
+    length = ann.send(Server.matches.latest(id))?.length
+    expect game.board().number == 1
+    expect (length == 3) == (short.status() == 200) and (length == 7) == (long.status() == 200)
+  })
+}

@@ -1,0 +1,57 @@
+// A match as a neighbor sees it. This is all that the page is told about one.
+import server/store
+import ./account
+import ./game/tally { Stage, Tally }
+import ./state { UserName }
+
+// `points` is by season, and is none for one that they missed or that hasn't had its flood.
+pub data Contender {
+  key id: Text,
+  name: Text,
+  is_me: Bool,
+  points: List<Int?>,
+  total: Int,
+  is_leader: Bool,
+  is_champion: Bool,
+}
+
+// `seasons` has the numbers of those that have begun, apart from any `play_off`. The `contenders`
+// are in the order that they first played.
+pub data Scoreboard {
+  key number: Int,
+  length: Int,
+  seasons: List<Int>,
+  play_off: Int?,
+  contenders: List<Contender>,
+  stage: Stage,
+  is_ended_early: Bool,
+}
+
+// This takes just the one table, so the proofs in secrecy.stet needn't look inside it.
+pub fn seen_by(
+  viewer_id: Str,
+  names: store.Table<Text, UserName>,
+  number: Int,
+  tally: Tally,
+) -> Scoreboard {
+  (ids, leaders, champions) = (tally.players(), tally.leaders(), tally.champions())
+  begun = tally.seasons.filter(season => not season.players.is_empty())
+  player_names = account.names_of(names, ids)
+  Scoreboard {
+    number,
+    length: tally.saved.length,
+    seasons: List.filled_by(begun.size, place => tally.saved.first_season + place),
+    play_off: tally.saved.play_off(),
+    contenders: List.filled_by(ids.size, place => Contender {
+      id: ids[place],
+      name: player_names[place],
+      is_me: ids[place] == viewer_id,
+      points: begun.map(season => season.points_of(ids[place])),
+      total: tally.total(ids[place]),
+      is_leader: leaders.has(ids[place]),
+      is_champion: champions.has(ids[place]),
+    }),
+    stage: tally.stage(),
+    is_ended_early: tally.saved.choice is some(:ended_early(_, _)),
+  }
+}
