@@ -131,6 +131,10 @@ pub fn latest_tally(db: State, village_id: Str) -> Tally? {
   tally(db, village_id, try db.matches.get((village_id, db.match_count(village_id))))
 }
 
+pub fn is_tied(db: State, village_id: Str) -> Bool {
+  latest_tally(db, village_id)?.stage() == :tied
+}
+
 fn result_of(db: State, key: SeasonKey) -> Result {
   played = db.seasons.get(key) else return Result {}
   Result { players: played.players, flood: flood(db, key) }

@@ -17,7 +17,7 @@ pub fn names_of(names: store.Table<Text, UserName>, user_ids: [Text]) -> List<Te
   user_ids.map(id => look_up(names, id))
 }
 
-fn look_up(names: store.Table<Text, UserName>, user_id: Str) -> Text {
+pub fn look_up(names: store.Table<Text, UserName>, user_id: Str) -> Text {
   if computers.with_id(user_id) is some(computer) { return computer.title }
   names.get(user_id) else ""
 }

@@ -36,7 +36,11 @@ claim never uses private_rows.Private.read_for_index
 
 // Only a start can make a row, so nothing else can make one up to compare with a hidden one. An
 // earlier season's row would still do for that, which is left to secrecy.stet and its tests.
-claim never uses private_rows.Private.new except [seasons.start, matches.start]
+claim never uses private_rows.Private.new except [
+  seasons.start,
+  matches.start,
+  matches.start_play_off,
+]
 
 // Apart from founding it, a person only gets into a village by `accept`, which claims that they
 // gave its current invitation. package.stet keeps other files from calling that with the saved one.

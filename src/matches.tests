@@ -206,3 +206,131 @@ test "of a season and two matches that are started at once, just one begins" wit
     expect (length == 3) == (short.status() == 200) and (length == 7) == (long.status() == 200)
   })
 }
+
+// ## Ties
+
+// Ann and Bo end with 13 points each, and Cy with 12.
+pub fn tied() -> Game {
+  game = trio()
+  play_match(game, 3, [p, q, s])
+  game
+}
+
+// In a play-off of two, Ann ends with 10 feet and Bo with 8.
+pub const bo_wins = Deal { rain: [3, 4], rooms: [4, 5] }
+
+fn opener(game: Game) -> Text {
+  seen = game.board()
+  seen.plots[seen.turn?.seat else panic("a season is running")].name
+}
+
+test "a tie holds up every other season, and the winner of its play-off is champion"
+    with scenarios {
+  play(() => {
+    game = tied()
+    (id, ann, bo) = (game.id, game.players[0], game.players[1])
+    expect totals(game) == "Ann 13, Bo 13, Cy 12" and champions(game).is_empty()
+    expect ann.send(Server.seasons.start(id, :easy)) fails e
+      and e.message == "The match is tied. Share it or start a play-off first."
+    expect ann.send(Server.matches.start(id, 3, :easy)) fails e
+      and e.message == "A match is already under way."
+    expect bo.send(Server.matches.start_play_off(id, 3, :easy)) fails e and e.kind is :forbidden
+    expect bo.send(Server.matches.share(id, 3)) fails e and e.kind is :forbidden
+
+    fix_rain(bo_wins)
+    ann.send(Server.matches.start_play_off(id, 3, :easy))
+    expect game.board().plots.map(plot => plot.name) == ["Ann", "Bo"] and opener(game) == "Ann"
+    expect game.board(seat: 2).my_rainfall is none and scores(game).stage is :playing_off
+    expect ann.send(Server.matches.share(id, each(3, 4))) fails e and e.kind is :invalid
+
+    finish(game, bo_wins)
+    expect game.board().plots.map(plot => plot.stilts) == [10, 8]
+    expect champions(game) == ["Bo"] and totals(game) == "Ann 13, Bo 13, Cy 12"
+    expect almanac_points(game) == [17, 18, 12]
+
+    ann.send(Server.seasons.start(id, :easy))
+    expect game.board().plots.size == 3 and opener(game) == "Bo"
+  })
+}
+
+test "if every house floods in the play-off, its players share the match" with scenarios {
+  play(() => {
+    (game, deluge) = (tied(), Deal { ..bo_wins, rain: [6, 6] })
+    (id, ann) = (game.id, game.players[0])
+    fix_rain(deluge)
+    ann.send(Server.matches.start_play_off(id, 3, :easy))
+    finish(game, deluge)
+    expect champions(game) == ["Ann", "Bo"]
+    expect ann.send(Server.matches.start_play_off(id, 4, :easy)) fails e
+      and e.message == "There's no tie to settle."
+  })
+}
+
+test "a play-off needs every leader, but the match can still be shared" with scenarios {
+  play(() => {
+    game = tied()
+    (id, ann, bo) = (game.id, game.players[0], game.players[1])
+    playing_off = Server.matches.start_play_off(id, 3, :easy)
+    bo.send(Server.villages.set_sitting_out(id, true))
+    expect ann.send(playing_off) fails e
+      and e.message == "A play-off needs every leader, and Bo is sitting out."
+    bo.send(Server.villages.leave(id))
+    expect ann.send(playing_off) fails e
+      and e.message == "A play-off needs every leader, and Bo no longer lives here."
+
+    ann.send(Server.matches.share(id, 3))
+    expect champions(game) == ["Ann", "Bo"] and not scores(game).is_ended_early
+    _ = bo.send(Server.invitations.accept(invitation_to(id, ann)))
+    expect ann.send(playing_off) fails e and e.message == "There's no tie to settle."
+  })
+}
+
+test "a new host settles the tie, and a leader who came back has their new seat" with scenarios {
+  play(() => {
+    game = tied()
+    (id, ann, bo, cy) = (game.id, game.players[0], game.players[1], game.players[2])
+    ann.send(Server.villages.leave(id))
+    _ = ann.send(Server.invitations.accept(invitation_to(id, bo)))
+    cy.send(Server.villages.set_sitting_out(id, true))
+    expect ann.send(Server.matches.share(id, 3)) fails e and e.kind is :forbidden
+    bo.send(Server.matches.start_play_off(id, 3, :slow))
+    expect game.board().plots.map(plot => plot.name) == ["Bo", "Ann"]
+  })
+}
+
+test "a screen that shows an earlier tie can't settle this one" with scenarios {
+  play(() => {
+    game = tied()
+    (id, ann) = (game.id, game.players[0])
+    ann.send(Server.matches.share(id, 3))
+    play_match(game, 3, [p, q, s])
+    expect ann.send(Server.matches.share(id, 3)) fails e and e.kind is :invalid
+    expect ann.send(Server.matches.start_play_off(id, 3, :easy)) fails e and e.kind is :invalid
+    expect scores(game).stage is :tied
+  })
+}
+
+test "a tie that's shared and played off at once, as a leader sits out, is settled one way"
+    with scenarios {
+  set_time_limit(120s)
+  play(() => {
+    game = tied()
+    (id, ann, bo) = (game.id, game.players[0], game.players[1])
+    (sharing, playing_off, _) = simulate(
+      only: [],
+      () => tasks.all(
+        () => ann.post_call(Server.matches.share(id, 3)),
+        () => ann.post_call(Server.matches.start_play_off(id, 3, :easy)),
+        () => bo.send(Server.villages.set_sitting_out(id, true)),
+      ),
+    )
+
+    if sharing.status() == 200 {
+      expect playing_off.status() != 200 and game.board().number == 3
+      expect champions(game) == ["Ann", "Bo"]
+    } else {
+      expect playing_off.status() == 200 and scores(game).stage is :playing_off
+      expect game.board().plots.map(plot => plot.name) == ["Ann", "Bo"]
+    }
+  })
+}

@@ -2,6 +2,7 @@
 import server/store
 import ./account
 import ./game/tally { Stage, Tally }
+import ./game/village { Village }
 import ./state { UserName }
 
 // `points` is by season, and is none for one that they missed or that hasn't had its flood.
@@ -16,7 +17,7 @@ pub data Contender {
 }
 
 // `seasons` has the numbers of those that have begun, apart from any `play_off`. The `contenders`
-// are in the order that they first played.
+// are in the order that they first played. Only a tie can have a `why_no_play_off`.
 pub data Scoreboard {
   key number: Int,
   length: Int,
@@ -25,12 +26,14 @@ pub data Scoreboard {
   contenders: List<Contender>,
   stage: Stage,
   is_ended_early: Bool,
+  why_no_play_off: Text?,
 }
 
 // This takes just the one table, so the proofs in secrecy.stet needn't look inside it.
 pub fn seen_by(
   viewer_id: Str,
   names: store.Table<Text, UserName>,
+  village: Village,
   number: Int,
   tally: Tally,
 ) -> Scoreboard {
@@ -53,5 +56,26 @@ pub fn seen_by(
     }),
     stage: tally.stage(),
     is_ended_early: tally.saved.choice is some(:ended_early(_, _)),
+    why_no_play_off: if tally.stage() is :tied {
+      why_no_play_off(names, village, leaders)
+    } else {
+      none
+    },
+  }
+}
+
+pub fn why_no_play_off(
+  names: store.Table<Text, UserName>,
+  village: Village,
+  leaders: [Text],
+) -> Text? {
+  claim (result is none) == village.can_seat(leaders)
+
+  match try village.hindrance_to_play_off(leaders) {
+    :has_left(id) =>
+      "A play-off needs every leader, and {account.look_up(names, id)} no longer lives here."
+    :sits_out(id) =>
+      "A play-off needs every leader, and {account.look_up(names, id)} is sitting out."
+    :only_computers => "A play-off needs a person to play, and every leader is a computer."
   }
 }

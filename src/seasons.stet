@@ -32,17 +32,23 @@ export query show(user: User, db: State, id: Text, number: Int) -> Board {
 
 export query server_time(_user: User, now: Now) -> Moment { now }
 
+// The season belongs to the match that's under way, if there is one.
 export mutation start(user: User, edit db: State, edit tx: Tx, id: Text, pace: Pace) {
   spec count = (old db).seasons.count_in(:under(id))
   claim succeeds
     == ((old db).villages.row(id) is some(home)
       and home.host_id == user.id
       and home.has_enough_players()
+      and not access.is_tied(old db, id)
       and (count == 0 or (old db).seasons.row((id, count))?.is_over() == true))
   claim if succeeds { db.seasons.row((id, count + 1))?.pace == pace }
   claim if succeeds and invariants.is_valid(old db) { invariants.is_valid(db) }
 
   village = access.village_between_seasons(db, user, id)
+  if access.is_tied(db, id) {
+    fail calls.invalid("The match is tied. Share it or start a play-off first.")
+  }
+
   if village.why_no_season() is some(reason) { fail calls.invalid(reason) }
   begin(edit db, id, village.next_players(), pace, tx.now)
 }

@@ -135,8 +135,6 @@ pub fn mutations_hide(
   second = outcome(() => strangers.attempt(user, edit other, edit tx, id, mutation))
 
   // One search for them all only just succeeds, so this takes each in turn.
-  prove if mutation is :start(_) { (first is :refused(_)) == (second is :refused(_)) }
-  prove if mutation is :start(_) { identical(first, second) }
   prove if mutation is :build(_, _, _) { identical(first, second) }
   prove if mutation is :add_computer(_) { identical(first, second) }
   prove if mutation is :remove_neighbor(_) { identical(first, second) }

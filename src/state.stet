@@ -10,6 +10,7 @@ import ./game/tally { Match }
 import ./game/village { Village }
 import ./roles { Role }
 import ./rules/invariants
+import ./rules/match_rules
 import ./rules/season_rules
 import ./rules/talk_rules
 import ./rules/village_rules
@@ -234,6 +235,10 @@ pub State is saved_state.Stored {
     lateness = season_rules.marks_late_builds(before, after, tx.now)
     kept_lateness = tx.keeps_rule("a build is late just when a person's time ran out", lateness)
     proved require kept_lateness
+
+    settling = match_rules.follows_tie_with_play_off(before, after)
+    kept_settling = tx.keeps_rule("only a play-off of just the leaders follows a tie", settling)
+    proved require kept_settling
 
     talking = remarks.all_changes(before.remarks, (key, _, now) => {
       remark = now else return true

@@ -22,7 +22,6 @@ pub type Query =
   | recent_talk
 
 pub type Mutation =
-  | start(Pace)
   | build(number: Int, turn: Int, rooms: Int)
   | add_computer(Computer)
   | remove_neighbor(neighbor_id: Text)
@@ -32,7 +31,11 @@ pub type Mutation =
   | say(RemarkText)
 
 // These mutations go by how a match stands, and so by the floods that have been.
-pub type Decision = | start_match(MatchLength, Pace)
+pub type Decision =
+  | start(Pace)
+  | start_match(MatchLength, Pace)
+  | start_play_off(last_season: Int, pace: Pace)
+  | share(last_season: Int)
 
 pub fn ask(user: User, db: State, id: Text, query: Query) {
   // A stranger gets one refusal, which doesn't even say whether the village exists.
@@ -58,7 +61,6 @@ pub fn attempt(user: User, edit db: State, edit tx: Tx, id: Text, mutation: Muta
   }
 
   match mutation {
-    :start(pace) => seasons.start(user, edit db, edit tx, id, pace)
     :build(number, turn, rooms) => seasons.build(user, edit db, edit tx, id, number, turn, rooms)
     :add_computer(computer) => villages.add_computer(user, edit db, id, computer)
     :remove_neighbor(neighbor_id) => villages.remove_neighbor(user, edit db, id, neighbor_id)
@@ -75,7 +77,11 @@ pub fn decide(user: User, edit db: State, edit tx: Tx, id: Text, decision: Decis
   }
 
   match decision {
+    :start(pace) => seasons.start(user, edit db, edit tx, id, pace)
     :start_match(length, pace) => matches.start(user, edit db, edit tx, id, length, pace)
+    :start_play_off(season, pace) =>
+      matches.start_play_off(user, edit db, edit tx, id, season, pace)
+    :share(season) => matches.share(user, edit db, id, season)
   }
 }
 

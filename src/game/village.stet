@@ -72,6 +72,28 @@ pub spec fn Village.has_enough_players(self) -> Bool {
     and @neighbors.any(id => not @sitting_out.has(id) and not is_computer(id))
 }
 
+pub type Hindrance = has_left(Text) | sits_out(Text) | only_computers
+
+// Returns none if these leaders can have a play-off.
+pub fn Village.hindrance_to_play_off(self, leaders: [Text]) -> Hindrance? {
+  claim (result is none) == @can_seat(leaders)
+
+  if leaders.first_where(id => not @neighbors.has(id)) is some(id) { return :has_left(id) }
+  if leaders.first_where(id => @sitting_out.has(id)) is some(id) { return :sits_out(id) }
+  if leaders.all(id => is_computer(id)) { :only_computers } else { none }
+}
+
+pub spec fn Village.can_seat(self, leaders: [Text]) -> Bool {
+  leaders.all(id => @neighbors.has(id) and not @sitting_out.has(id))
+    and leaders.any(id => not is_computer(id))
+}
+
+pub fn Village.in_seat_order(self, ids: [Text]) -> List<Text> {
+  claim has_no_repeats(result)
+
+  @neighbors.filter(id => ids.has(id))
+}
+
 pub fn Village.with_sitting_out(self, neighbor_id: Text, is_sitting_out: Bool) -> Village {
   require @neighbors.has(neighbor_id)
   claim result.neighbors == @neighbors

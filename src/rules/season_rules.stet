@@ -1,15 +1,18 @@
 // How a season and its rainfall may change. `State.rules` names each of these.
 import ../../share/computers { is_computer }
 import ../../share/game { Pace, room_cost }
+import ../access
 import ../game/opening { is_first_in_line }
 import ../game/season { Build, Season }
 import ../state { SeasonKey, State }
 import ./village_rules { lives_in, sits_out }
 
+// The only season that can follow a tie is its play-off, and match_rules.stet says who plays that.
 pub fn is_started_by_host(before: State, key: SeasonKey, season: Season, user_id: Str) -> Bool {
   village = before.villages.get(key.0) else return false
+  seats_all = season.players == village.neighbors.filter(id => not village.sitting_out.has(id))
   village.host_id == user_id
-    and season.players == village.neighbors.filter(id => not village.sitting_out.has(id))
+    and (seats_all or access.is_tied(before, key.0))
     and season.builds.is_empty()
 }
 
