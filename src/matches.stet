@@ -64,6 +64,16 @@ export mutation start_play_off(
   choose(edit db, id, tally.saved, :play_off(last_season + 1))
 }
 
+export mutation end_early(user: User, edit db: State, id: Text, last_season: Int) {
+  _ = access.village_between_seasons(db, user, id)
+  check_is_latest(db, id, last_season)
+  if access.latest_tally(db, id) is some(tally) and tally.played_so_far() is some(count) {
+    return choose(edit db, id, tally.saved, :ended_early(u8(count), user.id))
+  }
+
+  fail calls.invalid("No match has seasons still to play.")
+}
+
 fn tie_after(db: State, id: Str, last_season: Int) -> Tally {
   check_is_latest(db, id, last_season)
   if access.latest_tally(db, id) is some(tally) and tally.stage() is :tied { return tally }

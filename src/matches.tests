@@ -334,3 +334,68 @@ test "a tie that's shared and played off at once, as a leader sits out, is settl
     }
   })
 }
+
+// ## Ending early
+
+test "only the host ends a match early, between seasons, and can't win that way" with scenarios {
+  play(() => {
+    game = trio()
+    (id, ann, bo) = (game.id, game.players[0], game.players[1])
+    fix_rain(p)
+    ann.send(Server.matches.start(id, 5, :easy))
+    expect ann.send(Server.matches.end_early(id, 1)) fails e
+      and e.message == "A season has already begun."
+    finish(game, p)
+    expect bo.send(Server.matches.end_early(id, 1)) fails e and e.kind is :forbidden
+
+    (count, standing, winners) = each((1, "Ann 5, Bo 0, Cy 4", ""), (2, "Ann 9, Bo 7, Cy 9", "Cy"))
+    if count == 2 { play_seasons(game, [q]) }
+    expect ann.send(Server.matches.end_early(id, count - 1)) fails e and e.kind is :invalid
+    ann.send(Server.matches.end_early(id, count))
+    ended = scores(game)
+    expect ended.stage is :ended and ended.is_ended_early
+    expect totals(game) == standing and champions(game).join(" ") == winners
+    expect ann.send(Server.almanac.show(id)).seasons.size == count
+
+    // She doesn't become a champion by ceasing to be the host.
+    ann.send(Server.villages.leave(id))
+    _ = ann.send(Server.invitations.accept(invitation_to(id, bo)))
+    expect bo.send(Server.matches.end_early(id, count)) fails e and e.kind is :invalid
+    expect scores(game) == ended
+
+    bo.send(Server.matches.start(id, 3, :easy))
+    expect scores(game).seasons == [count + 1] and totals(game) == "Bo 0, Cy 0, Ann 0"
+  })
+}
+
+test "there's nothing to end early outside a match, or once its seasons have been played"
+    with scenarios {
+  play(() => {
+    game = trio()
+    (id, ann, refusal) = (game.id, game.players[0], "No match has seasons still to play.")
+    expect ann.send(Server.matches.end_early(id, 0)) fails e and e.message == refusal
+    play_match(game, 3, [p, q, each(r, s)])
+    expect ann.send(Server.matches.end_early(id, 3)) fails e and e.message == refusal
+  })
+}
+
+test "a season that starts as the match is ended early is either in it or after it" with scenarios {
+  play(() => {
+    game = trio()
+    (id, ann) = (game.id, game.players[0])
+    play_match(game, 3, [p])
+    (ending, _) = simulate(
+      only: [],
+      () => tasks.all(
+        () => ann.post_call(Server.matches.end_early(id, 1)),
+        () => ann.send(Server.seasons.start(id, :easy)),
+      ),
+    )
+
+    if ending.status() == 200 {
+      expect ann.send(Server.matches.latest(id)) is none
+    } else {
+      expect scores(game).seasons == [1, 2] and scores(game).stage is :under_way
+    }
+  })
+}

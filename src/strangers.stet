@@ -36,6 +36,7 @@ pub type Decision =
   | start_match(MatchLength, Pace)
   | start_play_off(last_season: Int, pace: Pace)
   | share(last_season: Int)
+  | end_early(last_season: Int)
 
 pub fn ask(user: User, db: State, id: Text, query: Query) {
   // A stranger gets one refusal, which doesn't even say whether the village exists.
@@ -81,6 +82,7 @@ pub fn decide(user: User, edit db: State, edit tx: Tx, id: Text, decision: Decis
     :start_match(length, pace) => matches.start(user, edit db, edit tx, id, length, pace)
     :start_play_off(season, pace) =>
       matches.start_play_off(user, edit db, edit tx, id, season, pace)
+    :end_early(season) => matches.end_early(user, edit db, id, season)
     :share(season) => matches.share(user, edit db, id, season)
   }
 }
