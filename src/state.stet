@@ -107,7 +107,7 @@ pub State is saved_state.Stored {
   // nothing is saved. To add a rule, copy one of these, and test it in rules/.
   fn rules(before: State, after: State, edit tx: saved_state.Tx) {
     // A new table won't compile until it's listed here. Give it a rule, or write `name: _`.
-    // `keeps_rainfall` reads its table for itself.
+    // The rules for rainfall and matches read those tables for themselves.
     State { names, villages, seasons, rainfall: _, matches: _, remarks } = after
 
     only_own_name = names.all_changes(before.names, (member_id, _, _) => member_id == tx.user_id)
@@ -240,6 +240,26 @@ pub State is saved_state.Stored {
     kept_settling = tx.keeps_rule("only a play-off of just the leaders follows a tie", settling)
     proved require kept_settling
 
+    beginning = match_rules.begins_with_first_season(before, after)
+    kept_beginning = tx.keeps_rule("a match begins with its first season", beginning)
+    proved require kept_beginning
+
+    alone = match_rules.follows_an_ending(before, after)
+    kept_alone = tx.keeps_rule("a village plays one match at a time", alone)
+    proved require kept_alone
+
+    fixed = match_rules.keeps_matches(before, after)
+    kept_fixed = tx.keeps_rule("a match's length and ending never change", fixed)
+    proved require kept_fixed
+
+    deciding = match_rules.leaves_choices_to_host(before, after, tx.user_id)
+    kept_deciding = tx.keeps_rule("only the host decides a match, between seasons", deciding)
+    proved require kept_deciding
+
+    fitting = match_rules.fits_choices_to_tally(before, after, tx.user_id)
+    kept_fitting = tx.keeps_rule("the host's choice fits how the match stands", fitting)
+    proved require kept_fitting
+
     talking = remarks.all_changes(before.remarks, (key, _, now) => {
       remark = now else return true
       remark.author_id == tx.user_id and village_rules.lives_in(villages.get(key.0), tx.user_id)
@@ -265,7 +285,7 @@ pub State is saved_state.Stored {
 
     // `before` is empty when a release starts. Later changes don't pay for this, since it's proved.
     agreeing = before.villages.size() > 0 or invariants.all_rows_agree(after)
-    checks.guard_rule("seasons, rainfall and talk agree with their villages", agreeing)
+    checks.guard_rule("seasons, rainfall, matches and talk agree with their villages", agreeing)
     proved require if agreeing and checks.have_passed() and invariants.is_valid(before) {
       invariants.is_valid(after)
     }

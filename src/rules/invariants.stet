@@ -9,7 +9,10 @@ type RainfallKey = (Text, Int, Text)
 
 // This is proved to hold after every change, so other proofs may rest on it.
 pub spec fn is_valid(db: State) -> Bool {
-  has_valid_seasons(db) and has_valid_rainfall(db) and has_valid_remarks(db)
+  has_valid_seasons(db)
+    and has_valid_rainfall(db)
+    and has_valid_remarks(db)
+    and has_valid_matches(db)
 }
 
 pub proof fn new_state_is_valid() { claim is_valid(State {}) }
@@ -44,6 +47,10 @@ spec fn has_valid_rainfall(db: State) -> Bool {
 
 spec fn has_valid_remarks(db: State) -> Bool {
   every key: (Text, Text) { db.remarks.row(key) is none or db.villages.has(key.0) }
+}
+
+spec fn has_valid_matches(db: State) -> Bool {
+  every key: (Text, Int) { db.matches.row(key) is none or db.villages.has(key.0) }
 }
 
 fn is_dealt(db: State, key: SeasonKey, season: Season) -> Bool {
@@ -89,6 +96,7 @@ pub fn all_rows_agree(db: State) -> Bool {
       .to_list()
       .all(((key, valley)) => is_owned_by_player(db, key, valley.owner))
     and db.remarks.all().keys().all(key => db.villages.has(key.0))
+    and db.matches.all().keys().all(key => db.villages.has(key.0))
 }
 
 fn all_seasons_agree(db: State) -> Bool {

@@ -1,5 +1,6 @@
 import server/private_rows { Private }
 import ../game/season { season_of }
+import ../game/tally { Match }
 import ../state { Remark, broken_rule }
 import ./season_rules { after_turns, deal }
 import ./village_rules { village_of }
@@ -47,6 +48,7 @@ test "a starting release notices rows that don't agree" {
   expect not agrees_after(db => deal(edit db, 1, season_of(["ann", "bo", "ann"])))
   expect not agrees_after(db => db.seasons.remove(("ford", 1)))
   expect not agrees_after(db => db.rainfall.remove(("ford", 1, "bo")))
+  expect not agrees_after(db => db.matches.put(("gone", 1), Match { first_season: 1, length: 3 }))
   expect not agrees_after(db => db.remarks.put(("gone", "1"), Remark {
     author_id: "bo",
     text: "Hi",
@@ -57,5 +59,5 @@ test "all the rows are checked when there was no village before, as at a start" 
   var orphaned = after_turns(8)
   orphaned.villages.remove("ford")
   expect broken_rule(orphaned, "", _ => {})
-    == "seasons, rainfall and talk agree with their villages"
+    == "seasons, rainfall, matches and talk agree with their villages"
 }
