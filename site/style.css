@@ -8,6 +8,7 @@
   --font-heading: "Iowan Old Style", "Palatino Linotype", Palatino, Georgia, serif;
   --background: light-dark(#fcfaf5, #13110f);
   --water: light-dark(#3f97b8, #3d8fb3);
+  --gold: light-dark(#9a6b00, #f0c24b);
   --wood: light-dark(#96683a, #a67c4e);
   --dark-wood: light-dark(#5d3d20, #86603a);
 }

@@ -114,6 +114,12 @@ pub fn flood(db: State, key: SeasonKey) -> Flood? {
 
 // ## Matches
 
+// Each with its key, oldest first.
+pub fn matches(db: State, user: User, village_id: Str) -> List<((Text, Int), Match)> {
+  _ = village(db, user, village_id)
+  db.matches.all().under(village_id).to_list()
+}
+
 // This only learns of the rain from `flood`.
 pub fn tally(db: State, village_id: Str, saved: Match) -> Tally {
   Tally {

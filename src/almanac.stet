@@ -1,9 +1,10 @@
-// A village's record of its floods, and of who has done best over all of them.
+// A village's record of its floods and matches, and of who has done best over all of them.
 import fields
 import server/backend { User }
 import ./access
 import ./account
 import ./game/flood { Flood }
+import ./scoreboard { Scoreboard }
 import ./state { State }
 
 pub data Standing {
@@ -13,28 +14,37 @@ pub data Standing {
   floodings: Int = 0,
   wins: Int = 0,
   points: Int = 0,
+  matches_won: Int = 0,
 }
 
 pub Standing is fields.Fields
 
 pub data PastSeason { number: Int, flood: Int, winners: List<Text> }
 
-// `standings` has everyone who has played, even if they have left since.
-pub data Almanac { standings: List<Standing>, seasons: List<PastSeason> }
+// `standings` has everyone who has played, even if they have left since. `matches` has those that
+// have ended, newest first.
+pub data Almanac { standings: List<Standing>, seasons: List<PastSeason>, matches: List<Scoreboard> }
 
 // `ids` and `names` are the players', by seat.
 data Entry { number: Int, ids: List<Text>, names: List<Text>, flood: Flood? }
 
 export query show(user: User, db: State, id: Text) -> Almanac {
-  add_up(access.seasons(db, user, id).map(((key, season)) => Entry {
+  village = access.village(db, user, id)
+  entries = access.seasons(db, user, id).map(((key, season)) => Entry {
     number: key.1,
     ids: season.players,
     names: account.names_of(db.names, season.players),
     flood: access.flood(db, key),
-  }))
+  })
+
+  matches = access.matches(db, user, id).map(((key, saved)) => {
+    scoreboard.seen_by(user.id, db.names, village, key.1, access.tally(db, id, saved))
+  })
+
+  add_up(entries, matches)
 }
 
-fn add_up(entries: [Entry]) -> Almanac {
+fn add_up(entries: [Entry], matches: [Scoreboard]) -> Almanac {
   var standings = Map<Text, Standing>(), seasons = List<PastSeason>()
   for entry in entries {
     flood = entry.flood else continue
@@ -48,7 +58,12 @@ fn add_up(entries: [Entry]) -> Almanac {
     seasons.push(PastSeason { number: entry.number, flood: flood.height, winners })
   }
 
-  Almanac { standings: standings.values(), seasons }
+  ended = matches.filter(scores => scores.stage is :ended)
+  for champion in ended.flat_map(scores => scores.contenders.filter(it => it.is_champion)) {
+    standings[champion.id].matches_won += 1
+  }
+
+  Almanac { standings: standings.values(), seasons, matches: ended.reversed() }
 }
 
 fn Standing.add(edit self, flood: Flood, seat: Int) {

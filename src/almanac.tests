@@ -4,7 +4,9 @@ import ../share/game { Rainfall }
 import ./board { tab_of }
 import ./game/season { season_of }
 import ./main { play }
+import ./matches { bo_wins, finish, fix_rain, p, play_match, play_seasons, q, r, tied, trio }
 import ./seasons { begun }
+import ./villages
 
 test "the almanac adds up the finished seasons, and opens each one" with scenarios, test_tabs {
   play(() => {
@@ -20,7 +22,7 @@ test "the almanac adds up the finished seasons, and opens each one" with scenari
 
     tab = tab_of(game, 1)
     tab.click("Almanac")
-    expect tab.texts(css(".standings tbody tr")) == ["Ann 3 0 2 4", "Bo 3 1 2 3"]
+    expect tab.texts(css(".standings tbody tr")) == ["Ann 3 0 2 4 0", "Bo 3 1 2 3 0"]
     expect tab.texts(css(".floods tbody tr")) == [
       "Season 3 Bo {heights[2]} ft",
       "Season 2 Ann, Bo {heights[1]} ft",
@@ -45,12 +47,93 @@ test "a season that's being played isn't in the almanac, and its address tells n
   })
 }
 
+test "the almanac lists the matches that have ended, newest first, and counts their champions"
+    with scenarios, test_tabs {
+  set_time_limit(120s)
+  play(() => {
+    game = tied()
+    (id, ann) = (game.id, game.players[0])
+    expect ann.send(Server.almanac.show(id)).matches.is_empty()
+    fix_rain(bo_wins)
+    ann.send(Server.matches.start_play_off(id, 3, :easy))
+    finish(game, bo_wins)
+    play_match(game, 5, [p])
+    ann.send(Server.matches.end_early(id, 5))
+    play_match(game, 3, [p])
+
+    tab = game.players[2].open_tab("/villages/{id}/almanac")
+    expect tab.texts(css(".matches article .row"))
+      == ["Match 2: no champion Ended early", "Match 1: won by Bo"]
+    expect tab.texts(css(".matches tbody tr")) == [
+      "Ann 5 5",
+      "You 4 4",
+      "Bo 0 0",
+      "Ann 5 4 4 13",
+      "Bo 0 7 6 13",
+      "You 4 5 3 12",
+    ]
+    expect tab.texts(css(".matches tr:has(.crown)")) == ["Bo 0 7 6 13"]
+    expect tab.texts(css(".standings tbody tr"))
+      == ["Ann 6 0 3 27 0", "Cy 5 0 0 20 0", "Bo 6 3 3 18 1"]
+    expect tab.texts(css(".matches a"))
+      == ["1st season", "1st season", "2nd season", "3rd season", "Play-off"]
+
+    (link, number) = each((css("article:first-child a"), 5), ("2nd season", 2), ("Play-off", 4))
+    tab.click(link)
+    expect tab.address() == "/villages/{id}/seasons/{number}"
+  })
+}
+
+test "a match that has ended stays as it was, whatever is played and whoever goes" with scenarios {
+  play(() => {
+    game = trio()
+    (id, ann) = (game.id, game.players[0])
+    play_seasons(game, [q])
+    play_match(game, 3, [p, q, r])
+    ended = ann.send(Server.almanac.show(id))
+    expect ended.standings.map(it => it.matches_won) == [0, 0, 1]
+    expect ended.matches.map(it => it.contenders.map(contender => contender.total)) == [[9, 11, 13]]
+
+    play_seasons(game, [q])
+    game.players[2].send(Server.villages.leave(id))
+    ann.send(Server.matches.start(id, 3, :easy))
+    expect ann.send(Server.almanac.show(id)).matches == ended.matches
+  })
+}
+
+test "a shared match is won by each champion, and older matches are on later pages"
+    with scenarios, test_tabs {
+  set_time_limit(120s)
+  play(() => {
+    game = tied()
+    (id, ann) = (game.id, game.players[0])
+    game.players[1].send(Server.villages.leave(id))
+    ann.send(Server.matches.share(id, 3))
+    expect ann.send(Server.almanac.show(id)).standings.map(it => it.matches_won) == [1, 1, 0]
+
+    for season in 4..10 {
+      ann.send(Server.matches.start(id, 3, :brisk))
+      scenarios.wait(5m)
+      ann.send(Server.matches.end_early(id, season))
+    }
+
+    tab = ann.open_tab("/villages/{id}/almanac")
+    expect tab.texts(css(".matches h3"))
+      == [7, 6, 5, 4, 3, 2].map(number => "Match {number}: won by Cy")
+    tab.click("Next page")
+    expect tab.texts(css(".matches article .row")) == ["Match 1: won by Ann and Bo"]
+  })
+}
+
 test "points follow a player from seat to seat, and not their name" {
   flood = Flood { rainfall: [1, 1], height: 2, points: [5, 0] }
-  almanac = add_up([
-    Entry { number: 1, ids: ["a", "b"], names: ["Sam", "Sam"], flood },
-    Entry { number: 2, ids: ["b", "c"], names: ["Sam", "Cy"], flood },
-  ])
+  almanac = add_up(
+    [
+      Entry { number: 1, ids: ["a", "b"], names: ["Sam", "Sam"], flood },
+      Entry { number: 2, ids: ["b", "c"], names: ["Sam", "Cy"], flood },
+    ],
+    [],
+  )
 
   expect almanac.standings.map(it => "{it.id} {it.seasons} {it.points}")
     == ["a 1 5", "b 2 5", "c 1 0"]
@@ -77,7 +160,7 @@ fn points_by_hand(player: Player, rival: Player) -> Int {
 }
 
 test "the standings agree with a count by hand" (duels: List<Duel>) {
-  almanac = add_up(List.filled_by(duels.size, i => duels[i].entry(i + 1)))
+  almanac = add_up(List.filled_by(duels.size, i => duels[i].entry(i + 1)), [])
   expect almanac.seasons.size == duels.count(duel => duel.is_over)
   for person in Person.all {
     // Their points and their rival's, in each season that they finished.

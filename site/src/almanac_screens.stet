@@ -5,6 +5,7 @@ import ../../src/almanac { PastSeason, Standing }
 import ../../src/seasons
 import ../../src/villages
 import ./layout { Shell }
+import ./match/past_matches { PastMatches }
 import ./season/season_view { SeasonView }
 import ./village_header { VillageHeader }
 
@@ -22,6 +23,7 @@ view AlmanacScreen(id: Text) at "/villages/{id}/almanac" in Shell {
         <Standings standings={@record.standings}/>
         <Floods village_id={id} past={@record.seasons}/>
       </div>
+      if not @record.matches.is_empty() { <PastMatches village_id={id} matches={@record.matches}/> }
     }
   </main>
 }
@@ -33,6 +35,7 @@ view Standings(standings: List<Standing>) {
     data_table.column("floodings", "Flooded"),
     data_table.column("wins", "Won"),
     data_table.column("points", "Points"),
+    data_table.column("matches_won", "Matches won"),
   ]
   live table = data_table.table(standings, it => it.id, @columns, default_sort: "-points")
 

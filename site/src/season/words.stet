@@ -5,11 +5,13 @@ pub fn name(plot: Plot) -> Text {
   if plot.is_mine { "You" } else { plot.name }
 }
 
-// As in "Ann, Bo and Cy".
-pub fn names(plots: [Plot]) -> Text {
-  require not plots.is_empty()
+pub fn names(plots: [Plot]) -> Text { listed(plots.map(plot => plot.name)) }
 
-  (others, last) = (plots[..plots.size - 1].map(plot => plot.name), plots[plots.size - 1].name)
+// As in "Ann, Bo and Cy".
+pub fn listed(items: [Text]) -> Text {
+  require not items.is_empty()
+
+  (others, last) = (items[..items.size - 1], items[items.size - 1])
   if others.is_empty() { last } else { "{others.join(", ")} and {last}" }
 }
 
