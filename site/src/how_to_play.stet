@@ -18,6 +18,12 @@ pub view HowToPlay(...div) {
       <Step icon={icons.droplets} title="Stay above the flood">
         "It rises to the total of all the rain. If your stilts are higher, each room scores a point. If they're level with it or lower, you score nothing."
       </Step>
+      <Step icon={icons.trophy} title="Win a match">
+        "The host can start a match of 3, 5 or 7 seasons, and the highest total is champion. A missed season scores nothing. The host can end it early, but can't win that way."
+      </Step>
+      <Step icon={icons.swords} title="Settle a tie">
+        "If several lead at the end, the host lets them share the match, or starts one play-off for just them. Its winners are the champions, and if every house floods, they share."
+      </Step>
     </ol>
   </div>
 }

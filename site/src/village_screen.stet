@@ -1,14 +1,18 @@
 // A village's own screen, where the game is played.
-import icons { Icon }
 import tab
-import ../../share/game { Pace, min_players, round_count }
+import ../../share/game { round_count }
 import ../../src/board { Board }
+import ../../src/matches
 import ../../src/seasons
 import ../../src/talk
 import ../../src/villages { ShownVillage }
 import ./how_to_play { HowToPlay }
 import ./layout { Shell }
+import ./match/match_banner { MatchBanner }
+import ./match/score_table { ScoreTable }
+import ./match/suspense
 import ./neighbors { Neighbors }
+import ./next_season { NextSeason }
 import ./season/forecast_card { ForecastCard }
 import ./season/scene { Scene, bare_plot }
 import ./season/season_view { SeasonView }
@@ -18,10 +22,16 @@ import ./village_header { VillageHeader }
 view VillageScreen(id: Text) at "/villages/{id}" in Shell {
   live village = await Server.villages.show(id)
   live board = await Server.seasons.latest(id)
+  live latest_match = await Server.matches.latest(id)
   live remarks = await Server.talk.recent(id)
 
   // This is false all through a season, so the start can't show for a moment as the flood comes.
   var is_settled = @board?.turn is none
+
+  live scores = match (@latest_match, @board) {
+    (some(all), some(board)) => some(suspense.as_far_as_seen(all, board, @is_settled))
+    else => none
+  }
 
   // A hidden tab doesn't follow changes, but its title should still call a player to their turn.
   task keep_watch {
@@ -37,6 +47,7 @@ view VillageScreen(id: Text) at "/villages/{id}" in Shell {
   <main class="village-page">
     <VillageHeader village={@village} subtitle={stage(@board)}/>
     <div class="stack">
+      if @scores is some(scores) { <MatchBanner scores={scores}/> }
       if @board is some(board) {
         <SeasonView
           key={board.number}
@@ -51,8 +62,15 @@ view VillageScreen(id: Text) at "/villages/{id}" in Shell {
     <aside class="stack">
       if @board is some(board) and board.turn is not none {
         <ForecastCard village_id={id} board={board}/>
-      } else {
-        <NextSeason village={@village} is_settled={@is_settled}/>
+      }
+      if @scores is some(scores) {
+        <section class="card stack match">
+          <h2>"The match"</h2>
+          <ScoreTable scores={scores}/>
+        </section>
+      }
+      if @board?.turn is none {
+        <NextSeason village={@village} scores={@scores} is_settled={@is_settled}/>
       }
       <TalkCard village_id={id} remarks={@remarks}/>
       if @board is not none { <Neighbors village={@village}/> }
@@ -77,29 +95,4 @@ view FirstRains(village: ShownVillage) {
     </Scene>
   </div>
   <Neighbors village={village}/>
-}
-
-view NextSeason(village: ShownVillage, is_settled: Bool) {
-  <section class="card stack">
-    <h2>"The next monsoon"</h2>
-    if village.neighbors.size < min_players {
-      <p>"You need a neighbor first. Send a friend the invitation link, or add a computer."</p>
-    } else if village.why_no_season is some(reason) {
-      <p>{reason}</p>
-    } else if not village.is_hosted_by_me {
-      <p>"Waiting for {village.host_name} to start a season."</p>
-    } else if not is_settled {
-      <p>"You can start it once the water has finished rising."</p>
-    } else {
-      <form class="start" on.submit={await Server.seasons.start(village.id, form)}>
-        <label>
-          "Time for each turn"
-          <select name="pace" value="easy">
-            for pace in Pace.all { <option value={pace.name}>{pace.label}</option> }
-          </select>
-        </label>
-        <button class="primary"><Icon name={icons.cloud_rain}/>"Start the monsoon"</button>
-      </form>
-    }
-  </section>
 }

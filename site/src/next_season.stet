@@ -1,0 +1,130 @@
+// What the host can do between seasons, and what everyone else is waiting for.
+import icons { Icon }
+import widgets/dialog
+import ../../share/game { MatchLength, Pace, min_players }
+import ../../src/matches
+import ../../src/scoreboard { Scoreboard }
+import ../../src/seasons
+import ../../src/villages { ShownVillage }
+import ./match/phrases
+
+// `scores` is the match that the last season belonged to, as far as this page has seen it.
+pub view NextSeason(village: ShownVillage, scores: Scoreboard?, is_settled: Bool) {
+  live open_match = if scores?.stage == :under_way { scores } else { none }
+
+  <section class="card stack">
+    <h2>"The next monsoon"</h2>
+    if is_settled and @open_match is some(current) { <p>{what_comes_next(current)}</p> }
+    if scores is some(tie) and tie.stage is :tied {
+      <TieChoice village={village} scores={tie}/>
+    } else if village.neighbors.size < min_players {
+      <p>"You need a neighbor first. Send a friend the invitation link, or add a computer."</p>
+    } else if village.why_no_season is some(reason) {
+      <p>{reason}</p>
+    } else if not village.is_hosted_by_me {
+      <p>"Waiting for {village.host_name} to start a season."</p>
+    } else if not is_settled {
+      <p>"You can start it once the water has finished rising."</p>
+    } else if @open_match is none {
+      <FreshStart village_id={village.id}/>
+    } else {
+      <form class="start" on.submit={await Server.seasons.start(village.id, form)}>
+        <PaceAndStart label="Start the monsoon"/>
+      </form>
+    }
+    if village.is_hosted_by_me and is_settled and @open_match is some(current) {
+      <EndEarlyButton village_id={village.id} scores={current}/>
+    }
+  </section>
+}
+
+fn what_comes_next(scores: Scoreboard) -> Text {
+  place = scores.seasons.size + 1
+  if place == scores.length {
+    "Next is the match's last season."
+  } else {
+    "Next is the match's {phrases.ordinal(place - 1)} season."
+  }
+}
+
+view FreshStart(village_id: Text) {
+  fn start(length: MatchLength?, pace: Pace) {
+    match length {
+      some(count) => await Server.matches.start(village_id, count, pace)
+      none => await Server.seasons.start(village_id, pace)
+    }
+  }
+
+  <form class="start" on.submit={await start(form)}>
+    <label class="length">
+      "How long to play"
+      <select name="length" value="">
+        <option value="">"One season"</option>
+        for count in [3, 5, 7] {
+          <option value="{count}">"A match of {count} seasons"</option>
+        }
+      </select>
+    </label>
+    <PaceAndStart label="Start the monsoon"/>
+  </form>
+}
+
+view PaceAndStart(label: Str) {
+  <label>
+    "Time for each turn"
+    <select name="pace" value="easy">
+      for pace in Pace.all { <option value={pace.name}>{pace.label}</option> }
+    </select>
+  </label>
+  <button class="primary"><Icon name={icons.cloud_rain}/>{label}</button>
+}
+
+view TieChoice(village: ShownVillage, scores: Scoreboard) {
+  live last_season = scores.seasons[scores.seasons.size - 1]
+
+  if not village.is_hosted_by_me {
+    <p>
+      "Waiting for {village.host_name} to let the leaders share the match, or start a play-off."
+    </p>
+  } else {
+    <p>"The leaders can share the match, or play one more season for it by themselves."</p>
+  }
+  if scores.why_no_play_off is some(reason) {
+    <p class="alert warning">{reason}</p>
+  } else if village.is_hosted_by_me {
+    <form
+      class="start"
+      on.submit={await Server.matches.start_play_off(village.id, @last_season, form)}
+    >
+      <PaceAndStart label="Start the play-off"/>
+    </form>
+  }
+  if village.is_hosted_by_me {
+    <button on.click={await Server.matches.share(village.id, @last_season)}>
+      "Share the match"
+    </button>
+  }
+}
+
+view EndEarlyButton(village_id: Text, scores: Scoreboard) {
+  fn end_early() {
+    last_season = scores.seasons[scores.seasons.size - 1]
+    champions = scores.contenders.filter(it => it.is_leader and not it.is_me)
+    outcome = if champions.is_empty() {
+      "It would have no champion."
+    } else {
+      "{phrases.names(champions)} would win it."
+    }
+
+    if await dialog.confirm(
+      "End the match early?",
+      detail: "{outcome} The host can't win by ending a match.",
+      accept: "End it",
+      is_destructive: true,
+    ) {
+      await Server.matches.end_early(village_id, last_season)
+    }
+  }
+
+  <button class="ghost small" on.click={await end_early()}>"End the match early"</button>
+}

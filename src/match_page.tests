@@ -1,0 +1,163 @@
+// These scenes read a match back from the village's page.
+import test_tabs { BrowserTab, css }
+import server/scenarios { becomes_true, wait }
+import ./account { joined }
+import ./board { tab_of }
+import ./main { play }
+import ./matches { bo_wins, finish, fix_rain, p, play_match, play_seasons, q, r, s, tied, trio, w }
+import ./seasons { Game }
+import ./villages { invitation_to }
+import ./invitations
+
+fn banner(tab: BrowserTab) -> Text { tab.texts(css(".match-banner")).join(" ") }
+
+fn table(tab: BrowserTab) -> List<Text> { tab.texts(css(".match tbody tr")) }
+
+// While the water rises, the page has to say of the match just what it said during the season.
+fn expect_suspense(tab: BrowserTab, said: Str, rows: [Str]) {
+  expect becomes_true(2s, () => tab.is_visible("The water is rising…"))
+  while tab.is_visible("The water is rising…") {
+    expect banner(tab) == said and table(tab) == rows.map(row => Text(row))
+    expect tab.count(css(".crown")) == 0
+    for word in ["champion", "share", "Share", "tied", "Next is", "End the match"] {
+      expect not tab.screen().contains(word)
+    }
+
+    wait(0.6s)
+  }
+}
+
+test "the page follows a match from its start to its champion, who waits for the water"
+    with scenarios, test_tabs {
+  set_time_limit(180s)
+  play(() => {
+    game = trio()
+    play_seasons(game, [q])
+    (ann, cy) = (tab_of(game, 0), tab_of(game, 2))
+    expect banner(ann) == "" and table(ann).is_empty()
+    ann.type("How long to play", "A match of 3 seasons")
+    fix_rain(p)
+    ann.click("Start the monsoon")
+    finish(game, p)
+    expect_suspense(ann, "Season 1 of 3 in the match", ["You 0", "Bo 0", "Cy 0"])
+    expect table(ann) == ["You 5 5", "Cy 4 4", "Bo 0 0"] and not ann.is_visible("How long to play")
+
+    fix_rain(q)
+    ann.click("Start the monsoon")
+    expect becomes_true(2s, () => banner(cy) == "Season 2 of 3 in the match")
+    expect table(cy) == ["Ann 5 5", "You 4 4", "Bo 0 0"]
+    finish(game, q)
+    expect becomes_true(8s, () => ann.is_visible("Next is the match's last season."))
+
+    fix_rain(r)
+    ann.click("Start the monsoon")
+    finish(game, r)
+    (said, rows) = ("The match's last season, 3 of 3", ["You 5 4 9", "Cy 4 5 9", "Bo 0 7 7"])
+    expect_suspense(ann, said, rows)
+    expect banner(ann) == "Cy is the champion! 13 points in 3 seasons."
+    expect table(ann) == ["Cy 4 5 4 13", "Bo 0 7 4 11", "You 5 4 0 9"]
+    expect becomes_true(2s, () => cy.is_visible("You are the champion!"))
+    ann.click("Watch again")
+    expect_suspense(ann, said, rows)
+
+    cy.reload()
+    expect cy.is_visible("You are the champion!") and ann.value("How long to play") == ""
+    ann.click("Start the monsoon")
+    expect becomes_true(2s, () => banner(cy) == "" and table(cy).is_empty())
+  })
+}
+
+test "the page shows a tie after the water, and then its play-off" with scenarios, test_tabs {
+  set_time_limit(180s)
+  play(() => {
+    game = trio()
+    play_match(game, 3, [p, q])
+    fix_rain(s)
+    game.players[0].send(Server.seasons.start(game.id, :easy))
+    (ann, cy) = (tab_of(game, 0), tab_of(game, 2))
+    finish(game, s)
+    expect_suspense(cy, "The match's last season, 3 of 3", ["Ann 5 4 9", "You 4 5 9", "Bo 0 7 7"])
+    expect banner(cy) == "Ann and Bo are tied for the match"
+      and not cy.is_visible("Share the match")
+    expect becomes_true(2s, () => ann.is_visible("Share the match"))
+    expect not ann.is_visible("Start the monsoon") and not ann.is_visible("End the match early")
+
+    fix_rain(bo_wins)
+    ann.click("Start the play-off")
+    expect ann.has_text(css(".turn"), "Spend 4 timber.")
+    expect becomes_true(2s, () => banner(cy) == "Play-off: Ann and Bo")
+    expect cy.count(css(".cloud.mine")) == 0 and cy.count(css(".choice")) == 0
+    finish(game, bo_wins)
+    rows = ["Ann 5 4 4 13", "Bo 0 7 6 13", "You 4 5 3 12"]
+    expect_suspense(cy, "Play-off: Ann and Bo", rows)
+    expect banner(cy) == "Bo is the champion! 13 points in 3 seasons, and then a play-off."
+    expect table(cy) == rows.map(row => Text(row))
+  })
+}
+
+test "every page says why there can't be a play-off, and the host can share the match"
+    with scenarios, test_tabs {
+  set_time_limit(120s)
+  play(() => {
+    game = tied()
+    tabs = [0, 1, 2].map(seat => tab_of(game, seat))
+    tabs[1].click("Sit out")
+    wait(2s)
+    for tab in tabs {
+      expect tab.is_visible("A play-off needs every leader, and Bo is sitting out.")
+      expect not tab.is_visible("Start the play-off")
+    }
+
+    // Ann is left by herself, which doesn't keep her from settling it.
+    for seat in [1, 2] { game.players[seat].send(Server.villages.leave(game.id)) }
+    wait(2s)
+    expect tabs[0].is_visible("A play-off needs every leader, and Bo no longer lives here.")
+    tabs[0].click("Share the match")
+    expect banner(tabs[0]) == "Ann and Bo share the match! 13 points in 3 seasons."
+  })
+}
+
+test "the page asks the host before ending a match early, and says who would win"
+    with scenarios, test_tabs {
+  set_time_limit(120s)
+  play(() => {
+    game = trio()
+    (count, warning, ending) = each(
+      (1, "It would have no champion.", "The match was ended early, with no champion"),
+      (
+        2,
+        "Cy would win it.",
+        "Cy is the champion! 9 points in 2 seasons, when the match was ended early.",
+      ),
+    )
+
+    play_match(game, 5, [p, q][..count])
+    expect not tab_of(game, 1).is_visible("End the match early")
+    ann = tab_of(game, 0)
+    ann.click("End the match early")
+    expect ann.has_text(css("dialog[open]"), warning)
+    ann.click("Cancel")
+    expect banner(ann) == "Season {count} of 5 in the match"
+    ann.click("End the match early")
+    ann.click("End it")
+    expect banner(ann) == ending and ann.is_visible("How long to play")
+  })
+}
+
+test "the table has a dash for a missed season, and a match can end with no champion"
+    with scenarios, test_tabs {
+  play(() => {
+    (first, dee) = (trio(), joined("Dee"))
+    play_match(first, 3, [w])
+    first.players[1].send(Server.villages.leave(first.id))
+    _ = dee.send(Server.invitations.accept(invitation_to(first.id, first.players[0])))
+    game = Game { ..first, players: [first.players[0], first.players[2], dee] }
+    play_seasons(game, [w, w])
+
+    tab = tab_of(game, 2)
+    expect table(tab) == ["Ann 0 0 0 0", "Bo 0 – – 0", "Cy 0 0 0 0", "You – 0 0 0"]
+    expect banner(tab) == "The match has ended with no champion"
+    tab.click("How to play")
+    expect tab.is_visible("Win a match") and tab.is_visible("Settle a tie")
+  })
+}
