@@ -67,7 +67,7 @@ None.
 - The host may end a match early between seasons, with some still to play, and the page asks first. The champions are then its leaders, apart from whoever is host at that moment. Nobody moves up in the host's place.
 - A tie isn't ended early, so a host who is one of its leaders shares the match. If the host leaves, the choice passes on with the village.
 - Ending a match, sharing it or starting its play-off is refused if another season has begun since the host's page was drawn.
-- A match's table has everyone who has been dealt into one of its seasons, highest total first. Equal totals are in the order that they first played.
+- A match's table has everyone who has been dealt into one of its seasons, highest total first. Among equal totals a champion comes first, and then whoever first played.
 - A season's points, a tie and the champions show on the village's page only once the water has finished rising there, even in a replay. The champions stay until the next season starts.
 - A play-off has the usual timber, rain and opener, and the almanac counts it like any season. A shared match counts as won for each champion.
 - The page lists the turns that are still to come in the round.

@@ -68,8 +68,8 @@ test "the almanac lists the matches that have ended, newest first, and counts th
       "Ann 5 5",
       "You 4 4",
       "Bo 0 0",
-      "Ann 5 4 4 13",
       "Bo 0 7 6 13",
+      "Ann 5 4 4 13",
       "You 4 5 3 12",
     ]
     expect tab.texts(css(".matches tr:has(.crown)")) == ["Bo 0 7 6 13"]
@@ -122,6 +122,25 @@ test "a shared match is won by each champion, and older matches are on later pag
       == [7, 6, 5, 4, 3, 2].map(number => "Match {number}: won by Cy")
     tab.click("Next page")
     expect tab.texts(css(".matches article .row")) == ["Match 1: won by Ann and Bo"]
+  })
+}
+
+test "the standings and a match of seven fit on any screen" with scenarios, test_tabs {
+  set_time_limit(120s)
+  play(() => {
+    game = trio()
+    play_match(game, 7, [p, q, r, q, q, q, q])
+    tab = tab_of(game, 0)
+    for (screen, card) in [("Play", ".match"), ("Almanac", ".standings"), ("Almanac", "article")] {
+      tab.click(screen)
+      for width in [360, 700, 1280] {
+        tab.resize(width, 800)
+        edge = tab.bounding_box(css(card))
+        cells = tab.bounding_boxes(css("{card} th"))
+        expect (card, width, cells.all(cell => cell.x + cell.width <= edge.x + edge.width))
+          == (card, width, true)
+      }
+    }
   })
 }
 

@@ -91,7 +91,7 @@ test "the page shows a tie after the water, and then its play-off" with scenario
     rows = ["Ann 5 4 4 13", "Bo 0 7 6 13", "You 4 5 3 12"]
     expect_suspense(cy, "Play-off: Ann and Bo", rows)
     expect banner(cy) == "Bo is the champion! 13 points in 3 seasons, and then a play-off."
-    expect table(cy) == rows.map(row => Text(row))
+    expect table(cy) == ["Bo 0 7 6 13", "Ann 5 4 4 13", "You 4 5 3 12"]
   })
 }
 

@@ -14,7 +14,7 @@
   text-align: center;
   animation: arrive .6s ease-out;
 }
-.champions h2 { margin: 0; font-size: clamp(1.5rem, 5vw, 2.2rem) }
+.champions h2 { margin: 0; font: 700 clamp(1.5rem, 5vw, 2.2rem)/1.2 var(--font-heading) }
 .champions p { margin: 0 }
 .trophy { color: var(--gold); font-size: 2.8rem; line-height: 1; animation: lift 1.2s ease-out }
 

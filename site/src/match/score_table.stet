@@ -15,7 +15,7 @@ pub view ScoreTable(scores: Scoreboard) {
       Contender { name, is_me, total, .. } = scores.contenders[place]
       Row { place, name: if is_me { "You" } else { name }, total }
     })
-    .sorted_by(row => -row.total)
+    .sorted_by(row => (-row.total, not scores.contenders[row.place].is_champion))
 
   live season_count = if scores.stage is :ended { scores.seasons.size } else { scores.length }
   live columns = [data_table.column("name", "Neighbor", sortable: false, cell_class: "wrap")]
