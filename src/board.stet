@@ -21,8 +21,8 @@ pub data Plot {
 
 pub data Move { seat: Int, round: Int, rooms: Int, stilts: Int, is_late: Bool }
 
-// `number` counts the turns before this one.
-pub data Turn { number: Int, round: Int, seat: Int, deadline: Moment }
+// `number` counts the turns before this one. `later_seats` build after it in this round, in order.
+pub data Turn { number: Int, round: Int, seat: Int, deadline: Moment, later_seats: List<Int> }
 
 pub data Fate { rainfall: Rainfall, points: Int, is_winner: Bool }
 
@@ -79,11 +79,13 @@ fn moves(season: Season) -> List<Move> {
 fn turn(season: Season) -> Turn? {
   if season.is_over() { return none }
   number = season.builds.size
+  later_count = season.players.size - 1 - number % season.players.size
   Turn {
     number,
     round: season.round_at(number),
     seat: season.next_seat(),
     deadline: season.deadline,
+    later_seats: List.filled_by(later_count, place => Int(season.seat_at(number + 1 + place))),
   }
 }
 
@@ -144,6 +146,8 @@ spec fn Board.shows_turn(self, season: Season) -> Bool {
     and next.round == season.round_at(number)
     and next.seat == season.seat_at(number)
     and next.deadline == season.deadline
+    and number + 1 + next.later_seats.size == next.round * season.players.size
+    and every place, seat in next.later_seats { seat == season.seat_at(number + 1 + place) }
 }
 
 // The points go by the figures that the board itself shows.

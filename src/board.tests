@@ -51,6 +51,23 @@ test "the figures and the drawing show what each player has built" with scenario
   })
 }
 
+test "the page lists the round's coming turns, in order" with scenarios, test_tabs {
+  play(() => {
+    game = begun(["Ann", "Bo", "Cy"])
+    tab = tab_of(game, 1)
+    for coming in [
+      "Then You Cy",
+      "Then Cy",
+      "This is the round's last turn.",
+      "Then Cy Ann",
+      "Then Ann",
+    ] {
+      expect becomes_true(2s, () => tab.texts(css(".coming")) == [coming])
+      game.take_turns([0])
+    }
+  })
+}
+
 test "a player chooses while they wait, and builds when their turn comes"
     with scenarios, test_tabs {
   play(() => {

@@ -24,6 +24,7 @@ pub view TurnPanel(village: ShownVillage, board: Board, turn: Turn) {
       </div>
       if not @builder.is_computer { <Countdown deadline={turn.deadline}/> }
     </header>
+    <ComingTurns plots={turn.later_seats.map(seat => board.plots[seat])}/>
     if board.plots.first_where(plot => plot.is_mine) is some(mine) {
       built = board.moves.count(move => move.seat == mine.seat)
       if built < round_count {
@@ -44,6 +45,19 @@ pub view TurnPanel(village: ShownVillage, board: Board, turn: Turn) {
       <p>"This season began without you. You'll build in the next one."</p>
     }
   </section>
+}
+
+view ComingTurns(plots: List<Plot>) {
+  <div class="coming muted">
+    if plots.is_empty() {
+      "This is the round's last turn."
+    } else {
+      "Then"
+      <ol aria-label="The round's coming turns">
+        for plot in plots { <li class="seat-{plot.seat}">{words.name(plot)}</li> }
+      </ol>
+    }
+  </div>
 }
 
 // A player can make their choice while they wait, and build when their turn comes.
