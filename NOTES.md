@@ -70,7 +70,7 @@ None.
 - A match's table has everyone who has been dealt into one of its seasons, highest total first. Among equal totals a champion comes first, and then whoever first played.
 - A season's points, a tie and the champions show on the village's page only once the water has finished rising there, even in a replay. The champions stay until the next season starts.
 - A play-off has the usual timber, rain and opener, and the almanac counts it like any season. A shared match counts as won for each champion.
-- The page lists the turns that are still to come in the round.
+- The page lists the turns that are still to come in the round. On a phone, Build stays at the foot of the screen all through the player's turn.
 - In the list of neighbors, each has the color of their house in the picture. Anyone with no house there is gray.
 - The gauge leaves out any label that the flood's badge could touch.
 - While a season runs, its page says in one line how the one before ended, and links to it. That gives the flood's height, who won or that nobody did, and the viewer's own result if they played.

@@ -6,7 +6,7 @@ import ./board { tab_of }
 import ./main { play }
 import ./matches { bo_wins, finish, fix_rain, p, play_match, play_seasons, q, r, s, tied, trio, w }
 import ./seasons { Game }
-import ./villages { invitation_to }
+import ./villages { invitation_to, settled }
 import ./invitations
 
 fn banner(tab: BrowserTab) -> Text { tab.texts(css(".match-banner")).join(" ") }
@@ -159,5 +159,38 @@ test "the table has a dash for a missed season, and a match can end with no cham
     expect banner(tab) == "The match has ended with no champion"
     tab.click("How to play")
     expect tab.is_visible("Win a match") and tab.is_visible("Settle a tie")
+  })
+}
+
+test "on a phone, Build and every choice are in view on my turn, in a match too"
+    with scenarios, test_tabs {
+  set_time_limit(120s)
+  play(() => {
+    (count, is_match) = each((2, false), (3, true), (6, true))
+    players =
+      ["Ann", "Bo", "Cy", "Di", "Ed", "Wolfeschlegelsteinhausen"][..count].map(name => joined(name))
+    game = Game { id: settled(players[0], players[1..]), players }
+    starting = Server.seasons.start(game.id, :easy)
+    if is_match {
+      players[0].send(Server.matches.start(game.id, 3, :easy))
+    } else {
+      players[0].send(starting)
+    }
+
+    game.take_turns(List.filled(4 * count, 0))
+    players[0].send(starting)
+    game.take_turns([0])
+
+    tab = tab_of(game, 2 % count)
+    tab.resize(390, 800)
+    expect becomes_true(2s, () => tab.is_visible("Season 1's flood"))
+      and tab.is_visible("Your turn")
+    build = tab.bounding_box("Build")
+    expect build.y + build.height <= 800.0 and not tab.overflows_horizontally(css("html"))
+    expect tab.bounding_boxes(css(".gain")).all(gain => gain.y + gain.height < build.y)
+
+    tab.click(css(".choice:last-child"))
+    tab.click("Build")
+    expect game.board().moves.size == 2
   })
 }

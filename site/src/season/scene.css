@@ -59,7 +59,7 @@
 .cloud.mine { background: #fff; color: #124e61 }
 
 /* The margin is for the rooms of a house whose stilts reach the top. */
-.bank { height: var(--bank-height, clamp(10rem, min(100dvh - 35rem, 42vw), 20rem)); margin-top: 2.8rem }
+.bank { height: var(--bank-height, clamp(10rem, min(100dvh - var(--around-bank, 37rem), 42vw), 20rem)); margin-top: 2.8rem }
 
 .tick {
   position: absolute;

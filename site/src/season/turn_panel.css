@@ -6,7 +6,8 @@ header, footer { display: flex; flex-wrap: nowrap; align-items: center; justify-
 header > div { display: flex; flex-wrap: wrap; align-items: baseline; gap: 0 .75rem }
 header h2 { margin: 0 }
 header p, footer p { margin: 0; font-size: .875rem }
-footer button { flex: none; padding-inline: 1.5rem }
+.build { flex: none }
+.build button { padding-inline: 1.5rem }
 
 .coming, .coming ol { display: flex; gap: .4rem; min-width: 0; font-size: .875rem }
 .coming ol { margin: 0; padding: 0; list-style: none }
@@ -37,4 +38,17 @@ footer button { flex: none; padding-inline: 1.5rem }
   margin-top: .3rem;
   border-radius: 2px;
   background: linear-gradient(to right, var(--success-mark) var(--chance), var(--accent) 0);
+}
+
+/* On a phone, the choices share one row, and on your turn Build stays at the foot of the screen. */
+@media (width < 32rem) {
+  .turn { gap: .4rem; padding-block: .6rem }
+  .choices { grid-template-columns: none; grid-auto-columns: minmax(0, 1fr); grid-auto-flow: column; gap: .25rem }
+  .choice { align-content: start; gap: 0 .3rem; min-width: 0; padding: .35rem .25rem; font-size: .8rem }
+  .gain { width: 100% }
+  .choices:has(> :nth-child(4)) .gain :global(svg) { display: none }
+  .outlook { margin-top: .15rem; font-size: .7rem; line-height: 1.2 }
+
+  .mine .build { position: fixed; inset: auto 0 0; z-index: 2; padding: .4rem .6rem; border-top: 1px solid var(--border); background: var(--card) }
+  .mine .build button { width: 100% }
 }

@@ -102,13 +102,15 @@ view BuildForm(village_id: Text, board: Board, turn: Turn, mine: Plot, later_rou
       "Spend {@timber} timber. A foot of stilts costs 1, and a room costs {room_cost}."
       if hunches.has_any(village_id, board) { " The chances trust your hunches." }
     </p>
-    <button
-      class="primary"
-      disabled={turn.seat != mine.seat or @chosen_rooms is none}
-      on.click={await build()}
-    >
-      <Icon name={icons.hammer}/>"Build"
-    </button>
+    <div class="build">
+      <button
+        class="primary"
+        disabled={turn.seat != mine.seat or @chosen_rooms is none}
+        on.click={await build()}
+      >
+        <Icon name={icons.hammer}/>"Build"
+      </button>
+    </div>
   </footer>
 }
 
