@@ -235,6 +235,31 @@ test "the flood rises a valley at a time, and then the dry rooms score" with sce
   })
 }
 
+test "the flood's badge covers no label of the gauge" with scenarios, test_tabs {
+  set_time_limit(120s)
+  play(() => {
+    (rain, labels) = each<(List<Int>, Text)>(
+      ([5, 5, 5], "0 5 10 20"),
+      ([1, 1, 1], "5 10 15 20"),
+      ([3, 3, 3], "0 5 15 20"),
+      ([2, 2, 2, 2, 2, 3], "0 5 20 25 30 35"),
+    )
+
+    players = ["Ann", "Bo", "Cy", "Di", "Ed", "Flo"][..rain.size].map(name => joined(name))
+    game = Game { id: settled(players[0], players[1..]), players }
+    for feet in rain { Random.below.answer_next(feet - 1) }
+    players[0].send(Server.seasons.start(game.id, :easy))
+    game.take_turns(List.filled(4 * rain.size, 0))
+    tab = tab_of(game, 0)
+    expect tab.texts(css(".tick span")).join(" ") == labels
+    for width in [360, 1280] {
+      tab.resize(width, 900)
+      badge = tab.bounding_box(css(".water span"))
+      expect tab.bounding_boxes(css(".tick span")).all(label => not label.overlaps(badge))
+    }
+  })
+}
+
 test "a hidden tab's title calls a player to their turn, even from the lobby"
     with scenarios, test_tabs {
   play(() => {

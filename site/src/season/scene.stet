@@ -19,7 +19,9 @@ pub view Scene(plots: List<Plot>, water: Int, cloud: view(Plot)) {
     </div>
     <div class="bank" aria-hidden="true">
       for feet in 0..=@top by 5 {
-        <div class="tick" style.bottom="{percent_of(feet, @top)}%">"{feet}"</div>
+        <div class="tick" style.bottom="{percent_of(feet, @top)}%">
+          if not is_near_badge(feet, water, @top) { <span>"{feet}"</span> }
+        </div>
       }
       for plot in plots {
         <Cabin
@@ -57,6 +59,12 @@ pub fn bare_plot(seat: Int) -> Plot {
 // The gauge fits both the tallest stilts and the highest flood that there could be.
 fn gauge_height(player_count: Int) -> Int {
   max(round_count * timber_per_round(player_count), most_rain * player_count)
+}
+
+// Whether the flood's badge could touch this label. On the shortest gauge, of 10rem, the badge
+// reaches 7% each way from the water, and a label stands just over 9% above its line.
+fn is_near_badge(feet: Int, water: Int, top: Int) -> Bool {
+  water > 0 and -16.5 < percent_of(feet - water, top) < 7.5
 }
 
 fn percent_of(feet: Int, top: Int) -> F64 { 100.0 * F64(feet) / F64(top) }
