@@ -213,6 +213,18 @@ test "the page tells a watcher whether they'll build in the next season" with sc
   })
 }
 
+test "each neighbor has their house's color, and one with no house has none of those"
+    with scenarios, test_tabs {
+  play(() => {
+    (game, _) = second_season_without_bo()
+    tab = tab_of(game, 0)
+    expect tab.texts(css(".neighbors .houseless .name")) == ["Bo"]
+    for seat, name in ["Ann", "Cy"] {
+      expect tab.texts(css(".neighbors .seat-{seat} .name")) == [name]
+    }
+  })
+}
+
 test "everyone's page says why a season can't start" with scenarios, test_tabs {
   play(() => {
     (ann, bo) = (joined("Ann"), joined("Bo"))

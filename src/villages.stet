@@ -27,9 +27,11 @@ pub data ListedVillage {
   progress: Progress,
 }
 
+// `seat` is that of their house in the latest season, or before the first, where they live.
 pub data Neighbor {
   key id: Text,
   name: Text,
+  seat: Int?,
   is_host: Bool,
   is_me: Bool,
   is_building: Bool,
@@ -84,6 +86,7 @@ fn progress(db: State, user: User, id: Str) -> Progress {
 
 export query show(user: User, db: State, id: Text) -> ShownVillage {
   home = access.village(db, user, id)
+  seated = db.latest_season(id)?.players else home.neighbors
   ShownVillage {
     id,
     name: home.name,
@@ -91,6 +94,7 @@ export query show(user: User, db: State, id: Text) -> ShownVillage {
     neighbors: home.neighbors.map(neighbor_id => Neighbor {
       id: neighbor_id,
       name: account.name_of(db, neighbor_id),
+      seat: seated.find(neighbor_id),
       is_host: neighbor_id == home.host_id,
       is_me: neighbor_id == user.id,
       is_building: is_building(db, id, neighbor_id),

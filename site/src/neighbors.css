@@ -4,7 +4,9 @@ h2 small { display: inline; font: .85rem var(--font-sans); margin-inline-start: 
 .neighbors li { display: flex; align-items: center; gap: .6rem; min-width: 0 }
 .neighbors button { margin-inline-start: auto; color: var(--muted-foreground) }
 .who { display: flex; flex-wrap: wrap; align-items: center; gap: .15rem .6rem; min-width: 0 }
-.name { overflow: hidden; text-overflow: ellipsis; white-space: nowrap }
+.houseless { --seat: var(--muted-foreground) }
+.neighbors :global(.face) { background: var(--seat); color: var(--card) }
+.name { color: var(--seat); font-weight: 600; overflow: hidden; text-overflow: ellipsis; white-space: nowrap }
 
 .sit-out { display: grid; grid-template-columns: 1fr auto; align-items: center; gap: .5rem }
 .sit-out p { margin: 0; font-size: .875rem }

@@ -77,8 +77,8 @@ view NeighborRow(village: ShownVillage, neighbor: Neighbor, on.ask_to_remove) {
     await Server.villages.remove_neighbor(village.id, neighbor.id)
   }
 
-  <li>
-    <Avatar name={neighbor.name}/>
+  <li class={if neighbor.seat is some(seat) { "seat-{seat}" } else { "houseless" }}>
+    <Avatar name={neighbor.name} class="face"/>
     <div class="who">
       <span class="name">{neighbor.name}</span>
       if neighbor.is_host { <span class="badge">"Host"</span> }
