@@ -80,6 +80,8 @@ test "the page shows a tie after the water, and then its play-off" with scenario
     expect banner(cy) == "Ann and Bo are tied for the match"
       and not cy.is_visible("Share the match")
     expect becomes_true(2s, () => ann.is_visible("Share the match"))
+    expect cy.is_visible("You're in for the next season, unless it's a play-off.")
+    expect ann.is_visible("You're in for the next season.")
     expect not ann.is_visible("Start the monsoon") and not ann.is_visible("End the match early")
 
     fix_rain(bo_wins)

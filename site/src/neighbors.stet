@@ -9,7 +9,8 @@ import ../../share/computers { Computer }
 import ../../share/game { max_players }
 import ../../src/villages { Neighbor, ShownVillage }
 
-pub view Neighbors(village: ShownVillage) {
+// `may_miss_next` is for a viewer whom a tied match's play-off would leave out.
+pub view Neighbors(village: ShownVillage, may_miss_next: Bool = false) {
   var unwanted: Neighbor? = none
 
   <section class="card stack" aria-label="Neighbors">
@@ -25,7 +26,7 @@ pub view Neighbors(village: ShownVillage) {
       }
     </ul>
     if village.neighbors.first_where(it => it.is_me) is some(me) {
-      <SitOutChoice village_id={village.id} me={me}/>
+      <SitOutChoice village_id={village.id} me={me} may_miss_next={may_miss_next}/>
     }
     if village.neighbors.size < max_players {
       <InvitationLink code={village.invitation}/>
@@ -99,10 +100,12 @@ view NeighborRow(village: ShownVillage, neighbor: Neighbor, on.ask_to_remove) {
   </li>
 }
 
-view SitOutChoice(village_id: Text, me: Neighbor) {
+view SitOutChoice(village_id: Text, me: Neighbor, may_miss_next: Bool) {
   <div class="sit-out">
     <p class="muted" role="status">
-      if not me.is_sitting_out {
+      if not me.is_sitting_out and may_miss_next {
+        "You're in for the next season, unless it's a play-off."
+      } else if not me.is_sitting_out {
         "You're in for the next season."
       } else if me.is_building {
         "You'll finish this season, and then sit out."

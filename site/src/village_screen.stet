@@ -3,6 +3,7 @@ import tab
 import ../../share/game { round_count }
 import ../../src/board { Board }
 import ../../src/matches
+import ../../src/scoreboard { Scoreboard }
 import ../../src/seasons
 import ../../src/talk
 import ../../src/villages { ShownVillage }
@@ -73,7 +74,9 @@ view VillageScreen(id: Text) at "/villages/{id}" in Shell {
         <NextSeason village={@village} scores={@scores} is_settled={@is_settled}/>
       }
       <TalkCard village_id={id} remarks={@remarks}/>
-      if @board is not none { <Neighbors village={@village}/> }
+      if @board is not none {
+        <Neighbors village={@village} may_miss_next={is_outside_tie(@scores)}/>
+      }
     </aside>
     if @board is none {
       <HowToPlay class="card rules"/>
@@ -85,6 +88,11 @@ fn stage(latest: Board?) -> Text {
   board = latest else return "The rains haven't come yet"
   turn = board.turn else return "Season {board.number}, the flood"
   "Season {board.number}, round {turn.round} of {round_count}"
+}
+
+fn is_outside_tie(latest: Scoreboard?) -> Bool {
+  scores = latest else return false
+  scores.stage is :tied and not scores.contenders.any(it => it.is_me and it.is_leader)
 }
 
 // Before its first season, a village's main business is gathering neighbors.
