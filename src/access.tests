@@ -1,5 +1,5 @@
 import server/access_test { Customer }
-import server/scenarios { Call, TestClient, anonymous }
+import server/scenarios { Call, TestClient, anonymous, wait }
 import server/two_worlds
 import ./account { joined, signed_in }
 import ./main { play }
@@ -68,6 +68,7 @@ fn set_up_users(name: Str) -> Customer {
     (invited("clerk-{name}", :staff), invited("left-{name}", :staff))
 
   (friend, lodger) = (joined("friend-{name}"), joined("lodger-{name}"))
+  decide_three_matches(user, settled(user, [copy friend], name: "Middle {name}"))
   start_playing(name, [copy user, copy friend])
   id = settled(user, [copy friend, copy leaver, joined("pest-{name}")], name: name)
   neighbors = user.send(Server.villages.show(id)).neighbors
@@ -94,6 +95,29 @@ fn start_playing(name: Str, players: List<TestClient>) {
   game.take_turns([0; 8])
   players[0].send(Server.seasons.start(game.id, :slow))
   game.take_turns([1])
+}
+
+// Shares a match in a new village of two people, plays one off, and ends one early. The clock puts
+// all their timber into stilts, so every season is a tie.
+fn decide_three_matches(host: TestClient, id: Str) {
+  for last_season in [3, 6] {
+    host.send(Server.matches.start(id, 3, :brisk))
+    for season in 1..=3 {
+      if season > 1 { host.send(Server.seasons.start(id, :brisk)) }
+      wait(5m)
+    }
+
+    if last_season == 3 {
+      host.send(Server.matches.share(id, last_season))
+    } else {
+      host.send(Server.matches.start_play_off(id, last_season, :brisk))
+      wait(5m)
+    }
+  }
+
+  host.send(Server.matches.start(id, 3, :brisk))
+  wait(5m)
+  host.send(Server.matches.end_early(id, 8))
 }
 
 // Returns the call that removes the lodger from a new village. The admin hosts it, since the test

@@ -290,6 +290,10 @@ test "a new host settles the tie, and a leader who came back has their new seat"
     game = tied()
     (id, ann, bo, cy) = (game.id, game.players[0], game.players[1], game.players[2])
     ann.send(Server.villages.leave(id))
+    expect ann.send(Server.matches.share(id, 3)) fails e and e.kind is :not_found
+    expect ann.send(Server.matches.start_play_off(id, 3, :easy)) fails e and e.kind is :not_found
+    expect ann.send(Server.matches.end_early(id, 3)) fails e and e.kind is :not_found
+
     _ = ann.send(Server.invitations.accept(invitation_to(id, bo)))
     cy.send(Server.villages.set_sitting_out(id, true))
     expect ann.send(Server.matches.share(id, 3)) fails e and e.kind is :forbidden

@@ -3,6 +3,7 @@ import server/scenarios { Reply, TestClient, anonymous }
 import server/two_worlds
 import ./account { joined, signed_in }
 import ./main { play }
+import ./matches
 import ./people { invited }
 import ./seasons { Game }
 import ./villages { invitation_to, settled }
@@ -16,8 +17,8 @@ test "no route tells anyone else what fell in Bo's valley" with scenarios {
     (ann, bo, cy, latecomer) = (joined("Ann"), joined("Bo"), joined("Cy"), joined("Di"))
     game = Game { id: settled(ann, [copy bo, copy cy]), players: [copy ann, copy bo, copy cy] }
 
-    // A finished season gives the almanac something to show.
-    ann.send(Server.seasons.start(game.id, :slow))
+    // A finished season gives the almanac something to show, and the next is in its match.
+    ann.send(Server.matches.start(game.id, 3, :slow))
     game.take_turns([0; 12])
 
     _ = worlds.secretly_either(
@@ -54,6 +55,9 @@ fn provoke_refusals(game: Game, callers: [TestClient]) {
   bo_id = game.players[0].send(Server.villages.show(game.id)).neighbors[1].id
   for caller in callers {
     expect caller.send(Server.villages.remove_neighbor(game.id, bo_id)) fails _
+    expect caller.send(Server.matches.share(game.id, seen.number)) fails _
+    expect caller.send(Server.matches.start_play_off(game.id, seen.number, :slow)) fails _
+    expect caller.send(Server.matches.end_early(game.id, seen.number)) fails _
     for number in turn.number - 1..=turn.number + 1 {
       expect caller.send(Server.seasons.build(game.id, seen.number, number, 9)) fails _
     }

@@ -86,7 +86,7 @@ fn progress(db: State, user: User, id: Str) -> Progress {
 
 export query show(user: User, db: State, id: Text) -> ShownVillage {
   home = access.village(db, user, id)
-  seated = db.latest_season(id)?.players else home.neighbors
+  seated = db.latest_season(id)?.players else copy home.neighbors
   ShownVillage {
     id,
     name: home.name,

@@ -29,7 +29,7 @@ const village_json: Text = `{"id": "ford", "name": "Ford", "host_name": "Ann", "
 
 const board_json: Text = `{"number": 1, "moves": [], "plots": [{"seat": 0, "name": "Bo",`
   + `"is_mine": false, "is_computer": false, "stilts": 0, "rooms": 1}],`
-  + `"turn": {"number": 0, "round": 1, "seat": 0, "deadline": "DEADLINE"}}`
+  + `"turn": {"number": 0, "round": 1, "seat": 0, "deadline": "DEADLINE", "later_seats": []}}`
 
 with test_tabs, Server = FakeServer {}
 
