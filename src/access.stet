@@ -122,14 +122,7 @@ pub fn matches(db: State, user: User, village_id: Str) -> List<((Text, Int), Mat
 
 // This only learns of the rain from `flood`.
 pub fn tally(db: State, village_id: Str, saved: Match) -> Tally {
-  Tally {
-    saved,
-    seasons: List.filled_by(
-      saved.season_count(),
-      place => result_of(db, (village_id, saved.first_season + place)),
-    ),
-    play_off: saved.play_off().map(number => result_of(db, (village_id, number))),
-  }
+  Tally(saved, number => result_of(db, (village_id, number)))
 }
 
 // Only a village's latest match can still be under way.

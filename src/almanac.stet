@@ -1,11 +1,14 @@
 // A village's record of its floods and matches, and of who has done best over all of them.
 import fields
 import server/backend { User }
+import server/store
 import ./access
 import ./account
 import ./game/flood { Flood }
+import ./game/tally { Match, Result, Tally }
+import ./game/village { Village }
 import ./scoreboard { Scoreboard }
-import ./state { State }
+import ./state { State, UserName }
 
 pub data Standing {
   id: Text,
@@ -37,11 +40,24 @@ export query show(user: User, db: State, id: Text) -> Almanac {
     flood: access.flood(db, key),
   })
 
-  matches = access.matches(db, user, id).map(((key, saved)) => {
-    scoreboard.seen_by(user.id, db.names, village, key.1, access.tally(db, id, saved))
-  })
+  matches = access.matches(db, user, id)
+  add_up(entries, scoreboards(user.id, db.names, village, matches, entries))
+}
 
-  add_up(entries, matches)
+// The entries have every flood already, so this needn't open the rainfall again.
+fn scoreboards(
+  viewer_id: Str,
+  names: store.Table<Text, UserName>,
+  village: Village,
+  matches: [((Text, Int), Match)],
+  entries: [Entry],
+) -> List<Scoreboard> {
+  matches.map(((key, saved)) => {
+    scoreboard.seen_by(viewer_id, names, village, key.1, Tally(saved, number => {
+      entry = entries.get(number - 1) else return Result {}
+      Result { players: entry.ids, flood: entry.flood }
+    }))
+  })
 }
 
 fn add_up(entries: [Entry], matches: [Scoreboard]) -> Almanac {

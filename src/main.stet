@@ -15,11 +15,12 @@ import server/saved_state
 import ./access
 import ./game/village { Village }
 import ./invitations
+import ./match_record  // so that a release proves it
 import ./matches
 import ./people
 import ./routes
 import ./seasons
-import ./secrecy  // so that a release proves it
+import ./secrecy  // and this
 import ./state { database }
 import ./strangers  // and this
 import ./turn_clock

@@ -37,6 +37,8 @@ pub fn seen_by(
   number: Int,
   tally: Tally,
 ) -> Scoreboard {
+  claim result.shows(tally)
+
   (ids, leaders, champions) = (tally.players(), tally.leaders(), tally.champions())
   begun = tally.seasons.filter(season => not season.players.is_empty())
   player_names = account.names_of(names, ids)
@@ -62,6 +64,15 @@ pub fn seen_by(
       none
     },
   }
+}
+
+pub spec fn Scoreboard.shows(self, tally: Tally) -> Bool {
+  @stage == tally.stage()
+    and @contenders.map(it => it.id) == tally.players()
+    and every contender in @contenders {
+      contender.total == tally.total(contender.id)
+        and contender.is_champion == tally.champions().has(contender.id)
+    }
 }
 
 pub fn why_no_play_off(

@@ -3,11 +3,13 @@ import calls
 import server/backend { Now, Tx, User }
 import server/private_rows { Private }
 import server/store
+import ../share/computers { is_computer }
 import ../share/game { Pace, Rainfall, least_rain, most_rain }
 import ./access
 import ./board { Board }
-import ./game/opening { next_opener }
+import ./game/opening { is_first_in_line, next_opener }
 import ./game/season { Season }
+import ./game/village { has_no_repeats }
 import ./rules/invariants
 import ./rules/village_rules { lives_in }
 import ./state { SeasonKey, State }
@@ -43,24 +45,43 @@ export mutation start(user: User, edit db: State, edit tx: Tx, id: Text, pace: P
       and (count == 0 or (old db).seasons.row((id, count))?.is_over() == true))
   claim if succeeds { db.seasons.row((id, count + 1))?.pace == pace }
   claim if succeeds and invariants.is_valid(old db) { invariants.is_valid(db) }
+  claim if fails {
+    fails calls.CallError(refusal)
+      and plan_season(old db, user, id) fails calls.CallError(reason)
+      and identical(refusal, reason)
+  }
 
+  begin(edit db, id, plan_season(db, user, id), pace, tx.now)
+}
+
+// Returns its players. Every refusal is here, where secrecy.stet can compare it in two worlds.
+pub fn plan_season(db: State, user: User, id: Text) -> List<Text> {
   village = access.village_between_seasons(db, user, id)
   if access.is_tied(db, id) {
     fail calls.invalid("The match is tied. Share it or start a play-off first.")
   }
 
   if village.why_no_season() is some(reason) { fail calls.invalid(reason) }
-  begin(edit db, id, village.next_players(), pace, tx.now)
+  village.next_players()
 }
 
 // Adds the village's next season, and deals its rain. main.stet lets only a start call this.
 pub fn begin(edit db: State, id: Text, players: List<Text>, pace: Pace, now: Moment) {
+  proved require 2 <= players.size <= 6 and has_no_repeats(players)
+  proved require players.any(player_id => not is_computer(player_id))
+  proved require players.all(player_id => lives_in(db.villages.row(id), player_id))
+  proved require db.running_season(id) is none
+  claim adds_season(db, old db, id, players, pace, now)
+  claim if invariants.is_valid(old db) { invariants.is_valid(db) }
+
   number = db.season_count(id) + 1
   opener = if db.latest_season(id) is some(previous) { next_opener(previous, players) } else { 0 }
   var season = Season { players, opener, pace, deadline: now }
   season.start_clock(now)
   prove season.seats_each_player_once() and season.has_person()
   prove every seat in 0..season.players.size { lives_in(db.villages.row(id), season.players[seat]) }
+  prove players[0] != players[1] and season.seat_at(0) == opener
+  prove opens_in_turn(season, db.seasons.row((id, number - 1)), number)
   db.seasons.insert((id, number), season)
   deal_rainfall(edit db.rainfall, (id, number), players)
   prove db.seasons.row((id, number)) is some(saved)
@@ -70,6 +91,35 @@ pub fn begin(edit db: State, id: Text, players: List<Text>, pace: Pace, now: Mom
       if (old db).seasons.row(key) is some(saved) { invariants.is_valid_season(db, key, saved) }
     }
   }
+}
+
+// Whether `later` has the village's next season and its rain, and the same seasons otherwise.
+pub spec fn adds_season(
+  later: State,
+  earlier: State,
+  id: Text,
+  players: List<Text>,
+  pace: Pace,
+  now: Moment,
+) -> Bool {
+  key = (id, earlier.seasons.count_in(:under(id)) + 1)
+  season = later.seasons.row(key) else return false
+  earlier.seasons.row(key) is none
+    and later.seasons.differs_only_at(earlier.seasons, key)
+    and adds_valleys(later.rainfall, earlier.rainfall, key, players)
+    and identical(season.players, players)
+    and opens_in_turn(season, earlier.seasons.row((id, key.1 - 1)), key.1)
+    and season.pace == pace
+    and season.builds.is_empty()
+    and season.deadline == now + if is_computer(season.next_player()) { 2s } else { pace.turn }
+}
+
+spec fn opens_in_turn(season: Season, last: Season?, number: Int) -> Bool {
+  if number == 1 { return season.opener == 0 }
+  previous = last else return false
+  if not previous.seats_each_player_once() { return true }
+  is_first_in_line(previous, season.players, season.opener)
+    and season.players[season.seat_at(0)] != previous.players[previous.seat_at(0)]
 }
 
 type Valleys = store.Table<(Text, Int, Text), Private<Rainfall>>

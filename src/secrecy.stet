@@ -76,10 +76,20 @@ pub fn any_season_hides(
   hides(edit db, user, valley, saved => seasons.show(user, saved, key.0, key.1))
 }
 
-pub fn latest_match_hides(edit db: State, user: User, valley: Valley, id: Text) -> ProofOnly<Bool> {
+pub fn latest_match_hides(db: State, user: User, valley: Valley, id: Text) -> ProofOnly<Bool> {
   claim result
 
-  hides(edit db, user, valley, saved => matches.latest(user, saved, id))
+  if has_flooded(db, valley) { return proof_only(true) }
+
+  var other = copy db
+
+  // allow(lost-edit): This copy is only compared.
+  change_rainfall(edit other, valley)
+  (one, another) = (access.latest_tally(db, id), access.latest_tally(other, id))
+  prove identical(one, another)
+  first = outcome(() => matches.latest(user, db, id))
+  second = outcome(() => matches.latest(user, other, id))
+  proof_only(identical(first, second))
 }
 
 pub fn almanac_hides(edit db: State, user: User, valley: Valley, id: Text) -> ProofOnly<Bool> {
@@ -164,9 +174,51 @@ pub fn decisions_hide(
 
   // allow(lost-edit): This copy is only compared.
   change_rainfall(edit other, valley)
-  first = outcome(() => strangers.decide(user, edit db, edit tx, id, decision))
-  second = outcome(() => strangers.decide(user, edit other, edit tx, id, decision))
-  proof_only(identical(first, second))
+  (one, another) = (access.latest_tally(db, id), access.latest_tally(other, id))
+  prove identical(one, another)
+
+  // A start is refused just as its plan is.
+  match decision {
+    :start(pace) => {
+      plan = outcome(() => seasons.plan_season(db, user, id))
+      other_plan = outcome(() => seasons.plan_season(other, user, id))
+      prove identical(plan, other_plan)
+      first = outcome(() => seasons.start(user, edit db, edit tx, id, pace))
+      second = outcome(() => seasons.start(user, edit other, edit tx, id, pace))
+      prove identical(first, second)
+      proof_only(identical(first, second))
+    }
+    :start_match(length, pace) => {
+      plan = outcome(() => matches.plan_match(db, user, id))
+      other_plan = outcome(() => matches.plan_match(other, user, id))
+      prove identical(plan, other_plan)
+      first = outcome(() => matches.start(user, edit db, edit tx, id, length, pace))
+      second = outcome(() => matches.start(user, edit other, edit tx, id, length, pace))
+      prove identical(first, second)
+      proof_only(identical(first, second))
+    }
+    :start_play_off(season, pace) => {
+      plan = outcome(() => matches.plan_play_off(db, user, id, season))
+      other_plan = outcome(() => matches.plan_play_off(other, user, id, season))
+      prove identical(plan, other_plan)
+      first = outcome(() => matches.start_play_off(user, edit db, edit tx, id, season, pace))
+      second = outcome(() => matches.start_play_off(user, edit other, edit tx, id, season, pace))
+      prove identical(first, second)
+      proof_only(identical(first, second))
+    }
+    :share(season) => {
+      first = outcome(() => matches.share(user, edit db, id, season))
+      second = outcome(() => matches.share(user, edit other, id, season))
+      prove identical(first, second)
+      proof_only(identical(first, second))
+    }
+    :end_early(season) => {
+      first = outcome(() => matches.end_early(user, edit db, id, season))
+      second = outcome(() => matches.end_early(user, edit other, id, season))
+      prove identical(first, second)
+      proof_only(identical(first, second))
+    }
+  }
 }
 
 pub fn accepting_hides(edit db: State, user: User, valley: Valley, code: Text) -> ProofOnly<Bool>

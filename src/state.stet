@@ -107,8 +107,8 @@ pub State is saved_state.Stored {
   // nothing is saved. To add a rule, copy one of these, and test it in rules/.
   fn rules(before: State, after: State, edit tx: saved_state.Tx) {
     // A new table won't compile until it's listed here. Give it a rule, or write `name: _`.
-    // The rules for rainfall and matches read those tables for themselves.
-    State { names, villages, seasons, rainfall: _, matches: _, remarks } = after
+    // `keeps_rainfall` reads its table for itself.
+    State { names, villages, seasons, rainfall: _, matches, remarks } = after
 
     only_own_name = names.all_changes(before.names, (member_id, _, _) => member_id == tx.user_id)
     tx.guard_rule(
@@ -248,7 +248,10 @@ pub State is saved_state.Stored {
     kept_alone = tx.keeps_rule("a village plays one match at a time", alone)
     proved require kept_alone
 
-    fixed = match_rules.keeps_matches(before, after)
+    fixed = matches.all_changes(before.matches, (key, was, now) => {
+      match_rules.keeps_match(before, after, key.0, was, now)
+    })
+
     kept_fixed = tx.keeps_rule("a match's length and ending never change", fixed)
     proved require kept_fixed
 

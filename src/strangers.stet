@@ -30,7 +30,8 @@ pub type Mutation =
   | leave
   | say(RemarkText)
 
-// These mutations go by how a match stands, and so by the floods that have been.
+// These mutations go by how a match stands, and so by the floods that have been. secrecy.stet has a
+// weaker proof for them.
 pub type Decision =
   | start(Pace)
   | start_match(MatchLength, Pace)

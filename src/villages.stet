@@ -193,6 +193,14 @@ export mutation remove_neighbor(user: User, edit db: State, id: Text, neighbor_i
   }
 
   home = access.hosted_village(db, user, id)
+
+  // As in `leave`, this can't close the village during a season.
+  prove if invariants.is_valid(db) and db.running_season(id) is some(season) {
+    season.players.any(
+      player_id => not computers.is_computer(player_id) and home.neighbors.has(player_id)
+    )
+  }
+
   invitation = if computers.is_computer(neighbor_id) { home.invitation } else { new_invitation() }
   move_out(edit db, id, home.with_invitation(invitation), neighbor_id)
 }

@@ -23,7 +23,7 @@ pub type Village {
 
 pub Village is store.Row
 
-fn has_no_repeats(ids: [Text]) -> Bool {
+pub fn has_no_repeats(ids: [Text]) -> Bool {
   every later in 0..ids.size {
     every earlier in 0..later { ids[earlier] != ids[later] }
   }
@@ -88,8 +88,11 @@ pub spec fn Village.can_seat(self, leaders: [Text]) -> Bool {
     and leaders.any(id => not is_computer(id))
 }
 
+// The rules share this with the code, so its claims say just what it gives.
 pub fn Village.in_seat_order(self, ids: [Text]) -> List<Text> {
+  claim result == @neighbors.filter(id => ids.has(id))
   claim has_no_repeats(result)
+  claim every id: Text { result.has(id) == (@neighbors.has(id) and ids.has(id)) }
 
   @neighbors.filter(id => ids.has(id))
 }

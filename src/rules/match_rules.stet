@@ -1,5 +1,6 @@
 // How a match may change, and the seasons that it allows. `State.rules` names each of these.
 import ../access
+import ../game/tally { Match }
 import ../state { State }
 
 // `is_started_by_host` says who may add that season.
@@ -24,14 +25,12 @@ pub fn follows_an_ending(before: State, after: State) -> Bool {
 
 // All that can happen to a match's row is one choice before it has ended. It's removed only with
 // its village.
-pub fn keeps_matches(before: State, after: State) -> Bool {
-  after.matches.all_changes(before.matches, (key, was, now) => {
-    earlier = was else return true
-    later = now else return not after.villages.has(key.0)
-    (later.first_season, later.length) == (earlier.first_season, earlier.length)
-      and earlier.choice is none
-      and access.tally(before, key.0, earlier).stage() is not :ended
-  })
+pub fn keeps_match(before: State, after: State, village_id: Str, was: Match?, now: Match?) -> Bool {
+  earlier = was else return true
+  later = now else return not after.villages.has(village_id)
+  (later.first_season, later.length) == (earlier.first_season, earlier.length)
+    and earlier.choice is none
+    and access.tally(before, village_id, earlier).stage() is not :ended
 }
 
 pub fn leaves_choices_to_host(before: State, after: State, user_id: Str) -> Bool {
@@ -64,7 +63,7 @@ pub fn follows_tie_with_play_off(before: State, after: State) -> Bool {
     village = before.villages.get(key.0) else return false
     leaders = tally.leaders()
     after.matches.get((key.0, before.match_count(key.0)))?.play_off() == key.1
-      and season.players == village.neighbors.filter(id => leaders.has(id))
+      and season.players == village.in_seat_order(leaders)
       and leaders.all(id => village.neighbors.has(id))
   })
 }
