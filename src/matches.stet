@@ -113,8 +113,11 @@ export mutation start_play_off(
   }
 
   (saved, players) = plan_play_off(db, user, id, last_season)
+  prove access.latest_tally(db, id)?.saved == saved
   seasons.begin(edit db, id, players, pace, tx.now)
   choose(edit db, id, saved, :play_off(last_season + 1))
+  prove db.matches.row((id, (old db).match_count(id)))
+    == Match { ..saved, choice: :play_off(last_season + 1) }
 }
 
 // Returns the tied match, and who would play.
