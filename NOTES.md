@@ -1,7 +1,7 @@
 # Notes
 
 ## Open questions
-None.
+- The table of rain is asked to have everyone "who has been dealt rain", but a running season's rain is secret, and a count that went up would give it away. So a season counts only from its flood, even for the viewer's own rain, and a newcomer has no row until then. Is that what was meant?
 
 ## Rules that must always hold
 
@@ -51,6 +51,10 @@ None.
 - A play-off's winners are the champions. If every house floods, its players share the match.
 - Only the host ends a match by choice, never during a season, and never wins one by ending it early.
 
+### The almanac's table of rain
+- It counts each rainfall of the village's flooded seasons once, for the player who was dealt it. It counts nothing else.
+- Each row's average agrees with its counts, and "Everyone" agrees with the rows above it.
+
 ## Other rules
 - The host picks the time for each turn as a season starts: 30 seconds, 2 minutes or a day. A computer takes 2 seconds. If the server is down, only the turn that was running is lost.
 - Each round starts one seat further along than the last.
@@ -69,6 +73,7 @@ None.
 - Ending a match, sharing it or starting its play-off is refused if another season has begun since the host's page was drawn.
 - A match's table has everyone who has been dealt into one of its seasons, highest total first. Among equal totals a champion comes first, and then whoever first played.
 - A season's points, a tie and the champions show on the village's page only once the water has finished rising there, even in a replay. The champions stay until the next season starts.
+- The match's line counts its seasons in words, as in "The match's second season of three". "Season 2" is always the village's number.
 - A play-off has the usual timber, rain and opener, and the almanac counts it like any season. A shared match counts as won for each champion.
 - The page lists the turns that are still to come in the round. On a phone, Build stays at the foot of the screen all through the player's turn.
 - In the list of neighbors, each has the color of their house in the picture. Anyone with no house there is gray.
@@ -76,6 +81,9 @@ None.
 - While a season runs, its page says in one line how the one before ended, and links to it. That gives the flood's height, who won or that nobody did, and the viewer's own result if they played.
 - Names may repeat, and a person may have a computer's name or be called "You".
 - A village keeps every season. The almanac counts each finished one, and keeps the points of those who have left.
+- The table of rain goes back to the village's first season, and counts single seasons, matches and play-offs alike. Computers count like people, and whoever leaves keeps their row and carries on with it. Before the first flood there's no table.
+- A row of rain gives how often its player was dealt each of 1 to 6 feet, and their average to one decimal, where a half rounds up. The highest average comes first, judged before rounding. Among equals it's whoever first played, and then their seat in that season.
+- The table of rain has all its rows on one page, and can't be sorted another way. "Everyone" comes last, with each column's sum and the average of all that rain. A line under it says that fair rain averages 3.5 feet.
 - A village keeps its last 100 remarks, of up to 200 characters each. Newcomers can read them.
 - Hunches stay in the player's browser, and last for one season. The chances that the page shows take them as true, and treat every other unknown valley as a fair die.
 - Nobody lives in more than 50 villages.
