@@ -7,6 +7,7 @@ import ./account
 import ./game/flood { Flood }
 import ./game/tally { Match, Result, Tally }
 import ./game/village { Village }
+import ./rain_table { RainTable }
 import ./scoreboard { Scoreboard }
 import ./state { State, UserName }
 
@@ -26,10 +27,15 @@ pub data PastSeason { number: Int, flood: Int, winners: List<Text> }
 
 // `standings` has everyone who has played, even if they have left since. `matches` has those that
 // have ended, newest first.
-pub data Almanac { standings: List<Standing>, seasons: List<PastSeason>, matches: List<Scoreboard> }
+pub data Almanac {
+  standings: List<Standing>,
+  seasons: List<PastSeason>,
+  matches: List<Scoreboard>,
+  rain: RainTable?,
+}
 
 // `ids` and `names` are the players', by seat.
-data Entry { number: Int, ids: List<Text>, names: List<Text>, flood: Flood? }
+pub data Entry { number: Int, ids: List<Text>, names: List<Text>, flood: Flood? }
 
 export query show(user: User, db: State, id: Text) -> Almanac {
   village = access.village(db, user, id)
@@ -79,7 +85,12 @@ fn add_up(entries: [Entry], matches: [Scoreboard]) -> Almanac {
     standings[champion.id].matches_won += 1
   }
 
-  Almanac { standings: standings.values(), seasons, matches: ended.reversed() }
+  Almanac {
+    standings: standings.values(),
+    seasons,
+    matches: ended.reversed(),
+    rain: rain_table.tabulate(entries),
+  }
 }
 
 fn Standing.add(edit self, flood: Flood, seat: Int) {

@@ -1,0 +1,203 @@
+import server/scenarios { kill, wait }
+import ../share/game { Rainfall }
+import ./account { joined }
+import ./game/flood { Flood }
+import ./main { play }
+import ./matches { Deal, bo_wins, finish, fix_rain, p, play_seasons, q, r, tied, trio }
+import ./seasons { Game }
+import ./villages { invitation_to, settled }
+import ./invitations
+
+fn line(name: Str, rain: Rain) -> Text {
+  counts = rain.counts.map(count => "{count}").join(" ")
+  "{name} {counts} {rain.average_tenths / 10}.{rain.average_tenths % 10}"
+}
+
+fn lines(counted: RainTable?) -> List<Text> {
+  found = counted else return []
+  found.rows.map(row => line(row.name, row.rain)) + [line("Everyone", found.everyone)]
+}
+
+fn rain_of(game: Game) -> List<Text> {
+  lines(game.players[0].send(Server.almanac.show(game.id)).rain)
+}
+
+// Plays a season with this rain, by seat. Every person's time runs out.
+fn rain_on(game: Game, rain: List<Int>) {
+  fix_rain(Deal { rain, rooms: [] })
+  game.players[0].send(Server.seasons.start(game.id, :brisk))
+  wait(15m)
+}
+
+test "each village has its own table, which outlasts a restart" with scenarios {
+  play(() => {
+    first = trio()
+    play_seasons(first, [p, q, r])
+    expected: List<Text> = [
+      "Cy 0 0 1 1 1 0 4.0",
+      "Ann 0 1 1 1 0 0 3.0",
+      "Bo 0 1 1 1 0 0 3.0",
+      "Everyone 0 2 3 3 1 0 3.3",
+    ]
+    expect rain_of(first) == expected
+    kill()
+    scenarios.start([])
+    expect rain_of(first) == expected
+
+    second = Game {
+      id: settled(first.players[0], first.players[1..2]),
+      players: first.players[..2],
+    }
+
+    expect rain_of(second).is_empty()
+    rain_on(second, [6, 1])
+    expect rain_of(second)
+      == ["Ann 0 0 0 0 0 1 6.0", "Bo 1 0 0 0 0 0 1.0", "Everyone 1 0 0 0 0 1 3.5"]
+    expect rain_of(first) == expected
+  })
+}
+
+test "an average's half rounds up" with scenarios {
+  play(() => {
+    players = ["Ann", "Bo"].map(name => joined(name))
+    game = Game { id: settled(players[0], players[1..]), players }
+    for rain in [[1, 6], [1, 6], [1, 6], [2, 5]] { rain_on(game, rain) }
+    expect rain_of(game)
+      == ["Bo 0 0 0 0 1 3 5.8", "Ann 3 1 0 0 0 0 1.3", "Everyone 3 1 0 0 1 3 3.5"]
+  })
+}
+
+test "a missed season adds nothing, and the order is judged before rounding" with scenarios {
+  play(() => {
+    game = trio()
+    for rain in [[3, 3, 6], [3, 3, 6], [3, 4, 6]] { rain_on(game, rain) }
+    game.players[1].send(Server.villages.set_sitting_out(game.id, true))
+    rain_on(game, [4, 6])
+    expect rain_of(game) == [
+      "Cy 0 0 0 0 0 4 6.0",
+      "Bo 0 0 2 1 0 0 3.3",
+      "Ann 0 0 3 1 0 0 3.3",
+      "Everyone 0 0 5 2 0 4 4.3",
+    ]
+  })
+}
+
+test "a computer has a row, and whoever leaves keeps theirs and carries on with it" with scenarios {
+  play(() => {
+    (ann, bo, dee, eve) = (joined("Ann"), joined("Bo"), joined("Dee"), joined("Eve"))
+    id = settled(ann, [copy bo])
+    game = Game { id, players: [copy ann] }
+    ann.send(Server.villages.add_computer(id, :otter))
+    rain_on(game, [2, 5, 6])
+    bo.send(Server.villages.leave(id))
+    _ = dee.send(Server.invitations.accept(invitation_to(id, ann)))
+    rain_on(game, [2, 1, 3])
+    ann.send(Server.villages.remove_neighbor(id, "computer:otter"))
+    _ = bo.send(Server.invitations.accept(invitation_to(id, ann)))
+    rain_on(game, [2, 6, 5])
+    _ = eve.send(Server.invitations.accept(invitation_to(id, ann)))
+    expect rain_of(game) == [
+      "Bo 0 0 0 0 2 0 5.0",
+      "Dee 0 0 1 0 0 1 4.5",
+      "Otter 1 0 0 0 0 1 3.5",
+      "Ann 0 3 0 0 0 0 2.0",
+      "Everyone 1 3 1 0 2 2 3.6",
+    ]
+  })
+}
+
+test "a match's seasons and its play-off each count once" with scenarios {
+  play(() => {
+    game = tied()
+    fix_rain(bo_wins)
+    game.players[0].send(Server.matches.start_play_off(game.id, 3, :easy))
+    finish(game, bo_wins)
+    expect rain_of(game) == [
+      "Cy 0 0 1 2 0 0 3.7",
+      "Bo 0 1 2 1 0 0 3.0",
+      "Ann 0 2 2 0 0 0 2.5",
+      "Everyone 0 3 5 3 0 0 3.0",
+    ]
+  })
+}
+
+test "a season's rain isn't counted until its flood, nor does a newcomer have a row"
+    with scenarios {
+  play(() => {
+    (ann, bo, cy) = (joined("Ann"), joined("Bo"), joined("Cy"))
+    game = Game { id: settled(ann, [copy bo]), players: [copy ann, bo, copy cy] }
+    fix_rain(bo_wins)
+    ann.send(Server.seasons.start(game.id, :easy))
+    game.take_turns([0; 7])
+    expect rain_of(game).is_empty()
+    game.take_turns([0])
+    before = rain_of(game)
+    expect before == ["Bo 0 0 0 1 0 0 4.0", "Ann 0 0 1 0 0 0 3.0", "Everyone 0 0 1 1 0 0 3.5"]
+
+    _ = cy.send(Server.invitations.accept(invitation_to(game.id, ann)))
+    fix_rain(p)
+    ann.send(Server.seasons.start(game.id, :easy))
+    game.take_turns([0; 11])
+    expect rain_of(game) == before
+    game.take_turns([0])
+    expect rain_of(game) == [
+      "Cy 0 0 0 1 0 0 4.0",
+      "Bo 0 0 1 1 0 0 3.5",
+      "Ann 0 0 2 0 0 0 3.0",
+      "Everyone 0 0 3 2 0 0 3.4",
+    ]
+  })
+}
+
+// Every player is called Sam. `valleys` has each one's id and rain, by seat.
+fn entry_of(valleys: [(Text, Rainfall)], is_over: Bool = true) -> Entry {
+  flood = Flood { rainfall: valleys.map(valley => valley.1), height: 0, points: [] }
+  Entry {
+    number: 0,
+    ids: valleys.map(valley => valley.0),
+    names: List.filled(valleys.size, "Sam"),
+    flood: if is_over { flood } else { none },
+  }
+}
+
+test "among equals it's whoever first played, and then their seat in that season" {
+  counted =
+    tabulate([entry_of([("d", 2), ("c", 2)]), entry_of([("b", 2), ("c", 2), ("a", 2), ("d", 2)])])
+  expect counted?.rows.map(row => row.id) == ["d", "c", "b", "a"]
+}
+
+type Person = ann | bo | cy | dee
+data Played { valleys: Map<Person, Rainfall>, is_over: Bool }
+
+fn line_by_hand(name: Str, rain: [Int]) -> Text {
+  counts = [1, 2, 3, 4, 5, 6].map(feet => "{rain.count(it => it == feet)}").join(" ")
+  hundredths = 100 * rain.sum() / rain.size
+  tenths = hundredths / 10 + if hundredths % 10 >= 5 { 1 } else { 0 }
+  "{name} {counts} {tenths / 10}.{tenths % 10}"
+}
+
+test "the table agrees with a count by hand" (seasons: List<Played>) {
+  var dealt = List<(Text, Int)>(), ids = List<Text>()
+  for season in seasons.filter(season => season.is_over) {
+    for person, feet in season.valleys {
+      dealt.push((person.name, feet))
+      if not ids.has(person.name) { ids.push(person.name) }
+    }
+  }
+
+  by_player = ids
+    .map(id => (id, dealt.filter(it => it.0 == id).map(it => it.1)))
+    .sorted_by(((_, rain)) => -(1_000_000_000 * rain.sum() / rain.size))
+  counted = tabulate(seasons.map(season => {
+    entry_of(
+      season.valleys.map((person, feet) => (Text(person.name), feet)),
+      is_over: season.is_over,
+    )
+  }))
+
+  expect (counted is none) == dealt.is_empty()
+  found = counted else return
+  expect found.rows.map(row => line(row.id, row.rain))
+    == by_player.map(((id, rain)) => line_by_hand(id, rain))
+  expect line("", found.everyone) == line_by_hand("", dealt.map(it => it.1))
+}
