@@ -1,4 +1,5 @@
-import server/scenarios { kill, wait }
+import test_tabs { BrowserTab, css }
+import server/scenarios { becomes_true, kill, wait }
 import ../share/game { Rainfall }
 import ./account { joined }
 import ./game/flood { Flood }
@@ -146,6 +147,75 @@ test "a season's rain isn't counted until its flood, nor does a newcomer have a 
       "Ann 0 0 2 0 0 0 3.0",
       "Everyone 0 0 3 2 0 0 3.4",
     ]
+  })
+}
+
+fn almanac_tab(game: Game) -> BrowserTab { game.players[0].open_tab("/villages/{game.id}/almanac") }
+
+fn shown_rows(tab: BrowserTab) -> List<Text> { tab.texts(css(".rain-card tbody tr")) }
+
+test "the almanac shows the table from the first flood, and follows each one after"
+    with scenarios, test_tabs {
+  set_time_limit(120s)
+  play(() => {
+    game = trio()
+    tab = almanac_tab(game)
+    fair = "Fair rain averages 3.5 feet in the long run."
+    expect not tab.is_visible("Rain") and not tab.is_visible(fair)
+    play_seasons(game, [p])
+    expect becomes_true(2s, () => tab.is_visible("Rain")) and tab.is_visible(fair)
+    expect tab.texts(css(".rain-card th"))
+      == ["Neighbor", "1 ft", "2 ft", "3 ft", "4 ft", "5 ft", "6 ft", "Average"]
+
+    play_seasons(game, [q, r])
+    wait(2s)
+    expect shown_rows(tab) == [
+      "Cy 0 0 1 1 1 0 4.0",
+      "Ann 0 1 1 1 0 0 3.0",
+      "Bo 0 1 1 1 0 0 3.0",
+      "Everyone 0 2 3 3 1 0 3.3",
+    ]
+
+    // A new row comes in at the top, and has the last row's name.
+    newcomer = joined("Everyone")
+    _ = newcomer.send(Server.invitations.accept(invitation_to(game.id, game.players[0])))
+    rain_on(game, [1, 5, 2, 6])
+    expect shown_rows(tab) == [
+      "Everyone 0 0 0 0 0 1 6.0",
+      "Bo 0 1 1 1 1 0 3.5",
+      "Cy 0 1 1 1 1 0 3.5",
+      "Ann 1 1 1 1 0 0 2.5",
+      "Everyone 1 3 3 3 2 1 3.4",
+    ]
+  })
+}
+
+test "the table has every row on one page, and fits any screen, even with a long name"
+    with scenarios, test_tabs {
+  set_time_limit(120s)
+  play(() => {
+    host = joined("Wolfeschlegelsteinhausenbergerdorff")
+    game = Game { id: settled(host, []), players: [copy host] }
+    for season in 0..6 {
+      guests = List.filled_by(5, seat => joined("Guest{season}{seat}"))
+      for guest in guests {
+        _ = guest.send(Server.invitations.accept(invitation_to(game.id, host)))
+      }
+
+      rain_on(game, [1, 2, 3, 4, 5, 6])
+      for guest in guests { guest.send(Server.villages.leave(game.id)) }
+    }
+
+    tab = almanac_tab(game)
+    expect shown_rows(tab).size == 32 and shown_rows(tab).last() == "Everyone 6 6 6 6 6 6 3.5"
+    for width in [360, 390, 520, 700, 1280] {
+      tab.resize(width, 800)
+      edge = tab.bounding_box(css(".rain-card p"))
+      cells = tab.bounding_boxes(css(".rain-card :is(th, td)"))
+      expect (width, cells.all(cell => cell.x + cell.width <= edge.x + edge.width + 0.5))
+        == (width, true)
+      expect not tab.overflows_horizontally(css("html"))
+    }
   })
 }
 

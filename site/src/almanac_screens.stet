@@ -6,6 +6,7 @@ import ../../src/seasons
 import ../../src/villages
 import ./layout { Shell }
 import ./match/past_matches { PastMatches }
+import ./rain_card { RainCard }
 import ./season/season_view { SeasonView }
 import ./village_header { VillageHeader }
 
@@ -23,6 +24,7 @@ view AlmanacScreen(id: Text) at "/villages/{id}/almanac" in Shell {
         <Standings standings={@record.standings}/>
         <Floods village_id={id} past={@record.seasons}/>
       </div>
+      if @record.rain is some(rain) { <RainCard rain={rain}/> }
       if not @record.matches.is_empty() { <PastMatches village_id={id} matches={@record.matches}/> }
     }
   </main>
