@@ -39,12 +39,12 @@ test "the page follows a match from its start to its champion, who waits for the
     fix_rain(p)
     ann.click("Start the monsoon")
     finish(game, p)
-    expect_suspense(ann, "Season 1 of 3 in the match", ["You 0", "Bo 0", "Cy 0"])
+    expect_suspense(ann, "The match's first season of three", ["You 0", "Bo 0", "Cy 0"])
     expect table(ann) == ["You 5 5", "Cy 4 4", "Bo 0 0"] and not ann.is_visible("How long to play")
 
     fix_rain(q)
     ann.click("Start the monsoon")
-    expect becomes_true(2s, () => banner(cy) == "Season 2 of 3 in the match")
+    expect becomes_true(2s, () => banner(cy) == "The match's second season of three")
     expect table(cy) == ["Ann 5 5", "You 4 4", "Bo 0 0"]
     finish(game, q)
     expect becomes_true(8s, () => ann.is_visible("Next is the match's last season."))
@@ -52,7 +52,7 @@ test "the page follows a match from its start to its champion, who waits for the
     fix_rain(r)
     ann.click("Start the monsoon")
     finish(game, r)
-    (said, rows) = ("The match's last season, 3 of 3", ["You 5 4 9", "Cy 4 5 9", "Bo 0 7 7"])
+    (said, rows) = ("The match's last season of three", ["You 5 4 9", "Cy 4 5 9", "Bo 0 7 7"])
     expect_suspense(ann, said, rows)
     expect banner(ann) == "Cy is the champion! 13 points in 3 seasons."
     expect table(ann) == ["Cy 4 5 4 13", "Bo 0 7 4 11", "You 5 4 0 9"]
@@ -67,6 +67,24 @@ test "the page follows a match from its start to its champion, who waits for the
   })
 }
 
+test "the match's line can't be taken for the village's season number" with scenarios, test_tabs {
+  set_time_limit(120s)
+  play(() => {
+    game = trio()
+    play_seasons(game, [q])
+    game.players[0].send(Server.matches.start(game.id, 7, :brisk))
+    tab = tab_of(game, 0)
+    for earlier, place in ["first", "second", "third", "fourth", "fifth", "sixth", "last"] {
+      expect becomes_true(2s, () => tab.is_visible("Season {earlier + 1}'s flood"))
+      expect tab.is_visible("Season {earlier + 2}, round 1 of 4")
+      expect banner(tab) == "The match's {place} season of seven"
+      if place == "last" { break }
+      game.take_turns([0; 12])
+      game.players[0].send(Server.seasons.start(game.id, :brisk))
+    }
+  })
+}
+
 test "the page shows a tie after the water, and then its play-off" with scenarios, test_tabs {
   set_time_limit(180s)
   play(() => {
@@ -76,7 +94,7 @@ test "the page shows a tie after the water, and then its play-off" with scenario
     game.players[0].send(Server.seasons.start(game.id, :easy))
     (ann, cy) = (tab_of(game, 0), tab_of(game, 2))
     finish(game, s)
-    expect_suspense(cy, "The match's last season, 3 of 3", ["Ann 5 4 9", "You 4 5 9", "Bo 0 7 7"])
+    expect_suspense(cy, "The match's last season of three", ["Ann 5 4 9", "You 4 5 9", "Bo 0 7 7"])
     expect banner(cy) == "Ann and Bo are tied for the match"
       and not cy.is_visible("Share the match")
     expect becomes_true(2s, () => ann.is_visible("Share the match"))
@@ -124,10 +142,11 @@ test "the page asks the host before ending a match early, and says who would win
   set_time_limit(120s)
   play(() => {
     game = trio()
-    (count, warning, ending) = each(
-      (1, "It would have no champion.", "The match was ended early, with no champion"),
+    (count, place, warning, ending) = each(
+      (1, "first", "It would have no champion.", "The match was ended early, with no champion"),
       (
         2,
+        "second",
         "Cy would win it.",
         "Cy is the champion! 9 points in 2 seasons, when the match was ended early.",
       ),
@@ -139,7 +158,7 @@ test "the page asks the host before ending a match early, and says who would win
     ann.click("End the match early")
     expect ann.has_text(css("dialog[open]"), warning)
     ann.click("Cancel")
-    expect banner(ann) == "Season {count} of 5 in the match"
+    expect banner(ann) == "The match's {place} season of five"
     ann.click("End the match early")
     ann.click("End it")
     expect banner(ann) == ending and ann.is_visible("How long to play")

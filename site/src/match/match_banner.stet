@@ -21,12 +21,16 @@ pub view MatchBanner(scores: Scoreboard) {
   </div>
 }
 
+const ordinals: List<Text> = ["first", "second", "third", "fourth", "fifth", "sixth"]
+const numbers: List<Text> = ["one", "two", "three", "four", "five", "six", "seven"]
+
+// This counts in words, since the lines above and below it give the village's season numbers.
 fn progress(scores: Scoreboard) -> Text {
   leaders = scores.contenders.filter(it => it.is_leader)
-  place = "{scores.seasons.size} of {scores.length}"
+  (begun, length) = (scores.seasons.size, numbers[scores.length - 1])
   match scores.stage {
-    :under_way if scores.seasons.size < scores.length => "Season {place} in the match"
-    :under_way => "The match's last season, {place}"
+    :under_way if begun < scores.length => "The match's {ordinals[begun - 1]} season of {length}"
+    :under_way => "The match's last season of {length}"
     :tied => "{phrases.names(leaders)} are tied for the match"
     :playing_off => "Play-off: {phrases.names(leaders)}"
     :ended if scores.is_ended_early => "The match was ended early, with no champion"
