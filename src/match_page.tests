@@ -155,6 +155,9 @@ test "the page asks the host before ending a match early, and says who would win
     play_match(game, 5, [p, q][..count])
     expect not tab_of(game, 1).is_visible("End the match early")
     ann = tab_of(game, 0)
+
+    // In Stet's look, a ghost button has no background, and a primary one is as loud as Start.
+    expect ann.count(css("button:not(.ghost, .primary)", text: "End the match early")) == 1
     ann.click("End the match early")
     expect ann.has_text(css("dialog[open]"), warning)
     ann.click("Cancel")

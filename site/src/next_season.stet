@@ -126,5 +126,5 @@ view EndEarlyButton(village_id: Text, scores: Scoreboard) {
     }
   }
 
-  <button class="ghost small" on.click={await end_early()}>"End the match early"</button>
+  <button class="small" on.click={await end_early()}>"End the match early"</button>
 }
