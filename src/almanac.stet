@@ -39,15 +39,18 @@ pub data Entry { number: Int, ids: List<Text>, names: List<Text>, flood: Flood? 
 
 export query show(user: User, db: State, id: Text) -> Almanac {
   village = access.village(db, user, id)
-  entries = access.seasons(db, user, id).map(((key, season)) => Entry {
+  entries = entries_of(db, user, id)
+  matches = access.matches(db, user, id)
+  add_up(entries, scoreboards(user.id, db.names, village, matches, entries))
+}
+
+pub fn entries_of(db: State, user: User, id: Str) -> List<Entry> {
+  access.seasons(db, user, id).map(((key, season)) => Entry {
     number: key.1,
     ids: season.players,
     names: account.names_of(db.names, season.players),
     flood: access.flood(db, key),
   })
-
-  matches = access.matches(db, user, id)
-  add_up(entries, scoreboards(user.id, db.names, village, matches, entries))
 }
 
 // The entries have every flood already, so this needn't open the rainfall again.

@@ -18,6 +18,7 @@ import ./invitations
 import ./match_record  // so that a release proves it
 import ./matches
 import ./people
+import ./rain_record  // and this
 import ./routes
 import ./seasons
 import ./secrecy  // and this

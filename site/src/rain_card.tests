@@ -20,8 +20,8 @@ FakeServer is Server {
 const village_json: Text = `{"id": "ford", "name": "Ford", "host_name": "Ann", "neighbors": [],`
   + `"invitation": "", "is_hosted_by_me": true}`
 
-const rain_json: Text =
-  `{"counts": [20000, 20000, 20000, 20000, 20000, 20000], "average_tenths": 35}`
+const rain_json: Text = `{"counts": [20000, 20000, 20000, 20000, 20000, 20000],`
+  + `"total_feet": 420000, "times": 120000, "average_tenths": 35}`
 
 const almanac_json: Text = `{"standings": [], "matches": [],`
   + `"seasons": [{"number": 1, "flood": 2, "winners": []}],`
