@@ -73,7 +73,7 @@
 - Ending a match, sharing it or starting its play-off is refused if another season has begun since the host's page was drawn.
 - A match's table has everyone who has been dealt into one of its seasons, highest total first. Among equal totals a champion comes first, and then whoever first played.
 - A season's points, a tie and the champions show on the village's page only once the water has finished rising there, even in a replay. The champions stay until the next season starts.
-- The match's line counts its seasons in words, as in "The match's second season of three". "Season 2" is always the village's number.
+- The match's line counts its seasons in words, as in "The match's second season of three", so that "Season 2" is always the village's number.
 - A play-off has the usual timber, rain and opener, and the almanac counts it like any season. A shared match counts as won for each champion.
 - The page lists the turns that are still to come in the round. On a phone, Build stays at the foot of the screen all through the player's turn.
 - In the list of neighbors, each has the color of their house in the picture. Anyone with no house there is gray.
