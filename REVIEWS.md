@@ -30,3 +30,22 @@ I saw each of these, and none breaks a written rule.
   - With the host disabled in the middle of a match, nobody could go on with it, end it or remove them.
   - A second "Bo" can't be told from the first in the talk, and a player called "You" made the coming turns read "You › You".
   - Two accounts saved those 16,000 matches in three minutes, and anyone may make an account. While that almanac was open, ten saves a second in another village kept a quarter of a core busy, though they were no slower.
+
+## 2027-01-08, a second look, of b72d7c7
+I found no new bug. The code is as it was, so the two above are still open.
+
+### What I tried
+- **Accounts.** Joining from an invitation with a wrong code, a short password, a taken address or a reload halfway. A reset, a disabling and a demotion under an open page, signing in there as someone else, and Back after signing out. Staff acting on an invited admin, and a changed ADMIN_EMAIL. Nobody saw or did what they shouldn't.
+- **Mail,** through a relay that refused, put off or stalled on some addresses, or was down across a restart. The good mail all came, within 3 seconds of the relay working.
+- **The saved data,** with each file cut short, changed by a bit, emptied or missing, and the folder linked, missing or used by two servers. A journal that was cut short started without its lost end, and logged that. Other damage lost nothing or stopped the start. In a scene, ten minutes of a full or failing disk cost only the running turn.
+- **The turn clock and the rain,** over 3,000 seasons with computers, 1,000 at a time, with restarts between. I saw no computer more than about 0.2 s late. The 7,500 rainfalls were even, and the first two valleys' were independent.
+- **The page in Chromium.** Hidden and frozen tabs, nine tabs at once, and hunches across tabs, Back, seasons and blocked storage. Fast typing on a slow connection, typing before the script came, and talk past 100 remarks. A season by keyboard, dark mode, 320 wide, German and Arabic browsers, bad addresses, and a village that 141 people had played in.
+- **Not tried:** out/backup and the Dockerfile, since this machine lacks the tool that `stet deploy docker` needs. `stet release --verify` made a release, but lacked the tool to verify it.
+
+### For the owner to decide
+- **A player who isn't looking at the game can lose turns with no warning.** Once a tab had been hidden for a minute, Chromium let it ask for news only once a minute. With 30-second turns, its title first said "Your turn!" 57 s after the player's first turn began, and they lost two. The almanac and a past season's page never say that it's your turn, though the game links to both. Should they?
+- **Build doesn't stay in view on a phone that's held sideways.** At 844 by 390 and 667 by 375, both Build and "Your turn" are below the first screen. NOTES.md says "on a phone", but its ticket named only 390 by 800. Upright, "The link is copied" covers most of Build for 5 seconds.
+- **Heron builds stilts that no flood could need.** In a game of two, with 1 foot in its valley, it built 10 feet, though the flood couldn't pass 7. That cost it a sure room, as it did in 20 of 40 such games. Is that still "Plays it safe"?
+- **Nobody can change their name or delete their account.** Staff can't rename a member either, so a slip or an insult stays in every almanac, and the first admin plays as "Admin".
+- **Signing out erases a player's hunches,** even in the middle of a season of day-long turns. NOTES.md says that they last for the season.
+- **Setting the server's clock back stretches the running turn.** In a scene it went back an hour, and a 30-second turn was still open five minutes later. The next turn was right, and talk kept its order.
