@@ -1,0 +1,82 @@
+// What the host's page offers for the next start.
+import test_tabs { BrowserTab }
+import server/scenarios { becomes_true, kill, wait }
+import ./account { joined }
+import ./board { tab_of }
+import ./main { play }
+import ./matches { finish, fix_rain, p, q, s, trio }
+import ./seasons { Game }
+import ./villages { settled }
+
+const time = "Time for each turn"
+const length = "How long to play"
+
+fn wait_for_water(tab: BrowserTab) {
+  expect becomes_true(2s, () => tab.is_visible("The water is rising…"))
+  expect becomes_true(8s, () => tab.is_visible("Watch again"))
+}
+
+fn time_left(game: Game) -> Duration {
+  turn = game.board().turn else panic("a season is running")
+  turn.deadline - game.players[0].send(Server.seasons.server_time())
+}
+
+test "each start of a match offers the last season's time, and a new village's 2 minutes"
+    with scenarios, test_tabs {
+  set_time_limit(180s)
+  play(() => {
+    game = trio()
+    ann = tab_of(game, 0)
+    expect ann.value(time) == "easy"
+    ann.type(length, "A match of 3 seasons")
+    ann.type(time, "A day")
+    fix_rain(p)
+    ann.click("Start the monsoon")
+    finish(game, p)
+    wait_for_water(ann)
+    expect ann.value(time) == "slow"
+    ann.reload()
+    expect ann.value(time) == "slow"
+    kill()
+    scenarios.start([])
+    ann.reload()
+    expect ann.value(time) == "slow"
+
+    fix_rain(q)
+    ann.click("Start the monsoon")
+    expect 24h - 5s < time_left(game) <= 24h
+    finish(game, q)
+    wait_for_water(ann)
+
+    ann.type(time, "30 seconds")
+    fix_rain(s)
+    ann.click("Start the monsoon")
+    finish(game, s)
+    wait_for_water(ann)
+    expect ann.is_visible("Start the play-off") and ann.value(time) == "brisk"
+
+    ann.visit("/villages/{settled(game.players[0], game.players[1..], name: "Mudlark")}")
+    expect ann.value(time) == "easy"
+  })
+}
+
+test "a new host is offered the last season's time, and a replay keeps what they picked"
+    with scenarios, test_tabs {
+  play(() => {
+    game = trio()
+    game.players[0].send(Server.seasons.start(game.id, :slow))
+    game.take_turns([0; 12])
+    game.players[0].send(Server.villages.leave(game.id))
+    bo = tab_of(game, 1)
+    expect (bo.value(length), bo.value(time)) == ("", "slow")
+
+    bo.type(length, "A match of 5 seasons")
+    bo.type(time, "30 seconds")
+    bo.click("Watch again")
+    wait_for_water(bo)
+    expect (bo.value(length), bo.value(time)) == ("5", "brisk")
+    bo.click("Start the monsoon")
+    expect bo.is_visible("The match's first season of five")
+    expect 25s < time_left(Game { ..game, players: game.players[1..] }) <= 30s
+  })
+}
