@@ -1,6 +1,7 @@
 // What the host's page offers for the next start.
 import test_tabs { BrowserTab }
 import server/scenarios { becomes_true, kill, wait }
+import ../share/game { Pace }
 import ./account { joined }
 import ./board { tab_of }
 import ./main { play }
@@ -78,5 +79,73 @@ test "a new host is offered the last season's time, and a replay keeps what they
     bo.click("Start the monsoon")
     expect bo.is_visible("The match's first season of five")
     expect 25s < time_left(Game { ..game, players: game.players[1..] }) <= 30s
+  })
+}
+
+type Start = fresh | in_match | play_off | after_match
+
+fn pace_after(pace: Pace) -> Pace { Pace.all[(Int(pace) + 1) % Pace.all.size] }
+
+// Plays up to that kind of start. Only the latest season is at `pace`, and each is a tie.
+fn ready_for(start: Start, pace: Pace) -> Game {
+  game = trio()
+  (id, host) = (game.id, game.players[0])
+  if start is :fresh {
+    host.send(Server.seasons.start(id, pace_after(pace)))
+  } else {
+    host.send(Server.matches.start(id, if start is :in_match { 5 } else { 3 }, pace_after(pace)))
+  }
+
+  for next in [pace_after(pace), pace] {
+    game.take_turns([0; 12])
+    host.send(Server.seasons.start(id, next))
+  }
+
+  game.take_turns([0; 12])
+  if start is :after_match { host.send(Server.matches.share(id, 3)) }
+  game
+}
+
+test "every kind of start has the latest season's time, unless the host has picked another"
+    with scenarios, test_tabs {
+  set_time_limit(180s)
+  play(() => {
+    (start, latest, picks) = (each(Start.all), each(Pace.all), each(false, true))
+    game = ready_for(start, latest)
+    host = tab_of(game, 0)
+    wanted = if picks { pace_after(latest) } else { latest }
+    if picks { host.type(time, wanted.label) }
+
+    // Each of these takes the form off the page for a while.
+    host.click("Watch again")
+    wait_for_water(host)
+    for is_out in [true, false] {
+      for guest in game.players[1..] {
+        guest.send(Server.villages.set_sitting_out(game.id, is_out))
+      }
+
+      expect becomes_true(2s, () => host.is_visible(time) != is_out)
+    }
+
+    wait(1s)
+    expect host.value(time) == wanted.name
+    host.click(if start is :play_off { "Start the play-off" } else { "Start the monsoon" })
+    expect wanted.turn - 5s < time_left(game) <= wanted.turn
+  })
+}
+
+test "what the host picked doesn't outlast a season, even one that their page missed"
+    with scenarios, test_tabs {
+  play(() => {
+    game = trio()
+    host = tab_of(game, 0)
+    host.type(length, "A match of 7 seasons")
+    host.type(time, "30 seconds")
+    host.hide()
+    game.players[0].send(Server.seasons.start(game.id, :slow))
+    game.take_turns([0; 12])
+    host.show()
+    expect becomes_true(8s, () => host.is_visible("Watch again"))
+    expect (host.value(length), host.value(time)) == ("", "slow")
   })
 }
