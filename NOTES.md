@@ -1,7 +1,7 @@
 # Notes
 
 ## Open questions
-- The table of rain is asked to have everyone "who has been dealt rain", but a running season's rain is secret, and a count that went up would give it away. So a season counts only from its flood, even for the viewer's own rain, and a newcomer has no row until then. Is that what was meant?
+None.
 
 ## Rules that must always hold
 
@@ -52,11 +52,12 @@
 - Only the host ends a match by choice, never during a season, and never wins one by ending it early.
 
 ### The almanac's table of rain
-- It counts each rainfall of the village's flooded seasons once, for the player who was dealt it. It counts nothing else.
+- It counts each rainfall of the village's flooded seasons once, for the player who was dealt it. It counts nothing else, not even the viewer's own rain before its flood, so a newcomer has no row until then.
 - Each row's average agrees with its counts, and "Everyone" agrees with the rows above it.
 
 ## Other rules
 - The host picks the time for each turn as a season starts: 30 seconds, 2 minutes or a day. A computer takes 2 seconds. If the server is down, only the turn that was running is lost.
+- Every start, a play-off's too, offers the time of the village's latest season, whoever hosts. A village's first offers 2 minutes. A length and a time that the host has picked stay picked through "Watch again", and are forgotten once a season starts.
 - Each round starts one seat further along than the last.
 - The most points win a season, and a tie is shared. Nobody wins if every house floods.
 - Someone who joins during a season watches it, and plays from the next.

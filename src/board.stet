@@ -2,7 +2,7 @@
 import server/backend { User }
 import server/private_rows
 import ../share/computers { is_computer }
-import ../share/game { Rainfall }
+import ../share/game { Pace, Rainfall }
 import ./access
 import ./account
 import ./game/flood { Flood }
@@ -33,6 +33,7 @@ pub data Aftermath { height: Int, fates: List<Fate> }
 // someone who came after the season began.
 pub data Board {
   number: Int,
+  pace: Pace,
   plots: List<Plot>,
   moves: List<Move>,
   my_rainfall: Rainfall?,
@@ -47,6 +48,7 @@ pub fn seen_by(user: User, db: State, key: SeasonKey) -> Board {
   season = access.season(db, user, key)
   Board {
     number: key.1,
+    pace: season.pace,
     plots: plots(season, account.names_of(db.names, season.players), user.id),
     moves: moves(season),
     my_rainfall: access.own_rainfall(db, user, key),
@@ -110,6 +112,7 @@ fn aftermath(flood: Flood) -> Aftermath {
 pub spec fn Board.is_true_to(self, db: State, key: SeasonKey, viewer_id: Str) -> Bool {
   season = db.seasons.row(key) else return false
   @number == key.1
+    and @pace == season.pace
     and @shows_houses(db, season, viewer_id)
     and @shows_builds(season)
     and @shows_turn(season)

@@ -2,7 +2,6 @@
 import test_tabs { BrowserTab }
 import server/scenarios { becomes_true, kill, wait }
 import ../share/game { Pace }
-import ./account { joined }
 import ./board { tab_of }
 import ./main { play }
 import ./matches { finish, fix_rain, p, q, s, trio }

@@ -9,14 +9,23 @@ import ../../src/villages { ShownVillage }
 import ./match/phrases
 
 // `scores` is the match that the last season belonged to, as far as this page has seen it.
-pub view NextSeason(village: ShownVillage, scores: Scoreboard?, is_settled: Bool) {
+pub view NextSeason(
+  village: ShownVillage,
+  last_pace: Pace?,
+  scores: Scoreboard?,
+  is_settled: Bool,
+) {
+  // The host's picks are kept here, since the forms come and go, as in a replay.
+  var length: MatchLength? = none
+  var pace: Pace = last_pace else :easy
+
   live open_match = if scores?.stage == :under_way { scores } else { none }
 
   <section class="card stack">
     <h2>"The next monsoon"</h2>
     if is_settled and @open_match is some(current) { <p>{what_comes_next(current)}</p> }
     if scores is some(tie) and tie.stage is :tied {
-      <TieChoice village={village} scores={tie}/>
+      <TieChoice village={village} scores={tie} pace={edit @pace}/>
     } else if village.neighbors.size < min_players {
       <p>"You need a neighbor first. Send a friend the invitation link, or add a computer."</p>
     } else if village.why_no_season is some(reason) {
@@ -26,10 +35,10 @@ pub view NextSeason(village: ShownVillage, scores: Scoreboard?, is_settled: Bool
     } else if not is_settled {
       <p>"You can start it once the water has finished rising."</p>
     } else if @open_match is none {
-      <FreshStart village_id={village.id}/>
+      <FreshStart village_id={village.id} length={edit @length} pace={edit @pace}/>
     } else {
-      <form class="start" on.submit={await Server.seasons.start(village.id, form)}>
-        <PaceAndStart label="Start the monsoon"/>
+      <form class="start" on.submit={await Server.seasons.start(village.id, @pace)}>
+        <PaceAndStart label="Start the monsoon" pace={edit @pace}/>
       </form>
     }
     if village.is_hosted_by_me and is_settled and @open_match is some(current) {
@@ -47,39 +56,39 @@ fn what_comes_next(scores: Scoreboard) -> Text {
   }
 }
 
-view FreshStart(village_id: Text) {
-  fn start(length: MatchLength?, pace: Pace) {
-    match length {
-      some(count) => await Server.matches.start(village_id, count, pace)
-      none => await Server.seasons.start(village_id, pace)
+view FreshStart(village_id: Text, edit length: MatchLength?, edit pace: Pace) {
+  fn start() {
+    match @length {
+      some(count) => await Server.matches.start(village_id, count, @pace)
+      none => await Server.seasons.start(village_id, @pace)
     }
   }
 
-  <form class="start" on.submit={await start(form)}>
+  <form class="start" on.submit={await start()}>
     <label class="length">
       "How long to play"
-      <select name="length" value="">
+      <select value={edit @length}>
         <option value="">"One season"</option>
         for count in [3, 5, 7] {
           <option value="{count}">"A match of {count} seasons"</option>
         }
       </select>
     </label>
-    <PaceAndStart label="Start the monsoon"/>
+    <PaceAndStart label="Start the monsoon" pace={edit @pace}/>
   </form>
 }
 
-view PaceAndStart(label: Str) {
+view PaceAndStart(label: Str, edit pace: Pace) {
   <label>
     "Time for each turn"
-    <select name="pace" value="easy">
-      for pace in Pace.all { <option value={pace.name}>{pace.label}</option> }
+    <select value={edit @pace}>
+      for choice in Pace.all { <option value={choice.name}>{choice.label}</option> }
     </select>
   </label>
   <button class="primary"><Icon name={icons.cloud_rain}/>{label}</button>
 }
 
-view TieChoice(village: ShownVillage, scores: Scoreboard) {
+view TieChoice(village: ShownVillage, scores: Scoreboard, edit pace: Pace) {
   live last_season = scores.seasons[scores.seasons.size - 1]
 
   if not village.is_hosted_by_me {
@@ -94,9 +103,9 @@ view TieChoice(village: ShownVillage, scores: Scoreboard) {
   } else if village.is_hosted_by_me {
     <form
       class="start"
-      on.submit={await Server.matches.start_play_off(village.id, @last_season, form)}
+      on.submit={await Server.matches.start_play_off(village.id, @last_season, @pace)}
     >
-      <PaceAndStart label="Start the play-off"/>
+      <PaceAndStart label="Start the play-off" pace={edit @pace}/>
     </form>
   }
   if village.is_hosted_by_me {

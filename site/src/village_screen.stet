@@ -71,7 +71,13 @@ view VillageScreen(id: Text) at "/villages/{id}" in Shell {
         </section>
       }
       if @board?.turn is none {
-        <NextSeason village={@village} scores={@scores} is_settled={@is_settled}/>
+        <NextSeason
+          key={@board?.number else 0}
+          village={@village}
+          last_pace={@board?.pace}
+          scores={@scores}
+          is_settled={@is_settled}
+        />
       }
       <TalkCard village_id={id} remarks={@remarks}/>
       if @board is not none {

@@ -27,8 +27,8 @@ FakeServer is Server {
 const village_json: Text = `{"id": "ford", "name": "Ford", "host_name": "Ann", "neighbors": [],`
   + `"invitation": "", "is_hosted_by_me": true}`
 
-const board_json: Text = `{"number": 1, "moves": [], "plots": [{"seat": 0, "name": "Bo",`
-  + `"is_mine": false, "is_computer": false, "stilts": 0, "rooms": 1}],`
+const board_json: Text = `{"number": 1, "pace": "easy", "moves": [], "plots": [{"seat": 0,`
+  + `"name": "Bo", "is_mine": false, "is_computer": false, "stilts": 0, "rooms": 1}],`
   + `"turn": {"number": 0, "round": 1, "seat": 0, "deadline": "DEADLINE", "later_seats": []}}`
 
 with test_tabs, Server = FakeServer {}
