@@ -1,0 +1,45 @@
+// How each of a village's screens calls a player to their turn.
+import test_tabs { BrowserTab, css, role }
+import server/scenarios { becomes_true, wait }
+import ./account { joined }
+import ./invitations
+import ./main { play }
+import ./seasons { Game, begun }
+import ./villages { invitation_to }
+
+// Whether the title says that it's the viewer's turn, and whether the screen does.
+fn says_my_turn(tab: BrowserTab) -> (Bool, Bool) {
+  (tab.title() == "Your turn!", tab.is_visible("Your turn"))
+}
+
+// Ann, Bo and Cy have begun their second season, which Bo opens. Dee has joined since.
+fn second_season() -> Game {
+  var game = begun(["Ann", "Bo", "Cy"])
+  game.take_turns([0; 12])
+  game.players[0].send(Server.seasons.start(game.id, :slow))
+  game.players.push(joined("Dee"))
+  _ = game.players[3].send(Server.invitations.accept(invitation_to(game.id, game.players[0])))
+  game
+}
+
+test "the almanac and a past season's page call a player to their turn, and link to the game"
+    with scenarios, test_tabs {
+  set_time_limit(120s)
+  play(() => {
+    game = second_season()
+    ann = game.players[0].open_tab("/villages/{game.id}/seasons/1")
+    cy = game.players[2].open_tab("/villages/{game.id}/almanac")
+    dee = game.players[3].open_tab("/villages/{game.id}/almanac")
+    game.take_turns([0])
+    wait(2s)
+    expect [ann, cy, dee].map(says_my_turn) == [(false, false), (true, true), (false, false)]
+
+    cy.click(role(:link, "Your turn"))
+    expect cy.address() == "/villages/{game.id}"
+    cy.click("5 ft of stilts")
+    cy.click("Build")
+    wait(2s)
+    expect [ann, cy, dee].map(says_my_turn) == [(true, true), (false, false), (false, false)]
+    expect ann.attribute(role(:link, "Your turn"), "href") == "/villages/{game.id}"
+  })
+}
