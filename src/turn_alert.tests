@@ -5,7 +5,7 @@ import ./account { joined }
 import ./invitations
 import ./main { play }
 import ./seasons { Game, begun }
-import ./villages { invitation_to }
+import ./villages { invitation_to, settled }
 
 // Whether the title says that it's the viewer's turn, and whether the screen does.
 fn says_my_turn(tab: BrowserTab) -> (Bool, Bool) {
@@ -41,5 +41,29 @@ test "the almanac and a past season's page call a player to their turn, and link
     wait(2s)
     expect [ann, cy, dee].map(says_my_turn) == [(true, true), (false, false), (false, false)]
     expect ann.attribute(role(:link, "Your turn"), "href") == "/villages/{game.id}"
+  })
+}
+
+test "on each of a village's screens, shown or hidden, just the player whose turn it is is told"
+    with scenarios, test_tabs {
+  set_time_limit(180s)
+  play(() => {
+    (screen, is_hidden) = (each("", "/almanac", "/seasons/1", "/seasons/2"), each(false, true))
+    game = second_season()
+    tabs = game.players.map(player => player.open_tab("/villages/{game.id}{screen}"))
+    if is_hidden {
+      for tab in tabs { tab.hide() }
+    }
+
+    // Dee's turn in another village is nothing to do with this one.
+    dee = game.players[3]
+    dee.send(Server.seasons.start(settled(dee, game.players[..1], name: "Mudlark"), :slow))
+
+    // Nobody has a turn once the last is taken.
+    for (count, builder) in [(0, 1), (1, 2), (1, 0), (10, -1)] {
+      game.take_turns(List.filled(count, 0))
+      wanted = List.filled_by(4, seat => (seat == builder, seat == builder))
+      expect becomes_true(10s, () => tabs.map(says_my_turn) == wanted)
+    }
   })
 }

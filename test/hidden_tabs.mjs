@@ -15,9 +15,15 @@ await startServer()
 const [ann, bo, cy] = await Promise.all(["Ann", "Bo", "Cy"].map(joined))
 const fresh = await settled([ann, bo, cy])
 
+// Here a season is running, which Cy opens, so the game's countdown ticks as well.
+const older = await settled([ann, cy, bo])
+await older.start("slow")
+await older.takeTurns(12)
+await older.start("slow")
+
 const browser = browserOf(bo, flags)
-const lobby = await browser.openTab(fresh.path)
-const tabs = [lobby]
+const tabs = [await browser.openTab(fresh.path)]
+for (const screen of ["", "/almanac", "/seasons/1"]) tabs.push(await browser.openTab(older.path + screen))
 
 // A tab whose own timer shows whether Chromium has slowed it.
 const control = await browser.openTab("/")
@@ -35,7 +41,10 @@ await titlesSay(false, tabs)
 await fresh.start("brisk")
 await fresh.takeTurns(1)
 const timeIsUp = sleep(30_000)
+await older.takeTurns(1)
 await titlesSay(true, tabs)
+await older.takeTurns(1)
+await titlesSay(false, tabs.slice(1))
 await timeIsUp
 await titlesSay(false, tabs)
 
