@@ -20,7 +20,8 @@ None.
 
 ### The game
 - A new season's players are the neighbors who aren't sitting out, in seat order, unless it's a play-off. It needs two, and one of them must be a person.
-- Nobody sees another valley's rainfall before the flood. Nor does a computer neighbor.
+- Nobody sees another valley's rainfall before the flood, on any page. Nor does a computer neighbor.
+- Only the player whose turn has come is told "Your turn".
 - A season has exactly one rainfall for each of its players, who owns it.
 - Rainfall never changes once a season has begun.
 - A valley gets 1 to 6 feet of rain, all equally likely.
@@ -76,6 +77,7 @@ None.
 - A season's points, a tie and the champions show on the village's page only once the water has finished rising there, even in a replay. The champions stay until the next season starts.
 - The match's line counts its seasons in words, as in "The match's second season of three", so that "Season 2" is always the village's number.
 - A play-off has the usual timber, rain and opener, and the almanac counts it like any season. A shared match counts as won for each champion.
+- On the game, the almanac and a past season's page, the title says "Your turn!" within 10 seconds of the viewer's turn starting in that village, and stops as promptly, even in a hidden tab. The last two also show "Your turn" at the foot of the screen, as a link to the game.
 - The page lists the turns that are still to come in the round. On a phone, Build stays at the foot of the screen all through the player's turn.
 - In the list of neighbors, each has the color of their house in the picture. Anyone with no house there is gray.
 - The gauge leaves out any label that the flood's badge could touch.

@@ -47,6 +47,7 @@ pub data ShownVillage {
   neighbors: List<Neighbor>,
   invitation: Text,
   is_hosted_by_me: Bool,
+  is_my_turn: Bool,
   why_no_season: Text?,
 }
 
@@ -85,6 +86,8 @@ fn progress(db: State, user: User, id: Str) -> Progress {
 }
 
 export query show(user: User, db: State, id: Text) -> ShownVillage {
+  claim if succeeds { result.is_my_turn == has_turn(db, id, user.id) }
+
   home = access.village(db, user, id)
   seated = db.latest_season(id)?.players else copy home.neighbors
   ShownVillage {
@@ -103,8 +106,15 @@ export query show(user: User, db: State, id: Text) -> ShownVillage {
     }),
     invitation: home.invitation,
     is_hosted_by_me: access.is_host(user, home),
+    is_my_turn: db.running_season(id)?.next_player() == user.id,
     why_no_season: home.why_no_season(),
   }
+}
+
+spec fn has_turn(db: State, id: Str, user_id: Str) -> Bool {
+  season = db.seasons.row((id, db.seasons.count_in(:under(id)))) else return false
+  season.builds.size < 4 * season.players.size
+    and season.players[season.seat_at(season.builds.size)] == user_id
 }
 
 // Returns the new village's id.

@@ -8,6 +8,7 @@ import ./layout { Shell }
 import ./match/past_matches { PastMatches }
 import ./rain_card { RainCard }
 import ./season/season_view { SeasonView }
+import ./turn_alert { TurnAlert }
 import ./village_header { VillageHeader }
 
 view AlmanacScreen(id: Text) at "/villages/{id}/almanac" in Shell {
@@ -17,6 +18,7 @@ view AlmanacScreen(id: Text) at "/villages/{id}/almanac" in Shell {
   <title>"The almanac of {@village.name}"</title>
   <main class="village-page">
     <VillageHeader village={@village} subtitle="Every flood so far" is_almanac={true}/>
+    <TurnAlert village={@village} has_link={true}/>
     if @record.seasons.is_empty() {
       <p class="empty">"The almanac begins with the first flood."</p>
     } else {
@@ -89,6 +91,7 @@ view PastSeasonScreen(id: Text, number: Int) at "/villages/{id}/seasons/{number}
   <title>"Season {number} in {@village.name}"</title>
   <main class="village-page">
     <VillageHeader village={@village} subtitle="Season {number}" is_almanac={true}/>
+    <TurnAlert village={@village} has_link={@board.turn is none}/>
     <div class="stack"><SeasonView village={@village} board={@board}/></div>
   </main>
 }

@@ -18,7 +18,7 @@ FakeServer is Server {
 }
 
 const village_json: Text = `{"id": "ford", "name": "Ford", "host_name": "Ann", "neighbors": [],`
-  + `"invitation": "", "is_hosted_by_me": true}`
+  + `"invitation": "", "is_hosted_by_me": true, "is_my_turn": false}`
 
 const rain_json: Text = `{"counts": [20000, 20000, 20000, 20000, 20000, 20000],`
   + `"total_feet": 420000, "times": 120000, "average_tenths": 35}`

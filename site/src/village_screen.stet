@@ -1,5 +1,4 @@
 // A village's own screen, where the game is played.
-import tab
 import ../../share/game { round_count }
 import ../../src/board { Board }
 import ../../src/matches
@@ -18,6 +17,7 @@ import ./season/forecast_card { ForecastCard }
 import ./season/scene { Scene, bare_plot }
 import ./season/season_view { SeasonView }
 import ./talk_card { TalkCard }
+import ./turn_alert { TurnAlert }
 import ./village_header { VillageHeader }
 
 view VillageScreen(id: Text) at "/villages/{id}" in Shell {
@@ -34,19 +34,10 @@ view VillageScreen(id: Text) at "/villages/{id}" in Shell {
     else => none
   }
 
-  // A hidden tab doesn't follow changes, but its title should still call a player to their turn.
-  task keep_watch {
-    run while not tab.visible
-
-    loop {
-      await sleep(5s)
-      Server.refresh()
-    }
-  }
-
   <title>{@village.name}</title>
   <main class="village-page">
     <VillageHeader village={@village} subtitle={stage(@board)}/>
+    <TurnAlert village={@village} has_link={false}/>
     <div class="stack">
       if @scores is some(scores) { <MatchBanner scores={scores}/> }
       if @board is some(board) {

@@ -25,7 +25,7 @@ FakeServer is Server {
 }
 
 const village_json: Text = `{"id": "ford", "name": "Ford", "host_name": "Ann", "neighbors": [],`
-  + `"invitation": "", "is_hosted_by_me": true}`
+  + `"invitation": "", "is_hosted_by_me": true, "is_my_turn": false}`
 
 const board_json: Text = `{"number": 1, "pace": "easy", "moves": [], "plots": [{"seat": 0,`
   + `"name": "Bo", "is_mine": false, "is_computer": false, "stilts": 0, "rooms": 1}],`

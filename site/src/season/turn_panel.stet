@@ -11,7 +11,6 @@ import ./words
 pub view TurnPanel(village: ShownVillage, board: Board, turn: Turn) {
   live builder = board.plots[turn.seat]
 
-  if @builder.is_mine { <title>"Your turn!"</title> }
   <section class="card turn" class.mine={@builder.is_mine}>
     <header>
       <div role="status">
