@@ -9,14 +9,19 @@ import ./people { invited }
 // `Server.FILE.NAME(…)` makes the call that the page would. A client's `send` sends it and returns
 // the result, or fails as it would on the page. `post_call` returns the whole reply.
 pub fn joined(name: Str) -> TestClient {
-  if not anyone_may_join { return invited(name).0 }
-  since = checkpoint()
-  _ = post_join(name, none)
-  as_user(name).with_login(post_join(name, mailed_code(name, since)))
+  if anyone_may_join { joined_as(name, name) } else { invited(name).0 }
 }
 
-fn post_join(name: Str, code: Text?) -> Reply {
-  anonymous().post_call(Server.account.join(name, "{name}@example.com", "a-password", code))
+// For a `name` that couldn't be the start of their address, as `handle` is.
+pub fn joined_as(handle: Str, name: Str) -> TestClient {
+  since = checkpoint()
+  _ = post_join(handle, none, name: name)
+  as_user(handle).with_login(post_join(handle, mailed_code(handle, since), name: name))
+}
+
+fn post_join(handle: Str, code: Text?, name: Str? = none) -> Reply {
+  email = "{handle}@example.com"
+  anonymous().post_call(Server.account.join(name else handle, email, "a-password", code))
 }
 
 // Returns the code in the newest mail to them, which starts with that or with a link that ends in

@@ -54,4 +54,20 @@ assert.deepEqual(await tab.run(drawn, ".last-flood"), [
   `Season ${board.number}'s flood was ${board.aftermath.height} feet, and ${backwards(arabic)}, ${backwards(hebrew)} and Bo won. You scored 1.`,
 ])
 
+// These try to get out of whatever is put round a name, or to take its end for their own.
+const escapes = ["\u2069\u202e", "\u2069\u2069א", "\u2067", "\u2067\u2068\u202e", "\u202c\u202e", "\u202b".repeat(98),
+  "\u2067".repeat(98), "\u200f", "\u0661", ...[..."\n\r\x1c\x85\u2028\u2029"].map(end => `א${end}\u202e`)]
+const { invitation } = await players[0].call("villages/show", { id })
+for (const escape of escapes) {
+  const visitor = await joined(`Cy${escape}`)
+  await visitor.call("invitations/accept", { code: invitation })
+  await visitor.call("talk/say", { id, text: "2 or 3, I think." })
+  await visitor.call("villages/leave", { id })
+}
+
+await within(10, "all the talk is shown", async () => (await tab.run(drawn, ".remarks li")).length == 3 + escapes.length)
+for (const [place, line] of (await tab.run(drawn, ".remarks li")).slice(3).entries()) {
+  assert.match(line, /^Cy.* 2 or 3, I think\.$/s, `after ${encodeURI(escapes[place])}: ${line}`)
+}
+
 process.exit(0)

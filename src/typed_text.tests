@@ -1,0 +1,108 @@
+// What one person types mustn't change how anyone else's words read, on any screen.
+import test_tabs { BrowserTab, css }
+import server/scenarios { wait }
+import ./account { joined_as, signed_in }
+import ./board { tab_of }
+import ./main { play }
+import ./matches { bo_wins, finish, fix_rain, p, play_match, q, s }
+import ./people
+import ./seasons { Game }
+import ./talk
+import ./villages { invitation_to, settled }
+
+// What's left of a text once Unicode's rules for direction have set its isolates aside. Nothing in
+// an isolate moves anything outside it. One that's never closed leaves a U+2068.
+fn outside_isolates(text: Str) -> Text {
+  var outside = "", depth = 0
+  for letter in text.chars {
+    match letter {
+      '\u{2066}'..='\u{2068}' => depth += 1
+      '\u{2069}' if depth > 0 => depth -= 1
+      '\n' | '\r' | '\u{1c}'..='\u{1e}' | '\u{85}' | '\u{2029}' if depth > 0 => break
+      else => if depth == 0 { outside.push_char(letter) }
+    }
+  }
+
+  if depth > 0 { outside.push_char('\u{2068}') }
+  outside
+}
+
+// The page's own words have no Hebrew, and nothing that sets a direction.
+fn is_contained(text: Str) -> Bool {
+  for letter in outside_isolates(text).chars {
+    if letter is 'א'..='ת' | '\u{202a}'..='\u{202e}' | '\u{2066}'..='\u{2069}' { return false }
+  }
+
+  true
+}
+
+// `words` show that the tab has got to where the test meant it to.
+fn expect_contained(tab: BrowserTab, words: [Str]) {
+  wait(1s)
+  var texts = tab.screen().lines().map(line => Text(line)) + [tab.title()]
+  for seat in 0..tab.count(css("[data-tip]")) {
+    texts.push(tab.attribute(css(".plates > .seat-{seat}"), "data-tip") else never)
+  }
+
+  expect texts.filter(text => not is_contained(text)) == []
+  expect words.filter(word => not tab.screen().contains(word)).is_empty()
+}
+
+test "no name, remark or address reaches past itself, on any screen" with scenarios, test_tabs {
+  set_time_limit(300s)
+  play(() => {
+    odd = each("א", "\u{2069}\u{202e}\u{2067}")
+    players = ["Ann", "Bo", "Cy"].map(name => joined_as(name, "{name}{odd}"))
+    game = Game { id: settled(players[0], players[1..], name: "Reed{odd}"), players }
+    players[1].send(Server.talk.say(game.id, "6 ft{odd}"))
+    (ann, cy) = (tab_of(game, 0), tab_of(game, 2))
+    expect_contained(cy, ["to start a season", "6 ft"])
+    for (button, question) in [("Remove Bo", "new invitation link"), ("Leave", "to come back")] {
+      ann.click(css("button[aria-label^='{button}']"))
+      expect_contained(ann, [question])
+      ann.click("Cancel")
+    }
+
+    play_match(game, 3, [p, q])
+    ann.reload()
+    ann.click("End the match early")
+    expect_contained(ann, ["would win it", " wins"])
+    ann.click("Cancel")
+
+    fix_rain(s)
+    players[0].send(Server.seasons.start(game.id, :easy))
+    expect_contained(ann, ["is building", "Your hunch for", "won. You scored", "Then"])
+    ann.visit("/")
+    expect_contained(ann, ["is building"])
+    finish(game, s)
+    players[1].send(Server.villages.set_sitting_out(game.id, true))
+    cy.reload()
+    expect_contained(cy, ["are tied", "is sitting out.", "share the match"])
+    players[1].send(Server.villages.leave(game.id))
+    expect_contained(cy, ["no longer lives here"])
+
+    code = invitation_to(game.id, players[0])
+    bo = players[1].open_tab("/join/{code}")
+    expect_contained(bo, ["is the host"])
+    bo.click("Move in")
+    fix_rain(bo_wins)
+    players[0].send(Server.matches.start_play_off(game.id, 3, :easy))
+    game.take_turns([0])
+    expect_contained(cy, ["Play-off: ", " built 4 ft"])
+    game.take_turns([0; 7])
+    cy.reload()
+    expect_contained(cy, ["share the win", "share the match!"])
+    play_match(game, 3, [p, p, p])
+    cy.reload()
+    expect_contained(cy, ["is the champion!"])
+
+    cy.click("Almanac")
+    expect_contained(cy, ["Standings", "Floods", "Rain", "won by"])
+    cy.click("Season 1")
+    expect_contained(cy, [" wins"])
+
+    admin = signed_in("admin")
+    admin.send(Server.people.invite("Di", "א@example.com", :member))
+    expect_contained(admin.open_tab("/people"), ["invited"])
+  })
+}
