@@ -14,6 +14,7 @@ None.
 - Nobody is put in a village by someone else.
 - A person gets into a village only by founding it, or by its current invitation.
 - Only a person decides whether they're sitting out. It lasts until they change it or leave, and never changes a season that has begun.
+- Nothing that one person types changes how anyone else's words read.
 - A remark never changes. It goes only with its village, or as the oldest of 100 when another is said.
 - A season's players can't leave or be removed until the flood.
 - A village is deleted when its last person leaves, and only then. All its records go with it.
@@ -83,6 +84,7 @@ None.
 - The gauge leaves out any label that the flood's badge could touch.
 - While a season runs, its page says in one line how the one before ended, and links to it. That gives the flood's height, who won or that nobody did, and the viewer's own result if they played.
 - Names may repeat, and a person may have a computer's name or be called "You".
+- A name or a remark, a village's name too, reads in the direction of its first letter, and moves or reverses nothing around it. It's saved just as it was typed, and no script is refused.
 - A village keeps every season. The almanac counts each finished one, and keeps the points of those who have left.
 - The table of rain goes back to the village's first season, and counts single seasons, matches and play-offs alike. Computers count like people, and whoever leaves keeps their row and carries on with it. Before the first flood there's no table.
 - A row of rain gives how often its player was dealt each of 1 to 6 feet, and their average to one decimal, where a half rounds up. The highest average comes first, judged before rounding. Among equals it's whoever first played, and then their seat in that season.

@@ -1,5 +1,6 @@
 // A match as a neighbor sees it. This is all that the page is told about one.
 import server/store
+import ../share/bidi { isolate }
 import ./account
 import ./game/tally { Stage, Tally }
 import ./game/village { Village }
@@ -83,10 +84,9 @@ pub fn why_no_play_off(
   claim (result is none) == village.can_seat(leaders)
 
   match try village.hindrance_to_play_off(leaders) {
-    :has_left(id) =>
-      "A play-off needs every leader, and {account.look_up(names, id)} no longer lives here."
+    :has_left(id) => "A play-off needs every leader, and {isolate(account.look_up(names, id))} no longer lives here."
     :sits_out(id) =>
-      "A play-off needs every leader, and {account.look_up(names, id)} is sitting out."
+      "A play-off needs every leader, and {isolate(account.look_up(names, id))} is sitting out."
     :only_computers => "A play-off needs a person to play, and every leader is a computer."
   }
 }

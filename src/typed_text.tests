@@ -1,10 +1,11 @@
 // What one person types mustn't change how anyone else's words read, on any screen.
 import test_tabs { BrowserTab, css }
 import server/scenarios { wait }
+import ../share/bidi { isolate }
 import ./account { joined_as, signed_in }
 import ./board { tab_of }
 import ./main { play }
-import ./matches { bo_wins, finish, fix_rain, p, play_match, q, s }
+import ./matches { Deal, bo_wins, finish, fix_rain, p, play_match, play_seasons, q, s }
 import ./people
 import ./seasons { Game }
 import ./talk
@@ -36,10 +37,15 @@ fn is_contained(text: Str) -> Bool {
   true
 }
 
+// `screen` gives an avatar's label in parentheses, but that's only spoken, and by itself.
+fn without_avatar(line: Str) -> Text {
+  if line.starts_with("(") { line.cut(')').1 else line } else { line }
+}
+
 // `words` show that the tab has got to where the test meant it to.
 fn expect_contained(tab: BrowserTab, words: [Str]) {
   wait(1s)
-  var texts = tab.screen().lines().map(line => Text(line)) + [tab.title()]
+  var texts = tab.screen().lines().map(without_avatar) + [tab.title()]
   for seat in 0..tab.count(css("[data-tip]")) {
     texts.push(tab.attribute(css(".plates > .seat-{seat}"), "data-tip") else never)
   }
@@ -57,8 +63,8 @@ test "no name, remark or address reaches past itself, on any screen" with scenar
     players[1].send(Server.talk.say(game.id, "6 ft{odd}"))
     (ann, cy) = (tab_of(game, 0), tab_of(game, 2))
     expect_contained(cy, ["to start a season", "6 ft"])
-    for (button, question) in [("Remove Bo", "new invitation link"), ("Leave", "to come back")] {
-      ann.click(css("button[aria-label^='{button}']"))
+    for (button, question) in [("Bo", "new invitation link"), ("Leave", "to come back")] {
+      ann.click(css("button[aria-label*='{button}']"))
       expect_contained(ann, [question])
       ann.click("Cancel")
     }
@@ -92,7 +98,7 @@ test "no name, remark or address reaches past itself, on any screen" with scenar
     game.take_turns([0; 7])
     cy.reload()
     expect_contained(cy, ["share the win", "share the match!"])
-    play_match(game, 3, [p, p, p])
+    play_match(Game { ..game, players: [players[0], players[2], players[1]] }, 3, [p, p, p])
     cy.reload()
     expect_contained(cy, ["is the champion!"])
 
@@ -104,5 +110,60 @@ test "no name, remark or address reaches past itself, on any screen" with scenar
     admin = signed_in("admin")
     admin.send(Server.people.invite("Di", "א@example.com", :member))
     expect_contained(admin.open_tab("/people"), ["invited"])
+  })
+}
+
+// The letters and marks that bear on direction, and some that don't.
+const alphabet: List<Text> = [
+  "a",
+  "6",
+  " ",
+  "א",
+  "\u{202b}",
+  "\u{202c}",
+  "\u{202e}",
+  "\u{2066}",
+  "\u{2067}",
+  "\u{2068}",
+  "\u{2069}",
+  "\u{2029}",
+  "\n",
+]
+
+test "whatever is typed stays in its isolate, and keeps its letters" (picks: List<u8>) {
+  typed = picks.map(pick => alphabet[Int(pick) % alphabet.size]).join("")
+  shown = isolate(typed)
+  expect shown == typed and is_contained(typed) or outside_isolates("<{shown}>") == "<>"
+  expect shown.bytes.filter(byte => byte is 'a' | '6' | 0xd7)
+    == typed.bytes.filter(byte => byte is 'a' | '6' | 0xd7)
+}
+
+test "an ordinary name is shown just as it was spelled" {
+  for name in ["Ann", "Zoë O’Neil", "Даша", "美咲", "अनु", "👩‍🌾"] { expect isolate(name) == name }
+
+  // The last three are Persian with a joiner that it needs, Thaana and Adlam.
+  for name in ["محمد", "דנה", "علی\u{200c}رضا", "ޢަލީ", "𞤀𞤤𞤭"] {
+    expect isolate(name) == "\u{2068}{name}\u{2069}"
+  }
+}
+
+test "the talk and the last flood's line have each name, and then the words as they were typed"
+    with scenarios, test_tabs {
+  play(() => {
+    players = [("ann", "Ann"), ("mo", "محمد"), ("dana", "דנה"), ("bo", "Bo\u{202e}")].map(
+      ((handle, name)) => joined_as(handle, name)
+    )
+    game = Game { id: settled(players[0], players[1..]), players }
+    players[1].send(Server.talk.say(game.id, "6 ft in my valley"))
+    play_seasons(game, [Deal { rain: [1, 3, 6, 4], rooms: [1, 2, 2, 2] }])
+    players[0].send(Server.seasons.start(game.id, :easy))
+
+    // test/reading_order.mjs measures where Chromium draws these.
+    ann = tab_of(game, 0)
+    (mo, dana, bo) = (isolate("محمد"), isolate("דנה"), isolate("Bo\u{202e}"))
+    expect ann.texts(css(".remarks li")) == ["{mo} 6 ft in my valley"]
+    expect ann.texts(css(".last-flood"))
+      == ["Season 1's flood was 14 feet, and {mo}, {dana} and {bo} won. You scored 1."]
+    expect ann.texts(css(".neighbors .face")) == ["A", "م", "ד", "B"]
   })
 }

@@ -1,6 +1,7 @@
 // A village's standings and past floods, and the screen for one past season.
 import fields
 import extra/data_table
+import ../../share/bidi { isolate }
 import ../../src/almanac { PastSeason, Standing }
 import ../../src/seasons
 import ../../src/villages
@@ -15,7 +16,7 @@ view AlmanacScreen(id: Text) at "/villages/{id}/almanac" in Shell {
   live village = await Server.villages.show(id)
   live record = await Server.almanac.show(id)
 
-  <title>"The almanac of {@village.name}"</title>
+  <title>"The almanac of {isolate(@village.name)}"</title>
   <main class="village-page">
     <VillageHeader village={@village} subtitle="Every flood so far" is_almanac={true}/>
     <TurnAlert village={@village} has_link={true}/>
@@ -45,7 +46,9 @@ view Standings(standings: List<Standing>) {
 
   <section class="card stack standings">
     <h2>"Standings"</h2>
-    <data_table.Table table={@table} label="Standings" cards={false}/>
+    <data_table.Table table={@table} label="Standings" cards={false}>
+      view cell(standing, field) { "{isolate(@table.cell_text(standing, field))}" }
+    </data_table.Table>
     if @table.page_count > 1 { <data_table.Footer table={@table}/> }
   </section>
 }
@@ -57,7 +60,11 @@ view Floods(village_id: Text, past: List<PastSeason>) {
   live rows = past.map(season => FloodRow {
     number: season.number,
     flood: season.flood,
-    winners: if season.winners.is_empty() { "Nobody" } else { season.winners.join(", ") },
+    winners: if season.winners.is_empty() {
+      "Nobody"
+    } else {
+      season.winners.map(name => isolate(name)).join(", ")
+    },
   })
 
   live columns = [
@@ -88,7 +95,7 @@ view PastSeasonScreen(id: Text, number: Int) at "/villages/{id}/seasons/{number}
   live village = await Server.villages.show(id)
   live board = await Server.seasons.show(id, number)
 
-  <title>"Season {number} in {@village.name}"</title>
+  <title>"Season {number} in {isolate(@village.name)}"</title>
   <main class="village-page">
     <VillageHeader village={@village} subtitle="Season {number}" is_almanac={true}/>
     <TurnAlert village={@village} has_link={@board.turn is none}/>

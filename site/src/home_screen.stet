@@ -1,5 +1,6 @@
 // The first screen lists the villages that someone lives in, and lets them found another.
 import router
+import ../../share/bidi { isolate }
 import ../../src/villages { ListedVillage }
 import ./how_to_play { HowToPlay }
 import ./layout { Field, Shell }
@@ -26,13 +27,13 @@ view HomeScreen() at "/" in Shell {
 view VillageCard(home: ListedVillage) {
   <a class="card village" href="/villages/{home.id}">
     <Postcard houses={home.houses}/>
-    <h2>{home.name}</h2>
-    <p class="muted">{home.neighbors.join(", ")}</p>
+    <h2>{isolate(home.name)}</h2>
+    <p class="muted">{home.neighbors.map(name => isolate(name)).join(", ")}</p>
     match home.progress {
       :between_seasons => <span class="badge">"Between seasons"</span>
       :my_turn(round) => <span class="badge warning">"Round {round}: your turn"</span>
       :their_turn(round, name) => <span class="badge primary">
-        "Round {round}: {name} is building"
+        "Round {round}: {isolate(name)} is building"
       </span>
     }
   </a>
@@ -46,7 +47,14 @@ view FoundingForm() {
       router.push("/villages/{id}")
     }
   >
-    <Field label="Village name" name="name" placeholder="Reed Bend" required autocomplete="off"/>
+    <Field
+      label="Village name"
+      name="name"
+      dir="auto"
+      placeholder="Reed Bend"
+      required
+      autocomplete="off"
+    />
     <button class="primary">"Found a village"</button>
   </form>
 }

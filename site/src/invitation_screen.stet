@@ -1,5 +1,6 @@
 // Where an invitation's link leads.
 import router
+import ../../share/bidi { isolate }
 import ../../share/game { max_players }
 import ../../src/game/season { House }
 import ../../src/invitations
@@ -15,12 +16,12 @@ view InvitationScreen(code: Text) at "/join/{code}" in Narrow {
   live welcome = await Server.invitations.show(code)
   live verb = if @welcome.neighbor_count == 1 { "is" } else { "are" }
 
-  <title>"Join {@welcome.village_name}"</title>
+  <title>"Join {isolate(@welcome.village_name)}"</title>
   <div class="card stack">
     <Postcard houses={pictured_houses[..@welcome.neighbor_count]}/>
-    <h1>"Come and build in {@welcome.village_name}"</h1>
+    <h1>"Come and build in {isolate(@welcome.village_name)}"</h1>
     <p>
-      "{@welcome.host_name} is the host, and {@welcome.neighbor_count} of its {max_players} plots {@verb} taken."
+      "{isolate(@welcome.host_name)} is the host, and {@welcome.neighbor_count} of its {max_players} plots {@verb} taken."
     </p>
     if @welcome.home_id is some(id) {
       <p>"You already live here."</p>

@@ -5,6 +5,7 @@ import icons { Icon }
 import router
 import widgets/dialog
 import widgets/toasts
+import ../../share/bidi { isolate }
 import ../../share/computers { Computer }
 import ../../share/game { max_players }
 import ../../src/villages { Neighbor, ShownVillage }
@@ -41,14 +42,14 @@ pub view Neighbors(village: ShownVillage, may_miss_next: Bool = false) {
 // `dialog.confirm` would withdraw its question if the person left meanwhile, and so they'd keep a
 // link that works.
 view RemovalDialog(village_id: Text, person: Neighbor, on.close) {
-  <dialog.AlertDialog aria-label="Remove {person.name}?" on.close={on.close()}>
+  <dialog.AlertDialog aria-label="Remove {isolate(person.name)}?" on.close={on.close()}>
     <form
       on.submit={
         await Server.villages.remove_neighbor(village_id, person.id)
         await on.close()
       }
     >
-      <h2>"Remove {person.name}?"</h2>
+      <h2>"Remove {isolate(person.name)}?"</h2>
       <p class="muted">"The village gets a new invitation link, and the old one stops working."</p>
       <footer>
         <button type="button" autofocus on.click={on.close()}>"Cancel"</button>
@@ -63,7 +64,7 @@ view NeighborRow(village: ShownVillage, neighbor: Neighbor, on.ask_to_remove) {
     detail =
       "You'll need an invitation to come back. A village is deleted when its last person leaves."
     if await dialog.confirm(
-      "Leave {village.name}?",
+      "Leave {isolate(village.name)}?",
       detail: detail,
       accept: "Leave",
       is_destructive: true,
@@ -81,7 +82,7 @@ view NeighborRow(village: ShownVillage, neighbor: Neighbor, on.ask_to_remove) {
   <li class={if neighbor.seat is some(seat) { "seat-{seat}" } else { "houseless" }}>
     <Avatar name={neighbor.name} class="face"/>
     <div class="who">
-      <span class="name">{neighbor.name}</span>
+      <span class="name" dir="auto">{isolate(neighbor.name)}</span>
       if neighbor.is_host { <span class="badge">"Host"</span> }
       if neighbor.is_sitting_out { <span class="badge warning">"Sitting out"</span> }
       if neighbor.computer is some(computer) {
@@ -93,7 +94,11 @@ view NeighborRow(village: ShownVillage, neighbor: Neighbor, on.ask_to_remove) {
         "Leave"
       </button>
     } else if village.is_hosted_by_me and not neighbor.is_building {
-      <button class="ghost small" aria-label="Remove {neighbor.name}" on.click={await remove()}>
+      <button
+        class="ghost small"
+        aria-label="Remove {isolate(neighbor.name)}"
+        on.click={await remove()}
+      >
         "Remove"
       </button>
     }

@@ -1,6 +1,7 @@
 // What the host can do between seasons, and what everyone else is waiting for.
 import icons { Icon }
 import widgets/dialog
+import ../../share/bidi { isolate }
 import ../../share/game { MatchLength, Pace, min_players }
 import ../../src/matches
 import ../../src/scoreboard { Scoreboard }
@@ -31,7 +32,7 @@ pub view NextSeason(
     } else if village.why_no_season is some(reason) {
       <p>{reason}</p>
     } else if not village.is_hosted_by_me {
-      <p>"Waiting for {village.host_name} to start a season."</p>
+      <p>"Waiting for {isolate(village.host_name)} to start a season."</p>
     } else if not is_settled {
       <p>"You can start it once the water has finished rising."</p>
     } else if @open_match is none {
@@ -93,7 +94,7 @@ view TieChoice(village: ShownVillage, scores: Scoreboard, edit pace: Pace) {
 
   if not village.is_hosted_by_me {
     <p>
-      "Waiting for {village.host_name} to let the leaders share the match, or start a play-off."
+      "Waiting for {isolate(village.host_name)} to let the leaders share the match, or start a play-off."
     </p>
   } else {
     <p>"The leaders can share the match, or play one more season for it by themselves."</p>

@@ -1,4 +1,5 @@
 // The staff's list of accounts. For anyone else the query is refused, and they get the error page.
+import ../../share/bidi { isolate }
 import ../../src/account
 import ../../src/people { Person }
 import ../../src/roles { Role }
@@ -22,7 +23,7 @@ view PeopleScreen() at "/people" in Narrow {
       form.reset()
     }
   >
-    <Field label="Their name" name="name" required autocomplete="off"/>
+    <Field label="Their name" name="name" dir="auto" required autocomplete="off"/>
     <Field label="Their email" name="email" type="email" required autocomplete="off"/>
     <label>
       "Their role"
@@ -42,7 +43,7 @@ view PeopleScreen() at "/people" in Narrow {
 view PersonRow(person: Person, is_admin: Bool) {
   <li tabindex="-1">
     <div>
-      "{person.name} ({person.email})"
+      "{isolate(person.name)} ({isolate(person.email)})"
       <small>
         {person.role.name}
         if person.is_invited { ", invited" }
@@ -51,7 +52,7 @@ view PersonRow(person: Person, is_admin: Bool) {
     if person.may_change {
       for role in Role.all.filter(it => is_admin and it != person.role) key role {
         <button
-          aria-label="Make {person.email} {role.name}"
+          aria-label="Make {isolate(person.email)} {role.name}"
           on.click={await Server.people.set_role(person.id, role)}
         >
           "Make {role.name}"
@@ -59,14 +60,14 @@ view PersonRow(person: Person, is_admin: Bool) {
       }
       verb = if person.is_disabled { "Enable" } else { "Disable" }
       <button
-        aria-label="{verb} {person.email}"
+        aria-label="{verb} {isolate(person.email)}"
         on.click={await Server.people.set_disabled(person.id, not person.is_disabled)}
       >
         {verb}
       </button>
       if person.is_invited {
         <button
-          aria-label="Delete {person.email}"
+          aria-label="Delete {isolate(person.email)}"
           on.click={await Server.people.withdraw(person.id)}
         >
           "Delete"

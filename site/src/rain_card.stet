@@ -1,6 +1,7 @@
 // The almanac's table of how much rain each player has been dealt.
 import fields
 import extra/data_table
+import ../../share/bidi { isolate }
 import ../../share/game { least_rain, most_rain }
 import ../../src/rain_table { Rain, RainTable }
 
@@ -9,7 +10,7 @@ data Row { place: Int, name: Text, average: Text }
 Row is fields.Fields
 
 pub view RainCard(rain: RainTable) {
-  live names = rain.rows.map(row => row.name) + ["Everyone"]
+  live names = rain.rows.map(row => isolate(row.name)) + ["Everyone"]
   live figures = rain.rows.map(row => row.rain) + [rain.everyone]
   live rows = List.filled_by(@names.size, place => Row {
     place,

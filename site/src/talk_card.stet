@@ -1,5 +1,6 @@
 // The village's talk.
 import icons { Icon }
+import ../../share/bidi { isolate }
 import ../../src/talk { ShownRemark }
 
 pub view TalkCard(village_id: Text, remarks: List<ShownRemark>) {
@@ -15,9 +16,9 @@ pub view TalkCard(village_id: Text, remarks: List<ShownRemark>) {
         for remark in remarks {
           <li class.mine={remark.is_mine}>
             <strong>
-              if remark.is_mine { "You" } else { {remark.author} }
+              if remark.is_mine { "You" } else { {isolate(remark.author)} }
             </strong>
-            " {remark.text}"
+            " {isolate(remark.text)}"
           </li>
         }
       </ul>
@@ -32,6 +33,7 @@ pub view TalkCard(village_id: Text, remarks: List<ShownRemark>) {
       <div>
         <input
           name="text"
+          dir="auto"
           aria-label="Say something"
           placeholder="It's pouring up here…"
           required

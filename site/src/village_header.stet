@@ -1,11 +1,12 @@
 // The heading of each of a village's screens, with the links between them.
 import icons { Icon }
+import ../../share/bidi { isolate }
 import ../../src/villages { ShownVillage }
 
 pub view VillageHeader(village: ShownVillage, subtitle: Text, is_almanac: Bool = false) {
   <header>
     <div>
-      <h1>{village.name}</h1>
+      <h1>{isolate(village.name)}</h1>
       <p class="muted">{subtitle}</p>
     </div>
     <nav aria-label="Village">

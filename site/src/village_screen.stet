@@ -1,4 +1,5 @@
 // A village's own screen, where the game is played.
+import ../../share/bidi { isolate }
 import ../../share/game { round_count }
 import ../../src/board { Board }
 import ../../src/matches
@@ -34,7 +35,7 @@ view VillageScreen(id: Text) at "/villages/{id}" in Shell {
     else => none
   }
 
-  <title>{@village.name}</title>
+  <title>{isolate(@village.name)}</title>
   <main class="village-page">
     <VillageHeader village={@village} subtitle={stage(@board)}/>
     <TurnAlert village={@village} has_link={false}/>

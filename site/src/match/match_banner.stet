@@ -1,5 +1,6 @@
 // Says which of a match's seasons this is, and then who has won the match.
 import icons { Icon }
+import ../../../share/bidi { isolate }
 import ../../../src/scoreboard { Contender, Scoreboard }
 import ./phrases
 
@@ -40,7 +41,7 @@ fn progress(scores: Scoreboard) -> Text {
 
 fn verdict(champions: [Contender]) -> Text {
   [only] = champions else return "{phrases.names(champions)} share the match!"
-  if only.is_me { "You are the champion!" } else { "{only.name} is the champion!" }
+  if only.is_me { "You are the champion!" } else { "{isolate(only.name)} is the champion!" }
 }
 
 fn how_it_was_won(scores: Scoreboard, total: Int) -> Text {

@@ -2,6 +2,7 @@
 import fields
 import icons { Icon }
 import extra/data_table
+import ../../../share/bidi { isolate }
 import ../../../src/scoreboard { Contender, Scoreboard }
 import ./phrases
 
@@ -40,7 +41,7 @@ pub view ScoreTable(scores: Scoreboard) {
         } else if field == "total" {
           <strong>"{row.total}"</strong>
         } else {
-          "{row.name}"
+          "{isolate(row.name)}"
           if contender.is_champion {
             <span class="crown" role="img" aria-label="Champion"><Icon name={icons.crown}/></span>
           }

@@ -1,6 +1,7 @@
 // A player's guesses at the other valleys' rainfall. They're kept in the browser, and never sent.
 import json { Json }
 import storage
+import ../../../share/bidi { isolate }
 import ../../../share/game { Rainfall, least_rain, most_rain }
 import ../../../src/board { Board, Plot }
 import ./forecast { Forecast }
@@ -38,7 +39,7 @@ pub view HunchPicker(village_id: Text, season: Int, plot: Plot) {
   live guess: Int = hunch(village_id, season, plot.seat) else 0
 
   <select
-    aria-label="Your hunch for {plot.name}'s valley"
+    aria-label="Your hunch for {isolate(plot.name)}'s valley"
     value={@guess}
     on.change={set_hunch(village_id, season, plot.seat, Rainfall.of(value))}
   >

@@ -13,7 +13,7 @@ pub view Plates(board: Board) {
         tabindex="0"
         data-tip={words.history(plot, moves)}
       >
-        <strong>{words.name(plot)}</strong>
+        <strong dir="auto">{words.name(plot)}</strong>
         <p class="size">
           <span>"{plot.stilts} ft"</span> " " <span>{words.rooms(plot.rooms)}</span>
         </p>

@@ -57,7 +57,7 @@ pub view Results(plots: List<Plot>, aftermath: Aftermath, on.replay) {
 fn verdict(winners: [Plot]) -> Text {
   last = winners.last() else return "Every house is flooded"
   if winners.size == 1 {
-    return if last.is_mine { "You win!" } else { "{last.name} wins" }
+    return if last.is_mine { "You win!" } else { "{words.name(last)} wins" }
   }
 
   "{words.names(winners)} share the win"

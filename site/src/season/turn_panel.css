@@ -11,7 +11,8 @@ header p, footer p { margin: 0; font-size: .875rem }
 
 .coming, .coming ol { display: flex; gap: .4rem; min-width: 0; font-size: .875rem }
 .coming ol { margin: 0; padding: 0; list-style: none }
-.coming li { flex: 1 1 0; max-width: max-content; margin: 0; overflow: hidden; color: var(--seat); font-weight: 700; text-overflow: ellipsis; white-space: nowrap }
+.coming li { display: flex; flex: 1 1 0; max-width: max-content; margin: 0; overflow: hidden; color: var(--seat); font-weight: 700 }
+.coming span { overflow: hidden; text-overflow: ellipsis; white-space: nowrap }
 .coming li + li::before { content: "›" / ""; margin-inline-end: .4rem; color: var(--muted-foreground) }
 
 .choices { display: grid; grid-template-columns: repeat(auto-fit, minmax(8.5rem, 1fr)); gap: .5rem }

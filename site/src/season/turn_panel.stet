@@ -15,7 +15,7 @@ pub view TurnPanel(village: ShownVillage, board: Board, turn: Turn) {
     <header>
       <div role="status">
         <h2>
-          if @builder.is_mine { "Your turn" } else { "{@builder.name} is building…" }
+          if @builder.is_mine { "Your turn" } else { "{words.name(@builder)} is building…" }
         </h2>
         if board.moves.last() is some(move) {
           <p class="muted">{words.move(board.plots[move.seat], move)}</p>
@@ -53,7 +53,9 @@ view ComingTurns(plots: List<Plot>) {
     } else {
       "Then"
       <ol aria-label="The round's coming turns">
-        for plot in plots { <li class="seat-{plot.seat}">{words.name(plot)}</li> }
+        for plot in plots {
+          <li class="seat-{plot.seat}"><span dir="auto">{words.name(plot)}</span></li>
+        }
       </ol>
     }
   </div>
