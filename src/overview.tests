@@ -3,7 +3,7 @@ import test_tabs { BrowserTab, css }
 import server/scenarios { becomes_true, wait }
 import ./board { tab_of }
 import ./main { play }
-import ./matches { p, play_match, trio }
+import ./matches { p, play_match, q, s, trio }
 import ./seasons { Game }
 
 // Bo presses Play on the almanac. `change` is made while `request` is on its way to the server, and
@@ -18,8 +18,8 @@ fn opened_during(game: Game, request: Str, change: fn()) -> BrowserTab {
 }
 
 fn expect_no_false_alarm(tab: BrowserTab) {
-  for _ in 0..12 {
-    wait(0.25s)
+  for _ in 0..30 {
+    wait(0.1s)
     expect not tab.screen().contains("Something went wrong")
       and not tab.screen().contains("4th season")
   }
@@ -51,5 +51,78 @@ test "the game opens with no error just as a match's last season floods" with sc
     bo = opened_during(game, "seasons/latest", () => game.take_turns([0]))
     expect_no_false_alarm(bo)
     expect becomes_true(6s, () => bo.is_visible("Ann is the champion!"))
+  })
+}
+
+type Change =
+  | season_starts
+  | season_floods
+  | tie_is_shared
+  | play_off_starts
+  | play_off_floods
+  | match_is_left_behind
+
+// Plays up to just before that change.
+fn ready_for(change: Change) -> Game {
+  game = trio()
+  (id, ann) = (game.id, game.players[0])
+  play_match(
+    game,
+    3,
+    if change is :season_starts | :season_floods { [p, q][..] } else { [p, q, s][..] },
+  )
+  match change {
+    :season_floods => {
+      ann.send(Server.seasons.start(id, :easy))
+      game.take_turns([0; 11])
+    }
+    :play_off_floods => {
+      ann.send(Server.matches.start_play_off(id, 3, :easy))
+      game.take_turns([0; 7])
+    }
+    :match_is_left_behind => ann.send(Server.matches.share(id, 3))
+    else => {}
+  }
+
+  game
+}
+
+fn make(game: Game, change: Change) {
+  (id, ann) = (game.id, game.players[0])
+  match change {
+    :season_starts | :match_is_left_behind => ann.send(Server.seasons.start(id, :easy))
+    :season_floods | :play_off_floods => game.take_turns([0])
+    :tie_is_shared => ann.send(Server.matches.share(id, 3))
+    :play_off_starts => ann.send(Server.matches.start_play_off(id, 3, :easy))
+  }
+}
+
+// All that the page says of the season, the match and the neighbors, with no clock or rising water.
+fn gist(tab: BrowserTab) -> List<Text> {
+  parts = "main > header, .match-banner, .plates, main h2, aside > :not(.talk)"
+  tab.texts(css(parts)) + [tab.title()]
+}
+
+test "whichever request is late, the game shows the village as it was just before or just after"
+    with scenarios, test_tabs {
+  set_time_limit(180s)
+  play(() => {
+    (change, request) =
+      (each(Change.all), each("villages/show", "seasons/latest", "matches/latest"))
+    game = ready_for(change)
+
+    // This is what Bo would have seen on a good connection, with the game open all along.
+    steady = game.players[1].open_tab("/villages/{game.id}", browser: "steady")
+    var true_pages: List<List<Text>> = [gist(steady)]
+    bo = opened_during(game, request, () => make(game, change))
+    var shown = List<List<Text>>()
+    for pause in List.filled(20, 0.1s) + List.filled(6, 1s) {
+      wait(pause)
+      true_pages.push(gist(steady))
+      if bo.count(css(".riverside")) > 0 { shown.push(gist(bo)) }
+    }
+
+    expect shown.filter(page => not true_pages.has(page)) == []
+    expect shown.last() == true_pages.last() and true_pages.last() != true_pages.first()
   })
 }
