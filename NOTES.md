@@ -77,6 +77,7 @@ None.
 - A match's table has everyone who has been dealt into one of its seasons, highest total first. Among equal totals a champion comes first, and then whoever first played.
 - A season's points, a tie and the champions show on the village's page only once the water has finished rising there, even in a replay. The champions stay until the next season starts.
 - The match's line counts its seasons in words, as in "The match's second season of three", so that "Season 2" is always the village's number.
+- The game's page shows the neighbors, the season and the match as they all stood at one moment, however late its news is.
 - A play-off has the usual timber, rain and opener, and the almanac counts it like any season. A shared match counts as won for each champion.
 - On the game, the almanac and a past season's page, the title says "Your turn!" within 10 seconds of the viewer's turn starting in that village, and stops as promptly, even in a hidden tab. The last two also show "Your turn" at the foot of the screen, as a link to the game.
 - The page lists the turns that are still to come in the round. On a phone, Build stays at the foot of the screen all through the player's turn.

@@ -8,6 +8,7 @@ import ./seasons { Game, begun }
 import ./villages { settled }
 import ./almanac
 import ./matches
+import ./overview
 import ./talk
 
 // This fails if a user can see or change what's another's, or use what's only for staff. It finds
@@ -48,6 +49,7 @@ test "an admin can't look into a village that they don't live in" with scenarios
     expect admin.send(Server.seasons.latest(id)) fails e and e.kind is :not_found
     expect admin.send(Server.seasons.show(id, 1)) fails e and e.kind is :not_found
     expect admin.send(Server.matches.latest(id)) fails e and e.kind is :not_found
+    expect admin.send(Server.overview.show(id)) fails e and e.kind is :not_found
     expect admin.send(Server.almanac.show(id)) fails e and e.kind is :not_found
     expect admin.send(Server.talk.recent(id)) fails e and e.kind is :not_found
   })

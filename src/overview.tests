@@ -1,7 +1,6 @@
 // Opening the game just as the village changes, on a slow connection.
 import test_tabs { BrowserTab, css }
 import server/scenarios { becomes_true, wait }
-import ./board { tab_of }
 import ./main { play }
 import ./matches { p, play_match, q, s, trio }
 import ./seasons { Game }
@@ -33,7 +32,7 @@ test "the game opens with no error just as a match's last season starts" with sc
     play_match(game, length, List.filled(length - 1, p))
     bo = opened_during(
       game,
-      "matches/latest",
+      "overview/show",
       () => game.players[0].send(Server.seasons.start(game.id, :easy)),
     )
     expect_no_false_alarm(bo)
@@ -48,7 +47,7 @@ test "the game opens with no error just as a match's last season floods" with sc
     play_match(game, length, List.filled(length - 1, p))
     game.players[0].send(Server.seasons.start(game.id, :easy))
     game.take_turns([0; 11])
-    bo = opened_during(game, "seasons/latest", () => game.take_turns([0]))
+    bo = opened_during(game, "overview/show", () => game.take_turns([0]))
     expect_no_false_alarm(bo)
     expect becomes_true(6s, () => bo.is_visible("Ann is the champion!"))
   })
@@ -107,8 +106,7 @@ test "whichever request is late, the game shows the village as it was just befor
     with scenarios, test_tabs {
   set_time_limit(180s)
   play(() => {
-    (change, request) =
-      (each(Change.all), each("villages/show", "seasons/latest", "matches/latest"))
+    (change, request) = (each(Change.all), each("overview/show", "talk/recent"))
     game = ready_for(change)
 
     // This is what Bo would have seen on a good connection, with the game open all along.

@@ -7,6 +7,7 @@ import ./account_mail
 import ./almanac
 import ./invitations
 import ./matches
+import ./overview
 import ./people
 import ./reset
 import ./seasons
@@ -28,6 +29,7 @@ pub fn add(edit router: backend.Router) {
   almanac.add_routes(edit router)
   invitations.add_routes(edit router)
   matches.add_routes(edit router)
+  overview.add_routes(edit router)
   people.add_routes(edit router)
   reset.add_routes(edit router)
   seasons.add_routes(edit router)

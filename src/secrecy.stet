@@ -8,6 +8,7 @@ import ./almanac
 import ./board
 import ./invitations
 import ./matches
+import ./overview
 import ./seasons
 import ./state { SeasonKey, State }
 import ./strangers { Decision, Mutation }
@@ -89,6 +90,22 @@ pub fn latest_match_hides(db: State, user: User, valley: Valley, id: Text) -> Pr
   prove identical(one, another)
   first = outcome(() => matches.latest(user, db, id))
   second = outcome(() => matches.latest(user, other, id))
+  proof_only(identical(first, second))
+}
+
+pub fn overview_hides(db: State, user: User, valley: Valley, id: Text) -> ProofOnly<Bool> {
+  claim result
+
+  if has_flooded(db, valley) or valley.player_id == user.id { return proof_only(true) }
+
+  var other = copy db
+
+  // allow(lost-edit): This copy is only compared.
+  change_rainfall(edit other, valley)
+  (one, another) = (access.latest_tally(db, id), access.latest_tally(other, id))
+  prove identical(one, another)
+  first = outcome(() => overview.show(user, db, id))
+  second = outcome(() => overview.show(user, other, id))
   proof_only(identical(first, second))
 }
 

@@ -6,6 +6,7 @@ import ../share/computers { Computer }
 import ../share/game { MatchLength, Pace }
 import ./almanac
 import ./matches
+import ./overview
 import ./rules/village_rules { lives_in }
 import ./seasons
 import ./state { RemarkText, State }
@@ -18,6 +19,7 @@ pub type Query =
   | latest_season
   | show_season(number: Int)
   | latest_match
+  | show_overview
   | show_almanac
   | recent_talk
 
@@ -52,6 +54,7 @@ pub fn ask(user: User, db: State, id: Text, query: Query) {
     :latest_season => _ = seasons.latest(user, db, id)
     :show_season(number) => _ = seasons.show(user, db, id, number)
     :latest_match => _ = matches.latest(user, db, id)
+    :show_overview => _ = overview.show(user, db, id)
     :show_almanac => _ = almanac.show(user, db, id)
     :recent_talk => _ = talk.recent(user, db, id)
   }
@@ -100,7 +103,7 @@ spec fn lacks_season(db: State, id: Str, query: Query) -> Bool {
   match query {
     :show_season(number) => not db.seasons.has((id, number))
     // `State.rules` numbers seasons with no gaps, but this proof starts from any rows at all.
-    :latest_season => count > 0 and not db.seasons.has((id, count))
+    :latest_season | :show_overview => count > 0 and not db.seasons.has((id, count))
     else => false
   }
 }

@@ -2,9 +2,8 @@
 import ../../share/bidi { isolate }
 import ../../share/game { round_count }
 import ../../src/board { Board }
-import ../../src/matches
+import ../../src/overview
 import ../../src/scoreboard { Scoreboard }
-import ../../src/seasons
 import ../../src/talk
 import ../../src/villages { ShownVillage }
 import ./how_to_play { HowToPlay }
@@ -22,15 +21,15 @@ import ./turn_alert { TurnAlert }
 import ./village_header { VillageHeader }
 
 view VillageScreen(id: Text) at "/villages/{id}" in Shell {
-  live village = await Server.villages.show(id)
-  live board = await Server.seasons.latest(id)
-  live latest_match = await Server.matches.latest(id)
+  live shown = await Server.overview.show(id)
   live remarks = await Server.talk.recent(id)
+  live village = @shown.village
+  live board = @shown.board
 
   // This is false all through a season, so the start can't show for a moment as the flood comes.
   var is_settled = @board?.turn is none
 
-  live scores = match (@latest_match, @board) {
+  live scores = match (@shown.scores, @board) {
     (some(all), some(board)) => some(suspense.as_far_as_seen(all, board, @is_settled))
     else => none
   }
