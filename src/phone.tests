@@ -1,8 +1,9 @@
 // Taking a turn on a phone, whichever way it's held.
 import test_tabs { BoundingBox, BrowserTab, css }
-import server/scenarios { becomes_true, wait }
+import server/scenarios { wait }
 import ./board { tab_of }
 import ./main { play }
+import ./matches
 import ./seasons { Game, begun }
 
 const names: [Str] = ["Ann", "Bo", "Cy", "Di", "Ed", "Flo"]
@@ -46,5 +47,45 @@ test "on a phone held sideways, the first screen says that it's my turn, and has
 
     tab.click("Build")
     expect game.board().moves.map(move => move.rooms) == [(count + 2) / 2]
+  })
+}
+
+test "on any phone held sideways, just the builder is told, and Build stays and hides nothing"
+    with scenarios, test_tabs {
+  set_time_limit(180s)
+  play(() => {
+    // A match's line and the last flood's push the turn down furthest.
+    game = begun(names[..each(2, 6)])
+    game.take_turns(List.filled(4 * game.players.size, 0))
+    game.players[0].send(Server.matches.start(game.id, 3, :slow))
+    (waiter, builder) = (tab_of(game, 0), tab_of(game, 1))
+    for (width, height) in [
+      (480, 320), (568, 320), (740, 360), (844, 280), (915, 412), (1024, 480),
+    ] {
+      waiter.resize(width, height)
+      expect not waiter.is_visible("Your turn") and not has_build_at_foot(waiter, height)
+
+      builder.resize(width, height)
+      for distance in [-9_999.0, 9_999.0] {
+        builder.scroll_by(css(".build"), 0.0, distance)
+        wait(0.5s)
+        expect shows_my_turn(builder, height) and has_build_at_foot(builder, height)
+      }
+
+      bar = builder.bounding_box(css(".build"))
+      expect builder.bounding_boxes(css("main .card")).all(card => foot(card) <= bar.y)
+      expect not builder.overflows_horizontally(css("html"))
+    }
+  })
+}
+
+test "where the turn fits on the first screen, it's said just once" with scenarios, test_tabs {
+  play(() => {
+    tab = tab_of(begun(names[..3]), 0)
+    for (width, height) in [(390, 800), (1280, 900)] {
+      tab.resize(width, height)
+      expect shows_my_turn(tab, height) and tab.texts(css(".build")) == ["Build"]
+      expect has_build_at_foot(tab, height) == (width == 390)
+    }
   })
 }
