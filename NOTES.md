@@ -80,7 +80,7 @@ None.
 - The game's page shows the neighbors, the season and the match as they all stood at one moment, however late its news is.
 - A play-off has the usual timber, rain and opener, and the almanac counts it like any season. A shared match counts as won for each champion.
 - On the game, the almanac and a past season's page, the title says "Your turn!" within 10 seconds of the viewer's turn starting in that village, and stops as promptly, even in a hidden tab. The last two also show "Your turn" at the foot of the screen, as a link to the game.
-- The page lists the turns that are still to come in the round. On a phone, Build stays at the foot of the screen all through the player's turn.
+- The page lists the turns that are still to come in the round. On a phone, upright or sideways, Build stays at the foot of the screen all through the player's turn. Sideways, "Your turn" is beside it.
 - In the list of neighbors, each has the color of their house in the picture. Anyone with no house there is gray.
 - The gauge leaves out any label that the flood's badge could touch.
 - While a season runs, its page says in one line how the one before ended, and links to it. That gives the flood's height, who won or that nobody did, and the viewer's own result if they played.

@@ -40,14 +40,19 @@
 .riverside { --gauge: 1.3rem; overflow: hidden; border: 1px solid var(--border); border-radius: var(--radius); background: var(--card) }
 
 /* On a phone, the page closes up so that a turn fits on the first screen, and every column of scores
-   across it. The room at its foot is for Build. */
+   across it. */
 @media (width < 32rem) {
-  html { scroll-padding-bottom: 4rem }
-  .village-page { gap: .5rem; padding-block: .4rem 4rem }
+  .village-page { gap: .5rem; padding-top: .4rem }
   .village-page > .stack { --gap: .5rem; gap: .5rem }
   .village-page .card { padding-inline: .8rem }
   .village-page table :is(th, td) { min-width: 0; padding-inline: .15rem; font-size: .8rem }
   .village-page table td:first-child { overflow-wrap: anywhere }
+}
+
+/* Whichever way a phone is held, this room is for Build. */
+@media (width < 32rem) or (height < 32rem) {
+  html { scroll-padding-bottom: 4rem }
+  .village-page { padding-bottom: 4rem }
 }
 
 h1, h2, p { overflow-wrap: anywhere }

@@ -8,6 +8,7 @@ header h2 { margin: 0 }
 header p, footer p { margin: 0; font-size: .875rem }
 .build { flex: none }
 .build button { padding-inline: 1.5rem }
+.build strong { display: none }
 
 .coming, .coming ol { display: flex; gap: .4rem; min-width: 0; font-size: .875rem }
 .coming ol { margin: 0; padding: 0; list-style: none }
@@ -41,7 +42,7 @@ header p, footer p { margin: 0; font-size: .875rem }
   background: linear-gradient(to right, var(--success-mark) var(--chance), var(--accent) 0);
 }
 
-/* On a phone, the choices share one row, and on your turn Build stays at the foot of the screen. */
+/* On a phone, the choices share one row. */
 @media (width < 32rem) {
   .turn { gap: .4rem; padding-block: .6rem }
   .choices { grid-template-columns: none; grid-auto-columns: minmax(0, 1fr); grid-auto-flow: column; gap: .25rem }
@@ -49,7 +50,17 @@ header p, footer p { margin: 0; font-size: .875rem }
   .gain { width: 100% }
   .choices:has(> :nth-child(4)) .gain :global(svg) { display: none }
   .outlook { margin-top: .15rem; font-size: .7rem; line-height: 1.2 }
+}
 
+/* Whichever way it's held, on your turn Build stays at the foot of the screen. */
+@media (width < 32rem) or (height < 32rem) {
   .mine .build { position: fixed; inset: auto 0 0; z-index: 2; padding: .4rem .6rem; border-top: 1px solid var(--border); background: var(--card) }
   .mine .build button { width: 100% }
+}
+
+/* Held sideways, its first screen ends above the turn's heading. */
+@media (height < 32rem) {
+  .mine .build { display: flex; align-items: center; gap: 1rem }
+  .mine .build strong { display: block; flex: none; padding-inline-start: .4rem; color: var(--primary-text) }
+  .mine .build button { flex: 1 }
 }

@@ -104,6 +104,8 @@ view BuildForm(village_id: Text, board: Board, turn: Turn, mine: Plot, later_rou
       if hunches.has_any(village_id, board) { " The chances trust your hunches." }
     </p>
     <div class="build">
+      // This is for a screen that's too short to show the heading, which a screen reader has read.
+      if turn.seat == mine.seat { <strong aria-hidden="true">"Your turn"</strong> }
       <button
         class="primary"
         disabled={turn.seat != mine.seat or @chosen_rooms is none}
