@@ -111,7 +111,7 @@ export query show(user: User, db: State, id: Text) -> ShownVillage {
   }
 }
 
-spec fn has_turn(db: State, id: Str, user_id: Str) -> Bool {
+pub spec fn has_turn(db: State, id: Str, user_id: Str) -> Bool {
   season = db.seasons.row((id, db.seasons.count_in(:under(id)))) else return false
   season.builds.size < 4 * season.players.size
     and season.players[season.seat_at(season.builds.size)] == user_id
