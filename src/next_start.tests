@@ -148,3 +148,15 @@ test "what the host picked doesn't outlast a season, even one that their page mi
     expect (host.value(length), host.value(time)) == ("", "slow")
   })
 }
+
+test "a host who picked a match can go back to one season" with scenarios, test_tabs {
+  play(() => {
+    game = trio()
+    host = tab_of(game, 0)
+    host.type(length, "A match of 3 seasons")
+    host.type(length, "One season")
+    host.click("Start the monsoon")
+    expect game.board().pace is :easy
+      and game.players[0].send(Server.matches.latest(game.id)) is none
+  })
+}
