@@ -4,8 +4,9 @@ import server/two_worlds
 import ./account { joined, signed_in }
 import ./main { play }
 import ./people { id_of, invited }
-import ./seasons { Game, begun }
-import ./villages { settled }
+import ./scenes { Game, begun, settled }
+import ./seasons
+import ./villages
 import ./almanac
 import ./matches
 import ./overview

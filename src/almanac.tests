@@ -1,11 +1,13 @@
 import test_tabs { css }
 import server/scenarios
 import ../share/game { Rainfall }
-import ./board { tab_of }
 import ./game/season { season_of }
 import ./main { play }
-import ./matches { bo_wins, finish, fix_rain, p, play_match, play_seasons, q, r, tied, trio }
-import ./seasons { begun }
+import ./scenes {
+  begun, bo_wins, finish, fix_rain, p, play_match, play_seasons, q, r, tab_of, tied, trio,
+}
+import ./matches
+import ./seasons
 import ./villages
 
 test "the almanac adds up the finished seasons, and opens each one" with scenarios, test_tabs {

@@ -3,12 +3,8 @@ import test_tabs { BrowserTab, css, role }
 import server/scenarios { becomes_true, wait }
 import ./account { joined }
 import ./main { play }
-import ./seasons { Game, begun }
-import ./villages { invitation_to, settled }
-
-pub fn tab_of(game: Game, seat: Int) -> BrowserTab {
-  game.players[seat].open_tab("/villages/{game.id}")
-}
+import ./scenes { Game, begun, invitation_to, settled, tab_of }
+import ./seasons
 
 test "the host starts a season, and each player sees just their own cloud"
     with scenarios, test_tabs {

@@ -3,9 +3,9 @@ import test_tabs { css, open_tab }
 import server/scenarios { TestClient, becomes_true }
 import ./account { join_by_form, joined }
 import ./main { play }
-import ./seasons { begun }
+import ./scenes { begun, invitation_to, settled }
 import ./talk
-import ./villages { invitation_to, settled }
+import ./villages
 
 test "a friend with no account follows a copied link, and the host sees them arrive"
     with scenarios, test_tabs {

@@ -2,10 +2,9 @@
 import test_tabs { BrowserTab, css }
 import server/scenarios { becomes_true, wait }
 import ./account { joined }
-import ./board { tab_of }
 import ./main { play }
-import ./seasons { Game }
-import ./villages { invitation_to, settled }
+import ./scenes { Game, invitation_to, settled, tab_of }
+import ./seasons
 import ./invitations
 
 // Ann gets 3 feet of rain in the first season, and Bo 4.

@@ -2,11 +2,14 @@
 import test_tabs { BrowserTab, css }
 import server/scenarios { becomes_true, wait }
 import ./account { joined }
-import ./board { tab_of }
 import ./main { play }
-import ./matches { bo_wins, finish, fix_rain, p, play_match, play_seasons, q, r, s, tied, trio, w }
-import ./seasons { Game }
-import ./villages { invitation_to, settled }
+import ./scenes {
+  Game, bo_wins, finish, fix_rain, invitation_to, p, play_match, play_seasons, q, r, s, settled,
+  tab_of, tied, trio, w,
+}
+import ./matches
+import ./seasons
+import ./villages
 import ./invitations
 
 fn banner(tab: BrowserTab) -> Text { tab.texts(css(".match-banner")).join(" ") }

@@ -2,55 +2,14 @@ import tasks
 import server/scenarios { TestClient, kill, wait }
 import ./account { joined }
 import ./main { play }
-import ./seasons { Game }
-import ./villages { invitation_to, settled }
+import ./scenes {
+  Deal, Game, bo_wins, finish, fix_rain, invitation_to, p, play_match, play_seasons, q, r, s,
+  settled, tied, trio, w,
+}
+import ./seasons
+import ./villages
 import ./almanac
 import ./invitations
-
-// The seasons that the cases use: each seat's rain, and the rooms that its house ends with.
-pub data Deal { rain: List<Int>, rooms: List<Int> }
-
-pub const p = Deal { rain: [3, 3, 4], rooms: [5, 6, 4] }  // It scores 5, 0 and 4.
-pub const q = Deal { rain: [2, 2, 3], rooms: [4, 7, 5] }  // 4, 7 and 5
-pub const r = Deal { rain: [4, 4, 5], rooms: [5, 4, 4] }  // 0, 4 and 4
-pub const s = Deal { rain: [2, 3, 4], rooms: [4, 6, 3] }  // 4, 6 and 3
-pub const w = Deal { rain: [6, 6, 6], rooms: [5, 5, 5] }  // Every house floods.
-
-// Ann hosts a new village, with Bo and Cy.
-pub fn trio() -> Game {
-  players = ["Ann", "Bo", "Cy"].map(name => joined(name))
-  Game { id: settled(players[0], players[1..]), players }
-}
-
-pub fn fix_rain(deal: Deal) {
-  for feet in deal.rain { Random.below.answer_next(feet - 1) }
-}
-
-// Takes every turn of the season that has just begun.
-pub fn finish(game: Game, deal: Deal) {
-  var wanted = deal.rooms.map(rooms => rooms - 1)
-  while game.board().turn is some(turn) {
-    rooms = min(2, wanted[turn.seat])
-    wanted[turn.seat] -= rooms
-    game.take_turns([rooms])
-  }
-}
-
-pub fn play_seasons(game: Game, deals: [Deal]) {
-  for deal in deals {
-    fix_rain(deal)
-    game.players[0].send(Server.seasons.start(game.id, :easy))
-    finish(game, deal)
-  }
-}
-
-// Starts a match, and plays these seasons of it.
-pub fn play_match(game: Game, length: MatchLength, deals: [Deal]) {
-  fix_rain(deals[0])
-  game.players[0].send(Server.matches.start(game.id, length, :easy))
-  finish(game, deals[0])
-  play_seasons(game, deals[1..])
-}
 
 fn scores(game: Game) -> Scoreboard {
   game.players[0].send(Server.matches.latest(game.id)) else panic("there's a match")
@@ -208,16 +167,6 @@ test "of a season and two matches that are started at once, just one begins" wit
 }
 
 // ## Ties
-
-// Ann and Bo end with 13 points each, and Cy with 12.
-pub fn tied() -> Game {
-  game = trio()
-  play_match(game, 3, [p, q, s])
-  game
-}
-
-// In a play-off of two, Ann ends with 10 feet and Bo with 8.
-pub const bo_wins = Deal { rain: [3, 4], rooms: [4, 5] }
 
 fn opener(game: Game) -> Text {
   seen = game.board()

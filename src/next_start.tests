@@ -2,11 +2,11 @@
 import test_tabs { BrowserTab }
 import server/scenarios { becomes_true, kill, wait }
 import ../share/game { Pace }
-import ./board { tab_of }
 import ./main { play }
-import ./matches { finish, fix_rain, p, q, s, trio }
-import ./seasons { Game }
-import ./villages { settled }
+import ./scenes { Game, finish, fix_rain, p, q, s, settled, tab_of, trio }
+import ./matches
+import ./seasons
+import ./villages
 
 const time = "Time for each turn"
 const length = "How long to play"

@@ -3,7 +3,8 @@ import server/scenarios { TestClient, wait }
 import ../share/computers { Computer }
 import ./account { joined }
 import ./main { play }
-import ./villages { invitation_to, settled }
+import ./scenes { invitation_to, settled }
+import ./villages
 import ./invitations
 import ./seasons
 

@@ -2,8 +2,9 @@
 import test_tabs { BrowserTab, css }
 import server/scenarios { becomes_true, wait }
 import ./main { play }
-import ./matches { p, play_match, q, s, trio }
-import ./seasons { Game }
+import ./scenes { Game, p, play_match, q, s, trio }
+import ./matches
+import ./seasons
 
 // Bo presses Play on the almanac. `change` is made while `request` is on its way to the server, and
 // his news of it comes later still.

@@ -1,10 +1,9 @@
 // Taking a turn on a phone, whichever way it's held.
 import test_tabs { BoundingBox, BrowserTab, css }
 import server/scenarios { wait }
-import ./board { tab_of }
 import ./main { play }
+import ./scenes { begun, tab_of }
 import ./matches
-import ./seasons { Game, begun }
 
 const names: [Str] = ["Ann", "Bo", "Cy", "Di", "Ed", "Flo"]
 

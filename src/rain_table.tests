@@ -4,9 +4,12 @@ import ../share/game { Rainfall }
 import ./account { joined }
 import ./game/flood { Flood }
 import ./main { play }
-import ./matches { Deal, bo_wins, finish, fix_rain, p, play_seasons, q, r, tied, trio }
-import ./seasons { Game }
-import ./villages { invitation_to, settled }
+import ./scenes {
+  Deal, Game, bo_wins, finish, fix_rain, invitation_to, p, play_seasons, q, r, settled, tied, trio,
+}
+import ./matches
+import ./seasons
+import ./villages
 import ./invitations
 
 fn line(name: Str, rain: Rain) -> Text {

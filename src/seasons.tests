@@ -3,30 +3,8 @@ import server/scenarios { TestClient, anonymous, kill }
 import ./account { joined, signed_in }
 import ./invitations
 import ./main { play }
-import ./villages { invitation_to, settled }
-
-// `players` is by seat, and the first is the host.
-pub data Game { id: Text, players: List<TestClient> }
-
-pub fn begun(names: [Str], pace: Pace = :easy) -> Game {
-  players = names.map(name => joined(name))
-  id = settled(players[0], players[1..])
-  players[0].send(Server.seasons.start(id, pace))
-  Game { id, players }
-}
-
-pub fn Game.board(self, seat: Int = 0) -> Board {
-  @players[seat].send(Server.seasons.latest(@id)) else panic("a season has begun")
-}
-
-// Has whoever is next build each number of rooms.
-pub fn Game.take_turns(self, rooms_by_turn: [Int]) {
-  for rooms in rooms_by_turn {
-    seen = @board()
-    turn = seen.turn else panic("the season is over")
-    @players[turn.seat].send(Server.seasons.build(@id, seen.number, turn.number, rooms))
-  }
-}
+import ./scenes { Game, begun, invitation_to, settled }
+import ./villages
 
 test "only the host starts a season, with company, and one at a time" with scenarios {
   play(() => {

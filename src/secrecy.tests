@@ -5,8 +5,9 @@ import ./account { joined, signed_in }
 import ./main { play }
 import ./matches
 import ./people { invited }
-import ./seasons { Game }
-import ./villages { invitation_to, settled }
+import ./scenes { Game, invitation_to, settled }
+import ./seasons
+import ./villages
 
 test "no route tells anyone else what fell in Bo's valley" with scenarios {
   set_time_limit(5m)

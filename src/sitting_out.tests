@@ -3,10 +3,10 @@ import tasks
 import test_tabs { css }
 import server/scenarios { TestClient, becomes_true, kill, wait }
 import ./account { joined }
-import ./board { tab_of }
 import ./main { play }
-import ./seasons { Game, begun }
-import ./villages { invitation_to, settled }
+import ./scenes { Game, begun, invitation_to, settled, tab_of }
+import ./seasons
+import ./villages
 import ./almanac
 import ./invitations
 import ./talk

@@ -4,7 +4,8 @@ import server/two_worlds
 import ./account { joined, signed_in }
 import ./main { play }
 import ./people { invited }
-import ./villages { settled }
+import ./scenes { settled }
+import ./villages
 import ./seasons
 
 test "neighbors hear each other as they speak" with scenarios, test_tabs {

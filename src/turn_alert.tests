@@ -4,8 +4,8 @@ import server/scenarios { becomes_true, wait }
 import ./account { joined }
 import ./invitations
 import ./main { play }
-import ./seasons { Game, begun }
-import ./villages { invitation_to, settled }
+import ./scenes { Game, begun, invitation_to, settled }
+import ./seasons
 
 // Whether the title says that it's the viewer's turn, and whether the screen does.
 fn says_my_turn(tab: BrowserTab) -> (Bool, Bool) {

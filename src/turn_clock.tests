@@ -3,8 +3,9 @@ import ../share/game { Pace }
 import ./account { joined }
 import ./board { Move }
 import ./main { play }
-import ./seasons { Game, begun }
-import ./villages { settled }
+import ./scenes { Game, begun, settled }
+import ./seasons
+import ./villages
 
 test "when a player's time runs out, their timber goes into stilts" with scenarios {
   play(() => {

@@ -3,13 +3,16 @@ import test_tabs { BrowserTab, css }
 import server/scenarios { wait }
 import ../share/bidi { isolate }
 import ./account { joined_as, signed_in }
-import ./board { tab_of }
 import ./main { play }
-import ./matches { Deal, bo_wins, finish, fix_rain, p, play_match, play_seasons, q, s }
+import ./scenes {
+  Deal, Game, bo_wins, finish, fix_rain, invitation_to, p, play_match, play_seasons, q, s, settled,
+  tab_of,
+}
+import ./matches
 import ./people
-import ./seasons { Game }
+import ./seasons
 import ./talk
-import ./villages { invitation_to, settled }
+import ./villages
 
 // What's left of a text once Unicode's rules for direction have set its isolates aside. Nothing in
 // an isolate moves anything outside it. One that's never closed leaves a U+2068.

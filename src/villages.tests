@@ -6,22 +6,8 @@ import ./account { join_by_form, joined }
 import ./game/season { season_of }
 import ./game/tally { Match }
 import ./main { play }
-import ./seasons { begun }
+import ./scenes { begun, invitation_to, settled }
 import ./invitations
-
-// Has the host found a village and the guests join it, and returns its id.
-pub fn settled(host: TestClient, guests: [TestClient], name: Str = "Reed Bend") -> Text {
-  id = host.send(Server.villages.found(name))
-  for guest in guests {
-    _ = guest.send(Server.invitations.accept(invitation_to(id, host)))
-  }
-
-  id
-}
-
-pub fn invitation_to(id: Str, neighbor: TestClient) -> Text {
-  neighbor.send(Server.villages.show(id)).invitation
-}
 
 test "a newcomer founds a village, and it's listed for them alone" with scenarios, test_tabs {
   play(() => {
