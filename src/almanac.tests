@@ -4,7 +4,8 @@ import ../share/game { Rainfall }
 import ./game/season { season_of }
 import ./main { play }
 import ./scenes {
-  begun, bo_wins, finish, fix_rain, p, play_match, play_seasons, q, r, tab_of, tied, trio,
+  begun, finish, fix_rain, play_match, play_seasons, scores_0_4_4, scores_4_5, scores_4_7_5,
+  scores_5_0_4, tab_of, tied, trio,
 }
 import ./matches
 import ./seasons
@@ -56,12 +57,12 @@ test "the almanac lists the matches that have ended, newest first, and counts th
     game = tied()
     (id, ann) = (game.id, game.players[0])
     expect ann.send(Server.almanac.show(id)).matches.is_empty()
-    fix_rain(bo_wins)
+    fix_rain(scores_4_5)
     ann.send(Server.matches.start_play_off(id, 3, :easy))
-    finish(game, bo_wins)
-    play_match(game, 5, [p])
+    finish(game, scores_4_5)
+    play_match(game, 5, [scores_5_0_4])
     ann.send(Server.matches.end_early(id, 5))
-    play_match(game, 3, [p])
+    play_match(game, 3, [scores_5_0_4])
 
     tab = game.players[2].open_tab("/villages/{id}/almanac")
     expect tab.texts(css(".matches article .row"))
@@ -90,13 +91,13 @@ test "a match that has ended stays as it was, whatever is played and whoever goe
   play(() => {
     game = trio()
     (id, ann) = (game.id, game.players[0])
-    play_seasons(game, [q])
-    play_match(game, 3, [p, q, r])
+    play_seasons(game, [scores_4_7_5])
+    play_match(game, 3, [scores_5_0_4, scores_4_7_5, scores_0_4_4])
     ended = ann.send(Server.almanac.show(id))
     expect ended.standings.map(it => it.matches_won) == [0, 0, 1]
     expect ended.matches.map(it => it.contenders.map(contender => contender.total)) == [[9, 11, 13]]
 
-    play_seasons(game, [q])
+    play_seasons(game, [scores_4_7_5])
     game.players[2].send(Server.villages.leave(id))
     ann.send(Server.matches.start(id, 3, :easy))
     expect ann.send(Server.almanac.show(id)).matches == ended.matches
@@ -131,7 +132,7 @@ test "the standings and a match of seven fit on any screen" with scenarios, test
   set_time_limit(120s)
   play(() => {
     game = trio()
-    play_match(game, 7, [p, q, r, q, q, q, q])
+    play_match(game, 7, [scores_5_0_4, scores_4_7_5, scores_0_4_4] + List.filled(4, scores_4_7_5))
     tab = tab_of(game, 0)
     for (screen, card) in [("Play", ".match"), ("Almanac", ".standings"), ("Almanac", "article")] {
       tab.click(screen)

@@ -4,8 +4,8 @@ import server/scenarios { becomes_true, wait }
 import ./account { joined }
 import ./main { play }
 import ./scenes {
-  Game, bo_wins, finish, fix_rain, invitation_to, p, play_match, play_seasons, q, r, s, settled,
-  tab_of, tied, trio, w,
+  Game, finish, fix_rain, invitation_to, play_match, play_seasons, scores_0_0_0, scores_0_4_4,
+  scores_4_5, scores_4_6_3, scores_4_7_5, scores_5_0_4, settled, tab_of, tied, trio,
 }
 import ./matches
 import ./seasons
@@ -35,26 +35,26 @@ test "the page follows a match from its start to its champion, who waits for the
   set_time_limit(180s)
   play(() => {
     game = trio()
-    play_seasons(game, [q])
+    play_seasons(game, [scores_4_7_5])
     (ann, cy) = (tab_of(game, 0), tab_of(game, 2))
     expect banner(ann) == "" and table(ann).is_empty()
     ann.type("How long to play", "A match of 3 seasons")
-    fix_rain(p)
+    fix_rain(scores_5_0_4)
     ann.click("Start the monsoon")
-    finish(game, p)
+    finish(game, scores_5_0_4)
     expect_suspense(ann, "The match's first season of three", ["You 0", "Bo 0", "Cy 0"])
     expect table(ann) == ["You 5 5", "Cy 4 4", "Bo 0 0"] and not ann.is_visible("How long to play")
 
-    fix_rain(q)
+    fix_rain(scores_4_7_5)
     ann.click("Start the monsoon")
     expect becomes_true(2s, () => banner(cy) == "The match's second season of three")
     expect table(cy) == ["Ann 5 5", "You 4 4", "Bo 0 0"]
-    finish(game, q)
+    finish(game, scores_4_7_5)
     expect becomes_true(8s, () => ann.is_visible("Next is the match's last season."))
 
-    fix_rain(r)
+    fix_rain(scores_0_4_4)
     ann.click("Start the monsoon")
-    finish(game, r)
+    finish(game, scores_0_4_4)
     (said, rows) = ("The match's last season of three", ["You 5 4 9", "Cy 4 5 9", "Bo 0 7 7"])
     expect_suspense(ann, said, rows)
     expect banner(ann) == "Cy is the champion! 13 points in 3 seasons."
@@ -74,7 +74,7 @@ test "the match's line can't be taken for the village's season number" with scen
   set_time_limit(120s)
   play(() => {
     game = trio()
-    play_seasons(game, [q])
+    play_seasons(game, [scores_4_7_5])
     game.players[0].send(Server.matches.start(game.id, 7, :brisk))
     tab = tab_of(game, 0)
     for earlier, place in ["first", "second", "third", "fourth", "fifth", "sixth", "last"] {
@@ -92,11 +92,11 @@ test "the page shows a tie after the water, and then its play-off" with scenario
   set_time_limit(180s)
   play(() => {
     game = trio()
-    play_match(game, 3, [p, q])
-    fix_rain(s)
+    play_match(game, 3, [scores_5_0_4, scores_4_7_5])
+    fix_rain(scores_4_6_3)
     game.players[0].send(Server.seasons.start(game.id, :easy))
     (ann, cy) = (tab_of(game, 0), tab_of(game, 2))
-    finish(game, s)
+    finish(game, scores_4_6_3)
     expect_suspense(cy, "The match's last season of three", ["Ann 5 4 9", "You 4 5 9", "Bo 0 7 7"])
     expect banner(cy) == "Ann and Bo are tied for the match"
       and not cy.is_visible("Share the match")
@@ -105,12 +105,12 @@ test "the page shows a tie after the water, and then its play-off" with scenario
     expect ann.is_visible("You're in for the next season.")
     expect not ann.is_visible("Start the monsoon") and not ann.is_visible("End the match early")
 
-    fix_rain(bo_wins)
+    fix_rain(scores_4_5)
     ann.click("Start the play-off")
     expect ann.has_text(css(".turn"), "Spend 4 timber.")
     expect becomes_true(2s, () => banner(cy) == "Play-off: Ann and Bo")
     expect cy.count(css(".cloud.mine")) == 0 and cy.count(css(".choice")) == 0
-    finish(game, bo_wins)
+    finish(game, scores_4_5)
     rows = ["Ann 5 4 4 13", "Bo 0 7 6 13", "You 4 5 3 12"]
     expect_suspense(cy, "Play-off: Ann and Bo", rows)
     expect banner(cy) == "Bo is the champion! 13 points in 3 seasons, and then a play-off."
@@ -155,7 +155,7 @@ test "the page asks the host before ending a match early, and says who would win
       ),
     )
 
-    play_match(game, 5, [p, q][..count])
+    play_match(game, 5, [scores_5_0_4, scores_4_7_5][..count])
     expect not tab_of(game, 1).is_visible("End the match early")
     ann = tab_of(game, 0)
 
@@ -175,11 +175,11 @@ test "the table has a dash for a missed season, and a match can end with no cham
     with scenarios, test_tabs {
   play(() => {
     (first, dee) = (trio(), joined("Dee"))
-    play_match(first, 3, [w])
+    play_match(first, 3, [scores_0_0_0])
     first.players[1].send(Server.villages.leave(first.id))
     _ = dee.send(Server.invitations.accept(invitation_to(first.id, first.players[0])))
     game = Game { ..first, players: [first.players[0], first.players[2], dee] }
-    play_seasons(game, [w, w])
+    play_seasons(game, [scores_0_0_0, scores_0_0_0])
 
     tab = tab_of(game, 2)
     expect table(tab) == ["Ann 0 0 0 0", "Bo 0 – – 0", "Cy 0 0 0 0", "You – 0 0 0"]

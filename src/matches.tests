@@ -3,8 +3,8 @@ import server/scenarios { TestClient, kill, wait }
 import ./account { joined }
 import ./main { play }
 import ./scenes {
-  Deal, Game, bo_wins, finish, fix_rain, invitation_to, p, play_match, play_seasons, q, r, s,
-  settled, tied, trio, w,
+  Deal, Game, finish, fix_rain, invitation_to, play_match, play_seasons, scores_0_0_0, scores_0_4_4,
+  scores_4_5, scores_4_6_3, scores_4_7_5, scores_5_0_4, settled, tied, trio,
 }
 import ./seasons
 import ./villages
@@ -32,18 +32,18 @@ test "a match adds up just its own seasons, through a restart, and its leader is
   play(() => {
     game = trio()
     (id, ann) = (game.id, game.players[0])
-    play_seasons(game, [q])
+    play_seasons(game, [scores_4_7_5])
     expect ann.send(Server.matches.latest(id)) is none
-    play_match(game, 3, [p])
-    fix_rain(q)
+    play_match(game, 3, [scores_5_0_4])
+    fix_rain(scores_4_7_5)
     ann.send(Server.seasons.start(id, :slow))
     kill()
     scenarios.start([])
     expect scores(game).seasons == [2, 3] and totals(game) == "Ann 5, Bo 0, Cy 4"
 
-    finish(game, q)
+    finish(game, scores_4_7_5)
     expect scores(game).stage is :under_way and champions(game).is_empty()
-    play_seasons(game, [r])
+    play_seasons(game, [scores_0_4_4])
     expect totals(game) == "Ann 9, Bo 11, Cy 13" and champions(game) == ["Cy"]
     expect almanac_points(game) == [13, 18, 18]
 
@@ -57,14 +57,14 @@ test "whoever leaves a match keeps their total, carries on from it, and can stil
   play(() => {
     (first, dee) = (trio(), joined("Dee"))
     (id, ann, bo, cy) = (first.id, first.players[0], first.players[1], first.players[2])
-    play_match(first, 3, [p])
+    play_match(first, 3, [scores_5_0_4])
     bo.send(Server.villages.leave(id))
     _ = dee.send(Server.invitations.accept(invitation_to(id, ann)))
-    play_seasons(Game { id, players: [ann, cy, dee] }, [q])
+    play_seasons(Game { id, players: [ann, cy, dee] }, [scores_4_7_5])
     cy_id = ann.send(Server.villages.show(id)).neighbors[1].id
     ann.send(Server.villages.remove_neighbor(id, cy_id))
     _ = bo.send(Server.invitations.accept(invitation_to(id, ann)))
-    play_seasons(Game { id, players: [ann, dee, bo] }, [r])
+    play_seasons(Game { id, players: [ann, dee, bo] }, [scores_0_4_4])
 
     expect totals(first) == "Ann 9, Bo 4, Cy 11, Dee 9" and champions(first) == ["Cy"]
     expect scores(first).contenders[1].points == [some(0), none, some(4)]
@@ -75,7 +75,7 @@ test "whoever leaves a match keeps their total, carries on from it, and can stil
 test "a match in which every house floods ends with no champion" with scenarios {
   play(() => {
     game = trio()
-    play_match(game, 3, [w, w, w])
+    play_match(game, 3, [scores_0_0_0, scores_0_0_0, scores_0_0_0])
     expect scores(game).stage is :ended and champions(game).is_empty()
     game.players[0].send(Server.matches.start(game.id, 7, :easy))
     expect (scores(game).number, scores(game).length) == (2, 7) and scores(game).seasons == [4]
@@ -100,7 +100,7 @@ test "only the host starts a match, of 3, 5 or 7, with company, and one at a tim
     expect ann.send(Server.matches.start(settled(ann, []), 3, :easy)) fails e
       and e.message == "A season needs at least two neighbors."
 
-    play_match(game, 5, [p])
+    play_match(game, 5, [scores_5_0_4])
     expect ann.send(starting) fails e and e.message == "A match is already under way."
     expect scores(game).length == 5 and game.board().number == 1
   })
@@ -111,12 +111,12 @@ test "a season that began outside a match ends outside it, and the next match st
   play(() => {
     game = trio()
     (id, ann) = (game.id, game.players[0])
-    play_seasons(game, [p, q])
-    fix_rain(r)
+    play_seasons(game, [scores_5_0_4, scores_4_7_5])
+    fix_rain(scores_0_4_4)
     ann.send(Server.seasons.start(id, :easy))
     expect ann.send(Server.matches.start(id, 3, :easy)) fails e
       and e.message == "A season has already begun."
-    finish(game, r)
+    finish(game, scores_0_4_4)
     expect ann.send(Server.matches.latest(id)) is none
 
     ann.send(Server.matches.start(id, 3, :easy))
@@ -186,13 +186,13 @@ test "a tie holds up every other season, and the winner of its play-off is champ
     expect bo.send(Server.matches.start_play_off(id, 3, :easy)) fails e and e.kind is :forbidden
     expect bo.send(Server.matches.share(id, 3)) fails e and e.kind is :forbidden
 
-    fix_rain(bo_wins)
+    fix_rain(scores_4_5)
     ann.send(Server.matches.start_play_off(id, 3, :easy))
     expect game.board().plots.map(plot => plot.name) == ["Ann", "Bo"] and opener(game) == "Ann"
     expect game.board(seat: 2).my_rainfall is none and scores(game).stage is :playing_off
     expect ann.send(Server.matches.share(id, each(3, 4))) fails e and e.kind is :invalid
 
-    finish(game, bo_wins)
+    finish(game, scores_4_5)
     expect game.board().plots.map(plot => plot.stilts) == [10, 8]
     expect champions(game) == ["Bo"] and totals(game) == "Ann 13, Bo 13, Cy 12"
     expect almanac_points(game) == [17, 18, 12]
@@ -204,7 +204,7 @@ test "a tie holds up every other season, and the winner of its play-off is champ
 
 test "if every house floods in the play-off, its players share the match" with scenarios {
   play(() => {
-    (game, deluge) = (tied(), Deal { ..bo_wins, rain: [6, 6] })
+    (game, deluge) = (tied(), Deal { ..scores_4_5, rain: [6, 6] })
     (id, ann) = (game.id, game.players[0])
     fix_rain(deluge)
     ann.send(Server.matches.start_play_off(id, 3, :easy))
@@ -256,7 +256,7 @@ test "a screen that shows an earlier tie can't settle this one" with scenarios {
     game = tied()
     (id, ann) = (game.id, game.players[0])
     ann.send(Server.matches.share(id, 3))
-    play_match(game, 3, [p, q, s])
+    play_match(game, 3, [scores_5_0_4, scores_4_7_5, scores_4_6_3])
     expect ann.send(Server.matches.share(id, 3)) fails e and e.kind is :invalid
     expect ann.send(Server.matches.start_play_off(id, 3, :easy)) fails e and e.kind is :invalid
     expect scores(game).stage is :tied
@@ -294,15 +294,15 @@ test "only the host ends a match early, between seasons, and can't win that way"
   play(() => {
     game = trio()
     (id, ann, bo) = (game.id, game.players[0], game.players[1])
-    fix_rain(p)
+    fix_rain(scores_5_0_4)
     ann.send(Server.matches.start(id, 5, :easy))
     expect ann.send(Server.matches.end_early(id, 1)) fails e
       and e.message == "A season has already begun."
-    finish(game, p)
+    finish(game, scores_5_0_4)
     expect bo.send(Server.matches.end_early(id, 1)) fails e and e.kind is :forbidden
 
     (count, standing, winners) = each((1, "Ann 5, Bo 0, Cy 4", ""), (2, "Ann 9, Bo 7, Cy 9", "Cy"))
-    if count == 2 { play_seasons(game, [q]) }
+    if count == 2 { play_seasons(game, [scores_4_7_5]) }
     expect ann.send(Server.matches.end_early(id, count - 1)) fails e and e.kind is :invalid
     ann.send(Server.matches.end_early(id, count))
     ended = scores(game)
@@ -327,7 +327,7 @@ test "there's nothing to end early outside a match, or once its seasons have bee
     game = trio()
     (id, ann, refusal) = (game.id, game.players[0], "No match has seasons still to play.")
     expect ann.send(Server.matches.end_early(id, 0)) fails e and e.message == refusal
-    play_match(game, 3, [p, q, each(r, s)])
+    play_match(game, 3, [scores_5_0_4, scores_4_7_5, each(scores_0_4_4, scores_4_6_3)])
     expect ann.send(Server.matches.end_early(id, 3)) fails e and e.message == refusal
   })
 }
@@ -336,7 +336,7 @@ test "a season that starts as the match is ended early is either in it or after 
   play(() => {
     game = trio()
     (id, ann) = (game.id, game.players[0])
-    play_match(game, 3, [p])
+    play_match(game, 3, [scores_5_0_4])
     (ending, _) = simulate(
       only: [],
       () => tasks.all(

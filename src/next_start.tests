@@ -3,7 +3,9 @@ import test_tabs { BrowserTab }
 import server/scenarios { becomes_true, kill, wait }
 import ../share/game { Pace }
 import ./main { play }
-import ./scenes { Game, finish, fix_rain, p, q, s, settled, tab_of, trio }
+import ./scenes {
+  Game, finish, fix_rain, scores_4_6_3, scores_4_7_5, scores_5_0_4, settled, tab_of, trio,
+}
 import ./matches
 import ./seasons
 import ./villages
@@ -30,9 +32,9 @@ test "each start of a match offers the last season's time, and a new village's 2
     expect ann.value(time) == "easy"
     ann.type(length, "A match of 3 seasons")
     ann.type(time, "A day")
-    fix_rain(p)
+    fix_rain(scores_5_0_4)
     ann.click("Start the monsoon")
-    finish(game, p)
+    finish(game, scores_5_0_4)
     wait_for_water(ann)
     expect ann.value(time) == "slow"
     ann.reload()
@@ -42,16 +44,16 @@ test "each start of a match offers the last season's time, and a new village's 2
     ann.reload()
     expect ann.value(time) == "slow"
 
-    fix_rain(q)
+    fix_rain(scores_4_7_5)
     ann.click("Start the monsoon")
     expect 24h - 5s < time_left(game) <= 24h
-    finish(game, q)
+    finish(game, scores_4_7_5)
     wait_for_water(ann)
 
     ann.type(time, "30 seconds")
-    fix_rain(s)
+    fix_rain(scores_4_6_3)
     ann.click("Start the monsoon")
-    finish(game, s)
+    finish(game, scores_4_6_3)
     wait_for_water(ann)
     expect ann.is_visible("Start the play-off") and ann.value(time) == "brisk"
 

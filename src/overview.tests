@@ -2,7 +2,7 @@
 import test_tabs { BrowserTab, css }
 import server/scenarios { becomes_true, wait }
 import ./main { play }
-import ./scenes { Game, p, play_match, q, s, trio }
+import ./scenes { Game, play_match, scores_4_6_3, scores_4_7_5, scores_5_0_4, trio }
 import ./matches
 import ./seasons
 
@@ -30,7 +30,7 @@ test "the game opens with no error just as a match's last season starts" with sc
   play(() => {
     (length, word) = each((3, "three"), (7, "seven"))
     game = trio()
-    play_match(game, length, List.filled(length - 1, p))
+    play_match(game, length, List.filled(length - 1, scores_5_0_4))
     bo = opened_during(
       game,
       "overview/show",
@@ -45,7 +45,7 @@ test "the game opens with no error just as a match's last season floods" with sc
   set_time_limit(120s)
   play(() => {
     (length, game) = (each(3, 7), trio())
-    play_match(game, length, List.filled(length - 1, p))
+    play_match(game, length, List.filled(length - 1, scores_5_0_4))
     game.players[0].send(Server.seasons.start(game.id, :easy))
     game.take_turns([0; 11])
     bo = opened_during(game, "overview/show", () => game.take_turns([0]))
@@ -69,7 +69,11 @@ fn ready_for(change: Change) -> Game {
   play_match(
     game,
     3,
-    if change is :season_starts | :season_floods { [p, q][..] } else { [p, q, s][..] },
+    if change is :season_starts | :season_floods {
+      [scores_5_0_4, scores_4_7_5][..]
+    } else {
+      [scores_5_0_4, scores_4_7_5, scores_4_6_3][..]
+    },
   )
   match change {
     :season_floods => {

@@ -5,7 +5,8 @@ import ./account { joined }
 import ./game/flood { Flood }
 import ./main { play }
 import ./scenes {
-  Deal, Game, bo_wins, finish, fix_rain, invitation_to, p, play_seasons, q, r, settled, tied, trio,
+  Deal, Game, finish, fix_rain, invitation_to, play_seasons, scores_0_4_4, scores_4_5, scores_4_7_5,
+  scores_5_0_4, settled, tied, trio,
 }
 import ./matches
 import ./seasons
@@ -36,7 +37,7 @@ fn rain_on(game: Game, rain: List<Int>) {
 test "each village has its own table, which outlasts a restart" with scenarios {
   play(() => {
     first = trio()
-    play_seasons(first, [p, q, r])
+    play_seasons(first, [scores_5_0_4, scores_4_7_5, scores_0_4_4])
     expected: List<Text> = [
       "Cy 0 0 1 1 1 0 4.0",
       "Ann 0 1 1 1 0 0 3.0",
@@ -113,9 +114,9 @@ test "a computer has a row, and whoever leaves keeps theirs and carries on with 
 test "a match's seasons and its play-off each count once" with scenarios {
   play(() => {
     game = tied()
-    fix_rain(bo_wins)
+    fix_rain(scores_4_5)
     game.players[0].send(Server.matches.start_play_off(game.id, 3, :easy))
-    finish(game, bo_wins)
+    finish(game, scores_4_5)
     expect rain_of(game) == [
       "Cy 0 0 1 2 0 0 3.7",
       "Bo 0 1 2 1 0 0 3.0",
@@ -130,7 +131,7 @@ test "a season's rain isn't counted until its flood, nor does a newcomer have a 
   play(() => {
     (ann, bo, cy) = (joined("Ann"), joined("Bo"), joined("Cy"))
     game = Game { id: settled(ann, [copy bo]), players: [copy ann, bo, copy cy] }
-    fix_rain(bo_wins)
+    fix_rain(scores_4_5)
     ann.send(Server.seasons.start(game.id, :easy))
     game.take_turns([0; 7])
     expect rain_of(game).is_empty()
@@ -139,7 +140,7 @@ test "a season's rain isn't counted until its flood, nor does a newcomer have a 
     expect before == ["Bo 0 0 0 1 0 0 4.0", "Ann 0 0 1 0 0 0 3.0", "Everyone 0 0 1 1 0 0 3.5"]
 
     _ = cy.send(Server.invitations.accept(invitation_to(game.id, ann)))
-    fix_rain(p)
+    fix_rain(scores_5_0_4)
     ann.send(Server.seasons.start(game.id, :easy))
     game.take_turns([0; 11])
     expect rain_of(game) == before
@@ -165,12 +166,12 @@ test "the almanac shows the table from the first flood, and follows each one aft
     tab = almanac_tab(game)
     fair = "Fair rain averages 3.5 feet in the long run."
     expect not tab.is_visible("Rain") and not tab.is_visible(fair)
-    play_seasons(game, [p])
+    play_seasons(game, [scores_5_0_4])
     expect becomes_true(2s, () => tab.is_visible("Rain")) and tab.is_visible(fair)
     expect tab.texts(css(".rain-card th"))
       == ["Neighbor", "1 ft", "2 ft", "3 ft", "4 ft", "5 ft", "6 ft", "Average"]
 
-    play_seasons(game, [q, r])
+    play_seasons(game, [scores_4_7_5, scores_0_4_4])
     wait(2s)
     expect shown_rows(tab) == [
       "Cy 0 0 1 1 1 0 4.0",

@@ -50,14 +50,16 @@ pub fn tab_of(game: Game, seat: Int) -> BrowserTab {
   game.players[seat].open_tab("/villages/{game.id}")
 }
 
-// The seasons that the cases use: each seat's rain, and the rooms that its house ends with.
+// A season's rain, and the rooms that each house ends with, by seat.
 pub data Deal { rain: List<Int>, rooms: List<Int> }
 
-pub const p = Deal { rain: [3, 3, 4], rooms: [5, 6, 4] }  // It scores 5, 0 and 4.
-pub const q = Deal { rain: [2, 2, 3], rooms: [4, 7, 5] }  // 4, 7 and 5
-pub const r = Deal { rain: [4, 4, 5], rooms: [5, 4, 4] }  // 0, 4 and 4
-pub const s = Deal { rain: [2, 3, 4], rooms: [4, 6, 3] }  // 4, 6 and 3
-pub const w = Deal { rain: [6, 6, 6], rooms: [5, 5, 5] }  // Every house floods.
+// These are named for their points, by seat.
+pub const scores_5_0_4 = Deal { rain: [3, 3, 4], rooms: [5, 6, 4] }
+pub const scores_4_7_5 = Deal { rain: [2, 2, 3], rooms: [4, 7, 5] }
+pub const scores_0_4_4 = Deal { rain: [4, 4, 5], rooms: [5, 4, 4] }
+pub const scores_4_6_3 = Deal { rain: [2, 3, 4], rooms: [4, 6, 3] }
+pub const scores_0_0_0 = Deal { rain: [6, 6, 6], rooms: [5, 5, 5] }
+pub const scores_4_5 = Deal { rain: [3, 4], rooms: [4, 5] }  // This is for a play-off of two.
 
 // Ann hosts a new village, with Bo and Cy.
 pub fn trio() -> Game {
@@ -98,9 +100,6 @@ pub fn play_match(game: Game, length: MatchLength, deals: [Deal]) {
 // Ann and Bo end with 13 points each, and Cy with 12.
 pub fn tied() -> Game {
   game = trio()
-  play_match(game, 3, [p, q, s])
+  play_match(game, 3, [scores_5_0_4, scores_4_7_5, scores_4_6_3])
   game
 }
-
-// In a play-off of two, Ann ends with 10 feet and Bo with 8.
-pub const bo_wins = Deal { rain: [3, 4], rooms: [4, 5] }

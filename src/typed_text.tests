@@ -5,8 +5,8 @@ import ../share/bidi { isolate }
 import ./account { joined_as, signed_in }
 import ./main { play }
 import ./scenes {
-  Deal, Game, bo_wins, finish, fix_rain, invitation_to, p, play_match, play_seasons, q, s, settled,
-  tab_of,
+  Deal, Game, finish, fix_rain, invitation_to, play_match, play_seasons, scores_4_5, scores_4_6_3,
+  scores_4_7_5, scores_5_0_4, settled, tab_of,
 }
 import ./matches
 import ./people
@@ -72,18 +72,18 @@ test "no name, remark or address reaches past itself, on any screen" with scenar
       ann.click("Cancel")
     }
 
-    play_match(game, 3, [p, q])
+    play_match(game, 3, [scores_5_0_4, scores_4_7_5])
     ann.reload()
     ann.click("End the match early")
     expect_contained(ann, ["would win it", " wins"])
     ann.click("Cancel")
 
-    fix_rain(s)
+    fix_rain(scores_4_6_3)
     players[0].send(Server.seasons.start(game.id, :easy))
     expect_contained(ann, ["is building", "Your hunch for", "won. You scored", "Then"])
     ann.visit("/")
     expect_contained(ann, ["is building"])
-    finish(game, s)
+    finish(game, scores_4_6_3)
     players[1].send(Server.villages.set_sitting_out(game.id, true))
     cy.reload()
     expect_contained(cy, ["are tied", "is sitting out.", "share the match"])
@@ -94,14 +94,18 @@ test "no name, remark or address reaches past itself, on any screen" with scenar
     bo = players[1].open_tab("/join/{code}")
     expect_contained(bo, ["is the host"])
     bo.click("Move in")
-    fix_rain(bo_wins)
+    fix_rain(scores_4_5)
     players[0].send(Server.matches.start_play_off(game.id, 3, :easy))
     game.take_turns([0])
     expect_contained(cy, ["Play-off: ", " built 4 ft"])
     game.take_turns([0; 7])
     cy.reload()
     expect_contained(cy, ["share the win", "share the match!"])
-    play_match(Game { ..game, players: [players[0], players[2], players[1]] }, 3, [p, p, p])
+    play_match(Game { ..game, players: [players[0], players[2], players[1]] }, 3, [
+      scores_5_0_4,
+      scores_5_0_4,
+      scores_5_0_4,
+    ])
     cy.reload()
     expect_contained(cy, ["is the champion!"])
 
