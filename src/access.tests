@@ -94,9 +94,9 @@ fn set_up_users(name: Str) -> Customer {
 // This takes a village of its own, since nobody can be removed from one during a season.
 fn start_playing(name: Str, players: List<TestClient>) {
   game = Game { id: settled(players[0], players[1..], name: "Upper {name}"), players }
-  players[0].send(Server.seasons.start(game.id, :slow))
+  game.start(pace: :slow)
   game.take_turns([0; 8])
-  players[0].send(Server.seasons.start(game.id, :slow))
+  game.start(pace: :slow)
   game.take_turns([1])
 }
 

@@ -20,7 +20,7 @@ test "the almanac adds up the finished seasons, and opens each one" with scenari
     for turns in [[1, 1, 2, 0, 0, 2, 2, 0], [0; 8], [0, 1, 0, 0, 0, 0, 0, 0]] {
       game.take_turns(turns)
       heights.push(game.board().aftermath?.height else never)
-      game.players[0].send(Server.seasons.start(game.id, :easy))
+      game.start()
     }
 
     tab = tab_of(game, 1)
@@ -57,7 +57,7 @@ test "the almanac lists the matches that have ended, newest first, and counts th
     game = tied()
     (id, ann) = (game.id, game.players[0])
     expect ann.send(Server.almanac.show(id)).matches.is_empty()
-    fix_rain(scores_4_5)
+    fix_rain(scores_4_5.rain)
     ann.send(Server.matches.start_play_off(id, 3, :easy))
     finish(game, scores_4_5)
     play_match(game, 5, [scores_5_0_4])

@@ -3,7 +3,7 @@ import test_tabs { BrowserTab, css, role }
 import server/scenarios { becomes_true, wait }
 import ./account { joined }
 import ./main { play }
-import ./scenes { Game, begun, invitation_to, settled, tab_of }
+import ./scenes { Game, begun, fix_rain, invitation_to, settled, tab_of }
 import ./seasons
 
 test "the host starts a season, and each player sees just their own cloud"
@@ -168,7 +168,7 @@ test "the forecast follows a player's rainfall and hunches, which last a season"
     )
 
     game.take_turns([0; 12])
-    game.players[0].send(Server.seasons.start(game.id, :easy))
+    game.start()
     wait(2s)
     expect tab.has_text(css(".range"), "The flood will be")
   })
@@ -243,8 +243,8 @@ test "the flood's badge covers no label of the gauge" with scenarios, test_tabs 
 
     players = ["Ann", "Bo", "Cy", "Di", "Ed", "Flo"][..rain.size].map(name => joined(name))
     game = Game { id: settled(players[0], players[1..]), players }
-    for feet in rain { Random.below.answer_next(feet - 1) }
-    players[0].send(Server.seasons.start(game.id, :easy))
+    fix_rain(rain)
+    game.start()
     game.take_turns(List.filled(4 * rain.size, 0))
     tab = tab_of(game, 0)
     expect tab.texts(css(".tick span")).join(" ") == labels
@@ -292,7 +292,7 @@ test "a house that's exactly level with the flood is drawn and scored as flooded
     game = begun(["Ann", "Bo"])
     while coming_flood(game) % 2 == 1 {
       game.take_turns([0; 8])
-      game.players[0].send(Server.seasons.start(game.id, :easy))
+      game.start()
     }
 
     // Bo builds only stilts, and Ann as many rooms as leave her level with the water.

@@ -3,7 +3,7 @@ import test_tabs { css, open_tab }
 import server/scenarios { TestClient, becomes_true }
 import ./account { join_by_form, joined }
 import ./main { play }
-import ./scenes { begun, invitation_to, settled }
+import ./scenes { begun, invitation_to, move_in, settled }
 import ./talk
 import ./villages
 
@@ -88,7 +88,7 @@ test "a new link shuts out someone who came, talked and left, and the season goe
         and (e.kind, e.message) == (:not_found, refusal)
     }
 
-    _ = dee.send(Server.invitations.accept(invitation_to(id, bo)))
+    move_in(dee, id, bo)
     expect ann.send(Server.villages.mine())[0].neighbors == ["Ann", "Bo", "Dee"]
   })
 }

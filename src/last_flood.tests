@@ -3,15 +3,14 @@ import test_tabs { BrowserTab, css }
 import server/scenarios { becomes_true, wait }
 import ./account { joined }
 import ./main { play }
-import ./scenes { Game, invitation_to, settled, tab_of }
+import ./scenes { Game, fix_rain, move_in, settled, tab_of }
 import ./seasons
-import ./invitations
 
 // Ann gets 3 feet of rain in the first season, and Bo 4.
 fn seven_feet_coming() -> Game {
   (ann, bo) = (joined("Ann"), joined("Bo"))
   game = Game { id: settled(ann, [copy bo]), players: [copy ann, bo] }
-  for feet in [3, 4] { Random.below.answer_next(feet - 1) }
+  fix_rain([3, 4])
   ann.send(Server.seasons.start(game.id, :easy))
   game
 }
@@ -61,7 +60,7 @@ test "a host whose page missed a whole season can start the next" with scenarios
     host = tab_of(game, 0)
     host.set_network(:offline)
     game.take_turns(ann_stays_dry)
-    game.players[0].send(Server.seasons.start(game.id, :easy))
+    game.start()
     game.take_turns([0; 8])
     host.set_network(:ok)
     expect becomes_true(40s, () => host.is_visible("Season 2, the flood"))
@@ -80,7 +79,7 @@ test "while a season runs, each page says how the one before ended, and links to
     expect anns.count(css(".last-flood")) == 0
     game.take_turns(ann_stays_dry)
     expect_start_only_after_flood(anns)
-    _ = cy.send(Server.invitations.accept(invitation_to(game.id, game.players[0])))
+    move_in(cy, game.id, game.players[0])
     anns.click("Start the monsoon")
     cys = cy.open_tab("/villages/{game.id}")
     wait(2s)
@@ -102,7 +101,7 @@ test "the line follows the seasons, even if a start cuts off the flood" with sce
     game = seven_feet_coming()
     (ann, tab) = (game.players[0], tab_of(game, 1))
     game.take_turns(ann_stays_dry)
-    for feet in [6, 5] { Random.below.answer_next(feet - 1) }
+    fix_rain([6, 5])
     ann.send(Server.seasons.start(game.id, :easy))
     expect becomes_true(3s, () => last_flood_in(tab).starts_with("Season 1's flood was 7 feet"))
 

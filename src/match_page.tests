@@ -4,13 +4,11 @@ import server/scenarios { becomes_true, wait }
 import ./account { joined }
 import ./main { play }
 import ./scenes {
-  Game, finish, fix_rain, invitation_to, play_match, play_seasons, scores_0_0_0, scores_0_4_4,
-  scores_4_5, scores_4_6_3, scores_4_7_5, scores_5_0_4, settled, tab_of, tied, trio,
+  Game, finish, fix_rain, move_in, play_match, play_seasons, scores_0_0_0, scores_0_4_4, scores_4_5,
+  scores_4_6_3, scores_4_7_5, scores_5_0_4, settled, tab_of, tied, trio,
 }
-import ./matches
 import ./seasons
 import ./villages
-import ./invitations
 
 fn banner(tab: BrowserTab) -> Text { tab.texts(css(".match-banner")).join(" ") }
 
@@ -39,20 +37,20 @@ test "the page follows a match from its start to its champion, who waits for the
     (ann, cy) = (tab_of(game, 0), tab_of(game, 2))
     expect banner(ann) == "" and table(ann).is_empty()
     ann.type("How long to play", "A match of 3 seasons")
-    fix_rain(scores_5_0_4)
+    fix_rain(scores_5_0_4.rain)
     ann.click("Start the monsoon")
     finish(game, scores_5_0_4)
     expect_suspense(ann, "The match's first season of three", ["You 0", "Bo 0", "Cy 0"])
     expect table(ann) == ["You 5 5", "Cy 4 4", "Bo 0 0"] and not ann.is_visible("How long to play")
 
-    fix_rain(scores_4_7_5)
+    fix_rain(scores_4_7_5.rain)
     ann.click("Start the monsoon")
     expect becomes_true(2s, () => banner(cy) == "The match's second season of three")
     expect table(cy) == ["Ann 5 5", "You 4 4", "Bo 0 0"]
     finish(game, scores_4_7_5)
     expect becomes_true(8s, () => ann.is_visible("Next is the match's last season."))
 
-    fix_rain(scores_0_4_4)
+    fix_rain(scores_0_4_4.rain)
     ann.click("Start the monsoon")
     finish(game, scores_0_4_4)
     (said, rows) = ("The match's last season of three", ["You 5 4 9", "Cy 4 5 9", "Bo 0 7 7"])
@@ -75,7 +73,7 @@ test "the match's line can't be taken for the village's season number" with scen
   play(() => {
     game = trio()
     play_seasons(game, [scores_4_7_5])
-    game.players[0].send(Server.matches.start(game.id, 7, :brisk))
+    game.start_match(7, pace: :brisk)
     tab = tab_of(game, 0)
     for earlier, place in ["first", "second", "third", "fourth", "fifth", "sixth", "last"] {
       expect becomes_true(2s, () => tab.is_visible("Season {earlier + 1}'s flood"))
@@ -83,7 +81,7 @@ test "the match's line can't be taken for the village's season number" with scen
       expect banner(tab) == "The match's {place} season of seven"
       if place == "last" { break }
       game.take_turns([0; 12])
-      game.players[0].send(Server.seasons.start(game.id, :brisk))
+      game.start(pace: :brisk)
     }
   })
 }
@@ -93,8 +91,8 @@ test "the page shows a tie after the water, and then its play-off" with scenario
   play(() => {
     game = trio()
     play_match(game, 3, [scores_5_0_4, scores_4_7_5])
-    fix_rain(scores_4_6_3)
-    game.players[0].send(Server.seasons.start(game.id, :easy))
+    fix_rain(scores_4_6_3.rain)
+    game.start()
     (ann, cy) = (tab_of(game, 0), tab_of(game, 2))
     finish(game, scores_4_6_3)
     expect_suspense(cy, "The match's last season of three", ["Ann 5 4 9", "You 4 5 9", "Bo 0 7 7"])
@@ -105,7 +103,7 @@ test "the page shows a tie after the water, and then its play-off" with scenario
     expect ann.is_visible("You're in for the next season.")
     expect not ann.is_visible("Start the monsoon") and not ann.is_visible("End the match early")
 
-    fix_rain(scores_4_5)
+    fix_rain(scores_4_5.rain)
     ann.click("Start the play-off")
     expect ann.has_text(css(".turn"), "Spend 4 timber.")
     expect becomes_true(2s, () => banner(cy) == "Play-off: Ann and Bo")
@@ -177,7 +175,7 @@ test "the table has a dash for a missed season, and a match can end with no cham
     (first, dee) = (trio(), joined("Dee"))
     play_match(first, 3, [scores_0_0_0])
     first.players[1].send(Server.villages.leave(first.id))
-    _ = dee.send(Server.invitations.accept(invitation_to(first.id, first.players[0])))
+    move_in(dee, first.id, first.players[0])
     game = Game { ..first, players: [first.players[0], first.players[2], dee] }
     play_seasons(game, [scores_0_0_0, scores_0_0_0])
 
@@ -198,11 +196,7 @@ test "on a phone, Build and every choice are in view on my turn, in a match too"
       ["Ann", "Bo", "Cy", "Di", "Ed", "Wolfeschlegelsteinhausen"][..count].map(name => joined(name))
     game = Game { id: settled(players[0], players[1..]), players }
     starting = Server.seasons.start(game.id, :easy)
-    if is_match {
-      players[0].send(Server.matches.start(game.id, 3, :easy))
-    } else {
-      players[0].send(starting)
-    }
+    if is_match { game.start_match(3) } else { players[0].send(starting) }
 
     game.take_turns(List.filled(4 * count, 0))
     players[0].send(starting)

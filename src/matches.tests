@@ -3,13 +3,12 @@ import server/scenarios { TestClient, kill, wait }
 import ./account { joined }
 import ./main { play }
 import ./scenes {
-  Deal, Game, finish, fix_rain, invitation_to, play_match, play_seasons, scores_0_0_0, scores_0_4_4,
+  Deal, Game, finish, fix_rain, move_in, play_match, play_seasons, scores_0_0_0, scores_0_4_4,
   scores_4_5, scores_4_6_3, scores_4_7_5, scores_5_0_4, settled, tied, trio,
 }
 import ./seasons
 import ./villages
 import ./almanac
-import ./invitations
 
 fn scores(game: Game) -> Scoreboard {
   game.players[0].send(Server.matches.latest(game.id)) else panic("there's a match")
@@ -35,7 +34,7 @@ test "a match adds up just its own seasons, through a restart, and its leader is
     play_seasons(game, [scores_4_7_5])
     expect ann.send(Server.matches.latest(id)) is none
     play_match(game, 3, [scores_5_0_4])
-    fix_rain(scores_4_7_5)
+    fix_rain(scores_4_7_5.rain)
     ann.send(Server.seasons.start(id, :slow))
     kill()
     scenarios.start([])
@@ -59,11 +58,11 @@ test "whoever leaves a match keeps their total, carries on from it, and can stil
     (id, ann, bo, cy) = (first.id, first.players[0], first.players[1], first.players[2])
     play_match(first, 3, [scores_5_0_4])
     bo.send(Server.villages.leave(id))
-    _ = dee.send(Server.invitations.accept(invitation_to(id, ann)))
+    move_in(dee, id, ann)
     play_seasons(Game { id, players: [ann, cy, dee] }, [scores_4_7_5])
     cy_id = ann.send(Server.villages.show(id)).neighbors[1].id
     ann.send(Server.villages.remove_neighbor(id, cy_id))
-    _ = bo.send(Server.invitations.accept(invitation_to(id, ann)))
+    move_in(bo, id, ann)
     play_seasons(Game { id, players: [ann, dee, bo] }, [scores_0_4_4])
 
     expect totals(first) == "Ann 9, Bo 4, Cy 11, Dee 9" and champions(first) == ["Cy"]
@@ -77,7 +76,7 @@ test "a match in which every house floods ends with no champion" with scenarios 
     game = trio()
     play_match(game, 3, [scores_0_0_0, scores_0_0_0, scores_0_0_0])
     expect scores(game).stage is :ended and champions(game).is_empty()
-    game.players[0].send(Server.matches.start(game.id, 7, :easy))
+    game.start_match(7)
     expect (scores(game).number, scores(game).length) == (2, 7) and scores(game).seasons == [4]
   })
 }
@@ -112,7 +111,7 @@ test "a season that began outside a match ends outside it, and the next match st
     game = trio()
     (id, ann) = (game.id, game.players[0])
     play_seasons(game, [scores_5_0_4, scores_4_7_5])
-    fix_rain(scores_0_4_4)
+    fix_rain(scores_0_4_4.rain)
     ann.send(Server.seasons.start(id, :easy))
     expect ann.send(Server.matches.start(id, 3, :easy)) fails e
       and e.message == "A season has already begun."
@@ -131,7 +130,7 @@ test "a computer counts like a person, and the clock can finish a match" with sc
     ann.send(Server.villages.add_computer(game.id, :heron))
     var herons = 0
     for season in 1..=3 {
-      fix_rain(Deal { rain: [1, 1], rooms: [] })
+      fix_rain([1, 1])
       if season == 1 {
         ann.send(Server.matches.start(game.id, 3, :brisk))
       } else {
@@ -186,7 +185,7 @@ test "a tie holds up every other season, and the winner of its play-off is champ
     expect bo.send(Server.matches.start_play_off(id, 3, :easy)) fails e and e.kind is :forbidden
     expect bo.send(Server.matches.share(id, 3)) fails e and e.kind is :forbidden
 
-    fix_rain(scores_4_5)
+    fix_rain(scores_4_5.rain)
     ann.send(Server.matches.start_play_off(id, 3, :easy))
     expect game.board().plots.map(plot => plot.name) == ["Ann", "Bo"] and opener(game) == "Ann"
     expect game.board(seat: 2).my_rainfall is none and scores(game).stage is :playing_off
@@ -206,7 +205,7 @@ test "if every house floods in the play-off, its players share the match" with s
   play(() => {
     (game, deluge) = (tied(), Deal { ..scores_4_5, rain: [6, 6] })
     (id, ann) = (game.id, game.players[0])
-    fix_rain(deluge)
+    fix_rain(deluge.rain)
     ann.send(Server.matches.start_play_off(id, 3, :easy))
     finish(game, deluge)
     expect champions(game) == ["Ann", "Bo"]
@@ -229,7 +228,7 @@ test "a play-off needs every leader, but the match can still be shared" with sce
 
     ann.send(Server.matches.share(id, 3))
     expect champions(game) == ["Ann", "Bo"] and not scores(game).is_ended_early
-    _ = bo.send(Server.invitations.accept(invitation_to(id, ann)))
+    move_in(bo, id, ann)
     expect ann.send(playing_off) fails e and e.message == "There's no tie to settle."
   })
 }
@@ -243,7 +242,7 @@ test "a new host settles the tie, and a leader who came back has their new seat"
     expect ann.send(Server.matches.start_play_off(id, 3, :easy)) fails e and e.kind is :not_found
     expect ann.send(Server.matches.end_early(id, 3)) fails e and e.kind is :not_found
 
-    _ = ann.send(Server.invitations.accept(invitation_to(id, bo)))
+    move_in(ann, id, bo)
     cy.send(Server.villages.set_sitting_out(id, true))
     expect ann.send(Server.matches.share(id, 3)) fails e and e.kind is :forbidden
     bo.send(Server.matches.start_play_off(id, 3, :slow))
@@ -294,7 +293,7 @@ test "only the host ends a match early, between seasons, and can't win that way"
   play(() => {
     game = trio()
     (id, ann, bo) = (game.id, game.players[0], game.players[1])
-    fix_rain(scores_5_0_4)
+    fix_rain(scores_5_0_4.rain)
     ann.send(Server.matches.start(id, 5, :easy))
     expect ann.send(Server.matches.end_early(id, 1)) fails e
       and e.message == "A season has already begun."
@@ -312,7 +311,7 @@ test "only the host ends a match early, between seasons, and can't win that way"
 
     // She doesn't become a champion by ceasing to be the host.
     ann.send(Server.villages.leave(id))
-    _ = ann.send(Server.invitations.accept(invitation_to(id, bo)))
+    move_in(ann, id, bo)
     expect bo.send(Server.matches.end_early(id, count)) fails e and e.kind is :invalid
     expect scores(game) == ended
 

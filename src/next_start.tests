@@ -32,7 +32,7 @@ test "each start of a match offers the last season's time, and a new village's 2
     expect ann.value(time) == "easy"
     ann.type(length, "A match of 3 seasons")
     ann.type(time, "A day")
-    fix_rain(scores_5_0_4)
+    fix_rain(scores_5_0_4.rain)
     ann.click("Start the monsoon")
     finish(game, scores_5_0_4)
     wait_for_water(ann)
@@ -44,14 +44,14 @@ test "each start of a match offers the last season's time, and a new village's 2
     ann.reload()
     expect ann.value(time) == "slow"
 
-    fix_rain(scores_4_7_5)
+    fix_rain(scores_4_7_5.rain)
     ann.click("Start the monsoon")
     expect 24h - 5s < time_left(game) <= 24h
     finish(game, scores_4_7_5)
     wait_for_water(ann)
 
     ann.type(time, "30 seconds")
-    fix_rain(scores_4_6_3)
+    fix_rain(scores_4_6_3.rain)
     ann.click("Start the monsoon")
     finish(game, scores_4_6_3)
     wait_for_water(ann)
@@ -66,7 +66,7 @@ test "a new host is offered the last season's time, and a replay keeps what they
     with scenarios, test_tabs {
   play(() => {
     game = trio()
-    game.players[0].send(Server.seasons.start(game.id, :slow))
+    game.start(pace: :slow)
     game.take_turns([0; 12])
     game.players[0].send(Server.villages.leave(game.id))
     bo = tab_of(game, 1)
@@ -143,7 +143,7 @@ test "what the host picked doesn't outlast a season, even one that their page mi
     host.type(length, "A match of 7 seasons")
     host.type(time, "30 seconds")
     host.hide()
-    game.players[0].send(Server.seasons.start(game.id, :slow))
+    game.start(pace: :slow)
     game.take_turns([0; 12])
     host.show()
     expect becomes_true(8s, () => host.is_visible("Watch again"))

@@ -31,11 +31,7 @@ test "the game opens with no error just as a match's last season starts" with sc
     (length, word) = each((3, "three"), (7, "seven"))
     game = trio()
     play_match(game, length, List.filled(length - 1, scores_5_0_4))
-    bo = opened_during(
-      game,
-      "overview/show",
-      () => game.players[0].send(Server.seasons.start(game.id, :easy)),
-    )
+    bo = opened_during(game, "overview/show", () => game.start())
     expect_no_false_alarm(bo)
     expect bo.is_visible("The match's last season of {word}")
   })
@@ -46,7 +42,7 @@ test "the game opens with no error just as a match's last season floods" with sc
   play(() => {
     (length, game) = (each(3, 7), trio())
     play_match(game, length, List.filled(length - 1, scores_5_0_4))
-    game.players[0].send(Server.seasons.start(game.id, :easy))
+    game.start()
     game.take_turns([0; 11])
     bo = opened_during(game, "overview/show", () => game.take_turns([0]))
     expect_no_false_alarm(bo)

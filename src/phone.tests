@@ -3,7 +3,6 @@ import test_tabs { BoundingBox, BrowserTab, css }
 import server/scenarios { wait }
 import ./main { play }
 import ./scenes { begun, tab_of }
-import ./matches
 
 const names: [Str] = ["Ann", "Bo", "Cy", "Di", "Ed", "Flo"]
 
@@ -56,7 +55,7 @@ test "on any phone held sideways, just the builder is told, and Build stays and 
     // A match's line and the last flood's push the turn down furthest.
     game = begun(names[..each(2, 6)])
     game.take_turns(List.filled(4 * game.players.size, 0))
-    game.players[0].send(Server.matches.start(game.id, 3, :slow))
+    game.start_match(3, pace: :slow)
     (waiter, builder) = (tab_of(game, 0), tab_of(game, 1))
     for (width, height) in [
       (480, 320), (568, 320), (740, 360), (844, 280), (915, 412), (1024, 480),

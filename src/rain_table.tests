@@ -5,13 +5,12 @@ import ./account { joined }
 import ./game/flood { Flood }
 import ./main { play }
 import ./scenes {
-  Deal, Game, finish, fix_rain, invitation_to, play_seasons, scores_0_4_4, scores_4_5, scores_4_7_5,
+  Game, finish, fix_rain, move_in, play_seasons, scores_0_4_4, scores_4_5, scores_4_7_5,
   scores_5_0_4, settled, tied, trio,
 }
 import ./matches
 import ./seasons
 import ./villages
-import ./invitations
 
 fn line(name: Str, rain: Rain) -> Text {
   counts = rain.counts.map(count => "{count}").join(" ")
@@ -29,8 +28,8 @@ fn rain_of(game: Game) -> List<Text> {
 
 // Plays a season with this rain, by seat. Every person's time runs out.
 fn rain_on(game: Game, rain: List<Int>) {
-  fix_rain(Deal { rain, rooms: [] })
-  game.players[0].send(Server.seasons.start(game.id, :brisk))
+  fix_rain(rain)
+  game.start(pace: :brisk)
   wait(15m)
 }
 
@@ -95,12 +94,12 @@ test "a computer has a row, and whoever leaves keeps theirs and carries on with 
     ann.send(Server.villages.add_computer(id, :otter))
     rain_on(game, [2, 5, 6])
     bo.send(Server.villages.leave(id))
-    _ = dee.send(Server.invitations.accept(invitation_to(id, ann)))
+    move_in(dee, id, ann)
     rain_on(game, [2, 1, 3])
     ann.send(Server.villages.remove_neighbor(id, "computer:otter"))
-    _ = bo.send(Server.invitations.accept(invitation_to(id, ann)))
+    move_in(bo, id, ann)
     rain_on(game, [2, 6, 5])
-    _ = eve.send(Server.invitations.accept(invitation_to(id, ann)))
+    move_in(eve, id, ann)
     expect rain_of(game) == [
       "Bo 0 0 0 0 2 0 5.0",
       "Dee 0 0 1 0 0 1 4.5",
@@ -114,7 +113,7 @@ test "a computer has a row, and whoever leaves keeps theirs and carries on with 
 test "a match's seasons and its play-off each count once" with scenarios {
   play(() => {
     game = tied()
-    fix_rain(scores_4_5)
+    fix_rain(scores_4_5.rain)
     game.players[0].send(Server.matches.start_play_off(game.id, 3, :easy))
     finish(game, scores_4_5)
     expect rain_of(game) == [
@@ -131,7 +130,7 @@ test "a season's rain isn't counted until its flood, nor does a newcomer have a 
   play(() => {
     (ann, bo, cy) = (joined("Ann"), joined("Bo"), joined("Cy"))
     game = Game { id: settled(ann, [copy bo]), players: [copy ann, bo, copy cy] }
-    fix_rain(scores_4_5)
+    fix_rain(scores_4_5.rain)
     ann.send(Server.seasons.start(game.id, :easy))
     game.take_turns([0; 7])
     expect rain_of(game).is_empty()
@@ -139,8 +138,8 @@ test "a season's rain isn't counted until its flood, nor does a newcomer have a 
     before = rain_of(game)
     expect before == ["Bo 0 0 0 1 0 0 4.0", "Ann 0 0 1 0 0 0 3.0", "Everyone 0 0 1 1 0 0 3.5"]
 
-    _ = cy.send(Server.invitations.accept(invitation_to(game.id, ann)))
-    fix_rain(scores_5_0_4)
+    move_in(cy, game.id, ann)
+    fix_rain(scores_5_0_4.rain)
     ann.send(Server.seasons.start(game.id, :easy))
     game.take_turns([0; 11])
     expect rain_of(game) == before
@@ -182,7 +181,7 @@ test "the almanac shows the table from the first flood, and follows each one aft
 
     // A new row comes in at the top, and has the last row's name.
     newcomer = joined("Everyone")
-    _ = newcomer.send(Server.invitations.accept(invitation_to(game.id, game.players[0])))
+    move_in(newcomer, game.id, game.players[0])
     rain_on(game, [1, 5, 2, 6])
     expect shown_rows(tab) == [
       "Everyone 0 0 0 0 0 1 6.0",
@@ -202,9 +201,7 @@ test "the table has every row on one page, and fits any screen, even with a long
     game = Game { id: settled(host, []), players: [copy host] }
     for season in 0..6 {
       guests = List.filled_by(5, seat => joined("Guest{season}{seat}"))
-      for guest in guests {
-        _ = guest.send(Server.invitations.accept(invitation_to(game.id, host)))
-      }
+      for guest in guests { move_in(guest, game.id, host) }
 
       rain_on(game, [1, 2, 3, 4, 5, 6])
       for guest in guests { guest.send(Server.villages.leave(game.id)) }

@@ -12,15 +12,18 @@ import ./villages
 // Has the host found a village and the guests join it, and returns its id.
 pub fn settled(host: TestClient, guests: [TestClient], name: Str = "Reed Bend") -> Text {
   id = host.send(Server.villages.found(name))
-  for guest in guests {
-    _ = guest.send(Server.invitations.accept(invitation_to(id, host)))
-  }
+  for guest in guests { move_in(guest, id, host) }
 
   id
 }
 
 pub fn invitation_to(id: Str, neighbor: TestClient) -> Text {
   neighbor.send(Server.villages.show(id)).invitation
+}
+
+// Has `newcomer` accept the invitation that `neighbor` has.
+pub fn move_in(newcomer: TestClient, id: Str, neighbor: TestClient) {
+  _ = newcomer.send(Server.invitations.accept(invitation_to(id, neighbor)))
 }
 
 // `players` is by seat, and the first is the host.
@@ -31,6 +34,12 @@ pub fn begun(names: [Str], pace: Pace = :easy) -> Game {
   id = settled(players[0], players[1..])
   players[0].send(Server.seasons.start(id, pace))
   Game { id, players }
+}
+
+pub fn Game.start(self, pace: Pace = :easy) { @players[0].send(Server.seasons.start(@id, pace)) }
+
+pub fn Game.start_match(self, length: MatchLength, pace: Pace = :easy) {
+  @players[0].send(Server.matches.start(@id, length, pace))
 }
 
 pub fn Game.board(self, seat: Int = 0) -> Board {
@@ -67,8 +76,9 @@ pub fn trio() -> Game {
   Game { id: settled(players[0], players[1..]), players }
 }
 
-pub fn fix_rain(deal: Deal) {
-  for feet in deal.rain { Random.below.answer_next(feet - 1) }
+// The next season to start gets this rain, by seat.
+pub fn fix_rain(rain: [Int]) {
+  for feet in rain { Random.below.answer_next(feet - 1) }
 }
 
 // Takes every turn of the season that has just begun.
@@ -83,16 +93,16 @@ pub fn finish(game: Game, deal: Deal) {
 
 pub fn play_seasons(game: Game, deals: [Deal]) {
   for deal in deals {
-    fix_rain(deal)
-    game.players[0].send(Server.seasons.start(game.id, :easy))
+    fix_rain(deal.rain)
+    game.start()
     finish(game, deal)
   }
 }
 
 // Starts a match, and plays these seasons of it.
 pub fn play_match(game: Game, length: MatchLength, deals: [Deal]) {
-  fix_rain(deals[0])
-  game.players[0].send(Server.matches.start(game.id, length, :easy))
+  fix_rain(deals[0].rain)
+  game.start_match(length)
   finish(game, deals[0])
   play_seasons(game, deals[1..])
 }

@@ -1,9 +1,8 @@
 import tasks
 import server/scenarios { TestClient, anonymous, kill }
 import ./account { joined, signed_in }
-import ./invitations
 import ./main { play }
-import ./scenes { Game, begun, invitation_to, settled }
+import ./scenes { Game, begun, move_in, settled }
 import ./villages
 
 test "only the host starts a season, with company, and one at a time" with scenarios {
@@ -14,7 +13,7 @@ test "only the host starts a season, with company, and one at a time" with scena
     expect ann.send(starting) fails e and e.message == "A season needs at least two neighbors."
     expect bo.send(starting) fails e and e.kind is :not_found
 
-    _ = bo.send(Server.invitations.accept(invitation_to(id, ann)))
+    move_in(bo, id, ann)
     expect bo.send(starting) fails e and e.message == "Only the village's host can do that."
     expect bo.send(Server.seasons.latest(id)) is none
     ann.send(starting)
@@ -49,7 +48,7 @@ test "players stay until the flood, but a latecomer only watches, and may go" wi
     expect bo.send(Server.villages.leave(id)) fails e and e.message == refusal
     expect ann.send(Server.villages.remove_neighbor(id, bo_id)) fails e and e.message == refusal
 
-    _ = cy.send(Server.invitations.accept(invitation_to(id, bo)))
+    move_in(cy, id, bo)
     expect cy.send(Server.seasons.latest(id)) is some(seen)
       and seen.plots.size == 2
       and seen.my_rainfall is none
@@ -143,7 +142,7 @@ test "the next player opens the next season, which an old screen can't build in"
   play(() => {
     game = begun(["Ann", "Bo"])
     game.take_turns([0; 8])
-    game.players[0].send(Server.seasons.start(game.id, :easy))
+    game.start()
     expect game.board().number == 2 and game.board().turn?.seat == 1
     expect game.players[1].send(Server.seasons.build(game.id, 1, 0, 0)) fails e
       and e.message == "That turn is over, so nothing was built."
@@ -155,19 +154,19 @@ test "the opener moves one seat along when the last seat is filled or emptied" w
     var game = begun(["Ann", "Bo"])
     for _ in 0..2 {
       game.take_turns([0; 8])
-      game.players[0].send(Server.seasons.start(game.id, :easy))
+      game.start()
     }
 
     expect game.board().turn?.seat == 0
     game.take_turns([0; 8])
     game.players.push(joined("Cy"))
-    _ = game.players[2].send(Server.invitations.accept(invitation_to(game.id, game.players[0])))
-    game.players[0].send(Server.seasons.start(game.id, :easy))
+    move_in(game.players[2], game.id, game.players[0])
+    game.start()
     expect game.board().turn?.seat == 1
 
     game.take_turns([0; 12])
     game.players[2].send(Server.villages.leave(game.id))
-    game.players[0].send(Server.seasons.start(game.id, :easy))
+    game.start()
     expect game.board().turn?.seat == 0
   })
 }

@@ -5,7 +5,7 @@ import ./account { joined, signed_in }
 import ./main { play }
 import ./matches
 import ./people { invited }
-import ./scenes { Game, invitation_to, settled }
+import ./scenes { Game, fix_rain, move_in, settled }
 import ./seasons
 import ./villages
 
@@ -31,7 +31,7 @@ test "no route tells anyone else what fell in Bo's valley" with scenarios {
 
     ann.send(Server.seasons.start(game.id, :slow))
     expect game.board(seat: 0).my_rainfall == 3 and game.board(seat: 2).my_rainfall == 4
-    _ = latecomer.send(Server.invitations.accept(invitation_to(game.id, ann)))
+    move_in(latecomer, game.id, ann)
 
     // Eleven turns leave every house at 9 or 12 feet, which is dry in just one of the worlds.
     game.take_turns(List.filled(turn_count, 1))
@@ -45,7 +45,7 @@ test "no route tells anyone else what fell in Bo's valley" with scenarios {
 // `secretly_either` wants a reply, but doesn't compare it. So the season isn't started here.
 fn fix_next_rainfall(owner: TestClient, feet_by_seat: [Int]) -> Reply {
   reply = owner.post_call(Server.account.my_name())
-  for feet in feet_by_seat { Random.below.answer_next(feet - 1) }
+  fix_rain(feet_by_seat)
   reply
 }
 

@@ -4,7 +4,7 @@ import test_tabs { css }
 import server/scenarios { TestClient, becomes_true, kill, wait }
 import ./account { joined }
 import ./main { play }
-import ./scenes { Game, begun, invitation_to, settled, tab_of }
+import ./scenes { Game, begun, invitation_to, move_in, settled, tab_of }
 import ./seasons
 import ./villages
 import ./almanac
@@ -123,7 +123,7 @@ test "sitting out is each person's own choice, in one village, until they leave"
 
     bo.send(Server.villages.leave(id))
     expect sit_out(id, bo) fails e and e.kind is :not_found
-    _ = bo.send(Server.invitations.accept(invitation_to(id, ann)))
+    move_in(bo, id, ann)
     expect sitting_out(id, bo).is_empty()
     for other in [ann, cy] { sit_out(id, other) }
     expect sitting_out(id, bo) == ["Ann", "Cy"]
@@ -231,7 +231,7 @@ test "everyone's page says why a season can't start" with scenarios, test_tabs {
     id = settled(ann, [])
     host = ann.open_tab("/villages/{id}")
     expect host.has_text(css("aside"), "You need a neighbor first.")
-    _ = bo.send(Server.invitations.accept(invitation_to(id, ann)))
+    move_in(bo, id, ann)
     guest = bo.open_tab("/villages/{id}")
 
     host.click("Sit out")

@@ -2,9 +2,8 @@
 import test_tabs { BrowserTab, css, role }
 import server/scenarios { becomes_true, wait }
 import ./account { joined }
-import ./invitations
 import ./main { play }
-import ./scenes { Game, begun, invitation_to, settled }
+import ./scenes { Game, begun, move_in, settled }
 import ./seasons
 
 // Whether the title says that it's the viewer's turn, and whether the screen does.
@@ -16,9 +15,9 @@ fn says_my_turn(tab: BrowserTab) -> (Bool, Bool) {
 fn second_season() -> Game {
   var game = begun(["Ann", "Bo", "Cy"])
   game.take_turns([0; 12])
-  game.players[0].send(Server.seasons.start(game.id, :slow))
+  game.start(pace: :slow)
   game.players.push(joined("Dee"))
-  _ = game.players[3].send(Server.invitations.accept(invitation_to(game.id, game.players[0])))
+  move_in(game.players[3], game.id, game.players[0])
   game
 }
 

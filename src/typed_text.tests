@@ -10,7 +10,6 @@ import ./scenes {
 }
 import ./matches
 import ./people
-import ./seasons
 import ./talk
 import ./villages
 
@@ -78,8 +77,8 @@ test "no name, remark or address reaches past itself, on any screen" with scenar
     expect_contained(ann, ["would win it", " wins"])
     ann.click("Cancel")
 
-    fix_rain(scores_4_6_3)
-    players[0].send(Server.seasons.start(game.id, :easy))
+    fix_rain(scores_4_6_3.rain)
+    game.start()
     expect_contained(ann, ["is building", "Your hunch for", "won. You scored", "Then"])
     ann.visit("/")
     expect_contained(ann, ["is building"])
@@ -94,7 +93,7 @@ test "no name, remark or address reaches past itself, on any screen" with scenar
     bo = players[1].open_tab("/join/{code}")
     expect_contained(bo, ["is the host"])
     bo.click("Move in")
-    fix_rain(scores_4_5)
+    fix_rain(scores_4_5.rain)
     players[0].send(Server.matches.start_play_off(game.id, 3, :easy))
     game.take_turns([0])
     expect_contained(cy, ["Play-off: ", " built 4 ft"])
@@ -163,7 +162,7 @@ test "the talk and the last flood's line have each name, and then the words as t
     game = Game { id: settled(players[0], players[1..]), players }
     players[1].send(Server.talk.say(game.id, "6 ft in my valley"))
     play_seasons(game, [Deal { rain: [1, 3, 6, 4], rooms: [1, 2, 2, 2] }])
-    players[0].send(Server.seasons.start(game.id, :easy))
+    game.start()
 
     // test/reading_order.mjs measures where Chromium draws these.
     ann = tab_of(game, 0)

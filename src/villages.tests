@@ -6,7 +6,7 @@ import ./account { join_by_form, joined }
 import ./game/season { season_of }
 import ./game/tally { Match }
 import ./main { play }
-import ./scenes { begun, invitation_to, settled }
+import ./scenes { begun, invitation_to, move_in, settled }
 import ./invitations
 
 test "a newcomer founds a village, and it's listed for them alone" with scenarios, test_tabs {
@@ -149,9 +149,7 @@ test "only the host adds a computer, which takes a plot but never hosts" with sc
     expect ann.send(Server.villages.add_computer(id, :otter)) fails e
       and e.message == "Otter already lives here."
 
-    for guest in guests {
-      _ = guest.send(Server.invitations.accept(invitation_to(id, ann)))
-    }
+    for guest in guests { move_in(guest, id, ann) }
 
     adding = Server.villages.add_computer(id, :heron)
     expect guests[0].send(adding) fails e and e.kind is :forbidden
