@@ -93,7 +93,7 @@ fn set_up_users(name: Str) -> Customer {
 
 // This takes a village of its own, since nobody can be removed from one during a season.
 fn start_playing(name: Str, players: List<TestClient>) {
-  game = Game { id: settled(players[0], players[1..], name: "Upper {name}"), players }
+  game = Game(players, name: "Upper {name}")
   game.start(pace: :slow)
   game.take_turns([0; 8])
   game.start(pace: :slow)

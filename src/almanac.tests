@@ -4,12 +4,10 @@ import ../share/game { Rainfall }
 import ./game/season { season_of }
 import ./main { play }
 import ./scenes {
-  begun, finish, fix_rain, play_match, play_seasons, scores_0_4_4, scores_4_5, scores_4_7_5,
-  scores_5_0_4, tab_of, tied, trio,
+  begun, fix_rain, scores_0_4_4, scores_4_5, scores_4_7_5, scores_5_0_4, tied, trio,
 }
 import ./matches
 import ./seasons
-import ./villages
 
 test "the almanac adds up the finished seasons, and opens each one" with scenarios, test_tabs {
   play(() => {
@@ -23,7 +21,7 @@ test "the almanac adds up the finished seasons, and opens each one" with scenari
       game.start()
     }
 
-    tab = tab_of(game, 1)
+    tab = game.tab_of("Bo")
     tab.click("Almanac")
     expect tab.texts(css(".standings tbody tr")) == ["Ann 3 0 2 4 0", "Bo 3 1 2 3 0"]
     expect tab.texts(css(".floods tbody tr")) == [
@@ -42,9 +40,9 @@ test "a season that's being played isn't in the almanac, and its address tells n
   play(() => {
     game = begun(["Ann", "Bo"])
     game.take_turns([0; 7])
-    tab = game.players[0].open_tab("/villages/{game.id}/almanac")
+    tab = game.tab_of("Ann", screen: "/almanac")
     expect tab.is_visible("The almanac begins with the first flood.")
-    expect game.players[0].send(Server.seasons.show(game.id, 1)) == game.board()
+    expect game.host().send(Server.seasons.show(game.id, 1)) == game.board()
     tab.visit("/villages/{game.id}/seasons/2")
     expect tab.is_visible("This village has had no such season.")
   })
@@ -55,16 +53,16 @@ test "the almanac lists the matches that have ended, newest first, and counts th
   set_time_limit(120s)
   play(() => {
     game = tied()
-    (id, ann) = (game.id, game.players[0])
+    (id, ann) = (game.id, game.host())
     expect ann.send(Server.almanac.show(id)).matches.is_empty()
     fix_rain(scores_4_5.rain)
     ann.send(Server.matches.start_play_off(id, 3, :easy))
-    finish(game, scores_4_5)
-    play_match(game, 5, [scores_5_0_4])
+    game.finish(scores_4_5)
+    game.play_match(5, [scores_5_0_4])
     ann.send(Server.matches.end_early(id, 5))
-    play_match(game, 3, [scores_5_0_4])
+    game.play_match(3, [scores_5_0_4])
 
-    tab = game.players[2].open_tab("/villages/{id}/almanac")
+    tab = game.tab_of("Cy", screen: "/almanac")
     expect tab.texts(css(".matches article .row"))
       == ["Match 2: no champion Ended early", "Match 1: won by Bo"]
     expect tab.texts(css(".matches tbody tr")) == [
@@ -89,16 +87,16 @@ test "the almanac lists the matches that have ended, newest first, and counts th
 
 test "a match that has ended stays as it was, whatever is played and whoever goes" with scenarios {
   play(() => {
-    game = trio()
-    (id, ann) = (game.id, game.players[0])
-    play_seasons(game, [scores_4_7_5])
-    play_match(game, 3, [scores_5_0_4, scores_4_7_5, scores_0_4_4])
+    var game = trio()
+    (id, ann) = (game.id, game.host())
+    game.play_seasons([scores_4_7_5])
+    game.play_match(3, [scores_5_0_4, scores_4_7_5, scores_0_4_4])
     ended = ann.send(Server.almanac.show(id))
     expect ended.standings.map(it => it.matches_won) == [0, 0, 1]
     expect ended.matches.map(it => it.contenders.map(contender => contender.total)) == [[9, 11, 13]]
 
-    play_seasons(game, [scores_4_7_5])
-    game.players[2].send(Server.villages.leave(id))
+    game.play_seasons([scores_4_7_5])
+    game.leave("Cy")
     ann.send(Server.matches.start(id, 3, :easy))
     expect ann.send(Server.almanac.show(id)).matches == ended.matches
   })
@@ -108,9 +106,9 @@ test "a shared match is won by each champion, and older matches are on later pag
     with scenarios, test_tabs {
   set_time_limit(120s)
   play(() => {
-    game = tied()
-    (id, ann) = (game.id, game.players[0])
-    game.players[1].send(Server.villages.leave(id))
+    var game = tied()
+    (id, ann) = (game.id, game.host())
+    game.leave("Bo")
     ann.send(Server.matches.share(id, 3))
     expect ann.send(Server.almanac.show(id)).standings.map(it => it.matches_won) == [1, 1, 0]
 
@@ -132,8 +130,8 @@ test "the standings and a match of seven fit on any screen" with scenarios, test
   set_time_limit(120s)
   play(() => {
     game = trio()
-    play_match(game, 7, [scores_5_0_4, scores_4_7_5, scores_0_4_4] + List.filled(4, scores_4_7_5))
-    tab = tab_of(game, 0)
+    game.play_match(7, [scores_5_0_4, scores_4_7_5, scores_0_4_4] + List.filled(4, scores_4_7_5))
+    tab = game.tab_of("Ann")
     for (screen, card) in [("Play", ".match"), ("Almanac", ".standings"), ("Almanac", "article")] {
       tab.click(screen)
       for width in [360, 700, 1280] {

@@ -3,21 +3,20 @@ import test_tabs { BrowserTab, css, role }
 import server/scenarios { becomes_true, wait }
 import ./account { joined }
 import ./main { play }
-import ./scenes { Game, begun, fix_rain, invitation_to, settled, tab_of }
+import ./scenes { Game, begun, fix_rain, gathered, invitation_to }
 import ./seasons
 
 test "the host starts a season, and each player sees just their own cloud"
     with scenarios, test_tabs {
   play(() => {
-    (ann, bo) = (joined("Ann"), joined("Bo"))
-    game = Game { id: settled(ann, [copy bo]), players: [ann, bo] }
-    (host, guest) = (tab_of(game, 0), tab_of(game, 1))
+    game = gathered(["Ann", "Bo"])
+    (host, guest) = (game.tab_of("Ann"), game.tab_of("Bo"))
     expect guest.is_visible("Waiting for Ann to start a season.")
       and not guest.is_visible("Start the monsoon")
     host.click("Start the monsoon")
     expect becomes_true(2s, () => guest.is_visible("Season 1, round 1 of 4"))
-    expect host.texts(css(".cloud.mine")) == ["{game.board(seat: 0).my_rainfall else 0} ft"]
-    expect guest.texts(css(".cloud.mine")) == ["{game.board(seat: 1).my_rainfall else 0} ft"]
+    expect host.texts(css(".cloud.mine")) == ["{game.board_of("Ann").my_rainfall else 0} ft"]
+    expect guest.texts(css(".cloud.mine")) == ["{game.board_of("Bo").my_rainfall else 0} ft"]
     expect guest.count(css(".cloud"), showing: "ft") == 1
   })
 }
@@ -27,7 +26,7 @@ test "the figures and the drawing show what each player has built" with scenario
     // Each gets 5 timber a round. The order is Ann, Bo, Cy, and then Bo, Cy.
     game = begun(["Ann", "Bo", "Cy"])
     game.take_turns([0, 1, 2, 0, 2])
-    tab = tab_of(game, 1)
+    tab = game.tab_of("Bo")
     expect tab.texts(css(".plates > li"))
       == ["Ann 5 ft 1 room +5", "You 8 ft 2 rooms +3 +5", "Cy 2 ft 5 rooms +1 +1"]
     expect tab.texts(css(".plates .next strong")) == ["Ann"]
@@ -50,7 +49,7 @@ test "the figures and the drawing show what each player has built" with scenario
 test "the page lists the round's coming turns, in order" with scenarios, test_tabs {
   play(() => {
     game = begun(["Ann", "Bo", "Cy"])
-    tab = tab_of(game, 1)
+    tab = game.tab_of("Bo")
     for coming in [
       "Then You Cy",
       "Then Cy",
@@ -68,7 +67,7 @@ test "a player chooses while they wait, and builds when their turn comes"
     with scenarios, test_tabs {
   play(() => {
     game = begun(["Ann", "Bo", "Cy"])
-    (ann, bo) = (tab_of(game, 0), tab_of(game, 1))
+    (ann, bo) = (game.tab_of("Ann"), game.tab_of("Bo"))
     expect bo.texts(css(".gain")) == ["5 ft", "0 rooms", "3 ft", "1 room", "1 ft", "2 rooms"]
     bo.click("5 ft of stilts")
     expect bo.is_visible("Ann is building…") and bo.is_disabled("Build")
@@ -88,7 +87,7 @@ test "one press builds once on a bad network, though the next turn is theirs too
   play(() => {
     game = begun(["Ann", "Bo"])
     game.take_turns([0])
-    tab = tab_of(game, 1)
+    tab = game.tab_of("Bo")
     tab.click("2 rooms")
     tab.set_network(each(:lost_request(1), :lost_reply(1), :repeat(5s)))
     tab.click("Build")
@@ -100,7 +99,7 @@ test "one press builds once on a bad network, though the next turn is theirs too
 
 test "the countdown runs down, and a missed turn is explained" with scenarios, test_tabs {
   play(() => {
-    tab = tab_of(begun(["Ann", "Bo"], pace: :brisk), 0)
+    tab = begun(["Ann", "Bo"], pace: :brisk).tab_of("Ann")
     expect becomes_true(12s, () => tab.texts(css("[role=timer]")) == ["0:20"])
     wait(17s)
     expect tab.is_visible("Your turn")
@@ -114,7 +113,7 @@ test "the keyboard can find out that an earlier turn was missed" with scenarios,
     game = begun(["Ann", "Bo"], pace: :brisk)
     wait(31s)
     game.take_turns([1])
-    tips = tips_by_keyboard(tab_of(game, 1))
+    tips = tips_by_keyboard(game.tab_of("Bo"))
     expect tips.has("Ann's house. Round 1: ran out of time, and got 4 ft of stilts.")
     expect tips.has("Bo's house. Round 1: built 2 ft of stilts and 1 room.")
   })
@@ -125,7 +124,7 @@ test "the keyboard can open every tooltip on a village's screens" with scenarios
   play(() => {
     game = begun(["Ann", "Bo", "Cy"])
     game.take_turns(List.filled(each(0, 5, 12), 1))
-    tab = tab_of(game, 0)
+    tab = game.tab_of("Ann")
     for screen in ["Play", "Almanac"] {
       tab.click(screen)
       expect tips_by_keyboard(tab).size == tab.count(css("[data-tip], [title]"))
@@ -149,7 +148,7 @@ test "the forecast follows a player's rainfall and hunches, which last a season"
     with scenarios, test_tabs {
   play(() => {
     game = begun(["Ann", "Bo", "Cy"])
-    (tab, own) = (tab_of(game, 0), game.board().my_rainfall else never)
+    (tab, own) = (game.tab_of("Ann"), game.board().my_rainfall else never)
     unguessed = "The flood will be {own + 2} to {own + 12} ft."
     expect tab.is_visible("{own} ft fell in your valley") and tab.is_visible(unguessed)
     bars = tab.bounding_boxes(css(".odds div"))
@@ -178,7 +177,7 @@ test "each choice shows how high the house can get, and its chance of staying dr
     with scenarios, test_tabs {
   play(() => {
     game = begun(["Ann", "Bo"])
-    (tab, own) = (tab_of(game, 0), game.board().my_rainfall else never)
+    (tab, own) = (game.tab_of("Ann"), game.board().my_rainfall else never)
 
     // By how many of the six rainfalls in Bo's valley would leave the house dry.
     percents = [0, 17, 33, 50, 67, 83, 100]
@@ -207,9 +206,9 @@ test "the flood rises a valley at a time, and then the dry rooms score" with sce
   play(() => {
     // Ann ends with 14 ft, which no flood reaches, and Bo with 2 ft, which every flood does.
     game = begun(["Ann", "Bo"])
-    tab = tab_of(game, 0)
+    tab = game.tab_of("Ann")
     (anns, bos) =
-      (game.board(seat: 0).my_rainfall else never, game.board(seat: 1).my_rainfall else never)
+      (game.board_of("Ann").my_rainfall else never, game.board_of("Bo").my_rainfall else never)
     game.take_turns([1, 1, 2, 0, 0, 2, 2, 0])
     expect becomes_true(3s, () => tab.texts(css(".water span")) == ["{anns} ft"])
     expect tab.texts(css(".cloud")) == ["{anns} ft", "?"] and tab.count(css(".results")) == 0
@@ -223,7 +222,7 @@ test "the flood rises a valley at a time, and then the dry rooms score" with sce
 
     pixels_per_foot = tab.bounding_box(css(".seat-0 .stilts")).height / 14.0
     expect (tab.bounding_box(css(".water")).height - pixels_per_foot * F64(anns + bos)).abs() < 1.0
-    expect tab_of(game, 1).is_visible("Ann wins")
+    expect game.tab_of("Bo").is_visible("Ann wins")
 
     tab.click("Watch again")
     expect tab.is_visible("The water is rising…")
@@ -241,12 +240,11 @@ test "the flood's badge covers no label of the gauge" with scenarios, test_tabs 
       ([2, 2, 2, 2, 2, 3], "0 5 20 25 30 35"),
     )
 
-    players = ["Ann", "Bo", "Cy", "Di", "Ed", "Flo"][..rain.size].map(name => joined(name))
-    game = Game { id: settled(players[0], players[1..]), players }
+    game = gathered(["Ann", "Bo", "Cy", "Di", "Ed", "Flo"][..rain.size])
     fix_rain(rain)
     game.start()
     game.take_turns(List.filled(4 * rain.size, 0))
-    tab = tab_of(game, 0)
+    tab = game.tab_of("Ann")
     expect tab.texts(css(".tick span")).join(" ") == labels
     for width in [360, 1280] {
       tab.resize(width, 900)
@@ -259,11 +257,10 @@ test "the flood's badge covers no label of the gauge" with scenarios, test_tabs 
 test "a hidden tab's title calls a player to their turn, even from the lobby"
     with scenarios, test_tabs {
   play(() => {
-    (ann, bo) = (joined("Ann"), joined("Bo"))
-    game = Game { id: settled(ann, [copy bo]), players: [copy ann, bo] }
-    tab = tab_of(game, 1)
+    game = gathered(["Ann", "Bo"])
+    tab = game.tab_of("Bo")
     tab.hide()
-    ann.send(Server.seasons.start(game.id, :easy))
+    game.start()
     wait(7s)
     expect tab.title() == "Reed Bend"
     game.take_turns([0])
@@ -275,7 +272,7 @@ test "six players' scores fit on a phone, even with a long name" with scenarios,
   play(() => {
     game = begun(["Ann", "Bo", "Cy", "Di", "Ed", "Wolfeschlegelsteinhausenbergerdorff"])
     game.take_turns([4; 24])
-    tab = tab_of(game, 0)
+    tab = game.tab_of("Ann")
     tab.resize(360, 800)
     for screen in ["Play", "Almanac"] {
       tab.click(screen)
@@ -303,7 +300,7 @@ test "a house that's exactly level with the flood is drawn and scored as flooded
       rooms_left -= rooms
     }
 
-    tab = tab_of(game, 0)
+    tab = game.tab_of("Ann")
     expect game.board().plots[0].stilts == game.board().aftermath?.height
     expect tab.is_visible("Bo wins") and tab.count(css(".flooded.seat-0")) == 1
     expect tab.texts(css(".results td:first-child")) == ["Bo", "You"]
@@ -311,13 +308,13 @@ test "a house that's exactly level with the flood is drawn and scored as flooded
 }
 
 fn coming_flood(game: Game) -> Int {
-  [0, 1].sum(seat => game.board(seat: seat).my_rainfall else panic("both are playing"))
+  game.people.sum(name => game.board_of(name).my_rainfall else panic("both are playing"))
 }
 
 test "a latecomer watches, with no rainfall and nothing to build" with scenarios, test_tabs {
   play(() => {
     game = begun(["Ann", "Bo"])
-    tab = joined("Cy").open_tab("/join/{invitation_to(game.id, game.players[0])}")
+    tab = joined("Cy").open_tab("/join/{invitation_to(game.id, game.host())}")
     tab.click("Move in")
     expect tab.is_visible("This season began without you. You'll build in the next one.")
     expect tab.is_visible("The flood will be 2 to 12 ft.") and tab.count(css(".choice")) == 0
@@ -328,10 +325,10 @@ test "a finished house gets no more choices" with scenarios, test_tabs {
   play(() => {
     game = begun(["Ann", "Bo"])
     game.take_turns([0; 7])
-    tab = tab_of(game, 1)
+    tab = game.tab_of("Bo")
     expect tab.is_visible("Your house is finished. Now wait for the water.")
     expect tab.count(css(".choice")) == 0
-    expect game.players[1].send(Server.seasons.build(game.id, 1, 7, 0)) fails e
+    expect game.person("Bo").send(Server.seasons.build(game.id, 1, 7, 0)) fails e
       and e.kind is :forbidden
   })
 }

@@ -66,7 +66,7 @@ test "a new link shuts out someone who came, talked and left, and the season goe
     with scenarios {
   play(() => {
     (game, cy, dee) = (begun(["Ann", "Bo"]), joined("Cy"), joined("Dee"))
-    (id, ann, bo) = (game.id, game.players[0], game.players[1])
+    (id, ann, bo) = (game.id, game.host(), game.person("Bo"))
     old_code = invitation_to(id, ann)
     _ = cy.send(Server.invitations.accept(old_code))
     cy.send(Server.talk.say(id, "Boo"))
@@ -116,7 +116,7 @@ test "the host can replace the link during a season, even as the village fills"
     with scenarios, test_tabs {
   play(() => {
     (game, flo) = (begun(["Ann", "Bo", "Cy", "Di", "Ed"]), joined("Flo"))
-    (id, ann) = (game.id, game.players[0])
+    (id, ann) = (game.id, game.host())
     (tab, old_code) = (ann.open_tab("/villages/{id}"), invitation_to(id, ann))
     tab.click("New link")
     _ = flo.send(Server.invitations.accept(old_code))
@@ -153,7 +153,7 @@ test "someone who joins just as the link is replaced is either in, or out for go
 test "no call gets a removed player back in, short of the current invitation" with scenarios {
   play(() => {
     game = begun(["Ann", "Bo"])
-    (id, ann, bo) = (game.id, game.players[0], game.players[1])
+    (id, ann, bo) = (game.id, game.host(), game.person("Bo"))
     game.take_turns([0; 8])
     seen = bo.send(Server.villages.show(id))
     ann.send(Server.villages.remove_neighbor(id, seen.neighbors[1].id))

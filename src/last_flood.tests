@@ -1,17 +1,14 @@
 // What the page does so that nobody misses a flood.
 import test_tabs { BrowserTab, css }
 import server/scenarios { becomes_true, wait }
-import ./account { joined }
 import ./main { play }
-import ./scenes { Game, fix_rain, move_in, settled, tab_of }
-import ./seasons
+import ./scenes { Game, fix_rain, gathered }
 
 // Ann gets 3 feet of rain in the first season, and Bo 4.
 fn seven_feet_coming() -> Game {
-  (ann, bo) = (joined("Ann"), joined("Bo"))
-  game = Game { id: settled(ann, [copy bo]), players: [copy ann, bo] }
+  game = gathered(["Ann", "Bo"])
   fix_rain([3, 4])
-  ann.send(Server.seasons.start(game.id, :easy))
+  game.start()
   game
 }
 
@@ -34,7 +31,7 @@ test "the host's page offers no start while the water rises, in any season or a 
   set_time_limit(120s)
   play(() => {
     game = seven_feet_coming()
-    host = tab_of(game, 0)
+    host = game.tab_of("Ann")
     game.take_turns(ann_stays_dry)
     expect_start_only_after_flood(host)
     host.click("Watch again")
@@ -50,14 +47,14 @@ test "a host who comes after the flood can start at once" with scenarios, test_t
   play(() => {
     game = seven_feet_coming()
     game.take_turns(ann_stays_dry)
-    expect tab_of(game, 0).is_visible("Start the monsoon")
+    expect game.tab_of("Ann").is_visible("Start the monsoon")
   })
 }
 
 test "a host whose page missed a whole season can start the next" with scenarios, test_tabs {
   play(() => {
     game = seven_feet_coming()
-    host = tab_of(game, 0)
+    host = game.tab_of("Ann")
     host.set_network(:offline)
     game.take_turns(ann_stays_dry)
     game.start()
@@ -74,14 +71,14 @@ test "while a season runs, each page says how the one before ended, and links to
     with scenarios, test_tabs {
   set_time_limit(120s)
   play(() => {
-    (game, cy) = (seven_feet_coming(), joined("Cy"))
-    (anns, bos) = (tab_of(game, 0), tab_of(game, 1))
+    var game = seven_feet_coming()
+    (anns, bos) = (game.tab_of("Ann"), game.tab_of("Bo"))
     expect anns.count(css(".last-flood")) == 0
     game.take_turns(ann_stays_dry)
     expect_start_only_after_flood(anns)
-    move_in(cy, game.id, game.players[0])
+    game.join("Cy")
     anns.click("Start the monsoon")
-    cys = cy.open_tab("/villages/{game.id}")
+    cys = game.tab_of("Cy")
     wait(2s)
 
     ending = "Season 1's flood was 7 feet, and Ann won."
@@ -99,15 +96,15 @@ test "while a season runs, each page says how the one before ended, and links to
 test "the line follows the seasons, even if a start cuts off the flood" with scenarios, test_tabs {
   play(() => {
     game = seven_feet_coming()
-    (ann, tab) = (game.players[0], tab_of(game, 1))
+    tab = game.tab_of("Bo")
     game.take_turns(ann_stays_dry)
     fix_rain([6, 5])
-    ann.send(Server.seasons.start(game.id, :easy))
+    game.start()
     expect becomes_true(3s, () => last_flood_in(tab).starts_with("Season 1's flood was 7 feet"))
 
     game.take_turns([2; 8])
     expect becomes_true(2s, () => tab.count(css(".last-flood")) == 0)
-    ann.send(Server.seasons.start(game.id, :easy))
+    game.start()
     wait(2s)
     expect last_flood_in(tab) == "Season 2's flood was 11 feet, and nobody won. Your house flooded."
   })

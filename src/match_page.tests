@@ -1,14 +1,11 @@
 // These scenes read a match back from the village's page.
 import test_tabs { BrowserTab, css }
 import server/scenarios { becomes_true, wait }
-import ./account { joined }
 import ./main { play }
 import ./scenes {
-  Game, finish, fix_rain, move_in, play_match, play_seasons, scores_0_0_0, scores_0_4_4, scores_4_5,
-  scores_4_6_3, scores_4_7_5, scores_5_0_4, settled, tab_of, tied, trio,
+  fix_rain, gathered, scores_0_0_0, scores_0_4_4, scores_4_5, scores_4_6_3, scores_4_7_5,
+  scores_5_0_4, tied, trio,
 }
-import ./seasons
-import ./villages
 
 fn banner(tab: BrowserTab) -> Text { tab.texts(css(".match-banner")).join(" ") }
 
@@ -33,13 +30,13 @@ test "the page follows a match from its start to its champion, who waits for the
   set_time_limit(180s)
   play(() => {
     game = trio()
-    play_seasons(game, [scores_4_7_5])
-    (ann, cy) = (tab_of(game, 0), tab_of(game, 2))
+    game.play_seasons([scores_4_7_5])
+    (ann, cy) = (game.tab_of("Ann"), game.tab_of("Cy"))
     expect banner(ann) == "" and table(ann).is_empty()
     ann.type("How long to play", "A match of 3 seasons")
     fix_rain(scores_5_0_4.rain)
     ann.click("Start the monsoon")
-    finish(game, scores_5_0_4)
+    game.finish(scores_5_0_4)
     expect_suspense(ann, "The match's first season of three", ["You 0", "Bo 0", "Cy 0"])
     expect table(ann) == ["You 5 5", "Cy 4 4", "Bo 0 0"] and not ann.is_visible("How long to play")
 
@@ -47,12 +44,12 @@ test "the page follows a match from its start to its champion, who waits for the
     ann.click("Start the monsoon")
     expect becomes_true(2s, () => banner(cy) == "The match's second season of three")
     expect table(cy) == ["Ann 5 5", "You 4 4", "Bo 0 0"]
-    finish(game, scores_4_7_5)
+    game.finish(scores_4_7_5)
     expect becomes_true(8s, () => ann.is_visible("Next is the match's last season."))
 
     fix_rain(scores_0_4_4.rain)
     ann.click("Start the monsoon")
-    finish(game, scores_0_4_4)
+    game.finish(scores_0_4_4)
     (said, rows) = ("The match's last season of three", ["You 5 4 9", "Cy 4 5 9", "Bo 0 7 7"])
     expect_suspense(ann, said, rows)
     expect banner(ann) == "Cy is the champion! 13 points in 3 seasons."
@@ -72,9 +69,9 @@ test "the match's line can't be taken for the village's season number" with scen
   set_time_limit(120s)
   play(() => {
     game = trio()
-    play_seasons(game, [scores_4_7_5])
+    game.play_seasons([scores_4_7_5])
     game.start_match(7, pace: :brisk)
-    tab = tab_of(game, 0)
+    tab = game.tab_of("Ann")
     for earlier, place in ["first", "second", "third", "fourth", "fifth", "sixth", "last"] {
       expect becomes_true(2s, () => tab.is_visible("Season {earlier + 1}'s flood"))
       expect tab.is_visible("Season {earlier + 2}, round 1 of 4")
@@ -90,11 +87,11 @@ test "the page shows a tie after the water, and then its play-off" with scenario
   set_time_limit(180s)
   play(() => {
     game = trio()
-    play_match(game, 3, [scores_5_0_4, scores_4_7_5])
+    game.play_match(3, [scores_5_0_4, scores_4_7_5])
     fix_rain(scores_4_6_3.rain)
     game.start()
-    (ann, cy) = (tab_of(game, 0), tab_of(game, 2))
-    finish(game, scores_4_6_3)
+    (ann, cy) = (game.tab_of("Ann"), game.tab_of("Cy"))
+    game.finish(scores_4_6_3)
     expect_suspense(cy, "The match's last season of three", ["Ann 5 4 9", "You 4 5 9", "Bo 0 7 7"])
     expect banner(cy) == "Ann and Bo are tied for the match"
       and not cy.is_visible("Share the match")
@@ -108,7 +105,7 @@ test "the page shows a tie after the water, and then its play-off" with scenario
     expect ann.has_text(css(".turn"), "Spend 4 timber.")
     expect becomes_true(2s, () => banner(cy) == "Play-off: Ann and Bo")
     expect cy.count(css(".cloud.mine")) == 0 and cy.count(css(".choice")) == 0
-    finish(game, scores_4_5)
+    game.finish(scores_4_5)
     rows = ["Ann 5 4 4 13", "Bo 0 7 6 13", "You 4 5 3 12"]
     expect_suspense(cy, "Play-off: Ann and Bo", rows)
     expect banner(cy) == "Bo is the champion! 13 points in 3 seasons, and then a play-off."
@@ -120,8 +117,8 @@ test "every page says why there can't be a play-off, and the host can share the 
     with scenarios, test_tabs {
   set_time_limit(120s)
   play(() => {
-    game = tied()
-    tabs = [0, 1, 2].map(seat => tab_of(game, seat))
+    var game = tied()
+    tabs = game.people.map(name => game.tab_of(name))
     tabs[1].click("Sit out")
     wait(2s)
     for tab in tabs {
@@ -130,7 +127,7 @@ test "every page says why there can't be a play-off, and the host can share the 
     }
 
     // Ann is left by herself, which doesn't keep her from settling it.
-    for seat in [1, 2] { game.players[seat].send(Server.villages.leave(game.id)) }
+    for name in ["Bo", "Cy"] { game.leave(name) }
     wait(2s)
     expect tabs[0].is_visible("A play-off needs every leader, and Bo no longer lives here.")
     tabs[0].click("Share the match")
@@ -153,9 +150,9 @@ test "the page asks the host before ending a match early, and says who would win
       ),
     )
 
-    play_match(game, 5, [scores_5_0_4, scores_4_7_5][..count])
-    expect not tab_of(game, 1).is_visible("End the match early")
-    ann = tab_of(game, 0)
+    game.play_match(5, [scores_5_0_4, scores_4_7_5][..count])
+    expect not game.tab_of("Bo").is_visible("End the match early")
+    ann = game.tab_of("Ann")
 
     // In Stet's look, a ghost button has no background, and a primary one is as loud as Start.
     expect ann.count(css("button:not(.ghost, .primary)", text: "End the match early")) == 1
@@ -172,14 +169,13 @@ test "the page asks the host before ending a match early, and says who would win
 test "the table has a dash for a missed season, and a match can end with no champion"
     with scenarios, test_tabs {
   play(() => {
-    (first, dee) = (trio(), joined("Dee"))
-    play_match(first, 3, [scores_0_0_0])
-    first.players[1].send(Server.villages.leave(first.id))
-    move_in(dee, first.id, first.players[0])
-    game = Game { ..first, players: [first.players[0], first.players[2], dee] }
-    play_seasons(game, [scores_0_0_0, scores_0_0_0])
+    var game = trio()
+    game.play_match(3, [scores_0_0_0])
+    game.leave("Bo")
+    game.join("Dee")
+    game.play_seasons([scores_0_0_0, scores_0_0_0])
 
-    tab = tab_of(game, 2)
+    tab = game.tab_of("Dee")
     expect table(tab) == ["Ann 0 0 0 0", "Bo 0 – – 0", "Cy 0 0 0 0", "You – 0 0 0"]
     expect banner(tab) == "The match has ended with no champion"
     tab.click("How to play")
@@ -192,17 +188,13 @@ test "on a phone, Build and every choice are in view on my turn, in a match too"
   set_time_limit(120s)
   play(() => {
     (count, is_match) = each((2, false), (3, true), (6, true))
-    players =
-      ["Ann", "Bo", "Cy", "Di", "Ed", "Wolfeschlegelsteinhausen"][..count].map(name => joined(name))
-    game = Game { id: settled(players[0], players[1..]), players }
-    starting = Server.seasons.start(game.id, :easy)
-    if is_match { game.start_match(3) } else { players[0].send(starting) }
-
+    game = gathered(["Ann", "Bo", "Cy", "Di", "Ed", "Wolfeschlegelsteinhausen"][..count])
+    if is_match { game.start_match(3) } else { game.start() }
     game.take_turns(List.filled(4 * count, 0))
-    players[0].send(starting)
+    game.start()
     game.take_turns([0])
 
-    tab = tab_of(game, 2 % count)
+    tab = game.tab_of(game.people[2 % count])
     tab.resize(390, 800)
     expect becomes_true(2s, () => tab.is_visible("Season 1's flood"))
       and tab.is_visible("Your turn")

@@ -1,17 +1,16 @@
 import tasks
 import server/scenarios { TestClient, kill, wait }
-import ./account { joined }
 import ./main { play }
 import ./scenes {
-  Deal, Game, finish, fix_rain, move_in, play_match, play_seasons, scores_0_0_0, scores_0_4_4,
-  scores_4_5, scores_4_6_3, scores_4_7_5, scores_5_0_4, settled, tied, trio,
+  Deal, Game, fix_rain, gathered, move_in, scores_0_0_0, scores_0_4_4, scores_4_5, scores_4_6_3,
+  scores_4_7_5, scores_5_0_4, settled, tied, trio,
 }
 import ./seasons
 import ./villages
 import ./almanac
 
 fn scores(game: Game) -> Scoreboard {
-  game.players[0].send(Server.matches.latest(game.id)) else panic("there's a match")
+  game.host().send(Server.matches.latest(game.id)) else panic("there's a match")
 }
 
 fn totals(game: Game) -> Text {
@@ -23,26 +22,26 @@ fn champions(game: Game) -> List<Text> {
 }
 
 fn almanac_points(game: Game) -> List<Int> {
-  game.players[0].send(Server.almanac.show(game.id)).standings.map(it => it.points)
+  game.host().send(Server.almanac.show(game.id)).standings.map(it => it.points)
 }
 
 test "a match adds up just its own seasons, through a restart, and its leader is champion"
     with scenarios {
   play(() => {
     game = trio()
-    (id, ann) = (game.id, game.players[0])
-    play_seasons(game, [scores_4_7_5])
+    (id, ann) = (game.id, game.host())
+    game.play_seasons([scores_4_7_5])
     expect ann.send(Server.matches.latest(id)) is none
-    play_match(game, 3, [scores_5_0_4])
+    game.play_match(3, [scores_5_0_4])
     fix_rain(scores_4_7_5.rain)
     ann.send(Server.seasons.start(id, :slow))
     kill()
     scenarios.start([])
     expect scores(game).seasons == [2, 3] and totals(game) == "Ann 5, Bo 0, Cy 4"
 
-    finish(game, scores_4_7_5)
+    game.finish(scores_4_7_5)
     expect scores(game).stage is :under_way and champions(game).is_empty()
-    play_seasons(game, [scores_0_4_4])
+    game.play_seasons([scores_0_4_4])
     expect totals(game) == "Ann 9, Bo 11, Cy 13" and champions(game) == ["Cy"]
     expect almanac_points(game) == [13, 18, 18]
 
@@ -54,27 +53,25 @@ test "a match adds up just its own seasons, through a restart, and its leader is
 test "whoever leaves a match keeps their total, carries on from it, and can still win"
     with scenarios {
   play(() => {
-    (first, dee) = (trio(), joined("Dee"))
-    (id, ann, bo, cy) = (first.id, first.players[0], first.players[1], first.players[2])
-    play_match(first, 3, [scores_5_0_4])
-    bo.send(Server.villages.leave(id))
-    move_in(dee, id, ann)
-    play_seasons(Game { id, players: [ann, cy, dee] }, [scores_4_7_5])
-    cy_id = ann.send(Server.villages.show(id)).neighbors[1].id
-    ann.send(Server.villages.remove_neighbor(id, cy_id))
-    move_in(bo, id, ann)
-    play_seasons(Game { id, players: [ann, dee, bo] }, [scores_0_4_4])
+    var game = trio()
+    game.play_match(3, [scores_5_0_4])
+    game.leave("Bo")
+    game.join("Dee")
+    game.play_seasons([scores_4_7_5])
+    game.remove("Cy")
+    game.join("Bo")
+    game.play_seasons([scores_0_4_4])
 
-    expect totals(first) == "Ann 9, Bo 4, Cy 11, Dee 9" and champions(first) == ["Cy"]
-    expect scores(first).contenders[1].points == [some(0), none, some(4)]
-    expect cy.send(Server.matches.latest(id)) fails e and e.kind is :not_found
+    expect totals(game) == "Ann 9, Bo 4, Cy 11, Dee 9" and champions(game) == ["Cy"]
+    expect scores(game).contenders[1].points == [some(0), none, some(4)]
+    expect game.person("Cy").send(Server.matches.latest(game.id)) fails e and e.kind is :not_found
   })
 }
 
 test "a match in which every house floods ends with no champion" with scenarios {
   play(() => {
     game = trio()
-    play_match(game, 3, [scores_0_0_0, scores_0_0_0, scores_0_0_0])
+    game.play_match(3, [scores_0_0_0, scores_0_0_0, scores_0_0_0])
     expect scores(game).stage is :ended and champions(game).is_empty()
     game.start_match(7)
     expect (scores(game).number, scores(game).length) == (2, 7) and scores(game).seasons == [4]
@@ -84,7 +81,7 @@ test "a match in which every house floods ends with no champion" with scenarios 
 test "only the host starts a match, of 3, 5 or 7, with company, and one at a time" with scenarios {
   play(() => {
     game = trio()
-    (id, ann, bo) = (game.id, game.players[0], game.players[1])
+    (id, ann, bo) = (game.id, game.host(), game.person("Bo"))
     starting = Server.matches.start(id, 3, :easy)
     expect bo.send(starting) fails e and e.message == "Only the village's host can do that."
     for length in [-3, 0, 1, 4, 9] {
@@ -99,7 +96,7 @@ test "only the host starts a match, of 3, 5 or 7, with company, and one at a tim
     expect ann.send(Server.matches.start(settled(ann, []), 3, :easy)) fails e
       and e.message == "A season needs at least two neighbors."
 
-    play_match(game, 5, [scores_5_0_4])
+    game.play_match(5, [scores_5_0_4])
     expect ann.send(starting) fails e and e.message == "A match is already under way."
     expect scores(game).length == 5 and game.board().number == 1
   })
@@ -109,13 +106,13 @@ test "a season that began outside a match ends outside it, and the next match st
     with scenarios {
   play(() => {
     game = trio()
-    (id, ann) = (game.id, game.players[0])
-    play_seasons(game, [scores_5_0_4, scores_4_7_5])
+    (id, ann) = (game.id, game.host())
+    game.play_seasons([scores_5_0_4, scores_4_7_5])
     fix_rain(scores_0_4_4.rain)
     ann.send(Server.seasons.start(id, :easy))
     expect ann.send(Server.matches.start(id, 3, :easy)) fails e
       and e.message == "A season has already begun."
-    finish(game, scores_0_4_4)
+    game.finish(scores_0_4_4)
     expect ann.send(Server.matches.latest(id)) is none
 
     ann.send(Server.matches.start(id, 3, :easy))
@@ -125,18 +122,11 @@ test "a season that began outside a match ends outside it, and the next match st
 
 test "a computer counts like a person, and the clock can finish a match" with scenarios {
   play(() => {
-    ann = joined("Ann")
-    game = Game { id: settled(ann, []), players: [copy ann] }
-    ann.send(Server.villages.add_computer(game.id, :heron))
+    game = gathered(["Ann", "Heron"])
     var herons = 0
     for season in 1..=3 {
       fix_rain([1, 1])
-      if season == 1 {
-        ann.send(Server.matches.start(game.id, 3, :brisk))
-      } else {
-        ann.send(Server.seasons.start(game.id, :brisk))
-      }
-
+      if season == 1 { game.start_match(3, pace: :brisk) } else { game.start(pace: :brisk) }
       wait(3m)
       herons += game.board().plots[1].rooms
     }
@@ -148,7 +138,7 @@ test "a computer counts like a person, and the clock can finish a match" with sc
 test "of a season and two matches that are started at once, just one begins" with scenarios {
   play(() => {
     game = trio()
-    (id, ann) = (game.id, game.players[0])
+    (id, ann) = (game.id, game.host())
     (single, short, long) = simulate(
       only: [],
       () => tasks.all(
@@ -176,7 +166,7 @@ test "a tie holds up every other season, and the winner of its play-off is champ
     with scenarios {
   play(() => {
     game = tied()
-    (id, ann, bo) = (game.id, game.players[0], game.players[1])
+    (id, ann, bo) = (game.id, game.host(), game.person("Bo"))
     expect totals(game) == "Ann 13, Bo 13, Cy 12" and champions(game).is_empty()
     expect ann.send(Server.seasons.start(id, :easy)) fails e
       and e.message == "The match is tied. Share it or start a play-off first."
@@ -188,10 +178,10 @@ test "a tie holds up every other season, and the winner of its play-off is champ
     fix_rain(scores_4_5.rain)
     ann.send(Server.matches.start_play_off(id, 3, :easy))
     expect game.board().plots.map(plot => plot.name) == ["Ann", "Bo"] and opener(game) == "Ann"
-    expect game.board(seat: 2).my_rainfall is none and scores(game).stage is :playing_off
+    expect game.board_of("Cy").my_rainfall is none and scores(game).stage is :playing_off
     expect ann.send(Server.matches.share(id, each(3, 4))) fails e and e.kind is :invalid
 
-    finish(game, scores_4_5)
+    game.finish(scores_4_5)
     expect game.board().plots.map(plot => plot.stilts) == [10, 8]
     expect champions(game) == ["Bo"] and totals(game) == "Ann 13, Bo 13, Cy 12"
     expect almanac_points(game) == [17, 18, 12]
@@ -204,10 +194,10 @@ test "a tie holds up every other season, and the winner of its play-off is champ
 test "if every house floods in the play-off, its players share the match" with scenarios {
   play(() => {
     (game, deluge) = (tied(), Deal { ..scores_4_5, rain: [6, 6] })
-    (id, ann) = (game.id, game.players[0])
+    (id, ann) = (game.id, game.host())
     fix_rain(deluge.rain)
     ann.send(Server.matches.start_play_off(id, 3, :easy))
-    finish(game, deluge)
+    game.finish(deluge)
     expect champions(game) == ["Ann", "Bo"]
     expect ann.send(Server.matches.start_play_off(id, 4, :easy)) fails e
       and e.message == "There's no tie to settle."
@@ -217,7 +207,7 @@ test "if every house floods in the play-off, its players share the match" with s
 test "a play-off needs every leader, but the match can still be shared" with scenarios {
   play(() => {
     game = tied()
-    (id, ann, bo) = (game.id, game.players[0], game.players[1])
+    (id, ann, bo) = (game.id, game.host(), game.person("Bo"))
     playing_off = Server.matches.start_play_off(id, 3, :easy)
     bo.send(Server.villages.set_sitting_out(id, true))
     expect ann.send(playing_off) fails e
@@ -236,7 +226,7 @@ test "a play-off needs every leader, but the match can still be shared" with sce
 test "a new host settles the tie, and a leader who came back has their new seat" with scenarios {
   play(() => {
     game = tied()
-    (id, ann, bo, cy) = (game.id, game.players[0], game.players[1], game.players[2])
+    (id, ann, bo, cy) = (game.id, game.host(), game.person("Bo"), game.person("Cy"))
     ann.send(Server.villages.leave(id))
     expect ann.send(Server.matches.share(id, 3)) fails e and e.kind is :not_found
     expect ann.send(Server.matches.start_play_off(id, 3, :easy)) fails e and e.kind is :not_found
@@ -253,9 +243,9 @@ test "a new host settles the tie, and a leader who came back has their new seat"
 test "a screen that shows an earlier tie can't settle this one" with scenarios {
   play(() => {
     game = tied()
-    (id, ann) = (game.id, game.players[0])
+    (id, ann) = (game.id, game.host())
     ann.send(Server.matches.share(id, 3))
-    play_match(game, 3, [scores_5_0_4, scores_4_7_5, scores_4_6_3])
+    game.play_match(3, [scores_5_0_4, scores_4_7_5, scores_4_6_3])
     expect ann.send(Server.matches.share(id, 3)) fails e and e.kind is :invalid
     expect ann.send(Server.matches.start_play_off(id, 3, :easy)) fails e and e.kind is :invalid
     expect scores(game).stage is :tied
@@ -267,7 +257,7 @@ test "a tie that's shared and played off at once, as a leader sits out, is settl
   set_time_limit(120s)
   play(() => {
     game = tied()
-    (id, ann, bo) = (game.id, game.players[0], game.players[1])
+    (id, ann, bo) = (game.id, game.host(), game.person("Bo"))
     (sharing, playing_off, _) = simulate(
       only: [],
       () => tasks.all(
@@ -292,16 +282,16 @@ test "a tie that's shared and played off at once, as a leader sits out, is settl
 test "only the host ends a match early, between seasons, and can't win that way" with scenarios {
   play(() => {
     game = trio()
-    (id, ann, bo) = (game.id, game.players[0], game.players[1])
+    (id, ann, bo) = (game.id, game.host(), game.person("Bo"))
     fix_rain(scores_5_0_4.rain)
     ann.send(Server.matches.start(id, 5, :easy))
     expect ann.send(Server.matches.end_early(id, 1)) fails e
       and e.message == "A season has already begun."
-    finish(game, scores_5_0_4)
+    game.finish(scores_5_0_4)
     expect bo.send(Server.matches.end_early(id, 1)) fails e and e.kind is :forbidden
 
     (count, standing, winners) = each((1, "Ann 5, Bo 0, Cy 4", ""), (2, "Ann 9, Bo 7, Cy 9", "Cy"))
-    if count == 2 { play_seasons(game, [scores_4_7_5]) }
+    if count == 2 { game.play_seasons([scores_4_7_5]) }
     expect ann.send(Server.matches.end_early(id, count - 1)) fails e and e.kind is :invalid
     ann.send(Server.matches.end_early(id, count))
     ended = scores(game)
@@ -324,9 +314,9 @@ test "there's nothing to end early outside a match, or once its seasons have bee
     with scenarios {
   play(() => {
     game = trio()
-    (id, ann, refusal) = (game.id, game.players[0], "No match has seasons still to play.")
+    (id, ann, refusal) = (game.id, game.host(), "No match has seasons still to play.")
     expect ann.send(Server.matches.end_early(id, 0)) fails e and e.message == refusal
-    play_match(game, 3, [scores_5_0_4, scores_4_7_5, each(scores_0_4_4, scores_4_6_3)])
+    game.play_match(3, [scores_5_0_4, scores_4_7_5, each(scores_0_4_4, scores_4_6_3)])
     expect ann.send(Server.matches.end_early(id, 3)) fails e and e.message == refusal
   })
 }
@@ -334,8 +324,8 @@ test "there's nothing to end early outside a match, or once its seasons have bee
 test "a season that starts as the match is ended early is either in it or after it" with scenarios {
   play(() => {
     game = trio()
-    (id, ann) = (game.id, game.players[0])
-    play_match(game, 3, [scores_5_0_4])
+    (id, ann) = (game.id, game.host())
+    game.play_match(3, [scores_5_0_4])
     (ending, _) = simulate(
       only: [],
       () => tasks.all(

@@ -3,9 +3,7 @@ import test_tabs { BrowserTab }
 import server/scenarios { becomes_true, kill, wait }
 import ../share/game { Pace }
 import ./main { play }
-import ./scenes {
-  Game, finish, fix_rain, scores_4_6_3, scores_4_7_5, scores_5_0_4, settled, tab_of, trio,
-}
+import ./scenes { Game, fix_rain, scores_4_6_3, scores_4_7_5, scores_5_0_4, trio }
 import ./matches
 import ./seasons
 import ./villages
@@ -20,7 +18,7 @@ fn wait_for_water(tab: BrowserTab) {
 
 fn time_left(game: Game) -> Duration {
   turn = game.board().turn else panic("a season is running")
-  turn.deadline - game.players[0].send(Server.seasons.server_time())
+  turn.deadline - game.host().send(Server.seasons.server_time())
 }
 
 test "each start of a match offers the last season's time, and a new village's 2 minutes"
@@ -28,13 +26,13 @@ test "each start of a match offers the last season's time, and a new village's 2
   set_time_limit(180s)
   play(() => {
     game = trio()
-    ann = tab_of(game, 0)
+    ann = game.tab_of("Ann")
     expect ann.value(time) == "easy"
     ann.type(length, "A match of 3 seasons")
     ann.type(time, "A day")
     fix_rain(scores_5_0_4.rain)
     ann.click("Start the monsoon")
-    finish(game, scores_5_0_4)
+    game.finish(scores_5_0_4)
     wait_for_water(ann)
     expect ann.value(time) == "slow"
     ann.reload()
@@ -47,17 +45,18 @@ test "each start of a match offers the last season's time, and a new village's 2
     fix_rain(scores_4_7_5.rain)
     ann.click("Start the monsoon")
     expect 24h - 5s < time_left(game) <= 24h
-    finish(game, scores_4_7_5)
+    game.finish(scores_4_7_5)
     wait_for_water(ann)
 
     ann.type(time, "30 seconds")
     fix_rain(scores_4_6_3.rain)
     ann.click("Start the monsoon")
-    finish(game, scores_4_6_3)
+    game.finish(scores_4_6_3)
     wait_for_water(ann)
     expect ann.is_visible("Start the play-off") and ann.value(time) == "brisk"
 
-    ann.visit("/villages/{settled(game.players[0], game.players[1..], name: "Mudlark")}")
+    mudlark = Game(game.people.map(name => game.person(name)), name: "Mudlark")
+    ann.visit("/villages/{mudlark.id}")
     expect ann.value(time) == "easy"
   })
 }
@@ -65,11 +64,11 @@ test "each start of a match offers the last season's time, and a new village's 2
 test "a new host is offered the last season's time, and a replay keeps what they picked"
     with scenarios, test_tabs {
   play(() => {
-    game = trio()
+    var game = trio()
     game.start(pace: :slow)
     game.take_turns([0; 12])
-    game.players[0].send(Server.villages.leave(game.id))
-    bo = tab_of(game, 1)
+    game.leave("Ann")
+    bo = game.tab_of("Bo")
     expect (bo.value(length), bo.value(time)) == ("", "slow")
 
     bo.type(length, "A match of 5 seasons")
@@ -79,7 +78,7 @@ test "a new host is offered the last season's time, and a replay keeps what they
     expect (bo.value(length), bo.value(time)) == ("5", "brisk")
     bo.click("Start the monsoon")
     expect bo.is_visible("The match's first season of five")
-    expect 25s < time_left(Game { ..game, players: game.players[1..] }) <= 30s
+    expect 25s < time_left(game) <= 30s
   })
 }
 
@@ -90,7 +89,7 @@ fn pace_after(pace: Pace) -> Pace { Pace.all[(Int(pace) + 1) % Pace.all.size] }
 // Plays up to that kind of start. Only the latest season is at `pace`, and each is a tie.
 fn ready_for(start: Start, pace: Pace) -> Game {
   game = trio()
-  (id, host) = (game.id, game.players[0])
+  (id, host) = (game.id, game.host())
   if start is :fresh {
     host.send(Server.seasons.start(id, pace_after(pace)))
   } else {
@@ -113,7 +112,7 @@ test "every kind of start has the latest season's time, unless the host has pick
   play(() => {
     (start, latest, picks) = (each(Start.all), each(Pace.all), each(false, true))
     game = ready_for(start, latest)
-    host = tab_of(game, 0)
+    host = game.tab_of("Ann")
     wanted = if picks { pace_after(latest) } else { latest }
     if picks { host.type(time, wanted.label) }
 
@@ -121,8 +120,8 @@ test "every kind of start has the latest season's time, unless the host has pick
     host.click("Watch again")
     wait_for_water(host)
     for is_out in [true, false] {
-      for guest in game.players[1..] {
-        guest.send(Server.villages.set_sitting_out(game.id, is_out))
+      for name in ["Bo", "Cy"] {
+        game.person(name).send(Server.villages.set_sitting_out(game.id, is_out))
       }
 
       expect becomes_true(2s, () => host.is_visible(time) != is_out)
@@ -139,7 +138,7 @@ test "what the host picked doesn't outlast a season, even one that their page mi
     with scenarios, test_tabs {
   play(() => {
     game = trio()
-    host = tab_of(game, 0)
+    host = game.tab_of("Ann")
     host.type(length, "A match of 7 seasons")
     host.type(time, "30 seconds")
     host.hide()
@@ -154,11 +153,10 @@ test "what the host picked doesn't outlast a season, even one that their page mi
 test "a host who picked a match can go back to one season" with scenarios, test_tabs {
   play(() => {
     game = trio()
-    host = tab_of(game, 0)
+    host = game.tab_of("Ann")
     host.type(length, "A match of 3 seasons")
     host.type(length, "One season")
     host.click("Start the monsoon")
-    expect game.board().pace is :easy
-      and game.players[0].send(Server.matches.latest(game.id)) is none
+    expect game.board().pace is :easy and game.host().send(Server.matches.latest(game.id)) is none
   })
 }

@@ -2,14 +2,14 @@
 import test_tabs { BrowserTab, css }
 import server/scenarios { becomes_true, wait }
 import ./main { play }
-import ./scenes { Game, play_match, scores_4_6_3, scores_4_7_5, scores_5_0_4, trio }
+import ./scenes { Game, scores_4_6_3, scores_4_7_5, scores_5_0_4, trio }
 import ./matches
 import ./seasons
 
 // Bo presses Play on the almanac. `change` is made while `request` is on its way to the server, and
 // his news of it comes later still.
 fn opened_during(game: Game, request: Str, change: fn()) -> BrowserTab {
-  bo = game.players[1].open_tab("/villages/{game.id}/almanac")
+  bo = game.tab_of("Bo", screen: "/almanac")
   bo.set_network(:late_request(1s), only: "/_calls/{request}")
   bo.click("Play")
   bo.set_network(:late_request(1.5s), only: "/_calls/live")
@@ -30,7 +30,7 @@ test "the game opens with no error just as a match's last season starts" with sc
   play(() => {
     (length, word) = each((3, "three"), (7, "seven"))
     game = trio()
-    play_match(game, length, List.filled(length - 1, scores_5_0_4))
+    game.play_match(length, List.filled(length - 1, scores_5_0_4))
     bo = opened_during(game, "overview/show", () => game.start())
     expect_no_false_alarm(bo)
     expect bo.is_visible("The match's last season of {word}")
@@ -41,7 +41,7 @@ test "the game opens with no error just as a match's last season floods" with sc
   set_time_limit(120s)
   play(() => {
     (length, game) = (each(3, 7), trio())
-    play_match(game, length, List.filled(length - 1, scores_5_0_4))
+    game.play_match(length, List.filled(length - 1, scores_5_0_4))
     game.start()
     game.take_turns([0; 11])
     bo = opened_during(game, "overview/show", () => game.take_turns([0]))
@@ -61,9 +61,8 @@ type Change =
 // Plays up to just before that change.
 fn ready_for(change: Change) -> Game {
   game = trio()
-  (id, ann) = (game.id, game.players[0])
-  play_match(
-    game,
+  (id, ann) = (game.id, game.host())
+  game.play_match(
     3,
     if change is :season_starts | :season_floods {
       [scores_5_0_4, scores_4_7_5][..]
@@ -88,7 +87,7 @@ fn ready_for(change: Change) -> Game {
 }
 
 fn make(game: Game, change: Change) {
-  (id, ann) = (game.id, game.players[0])
+  (id, ann) = (game.id, game.host())
   match change {
     :season_starts | :match_is_left_behind => ann.send(Server.seasons.start(id, :easy))
     :season_floods | :play_off_floods => game.take_turns([0])
@@ -111,7 +110,7 @@ test "whichever request is late, the game shows the village as it was just befor
     game = ready_for(change)
 
     // This is what Bo would have seen on a good connection, with the game open all along.
-    steady = game.players[1].open_tab("/villages/{game.id}", browser: "steady")
+    steady = game.person("Bo").open_tab("/villages/{game.id}", browser: "steady")
     var true_pages: List<List<Text>> = [gist(steady)]
     bo = opened_during(game, request, () => make(game, change))
     var shown = List<List<Text>>()

@@ -2,7 +2,7 @@
 import test_tabs { BoundingBox, BrowserTab, css }
 import server/scenarios { wait }
 import ./main { play }
-import ./scenes { begun, tab_of }
+import ./scenes { begun }
 
 const names: [Str] = ["Ann", "Bo", "Cy", "Di", "Ed", "Flo"]
 
@@ -35,7 +35,7 @@ test "on a phone held sideways, the first screen says that it's my turn, and has
   play(() => {
     (count, (width, height)) = (each(3, 6), each((844, 390), (667, 375)))
     game = begun(names[..count])
-    tab = tab_of(game, 0)
+    tab = game.tab_of("Ann")
     tab.resize(width, height)
     expect shows_my_turn(tab, height) and has_build_at_foot(tab, height)
     for place in 0..tab.count(css(".choice")) {
@@ -54,9 +54,9 @@ test "on any phone held sideways, just the builder is told, and Build stays and 
   play(() => {
     // A match's line and the last flood's push the turn down furthest.
     game = begun(names[..each(2, 6)])
-    game.take_turns(List.filled(4 * game.players.size, 0))
+    game.take_turns(List.filled(4 * game.people.size, 0))
     game.start_match(3, pace: :slow)
-    (waiter, builder) = (tab_of(game, 0), tab_of(game, 1))
+    (waiter, builder) = (game.tab_of("Ann"), game.tab_of("Bo"))
     for (width, height) in [
       (480, 320), (568, 320), (740, 360), (844, 280), (915, 412), (1024, 480),
     ] {
@@ -79,7 +79,7 @@ test "on any phone held sideways, just the builder is told, and Build stays and 
 
 test "where the turn fits on the first screen, it's said just once" with scenarios, test_tabs {
   play(() => {
-    tab = tab_of(begun(names[..3]), 0)
+    tab = begun(names[..3]).tab_of("Ann")
     for (width, height) in [(390, 800), (1280, 900)] {
       tab.resize(width, height)
       expect shows_my_turn(tab, height) and tab.texts(css(".build")) == ["Build"]

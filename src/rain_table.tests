@@ -1,15 +1,12 @@
 import test_tabs { BrowserTab, css }
 import server/scenarios { becomes_true, kill, wait }
 import ../share/game { Rainfall }
-import ./account { joined }
 import ./game/flood { Flood }
 import ./main { play }
 import ./scenes {
-  Game, finish, fix_rain, move_in, play_seasons, scores_0_4_4, scores_4_5, scores_4_7_5,
-  scores_5_0_4, settled, tied, trio,
+  Game, fix_rain, gathered, scores_0_4_4, scores_4_5, scores_4_7_5, scores_5_0_4, tied, trio,
 }
 import ./matches
-import ./seasons
 import ./villages
 
 fn line(name: Str, rain: Rain) -> Text {
@@ -22,9 +19,7 @@ fn lines(counted: RainTable?) -> List<Text> {
   found.rows.map(row => line(row.name, row.rain)) + [line("Everyone", found.everyone)]
 }
 
-fn rain_of(game: Game) -> List<Text> {
-  lines(game.players[0].send(Server.almanac.show(game.id)).rain)
-}
+fn rain_of(game: Game) -> List<Text> { lines(game.host().send(Server.almanac.show(game.id)).rain) }
 
 // Plays a season with this rain, by seat. Every person's time runs out.
 fn rain_on(game: Game, rain: List<Int>) {
@@ -36,7 +31,7 @@ fn rain_on(game: Game, rain: List<Int>) {
 test "each village has its own table, which outlasts a restart" with scenarios {
   play(() => {
     first = trio()
-    play_seasons(first, [scores_5_0_4, scores_4_7_5, scores_0_4_4])
+    first.play_seasons([scores_5_0_4, scores_4_7_5, scores_0_4_4])
     expected: List<Text> = [
       "Cy 0 0 1 1 1 0 4.0",
       "Ann 0 1 1 1 0 0 3.0",
@@ -48,11 +43,7 @@ test "each village has its own table, which outlasts a restart" with scenarios {
     scenarios.start([])
     expect rain_of(first) == expected
 
-    second = Game {
-      id: settled(first.players[0], first.players[1..2]),
-      players: first.players[..2],
-    }
-
+    second = Game([first.host(), first.person("Bo")])
     expect rain_of(second).is_empty()
     rain_on(second, [6, 1])
     expect rain_of(second)
@@ -63,8 +54,7 @@ test "each village has its own table, which outlasts a restart" with scenarios {
 
 test "an average's half rounds up" with scenarios {
   play(() => {
-    players = ["Ann", "Bo"].map(name => joined(name))
-    game = Game { id: settled(players[0], players[1..]), players }
+    game = gathered(["Ann", "Bo"])
     for rain in [[1, 6], [1, 6], [1, 6], [2, 5]] { rain_on(game, rain) }
     expect rain_of(game)
       == ["Bo 0 0 0 0 1 3 5.8", "Ann 3 1 0 0 0 0 1.3", "Everyone 3 1 0 0 1 3 3.5"]
@@ -75,7 +65,7 @@ test "a missed season adds nothing, and the order is judged before rounding" wit
   play(() => {
     game = trio()
     for rain in [[3, 3, 6], [3, 3, 6], [3, 4, 6]] { rain_on(game, rain) }
-    game.players[1].send(Server.villages.set_sitting_out(game.id, true))
+    game.person("Bo").send(Server.villages.set_sitting_out(game.id, true))
     rain_on(game, [4, 6])
     expect rain_of(game) == [
       "Cy 0 0 0 0 0 4 6.0",
@@ -88,18 +78,15 @@ test "a missed season adds nothing, and the order is judged before rounding" wit
 
 test "a computer has a row, and whoever leaves keeps theirs and carries on with it" with scenarios {
   play(() => {
-    (ann, bo, dee, eve) = (joined("Ann"), joined("Bo"), joined("Dee"), joined("Eve"))
-    id = settled(ann, [copy bo])
-    game = Game { id, players: [copy ann] }
-    ann.send(Server.villages.add_computer(id, :otter))
+    var game = gathered(["Ann", "Bo", "Otter"])
     rain_on(game, [2, 5, 6])
-    bo.send(Server.villages.leave(id))
-    move_in(dee, id, ann)
+    game.leave("Bo")
+    game.join("Dee")
     rain_on(game, [2, 1, 3])
-    ann.send(Server.villages.remove_neighbor(id, "computer:otter"))
-    move_in(bo, id, ann)
+    game.remove("Otter")
+    game.join("Bo")
     rain_on(game, [2, 6, 5])
-    move_in(eve, id, ann)
+    game.join("Eve")
     expect rain_of(game) == [
       "Bo 0 0 0 0 2 0 5.0",
       "Dee 0 0 1 0 0 1 4.5",
@@ -114,8 +101,8 @@ test "a match's seasons and its play-off each count once" with scenarios {
   play(() => {
     game = tied()
     fix_rain(scores_4_5.rain)
-    game.players[0].send(Server.matches.start_play_off(game.id, 3, :easy))
-    finish(game, scores_4_5)
+    game.host().send(Server.matches.start_play_off(game.id, 3, :easy))
+    game.finish(scores_4_5)
     expect rain_of(game) == [
       "Cy 0 0 1 2 0 0 3.7",
       "Bo 0 1 2 1 0 0 3.0",
@@ -128,19 +115,18 @@ test "a match's seasons and its play-off each count once" with scenarios {
 test "a season's rain isn't counted until its flood, nor does a newcomer have a row"
     with scenarios {
   play(() => {
-    (ann, bo, cy) = (joined("Ann"), joined("Bo"), joined("Cy"))
-    game = Game { id: settled(ann, [copy bo]), players: [copy ann, bo, copy cy] }
+    var game = gathered(["Ann", "Bo"])
     fix_rain(scores_4_5.rain)
-    ann.send(Server.seasons.start(game.id, :easy))
+    game.start()
     game.take_turns([0; 7])
     expect rain_of(game).is_empty()
     game.take_turns([0])
     before = rain_of(game)
     expect before == ["Bo 0 0 0 1 0 0 4.0", "Ann 0 0 1 0 0 0 3.0", "Everyone 0 0 1 1 0 0 3.5"]
 
-    move_in(cy, game.id, ann)
+    game.join("Cy")
     fix_rain(scores_5_0_4.rain)
-    ann.send(Server.seasons.start(game.id, :easy))
+    game.start()
     game.take_turns([0; 11])
     expect rain_of(game) == before
     game.take_turns([0])
@@ -153,24 +139,22 @@ test "a season's rain isn't counted until its flood, nor does a newcomer have a 
   })
 }
 
-fn almanac_tab(game: Game) -> BrowserTab { game.players[0].open_tab("/villages/{game.id}/almanac") }
-
 fn shown_rows(tab: BrowserTab) -> List<Text> { tab.texts(css(".rain-card tbody tr")) }
 
 test "the almanac shows the table from the first flood, and follows each one after"
     with scenarios, test_tabs {
   set_time_limit(120s)
   play(() => {
-    game = trio()
-    tab = almanac_tab(game)
+    var game = trio()
+    tab = game.tab_of("Ann", screen: "/almanac")
     fair = "Fair rain averages 3.5 feet in the long run."
     expect not tab.is_visible("Rain") and not tab.is_visible(fair)
-    play_seasons(game, [scores_5_0_4])
+    game.play_seasons([scores_5_0_4])
     expect becomes_true(2s, () => tab.is_visible("Rain")) and tab.is_visible(fair)
     expect tab.texts(css(".rain-card th"))
       == ["Neighbor", "1 ft", "2 ft", "3 ft", "4 ft", "5 ft", "6 ft", "Average"]
 
-    play_seasons(game, [scores_4_7_5, scores_0_4_4])
+    game.play_seasons([scores_4_7_5, scores_0_4_4])
     wait(2s)
     expect shown_rows(tab) == [
       "Cy 0 0 1 1 1 0 4.0",
@@ -180,8 +164,7 @@ test "the almanac shows the table from the first flood, and follows each one aft
     ]
 
     // A new row comes in at the top, and has the last row's name.
-    newcomer = joined("Everyone")
-    move_in(newcomer, game.id, game.players[0])
+    game.join("Everyone")
     rain_on(game, [1, 5, 2, 6])
     expect shown_rows(tab) == [
       "Everyone 0 0 0 0 0 1 6.0",
@@ -197,17 +180,15 @@ test "the table has every row on one page, and fits any screen, even with a long
     with scenarios, test_tabs {
   set_time_limit(120s)
   play(() => {
-    host = joined("Wolfeschlegelsteinhausenbergerdorff")
-    game = Game { id: settled(host, []), players: [copy host] }
+    var game = gathered(["Wolfeschlegelsteinhausenbergerdorff"])
     for season in 0..6 {
-      guests = List.filled_by(5, seat => joined("Guest{season}{seat}"))
-      for guest in guests { move_in(guest, game.id, host) }
-
+      guests = List.filled_by(5, seat => "Guest{season}{seat}")
+      for guest in guests { game.join(guest) }
       rain_on(game, [1, 2, 3, 4, 5, 6])
-      for guest in guests { guest.send(Server.villages.leave(game.id)) }
+      for guest in guests { game.leave(guest) }
     }
 
-    tab = almanac_tab(game)
+    tab = game.tab_of(game.people[0], screen: "/almanac")
     expect shown_rows(tab).size == 32 and shown_rows(tab).last() == "Everyone 6 6 6 6 6 6 3.5"
     for width in [360, 390, 520, 700, 1280] {
       tab.resize(width, 800)

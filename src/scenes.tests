@@ -1,6 +1,8 @@
-// What the scenes share: a village to play in, and seasons whose scores are known.
+// What the scenes share: a village to play in, and seasons whose scores are known. Scenes also use
+// `play` from main.tests, which starts the server, and may get an account from account.tests.
 import test_tabs { BrowserTab }
 import server/scenarios { TestClient }
+import ../share/computers { Computer }
 import ../share/game { MatchLength, Pace }
 import ./account { joined }
 import ./board { Board }
@@ -9,11 +11,12 @@ import ./matches
 import ./seasons
 import ./villages
 
+// ## Villages
+
 // Has the host found a village and the guests join it, and returns its id.
 pub fn settled(host: TestClient, guests: [TestClient], name: Str = "Reed Bend") -> Text {
   id = host.send(Server.villages.found(name))
   for guest in guests { move_in(guest, id, host) }
-
   id
 }
 
@@ -26,38 +29,104 @@ pub fn move_in(newcomer: TestClient, id: Str, neighbor: TestClient) {
   _ = newcomer.send(Server.invitations.accept(invitation_to(id, neighbor)))
 }
 
-// `players` is by seat, and the first is the host.
-pub data Game { id: Text, players: List<TestClient> }
+// ## Games
+
+// A village whose people a scene calls by name, so no two of them may share one.
+pub type Game {
+  pub readonly id: Text,
+
+  // The names of the people who live there, in seat order, and so with the host first. This only
+  // follows `join`, `leave` and `remove`, and not a scene's own calls.
+  pub readonly people: List<Text>,
+
+  // This keeps those who have left too.
+  accounts: Map<Text, TestClient>,
+}
+
+// The first of `players` founds the village, and the rest join it in order.
+pub fn Game.new(players: [TestClient], name: Str = "Reed Bend") -> Game {
+  accounts = Map.of(players, player => (player.send(Server.account.my_name()), copy player))
+  Game { id: settled(players[0], players[1..], name: name), people: accounts.keys(), accounts }
+}
+
+// The same, for new accounts with these names. Any but the first may be a computer's.
+pub fn gathered(names: [Str]) -> Game {
+  var game = Game([joined(names[0])])
+  for name in names[1..] { game.join(name) }
+  game
+}
+
+pub fn trio() -> Game { gathered(["Ann", "Bo", "Cy"]) }
 
 pub fn begun(names: [Str], pace: Pace = :easy) -> Game {
-  players = names.map(name => joined(name))
-  id = settled(players[0], players[1..])
-  players[0].send(Server.seasons.start(id, pace))
-  Game { id, players }
+  game = gathered(names)
+  game.start(pace: pace)
+  game
 }
 
-pub fn Game.start(self, pace: Pace = :easy) { @players[0].send(Server.seasons.start(@id, pace)) }
+pub fn Game.person(self, name: Str) -> TestClient { @accounts[name] }
+
+pub fn Game.host(self) -> TestClient { @accounts[@people[0]] }
+
+// Someone who has lived there before comes back with the same account.
+pub fn Game.join(edit self, name: Str) {
+  if Computer.all.first_where(it => it.title == name) is some(computer) {
+    return @host().send(Server.villages.add_computer(@id, computer))
+  }
+
+  if not @accounts.has(name) { @accounts[name] = joined(name) }
+  move_in(@accounts[name], @id, @host())
+  @people.push(name)
+}
+
+pub fn Game.leave(edit self, name: Str) {
+  @accounts[name].send(Server.villages.leave(@id))
+  @people.retain(other => other != name)
+}
+
+pub fn Game.remove(edit self, name: Str) {
+  neighbors = @host().send(Server.villages.show(@id)).neighbors
+  leaver = neighbors.first_where(it => it.name == name) else panic("they live there")
+  @host().send(Server.villages.remove_neighbor(@id, leaver.id))
+  @people.retain(other => other != name)
+}
+
+// `screen` follows the village's address, as "/almanac" does.
+pub fn Game.tab_of(self, name: Str, screen: Str = "") -> BrowserTab {
+  @accounts[name].open_tab("/villages/{@id}{screen}")
+}
+
+// ## Seasons
+
+// The next season to start gets this rain, by seat.
+pub fn fix_rain(rain: [Int]) {
+  for feet in rain { Random.below.answer_next(feet - 1) }
+}
+
+pub fn Game.start(self, pace: Pace = :easy) { @host().send(Server.seasons.start(@id, pace)) }
 
 pub fn Game.start_match(self, length: MatchLength, pace: Pace = :easy) {
-  @players[0].send(Server.matches.start(@id, length, pace))
+  @host().send(Server.matches.start(@id, length, pace))
 }
 
-pub fn Game.board(self, seat: Int = 0) -> Board {
-  @players[seat].send(Server.seasons.latest(@id)) else panic("a season has begun")
+pub fn Game.board_of(self, name: Str) -> Board {
+  @accounts[name].send(Server.seasons.latest(@id)) else panic("a season has begun")
 }
+
+// The latest season, as the host sees it.
+pub fn Game.board(self) -> Board { @board_of(@people[0]) }
 
 // Has whoever is next build each number of rooms.
 pub fn Game.take_turns(self, rooms_by_turn: [Int]) {
   for rooms in rooms_by_turn {
     seen = @board()
     turn = seen.turn else panic("the season is over")
-    @players[turn.seat].send(Server.seasons.build(@id, seen.number, turn.number, rooms))
+    builder = @accounts[seen.plots[turn.seat].name]
+    builder.send(Server.seasons.build(@id, seen.number, turn.number, rooms))
   }
 }
 
-pub fn tab_of(game: Game, seat: Int) -> BrowserTab {
-  game.players[seat].open_tab("/villages/{game.id}")
-}
+// ## Seasons whose scores are known
 
 // A season's rain, and the rooms that each house ends with, by seat.
 pub data Deal { rain: List<Int>, rooms: List<Int> }
@@ -70,46 +139,35 @@ pub const scores_4_6_3 = Deal { rain: [2, 3, 4], rooms: [4, 6, 3] }
 pub const scores_0_0_0 = Deal { rain: [6, 6, 6], rooms: [5, 5, 5] }
 pub const scores_4_5 = Deal { rain: [3, 4], rooms: [4, 5] }  // This is for a play-off of two.
 
-// Ann hosts a new village, with Bo and Cy.
-pub fn trio() -> Game {
-  players = ["Ann", "Bo", "Cy"].map(name => joined(name))
-  Game { id: settled(players[0], players[1..]), players }
-}
-
-// The next season to start gets this rain, by seat.
-pub fn fix_rain(rain: [Int]) {
-  for feet in rain { Random.below.answer_next(feet - 1) }
-}
-
-// Takes every turn of the season that has just begun.
-pub fn finish(game: Game, deal: Deal) {
+// Takes every turn of the season that has just begun with that deal's rain.
+pub fn Game.finish(self, deal: Deal) {
   var wanted = deal.rooms.map(rooms => rooms - 1)
-  while game.board().turn is some(turn) {
+  while @board().turn is some(turn) {
     rooms = min(2, wanted[turn.seat])
     wanted[turn.seat] -= rooms
-    game.take_turns([rooms])
+    @take_turns([rooms])
   }
 }
 
-pub fn play_seasons(game: Game, deals: [Deal]) {
+pub fn Game.play_seasons(self, deals: [Deal]) {
   for deal in deals {
     fix_rain(deal.rain)
-    game.start()
-    finish(game, deal)
+    @start()
+    @finish(deal)
   }
 }
 
 // Starts a match, and plays these seasons of it.
-pub fn play_match(game: Game, length: MatchLength, deals: [Deal]) {
+pub fn Game.play_match(self, length: MatchLength, deals: [Deal]) {
   fix_rain(deals[0].rain)
-  game.start_match(length)
-  finish(game, deals[0])
-  play_seasons(game, deals[1..])
+  @start_match(length)
+  @finish(deals[0])
+  @play_seasons(deals[1..])
 }
 
-// Ann and Bo end with 13 points each, and Cy with 12.
+// Ann and Bo end a match of 3 with 13 points each, and Cy with 12.
 pub fn tied() -> Game {
   game = trio()
-  play_match(game, 3, [scores_5_0_4, scores_4_7_5, scores_4_6_3])
+  game.play_match(3, [scores_5_0_4, scores_4_7_5, scores_4_6_3])
   game
 }

@@ -2,7 +2,7 @@ import tasks
 import server/scenarios { TestClient, anonymous, kill }
 import ./account { joined, signed_in }
 import ./main { play }
-import ./scenes { Game, begun, move_in, settled }
+import ./scenes { begun, move_in, settled, trio }
 import ./villages
 
 test "only the host starts a season, with company, and one at a time" with scenarios {
@@ -25,13 +25,13 @@ test "each player learns a rainfall, which outlasts a restart, and outsiders see
     with scenarios {
   play(() => {
     game = begun(["Ann", "Bo"])
-    seat = each(0, 1)
-    seen = game.board(seat: seat)
+    name = each("Ann", "Bo")
+    seen = game.board_of(name)
     expect seen.my_rainfall is not none and seen.aftermath is none
-    expect seen.plots.map(plot => plot.is_mine) == [seat == 0, seat == 1]
+    expect seen.plots.map(plot => plot.is_mine) == [name == "Ann", name == "Bo"]
     kill()
     scenarios.start([])
-    expect game.board(seat: seat) == seen
+    expect game.board_of(name) == seen
 
     looking = Server.seasons.latest(game.id)
     expect signed_in("admin").send(looking) fails e and e.kind is :not_found
@@ -42,7 +42,7 @@ test "each player learns a rainfall, which outlasts a restart, and outsiders see
 test "players stay until the flood, but a latecomer only watches, and may go" with scenarios {
   play(() => {
     (game, cy) = (begun(["Ann", "Bo"]), joined("Cy"))
-    (id, ann, bo) = (game.id, game.players[0], game.players[1])
+    (id, ann, bo) = (game.id, game.host(), game.person("Bo"))
     bo_id = ann.send(Server.villages.show(id)).neighbors[1].id
     refusal = "Nobody who is building can leave before the flood."
     expect bo.send(Server.villages.leave(id)) fails e and e.message == refusal
@@ -61,7 +61,7 @@ test "the flood comes with the last build, and is the sum of what each player wa
     with scenarios {
   play(() => {
     game = begun(["Ann", "Bo", "Cy"])
-    told = List.filled_by(3, seat => game.board(seat: seat).my_rainfall else never)
+    told = game.people.map(name => game.board_of(name).my_rainfall else never)
     game.take_turns([1; 11])
     expect game.board().aftermath is none
     game.take_turns([1])
@@ -74,7 +74,7 @@ test "the flood comes with the last build, and is the sum of what each player wa
 test "a build is refused out of turn, beyond the timber, or from a stranger" with scenarios {
   play(() => {
     game = begun(["Ann", "Bo"])
-    (id, ann, bo) = (game.id, game.players[0], game.players[1])
+    (id, ann, bo) = (game.id, game.host(), game.person("Bo"))
     expect bo.send(Server.seasons.build(id, 1, 0, 0)) fails e and e.message == "It isn't your turn."
     expect ann.send(Server.seasons.build(id, 1, 3, 0)) fails e
       and e.message == "It isn't your turn."
@@ -97,7 +97,7 @@ test "two devices that take the same turn at once build once, though the next is
     replies = simulate(only: [], () => {
       tasks.map_index(
         2,
-        rooms => game.players[1].post_call(Server.seasons.build(game.id, 1, 1, rooms)),
+        rooms => game.person("Bo").post_call(Server.seasons.build(game.id, 1, 1, rooms)),
       )
     })
 
@@ -108,8 +108,8 @@ test "two devices that take the same turn at once build once, though the next is
 
 test "a neighbor who leaves just as the host starts either plays or has gone" with scenarios {
   play(() => {
-    (ann, bo, cy) = (joined("Ann"), joined("Bo"), joined("Cy"))
-    game = Game { id: settled(ann, [bo, copy cy]), players: [copy ann] }
+    game = trio()
+    (ann, cy) = (game.host(), game.person("Cy"))
     (started, left) = simulate(
       only: [],
       () => tasks.all(
@@ -131,7 +131,7 @@ test "a neighbor who leaves just as the host starts either plays or has gone" wi
 test "a build is saved once, even if the server crashes or its disk fails" with scenarios {
   play(() => {
     game = begun(["Ann", "Bo"], pace: :slow)
-    same_call = game.players[0].with_header("idempotency-key", "first-build")
+    same_call = game.host().with_header("idempotency-key", "first-build")
     _ = simulate(() => same_call.post_call(Server.seasons.build(game.id, 1, 0, 1)))
     same_call.send(Server.seasons.build(game.id, 1, 0, 1))
     expect game.board().moves.size == 1 and game.board().plots[0].rooms == 2
@@ -144,7 +144,7 @@ test "the next player opens the next season, which an old screen can't build in"
     game.take_turns([0; 8])
     game.start()
     expect game.board().number == 2 and game.board().turn?.seat == 1
-    expect game.players[1].send(Server.seasons.build(game.id, 1, 0, 0)) fails e
+    expect game.person("Bo").send(Server.seasons.build(game.id, 1, 0, 0)) fails e
       and e.message == "That turn is over, so nothing was built."
   })
 }
@@ -159,13 +159,12 @@ test "the opener moves one seat along when the last seat is filled or emptied" w
 
     expect game.board().turn?.seat == 0
     game.take_turns([0; 8])
-    game.players.push(joined("Cy"))
-    move_in(game.players[2], game.id, game.players[0])
+    game.join("Cy")
     game.start()
     expect game.board().turn?.seat == 1
 
     game.take_turns([0; 12])
-    game.players[2].send(Server.villages.leave(game.id))
+    game.leave("Cy")
     game.start()
     expect game.board().turn?.seat == 0
   })

@@ -5,7 +5,7 @@ import ./account { joined, signed_in }
 import ./main { play }
 import ./matches
 import ./people { invited }
-import ./scenes { Game, fix_rain, move_in, settled }
+import ./scenes { Game, fix_rain, move_in }
 import ./seasons
 import ./villages
 
@@ -16,7 +16,7 @@ test "no route tells anyone else what fell in Bo's valley" with scenarios {
   turn_count = each(0, 11)
   two_worlds.run(play, worlds => {
     (ann, bo, cy, latecomer) = (joined("Ann"), joined("Bo"), joined("Cy"), joined("Di"))
-    game = Game { id: settled(ann, [copy bo, copy cy]), players: [copy ann, copy bo, copy cy] }
+    game = Game([copy ann, copy bo, copy cy])
 
     // A finished season gives the almanac something to show, and the next is in its match.
     ann.send(Server.matches.start(game.id, 3, :slow))
@@ -30,7 +30,7 @@ test "no route tells anyone else what fell in Bo's valley" with scenarios {
     )
 
     ann.send(Server.seasons.start(game.id, :slow))
-    expect game.board(seat: 0).my_rainfall == 3 and game.board(seat: 2).my_rainfall == 4
+    expect game.board_of("Ann").my_rainfall == 3 and game.board_of("Cy").my_rainfall == 4
     move_in(latecomer, game.id, ann)
 
     // Eleven turns leave every house at 9 or 12 feet, which is dry in just one of the worlds.
@@ -53,7 +53,7 @@ fn fix_next_rainfall(owner: TestClient, feet_by_seat: [Int]) -> Reply {
 fn provoke_refusals(game: Game, callers: [TestClient]) {
   seen = game.board()
   turn = seen.turn else panic("the flood hasn't come")
-  bo_id = game.players[0].send(Server.villages.show(game.id)).neighbors[1].id
+  bo_id = game.host().send(Server.villages.show(game.id)).neighbors[1].id
   for caller in callers {
     expect caller.send(Server.villages.remove_neighbor(game.id, bo_id)) fails _
     expect caller.send(Server.matches.share(game.id, seen.number)) fails _

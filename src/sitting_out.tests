@@ -4,7 +4,7 @@ import test_tabs { css }
 import server/scenarios { TestClient, becomes_true, kill, wait }
 import ./account { joined }
 import ./main { play }
-import ./scenes { Game, begun, invitation_to, move_in, settled, tab_of }
+import ./scenes { Game, begun, gathered, invitation_to, move_in, settled }
 import ./seasons
 import ./villages
 import ./almanac
@@ -29,25 +29,26 @@ fn lineup(game: Game) -> Text {
 }
 
 // Bo sits out during the first season, and Ann starts the second as soon as that has ended.
-fn second_season_without_bo() -> (Game, TestClient) {
-  first = begun(["Ann", "Bo", "Cy"])
-  (id, ann, bo, cy) = (first.id, first.players[0], first.players[1], first.players[2])
-  before = first.board(seat: 1)
+fn second_season_without_bo() -> Game {
+  game = begun(["Ann", "Bo", "Cy"])
+  (id, bo) = (game.id, game.person("Bo"))
+  before = game.board_of("Bo")
   sit_out(id, bo)
-  expect first.board(seat: 1) == before
+  expect game.board_of("Bo") == before
   expect bo.send(Server.villages.leave(id)) fails e
     and e.message == "Nobody who is building can leave before the flood."
-  first.take_turns([0; 12])
-  expect first.board().moves.count(move => move.seat == 1 and not move.is_late) == 4
+  game.take_turns([0; 12])
+  expect game.board().moves.count(move => move.seat == 1 and not move.is_late) == 4
 
-  ann.send(Server.seasons.start(id, :easy))
-  (Game { id, players: [ann, cy] }, bo)
+  game.start()
+  game
 }
 
 test "whoever sits out finishes their season, watches the next, and may go during it"
     with scenarios {
   play(() => {
-    (game, bo) = second_season_without_bo()
+    game = second_season_without_bo()
+    bo = game.person("Bo")
     expect lineup(game) == "Ann, Cy; Cy opens"
     game.take_turns([0])
     expect bo.send(Server.seasons.latest(game.id)) is some(seen)
@@ -56,7 +57,7 @@ test "whoever sits out finishes their season, watches the next, and may go durin
     expect bo.send(Server.seasons.build(game.id, 2, 1, 0)) fails e and e.kind is :forbidden
     bo.send(Server.talk.say(game.id, "Higher!"))
 
-    ann = game.players[0]
+    ann = game.host()
     bo_id = ann.send(Server.villages.show(game.id)).neighbors[1].id
     if each(true, false) {
       bo.send(Server.villages.leave(game.id))
@@ -71,8 +72,8 @@ test "whoever sits out finishes their season, watches the next, and may go durin
 test "sitting out outlasts a restart, and playing again counts from the next season"
     with scenarios {
   play(() => {
-    (second, bo) = second_season_without_bo()
-    (id, ann, cy) = (second.id, second.players[0], second.players[1])
+    game = second_season_without_bo()
+    (id, ann, bo, cy) = (game.id, game.host(), game.person("Bo"), game.person("Cy"))
     kill()
     scenarios.start([])
     for viewer in [ann, bo, cy] { expect sitting_out(id, viewer) == ["Bo"] }
@@ -81,12 +82,11 @@ test "sitting out outlasts a restart, and playing again counts from the next sea
     expect bo.send(Server.seasons.latest(id)) is some(seen)
       and seen.plots.size == 2
       and seen.my_rainfall is none
-    second.take_turns([0; 8])
-    ann.send(Server.seasons.start(id, :easy))
-    third = Game { id, players: [ann, bo, cy] }
-    expect lineup(third) == "Ann, Bo, Cy; Bo opens"
+    game.take_turns([0; 8])
+    game.start()
+    expect lineup(game) == "Ann, Bo, Cy; Bo opens"
 
-    third.take_turns([0; 12])
+    game.take_turns([0; 12])
     standings = ann.send(Server.almanac.show(id)).standings
     expect standings.map(it => "{it.name} {it.seasons}") == ["Ann 3", "Bo 2", "Cy 3"]
   })
@@ -94,8 +94,8 @@ test "sitting out outlasts a restart, and playing again counts from the next sea
 
 test "a season needs two players and a person, but not the host" with scenarios {
   play(() => {
-    (ann, bo) = (joined("Ann"), joined("Bo"))
-    id = settled(ann, [copy bo])
+    game = gathered(["Ann", "Bo"])
+    (id, ann, bo) = (game.id, game.host(), game.person("Bo"))
     starting = Server.seasons.start(id, :easy)
     sit_out(id, ann)
     expect ann.send(starting) fails e
@@ -109,7 +109,7 @@ test "a season needs two players and a person, but not the host" with scenarios 
 
     play_again(id, bo)
     ann.send(starting)
-    expect lineup(Game { id, players: [bo] }) == "Bo, Otter, Heron; Bo opens"
+    expect lineup(game) == "Bo, Otter, Heron; Bo opens"
   })
 }
 
@@ -186,7 +186,7 @@ test "of two who sit out just as the host starts, each is in the season whole or
 test "a player chooses on the page, and every neighbor sees it" with scenarios, test_tabs {
   play(() => {
     game = begun(["Ann", "Bo", "Cy"])
-    (bo, cy) = (tab_of(game, 1), tab_of(game, 2))
+    (bo, cy) = (game.tab_of("Bo"), game.tab_of("Cy"))
     bo.click("Sit out")
     expect bo.is_visible("You'll finish this season, and then sit out.")
     expect bo.count(css(".choice")) == 3 and not bo.is_visible("Leave the village")
@@ -201,8 +201,7 @@ test "a player chooses on the page, and every neighbor sees it" with scenarios, 
 
 test "the page tells a watcher whether they'll build in the next season" with scenarios, test_tabs {
   play(() => {
-    (game, bo) = second_season_without_bo()
-    tab = bo.open_tab("/villages/{game.id}")
+    tab = second_season_without_bo().tab_of("Bo")
     expect tab.texts(css(".plates strong")) == ["Ann", "Cy"] and tab.count(css(".cloud.mine")) == 0
     expect tab.is_visible("You're sitting out, so you're only watching.")
     expect tab.is_visible("Leave the village") and tab.count(css(".choice")) == 0
@@ -216,8 +215,7 @@ test "the page tells a watcher whether they'll build in the next season" with sc
 test "each neighbor has their house's color, and one with no house has none of those"
     with scenarios, test_tabs {
   play(() => {
-    (game, _) = second_season_without_bo()
-    tab = tab_of(game, 0)
+    tab = second_season_without_bo().tab_of("Ann")
     expect tab.texts(css(".neighbors .houseless .name")) == ["Bo"]
     for seat, name in ["Ann", "Cy"] {
       expect tab.texts(css(".neighbors .seat-{seat} .name")) == [name]

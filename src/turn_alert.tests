@@ -1,10 +1,8 @@
 // How each of a village's screens calls a player to their turn.
 import test_tabs { BrowserTab, css, role }
 import server/scenarios { becomes_true, wait }
-import ./account { joined }
 import ./main { play }
-import ./scenes { Game, begun, move_in, settled }
-import ./seasons
+import ./scenes { Game, begun }
 
 // Whether the title says that it's the viewer's turn, and whether the screen does.
 fn says_my_turn(tab: BrowserTab) -> (Bool, Bool) {
@@ -16,8 +14,7 @@ fn second_season() -> Game {
   var game = begun(["Ann", "Bo", "Cy"])
   game.take_turns([0; 12])
   game.start(pace: :slow)
-  game.players.push(joined("Dee"))
-  move_in(game.players[3], game.id, game.players[0])
+  game.join("Dee")
   game
 }
 
@@ -26,9 +23,9 @@ test "the almanac and a past season's page call a player to their turn, and link
   set_time_limit(120s)
   play(() => {
     game = second_season()
-    ann = game.players[0].open_tab("/villages/{game.id}/seasons/1")
-    cy = game.players[2].open_tab("/villages/{game.id}/almanac")
-    dee = game.players[3].open_tab("/villages/{game.id}/almanac")
+    ann = game.tab_of("Ann", screen: "/seasons/1")
+    cy = game.tab_of("Cy", screen: "/almanac")
+    dee = game.tab_of("Dee", screen: "/almanac")
     game.take_turns([0])
     wait(2s)
     expect [ann, cy, dee].map(says_my_turn) == [(false, false), (true, true), (false, false)]
@@ -49,14 +46,13 @@ test "on each of a village's screens, shown or hidden, just the player whose tur
   play(() => {
     (screen, is_hidden) = (each("", "/almanac", "/seasons/1", "/seasons/2"), each(false, true))
     game = second_season()
-    tabs = game.players.map(player => player.open_tab("/villages/{game.id}{screen}"))
+    tabs = game.people.map(name => game.tab_of(name, screen: screen))
     if is_hidden {
       for tab in tabs { tab.hide() }
     }
 
     // Dee's turn in another village is nothing to do with this one.
-    dee = game.players[3]
-    dee.send(Server.seasons.start(settled(dee, game.players[..1], name: "Mudlark"), :slow))
+    Game([game.person("Dee"), game.person("Ann")], name: "Mudlark").start(pace: :slow)
 
     // Nobody has a turn once the last is taken.
     for (count, builder) in [(0, 1), (1, 2), (1, 0), (10, -1)] {

@@ -1,11 +1,9 @@
 import server/scenarios { kill, move_clock, start, wait }
 import ../share/game { Pace }
-import ./account { joined }
 import ./board { Move }
 import ./main { play }
-import ./scenes { Game, begun, settled }
+import ./scenes { begun, gathered }
 import ./seasons
-import ./villages
 
 test "when a player's time runs out, their timber goes into stilts" with scenarios {
   play(() => {
@@ -15,7 +13,7 @@ test "when a player's time runs out, their timber goes into stilts" with scenari
     expect game.board().moves.is_empty()
     wait(10s)
     expect game.board().moves == [Move { seat: 0, round: 1, rooms: 0, stilts: 4, is_late: true }]
-    expect game.players[0].send(Server.seasons.build(game.id, 1, 0, 2)) fails e
+    expect game.host().send(Server.seasons.build(game.id, 1, 0, 2)) fails e
       and e.message == "That turn is over, so nothing was built."
     game.take_turns([2])
   })
@@ -25,7 +23,7 @@ test "a build after the deadline is refused, even before the clock has acted" wi
   play(() => {
     game = begun(["Ann", "Bo"])
     move_clock(3m)
-    expect game.players[0].send(Server.seasons.build(game.id, 1, 0, 2)) fails e
+    expect game.host().send(Server.seasons.build(game.id, 1, 0, 2)) fails e
       and e.message == "Your time ran out, so this timber goes into stilts."
   })
 }
@@ -51,12 +49,9 @@ test "a season that everyone abandons still ends" with scenarios {
 
 test "computers take their own turns within seconds, even when they open a season" with scenarios {
   play(() => {
-    ann = joined("Ann")
-    game = Game { id: settled(ann, []), players: [copy ann] }
-    ann.send(Server.villages.add_computer(game.id, :heron))
-    ann.send(Server.villages.add_computer(game.id, :otter))
+    game = gathered(["Ann", "Heron", "Otter"])
     for _ in 0..2 {
-      ann.send(Server.seasons.start(game.id, :slow))
+      game.start(pace: :slow)
       for _ in 0..4 {
         wait(12s)
         game.take_turns([1])

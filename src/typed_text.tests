@@ -5,8 +5,7 @@ import ../share/bidi { isolate }
 import ./account { joined_as, signed_in }
 import ./main { play }
 import ./scenes {
-  Deal, Game, finish, fix_rain, invitation_to, play_match, play_seasons, scores_4_5, scores_4_6_3,
-  scores_4_7_5, scores_5_0_4, settled, tab_of,
+  Deal, Game, fix_rain, invitation_to, scores_4_5, scores_4_6_3, scores_4_7_5, scores_5_0_4,
 }
 import ./matches
 import ./people
@@ -61,9 +60,9 @@ test "no name, remark or address reaches past itself, on any screen" with scenar
   play(() => {
     odd = each("א", "\u{2069}\u{202e}\u{2067}")
     players = ["Ann", "Bo", "Cy"].map(name => joined_as(name, "{name}{odd}"))
-    game = Game { id: settled(players[0], players[1..], name: "Reed{odd}"), players }
+    game = Game(players, name: "Reed{odd}")
     players[1].send(Server.talk.say(game.id, "6 ft{odd}"))
-    (ann, cy) = (tab_of(game, 0), tab_of(game, 2))
+    (ann, cy) = (game.tab_of("Ann{odd}"), game.tab_of("Cy{odd}"))
     expect_contained(cy, ["to start a season", "6 ft"])
     for (button, question) in [("Bo", "new invitation link"), ("Leave", "to come back")] {
       ann.click(css("button[aria-label*='{button}']"))
@@ -71,7 +70,7 @@ test "no name, remark or address reaches past itself, on any screen" with scenar
       ann.click("Cancel")
     }
 
-    play_match(game, 3, [scores_5_0_4, scores_4_7_5])
+    game.play_match(3, [scores_5_0_4, scores_4_7_5])
     ann.reload()
     ann.click("End the match early")
     expect_contained(ann, ["would win it", " wins"])
@@ -82,7 +81,7 @@ test "no name, remark or address reaches past itself, on any screen" with scenar
     expect_contained(ann, ["is building", "Your hunch for", "won. You scored", "Then"])
     ann.visit("/")
     expect_contained(ann, ["is building"])
-    finish(game, scores_4_6_3)
+    game.finish(scores_4_6_3)
     players[1].send(Server.villages.set_sitting_out(game.id, true))
     cy.reload()
     expect_contained(cy, ["are tied", "is sitting out.", "share the match"])
@@ -100,11 +99,7 @@ test "no name, remark or address reaches past itself, on any screen" with scenar
     game.take_turns([0; 7])
     cy.reload()
     expect_contained(cy, ["share the win", "share the match!"])
-    play_match(Game { ..game, players: [players[0], players[2], players[1]] }, 3, [
-      scores_5_0_4,
-      scores_5_0_4,
-      scores_5_0_4,
-    ])
+    game.play_match(3, [scores_5_0_4, scores_5_0_4, scores_5_0_4])
     cy.reload()
     expect_contained(cy, ["is the champion!"])
 
@@ -159,13 +154,13 @@ test "the talk and the last flood's line have each name, and then the words as t
     players = [("ann", "Ann"), ("mo", "محمد"), ("dana", "דנה"), ("bo", "Bo\u{202e}")].map(
       ((handle, name)) => joined_as(handle, name)
     )
-    game = Game { id: settled(players[0], players[1..]), players }
+    game = Game(players)
     players[1].send(Server.talk.say(game.id, "6 ft in my valley"))
-    play_seasons(game, [Deal { rain: [1, 3, 6, 4], rooms: [1, 2, 2, 2] }])
+    game.play_seasons([Deal { rain: [1, 3, 6, 4], rooms: [1, 2, 2, 2] }])
     game.start()
 
     // test/reading_order.mjs measures where Chromium draws these.
-    ann = tab_of(game, 0)
+    ann = game.tab_of("Ann")
     (mo, dana, bo) = (isolate("محمد"), isolate("דנה"), isolate("Bo\u{202e}"))
     expect ann.texts(css(".remarks li")) == ["{mo} 6 ft in my valley"]
     expect ann.texts(css(".last-flood"))

@@ -163,7 +163,7 @@ test "only the host adds a computer, which takes a plot but never hosts" with sc
 test "the list of villages says whose turn it is" with scenarios, test_tabs {
   play(() => {
     game = begun(["Ann", "Bo"])
-    tab = game.players[0].open_tab("/")
+    tab = game.host().open_tab("/")
     expect tab.texts(css(".village")) == ["Reed Bend Ann, Bo Round 1: your turn"]
     game.take_turns([0, 2])
     expect becomes_true(2s, () => tab.is_visible("Round 2: Bo is building"))
@@ -176,7 +176,7 @@ test "the list of villages says whose turn it is" with scenarios, test_tabs {
 test "leaving and removing are offered only after the flood" with scenarios, test_tabs {
   play(() => {
     game = begun(["Ann", "Bo"])
-    tab = game.players[0].open_tab("/villages/{game.id}")
+    tab = game.tab_of("Ann")
     expect tab.count(css(".neighbors button")) == 0
     game.take_turns([0; 8])
     expect becomes_true(2s, () => tab.texts(css(".neighbors button")) == ["Leave", "Remove"])
