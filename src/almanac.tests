@@ -3,9 +3,7 @@ import server/scenarios
 import ../share/game { Rainfall }
 import ./game/season { season_of }
 import ./main { play }
-import ./scenes {
-  begun, fix_rain, scores_0_4_4, scores_4_5, scores_4_7_5, scores_5_0_4, tied, trio,
-}
+import ./scenes { begun, fix_rain, scores_0_4_4, scores_4_5, scores_4_7_5, scores_5_0_4, tied, trio }
 import ./matches
 import ./seasons
 

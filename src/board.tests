@@ -254,34 +254,6 @@ test "the flood's badge covers no label of the gauge" with scenarios, test_tabs 
   })
 }
 
-test "a hidden tab's title calls a player to their turn, even from the lobby"
-    with scenarios, test_tabs {
-  play(() => {
-    game = gathered(["Ann", "Bo"])
-    tab = game.tab_of("Bo")
-    tab.hide()
-    game.start()
-    wait(7s)
-    expect tab.title() == "Reed Bend"
-    game.take_turns([0])
-    expect becomes_true(7s, () => tab.title() == "Your turn!")
-  })
-}
-
-test "six players' scores fit on a phone, even with a long name" with scenarios, test_tabs {
-  play(() => {
-    game = begun(["Ann", "Bo", "Cy", "Di", "Ed", "Wolfeschlegelsteinhausenbergerdorff"])
-    game.take_turns([4; 24])
-    tab = game.tab_of("Ann")
-    tab.resize(360, 800)
-    for screen in ["Play", "Almanac"] {
-      tab.click(screen)
-      expect not tab.overflows_horizontally(css("html"))
-      expect tab.bounding_boxes(css("td")).all(cell => cell.x + cell.width <= 345.0)
-    }
-  })
-}
-
 test "a house that's exactly level with the flood is drawn and scored as flooded"
     with scenarios, test_tabs {
   play(() => {

@@ -3,8 +3,8 @@ import test_tabs { BrowserTab, css }
 import server/scenarios { becomes_true, wait }
 import ./main { play }
 import ./scenes {
-  fix_rain, gathered, scores_0_0_0, scores_0_4_4, scores_4_5, scores_4_6_3, scores_4_7_5,
-  scores_5_0_4, tied, trio,
+  fix_rain, scores_0_0_0, scores_0_4_4, scores_4_5, scores_4_6_3, scores_4_7_5, scores_5_0_4, tied,
+  trio,
 }
 
 fn banner(tab: BrowserTab) -> Text { tab.texts(css(".match-banner")).join(" ") }
@@ -180,30 +180,5 @@ test "the table has a dash for a missed season, and a match can end with no cham
     expect banner(tab) == "The match has ended with no champion"
     tab.click("How to play")
     expect tab.is_visible("Win a match") and tab.is_visible("Settle a tie")
-  })
-}
-
-test "on a phone, Build and every choice are in view on my turn, in a match too"
-    with scenarios, test_tabs {
-  set_time_limit(120s)
-  play(() => {
-    (count, is_match) = each((2, false), (3, true), (6, true))
-    game = gathered(["Ann", "Bo", "Cy", "Di", "Ed", "Wolfeschlegelsteinhausen"][..count])
-    if is_match { game.start_match(3) } else { game.start() }
-    game.take_turns(List.filled(4 * count, 0))
-    game.start()
-    game.take_turns([0])
-
-    tab = game.tab_of(game.people[2 % count])
-    tab.resize(390, 800)
-    expect becomes_true(2s, () => tab.is_visible("Season 1's flood"))
-      and tab.is_visible("Your turn")
-    build = tab.bounding_box("Build")
-    expect build.y + build.height <= 800.0 and not tab.overflows_horizontally(css("html"))
-    expect tab.bounding_boxes(css(".gain")).all(gain => gain.y + gain.height < build.y)
-
-    tab.click(css(".choice:last-child"))
-    tab.click("Build")
-    expect game.board().moves.size == 2
   })
 }

@@ -1,7 +1,8 @@
-// Who opens a season, once neighbors have come and gone since the last.
+// Who opens a season, even once neighbors have come and gone since the last.
 import server/scenarios { TestClient, wait }
 import ./main { play }
-import ./scenes { Game, gathered }
+import ./scenes { Game, begun, gathered }
+import ./seasons
 
 // The clock plays a whole season. Returns its players by seat, and who started each round.
 fn play_season(game: Game) -> (List<Text>, List<Text>) {
@@ -115,5 +116,37 @@ test "if all of last season's players have left, the first newcomer opens" with 
     for name in ["Cy", "Dee"] { game.join(name) }
     for name in ["Ann", "Bo"] { game.leave(name) }
     expect openers(game, 1) == ["Cy"]
+  })
+}
+
+test "the next player opens the next season, which an old screen can't build in" with scenarios {
+  play(() => {
+    game = begun(["Ann", "Bo"])
+    game.take_turns([0; 8])
+    game.start()
+    expect game.board().number == 2 and game.board().turn?.seat == 1
+    expect game.person("Bo").send(Server.seasons.build(game.id, 1, 0, 0)) fails e
+      and e.message == "That turn is over, so nothing was built."
+  })
+}
+
+test "the opener moves one seat along when the last seat is filled or emptied" with scenarios {
+  play(() => {
+    var game = begun(["Ann", "Bo"])
+    for _ in 0..2 {
+      game.take_turns([0; 8])
+      game.start()
+    }
+
+    expect game.board().turn?.seat == 0
+    game.take_turns([0; 8])
+    game.join("Cy")
+    game.start()
+    expect game.board().turn?.seat == 1
+
+    game.take_turns([0; 12])
+    game.leave("Cy")
+    game.start()
+    expect game.board().turn?.seat == 0
   })
 }

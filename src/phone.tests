@@ -1,8 +1,8 @@
-// Taking a turn on a phone, whichever way it's held.
+// The game on a phone, whichever way it's held.
 import test_tabs { BoundingBox, BrowserTab, css }
-import server/scenarios { wait }
+import server/scenarios { becomes_true, wait }
 import ./main { play }
-import ./scenes { begun }
+import ./scenes { begun, gathered }
 
 const names: [Str] = ["Ann", "Bo", "Cy", "Di", "Ed", "Flo"]
 
@@ -84,6 +84,45 @@ test "where the turn fits on the first screen, it's said just once" with scenari
       tab.resize(width, height)
       expect shows_my_turn(tab, height) and tab.texts(css(".build")) == ["Build"]
       expect has_build_at_foot(tab, height) == (width == 390)
+    }
+  })
+}
+
+test "on a phone, Build and every choice are in view on my turn, in a match too"
+    with scenarios, test_tabs {
+  set_time_limit(120s)
+  play(() => {
+    (count, is_match) = each((2, false), (3, true), (6, true))
+    game = gathered(["Ann", "Bo", "Cy", "Di", "Ed", "Wolfeschlegelsteinhausen"][..count])
+    if is_match { game.start_match(3) } else { game.start() }
+    game.take_turns(List.filled(4 * count, 0))
+    game.start()
+    game.take_turns([0])
+
+    tab = game.tab_of(game.people[2 % count])
+    tab.resize(390, 800)
+    expect becomes_true(2s, () => tab.is_visible("Season 1's flood"))
+      and tab.is_visible("Your turn")
+    build = tab.bounding_box("Build")
+    expect build.y + build.height <= 800.0 and not tab.overflows_horizontally(css("html"))
+    expect tab.bounding_boxes(css(".gain")).all(gain => gain.y + gain.height < build.y)
+
+    tab.click(css(".choice:last-child"))
+    tab.click("Build")
+    expect game.board().moves.size == 2
+  })
+}
+
+test "six players' scores fit on a phone, even with a long name" with scenarios, test_tabs {
+  play(() => {
+    game = begun(["Ann", "Bo", "Cy", "Di", "Ed", "Wolfeschlegelsteinhausenbergerdorff"])
+    game.take_turns([4; 24])
+    tab = game.tab_of("Ann")
+    tab.resize(360, 800)
+    for screen in ["Play", "Almanac"] {
+      tab.click(screen)
+      expect not tab.overflows_horizontally(css("html"))
+      expect tab.bounding_boxes(css("td")).all(cell => cell.x + cell.width <= 345.0)
     }
   })
 }

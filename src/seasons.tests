@@ -138,38 +138,6 @@ test "a build is saved once, even if the server crashes or its disk fails" with 
   })
 }
 
-test "the next player opens the next season, which an old screen can't build in" with scenarios {
-  play(() => {
-    game = begun(["Ann", "Bo"])
-    game.take_turns([0; 8])
-    game.start()
-    expect game.board().number == 2 and game.board().turn?.seat == 1
-    expect game.person("Bo").send(Server.seasons.build(game.id, 1, 0, 0)) fails e
-      and e.message == "That turn is over, so nothing was built."
-  })
-}
-
-test "the opener moves one seat along when the last seat is filled or emptied" with scenarios {
-  play(() => {
-    var game = begun(["Ann", "Bo"])
-    for _ in 0..2 {
-      game.take_turns([0; 8])
-      game.start()
-    }
-
-    expect game.board().turn?.seat == 0
-    game.take_turns([0; 8])
-    game.join("Cy")
-    game.start()
-    expect game.board().turn?.seat == 1
-
-    game.take_turns([0; 12])
-    game.leave("Cy")
-    game.start()
-    expect game.board().turn?.seat == 0
-  })
-}
-
 test "a valley gets from 1 to 6 feet of rain, each about as often" {
   rolls = List.filled_by(6_000, _ => random_rainfall())
   for feet in 1..=6 { expect 850 < rolls.count(roll => roll == feet) < 1_150 }

@@ -2,7 +2,7 @@
 import test_tabs { BrowserTab, css, role }
 import server/scenarios { becomes_true, wait }
 import ./main { play }
-import ./scenes { Game, begun }
+import ./scenes { Game, begun, gathered }
 
 // Whether the title says that it's the viewer's turn, and whether the screen does.
 fn says_my_turn(tab: BrowserTab) -> (Bool, Bool) {
@@ -60,5 +60,19 @@ test "on each of a village's screens, shown or hidden, just the player whose tur
       wanted = List.filled_by(4, seat => (seat == builder, seat == builder))
       expect becomes_true(10s, () => tabs.map(says_my_turn) == wanted)
     }
+  })
+}
+
+test "a hidden tab's title calls a player to their turn, even from the lobby"
+    with scenarios, test_tabs {
+  play(() => {
+    game = gathered(["Ann", "Bo"])
+    tab = game.tab_of("Bo")
+    tab.hide()
+    game.start()
+    wait(7s)
+    expect tab.title() == "Reed Bend"
+    game.take_turns([0])
+    expect becomes_true(7s, () => tab.title() == "Your turn!")
   })
 }
