@@ -1,24 +1,6 @@
 // A scene can't play this many seasons, so a fake server sends their table.
-import test_server { TestRequest, TestResponse, text_response }
 import test_tabs { css, open_tab }
-
-shared type FakeServer {}
-
-FakeServer is Server {
-  fn handle(edit self, request: TestRequest) -> TestResponse? {
-    body: Text = match request.path {
-      "/_calls/account/my_name" => `"Ann"`
-      "/_calls/villages/show" => village_json
-      "/_calls/almanac/show" => almanac_json
-      else => return none
-    }
-
-    TestResponse { ..text_response(200, body), headers: [("content-type", "application/json")] }
-  }
-}
-
-const village_json: Text = `{"id": "ford", "name": "Ford", "host_name": "Ann", "neighbors": [],`
-  + `"invitation": "", "is_hosted_by_me": true, "is_my_turn": false}`
+import ./fake_server { FakeServer }
 
 const rain_json: Text = `{"counts": [20000, 20000, 20000, 20000, 20000, 20000],`
   + `"total_feet": 420000, "times": 120000, "average_tenths": 35}`
@@ -32,6 +14,7 @@ const almanac_json: Text = `{"standings": [], "matches": [],`
 
 test "counts of five digits fit on a phone, and on wider screens"
     with test_tabs, Server = FakeServer {} {
+  Server.answers["almanac/show"] = almanac_json
   tab = open_tab("/villages/ford/almanac")
   expect tab.texts(css(".rain-card tbody tr")).last()
     == "Everyone 20000 20000 20000 20000 20000 20000 3.5"
