@@ -3,7 +3,9 @@ import server/scenarios
 import ../share/game { Rainfall }
 import ./game/season { season_of }
 import ./main { play }
-import ./scenes { begun, fix_rain, scores_0_4_4, scores_4_5, scores_4_7_5, scores_5_0_4, tied, trio }
+import ./scenes {
+  begun, fix_rain, gathered, scores_0_4_4, scores_4_5, scores_4_7_5, scores_5_0_4, tied, trio,
+}
 import ./matches
 import ./seasons
 
@@ -30,6 +32,23 @@ test "the almanac adds up the finished seasons, and opens each one" with scenari
     tab.click("Season 1")
     expect tab.is_visible("Ann wins")
       and tab.texts(css(".size")) == ["14 ft 2 rooms", "2 ft 8 rooms"]
+  })
+}
+
+test "a season in which every house floods is won by nobody" with scenarios, test_tabs {
+  play(() => {
+    game = gathered(["Ann", "Bo"])
+    fix_rain([6, 1])
+    game.start()
+    game.take_turns([2; 8])
+    tab = game.tab_of("Ann")
+    expect tab.is_visible("Every house is flooded")
+
+    tab.click("Almanac")
+    expect tab.texts(css(".floods td")) == ["Season 1", "Nobody", "7 ft"]
+    expect tab.texts(css(".standings th"))
+      == ["Neighbor", "Played", "Flooded", "Won", "Points", "Matches won"]
+    expect tab.texts(css(".standings tbody tr")) == ["Ann 1 1 0 0 0", "Bo 1 1 0 0 0"]
   })
 }
 

@@ -3,7 +3,7 @@ import test_tabs { BrowserTab, css, role }
 import server/scenarios { becomes_true, wait }
 import ./account { joined }
 import ./main { play }
-import ./scenes { Game, begun, fix_rain, gathered, invitation_to }
+import ./scenes { Game, begun, fix_rain, gathered, invitation_to, move_in }
 import ./seasons
 
 test "the host starts a season, and each player sees just their own cloud"
@@ -108,6 +108,22 @@ test "the countdown runs down, and a missed turn is explained" with scenarios, t
   })
 }
 
+test "the countdown warns of a turn's last seconds, and a computer's turn has none"
+    with scenarios, test_tabs {
+  play(() => {
+    tab = begun(["Ann", "Otter"], pace: :brisk).tab_of("Ann")
+    (timer, warning) = (css("[role=timer]"), css("[role=timer].danger"))
+    for (left, warnings) in [("0:20", 0), ("0:10", 0), ("0:09", 1), ("0:02", 1)] {
+      expect becomes_true(12s, () => tab.texts(timer) == [left])
+      expect (left, tab.count(warning)) == (left, warnings)
+    }
+
+    expect becomes_true(5s, () => tab.is_visible("Otter is building…")) and tab.count(timer) == 0
+    expect becomes_true(8s, () => tab.is_visible("Your turn") and tab.count(timer) == 1)
+    expect tab.count(warning) == 0
+  })
+}
+
 test "the keyboard can find out that an earlier turn was missed" with scenarios, test_tabs {
   play(() => {
     game = begun(["Ann", "Bo"], pace: :brisk)
@@ -170,6 +186,30 @@ test "the forecast follows a player's rainfall and hunches, which last a season"
     game.start()
     wait(2s)
     expect tab.has_text(css(".range"), "The flood will be")
+  })
+}
+
+test "a latecomer's hunches narrow the forecast, in just their own village"
+    with scenarios, test_tabs {
+  play(() => {
+    var first = begun(["Ann", "Bo"])
+    second = Game([first.host(), first.person("Bo")])
+    second.start()
+    first.join("Cy")
+    move_in(first.person("Cy"), second.id, second.host())
+
+    cy = first.tab_of("Cy")
+    cy.type("Your hunch for Ann's valley", "2 ft?")
+    expect cy.is_visible("If your hunches are right, the flood will be 3 to 8 ft.")
+    expect cy.count(css(".odds div")) == 6
+    cy.type("Your hunch for Bo's valley", "5 ft?")
+    certain = "If your hunches are right, the flood will be 7 ft."
+    expect cy.is_visible(certain) and cy.count(css(".odds")) == 0
+
+    cy.visit("/villages/{second.id}")
+    expect cy.is_visible("The flood will be 2 to 12 ft.")
+    cy.visit("/villages/{first.id}")
+    expect cy.is_visible(certain)
   })
 }
 

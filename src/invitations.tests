@@ -1,9 +1,9 @@
 import tasks
-import test_tabs { css, open_tab }
+import test_tabs { css, open_tab, role }
 import server/scenarios { TestClient, becomes_true }
 import ./account { join_by_form, joined }
 import ./main { play }
-import ./scenes { begun, invitation_to, move_in, settled }
+import ./scenes { begun, gathered, invitation_to, move_in, settled }
 import ./talk
 import ./villages
 
@@ -27,6 +27,29 @@ test "a friend with no account follows a copied link, and the host sees them arr
     expect friend.is_visible("You already live here.") and not friend.is_visible("Move in")
     friend.visit("/join/a-guess")
     expect friend.is_visible("This invitation no longer works. Ask a neighbor for a new one.")
+  })
+}
+
+test "an invitation tells a stranger, a neighbor and a visitor just what each may know"
+    with scenarios, test_tabs {
+  play(() => {
+    game = gathered(["Ann", "Bo", "Otter"])
+    (home, invitation) = ("/villages/{game.id}", "/join/{invitation_to(game.id, game.host())}")
+    cy = joined("Cy").open_tab(invitation)
+    expect cy.is_visible("Ann is the host, and 3 of its 6 plots are taken.")
+    cy.visit(home)
+    expect cy.is_visible("You don't live in this village. Ask a neighbor for an invitation.")
+    expect cy.attribute(role(:link, "Go to your villages"), "href") == "/"
+
+    bo = game.person("Bo").open_tab(invitation)
+    bo.click("Go to the village")
+    expect bo.address() == home and bo.is_visible("The rains haven't come yet")
+
+    visitor = open_tab(invitation, browser: "visitor")
+    expect visitor.is_visible(
+      "You've been invited to a village. Sign in or create an account to move in."
+    )
+    expect not (visitor.screen() + visitor.title() + visitor.received_text()).contains("Reed Bend")
   })
 }
 

@@ -83,6 +83,25 @@ test "the match's line can't be taken for the village's season number" with scen
   })
 }
 
+test "between a match's seasons, the page says which is next, and its table heads each one"
+    with scenarios, test_tabs {
+  set_time_limit(120s)
+  play(() => {
+    game = trio()
+    bo = game.tab_of("Bo")
+    game.start_match(7)
+    for played, next in ["2nd", "3rd", "4th", "5th", "6th", "last"] {
+      if played > 0 { game.start() }
+      game.take_turns([0; 12])
+      expect becomes_true(8s, () => bo.is_visible("Next is the match's {next} season."))
+      if played == 0 { expect banner(bo) == "The match's first season of seven" }
+    }
+
+    expect bo.texts(css(".match th"))
+      == ["Neighbor", "1st", "2nd", "3rd", "4th", "5th", "6th", "7th", "Total"]
+  })
+}
+
 test "the page shows a tie after the water, and then its play-off" with scenarios, test_tabs {
   set_time_limit(180s)
   play(() => {

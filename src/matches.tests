@@ -1,7 +1,10 @@
 import tasks
 import server/scenarios { TestClient, kill, wait }
 import ./main { play }
-import ./scenes { Deal, Game, fix_rain, gathered, move_in, scores_0_0_0, scores_0_4_4, scores_4_5, scores_4_6_3, scores_4_7_5, scores_5_0_4, settled, tied, trio }
+import ./scenes {
+  Deal, Game, fix_rain, gathered, move_in, scores_0_0_0, scores_0_4_4, scores_4_5, scores_4_6_3,
+  scores_4_7_5, scores_5_0_4, settled, tied, trio,
+}
 import ./seasons
 import ./villages
 import ./almanac

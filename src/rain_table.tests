@@ -3,7 +3,9 @@ import server/scenarios { becomes_true, kill, wait }
 import ../share/game { Rainfall }
 import ./game/flood { Flood }
 import ./main { play }
-import ./scenes { Game, fix_rain, gathered, scores_0_4_4, scores_4_5, scores_4_7_5, scores_5_0_4, tied, trio }
+import ./scenes {
+  Game, fix_rain, gathered, scores_0_4_4, scores_4_5, scores_4_7_5, scores_5_0_4, tied, trio,
+}
 import ./matches
 import ./villages
 

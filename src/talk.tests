@@ -4,7 +4,7 @@ import server/two_worlds
 import ./account { joined, signed_in }
 import ./main { play }
 import ./people { invited }
-import ./scenes { settled }
+import ./scenes { gathered, settled }
 import ./villages
 import ./seasons
 
@@ -25,6 +25,18 @@ test "neighbors hear each other as they speak" with scenarios, test_tabs {
       () => anns.texts(css(".remarks li")) == ["You Build high!", "Bo Nice try."],
     )
     expect anns.value("Say something") == ""
+  })
+}
+
+test "a remark has up to 200 characters, however many bytes they take" with scenarios, test_tabs {
+  play(() => {
+    tab = gathered(["Ann"]).tab_of("Ann")
+    tab.type("Say something", "\u{1f327}".repeat(201))
+    tab.click("Send")
+    expect tab.is_visible("Say something, in up to 200 characters.")
+    tab.type("Say something", "\u{1f327}".repeat(200))
+    tab.click("Send")
+    expect tab.texts(css(".remarks li")) == ["You " + "\u{1f327}".repeat(200)]
   })
 }
 

@@ -40,6 +40,20 @@ test "the almanac and a past season's page call a player to their turn, and link
   })
 }
 
+test "the running season's own page has no link to the game, since a player can build there"
+    with scenarios, test_tabs {
+  play(() => {
+    ann = begun(["Ann", "Bo"]).tab_of("Ann", screen: "/seasons/1")
+    expect ann.title() == "Your turn!" and ann.texts(css(".turn h2")) == ["Your turn"]
+    expect ann.count(role(:link, "Your turn")) == 0
+
+    ann.click("2 ft of stilts and 1 room")
+    ann.click("Build")
+    expect ann.texts(css(".seat-0 .size span")) == ["2 ft", "2 rooms"]
+    expect ann.is_visible("Bo is building…") and ann.title() == "Season 1 in Reed Bend"
+  })
+}
+
 test "on each of a village's screens, shown or hidden, just the player whose turn it is is told"
     with scenarios, test_tabs {
   set_time_limit(180s)

@@ -4,7 +4,9 @@ import server/scenarios { wait }
 import ../share/bidi { isolate }
 import ./account { joined_as, signed_in }
 import ./main { play }
-import ./scenes { Deal, Game, fix_rain, invitation_to, scores_4_5, scores_4_6_3, scores_4_7_5, scores_5_0_4 }
+import ./scenes {
+  Deal, Game, fix_rain, invitation_to, scores_4_5, scores_4_6_3, scores_4_7_5, scores_5_0_4,
+}
 import ./matches
 import ./people
 import ./talk

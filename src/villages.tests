@@ -29,6 +29,19 @@ test "a newcomer founds a village, and it's listed for them alone" with scenario
   })
 }
 
+test "a village's name has up to 40 characters, however many bytes they take"
+    with scenarios, test_tabs {
+  play(() => {
+    tab = joined("Ann").open_tab("/")
+    tab.type("Village name", "\u{1f327}".repeat(41))
+    tab.click("Found a village")
+    expect tab.is_visible("Enter a name of up to 40 characters.") and tab.address() == "/"
+    tab.type("Village name", "\u{1f327}".repeat(40))
+    tab.click("Found a village")
+    expect tab.texts(css("h1")) == ["\u{1f327}".repeat(40)]
+  })
+}
+
 test "nobody lives in more than 50 villages" with scenarios {
   play(() => {
     ann = joined("Ann")
@@ -117,6 +130,24 @@ test "the host can still remove someone who leaves while the question is open"
     tab.click("Remove")
     expect tab.texts(css(".neighbors .name")) == ["Ann"]
     expect bo.send(Server.invitations.accept(code)) fails e and e.kind is :not_found
+  })
+}
+
+test "leaving asks first, and Cancel keeps the neighbor" with scenarios, test_tabs {
+  play(() => {
+    game = begun(["Ann", "Bo"])
+    game.take_turns([0; 8])
+    tab = game.tab_of("Ann")
+    tab.click("Leave the village")
+    expect tab.is_visible("Leave Reed Bend?")
+    expect tab.is_visible(
+      "You'll need an invitation to come back. A village is deleted when its last person leaves."
+    )
+
+    tab.click("Cancel")
+    wait(2s)
+    expect tab.count(css("dialog[open]")) == 0
+    expect tab.texts(css(".neighbors .name")) == ["Ann", "Bo"]
   })
 }
 
