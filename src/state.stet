@@ -11,6 +11,7 @@ import ./game/village { Village }
 import ./roles { Role }
 import ./rules/invariants
 import ./rules/match_rules
+import ./rules/name_rules
 import ./rules/season_rules
 import ./rules/talk_rules
 import ./rules/village_rules
@@ -104,192 +105,153 @@ pub State is saved_state.Stored {
   staff_role = Role.staff.rank()  // The lowest rank for an export that takes `Staff`.
 
   // This runs after every change, whichever mutation, job or sign-up made it. If a rule is broken,
-  // nothing is saved. To add a rule, copy one of these, and test it in rules/.
+  // nothing is saved. Each is a function in rules/, where it's also tested, and then has two lines:
+  // one names it and checks it as the server runs, and one proves that no change can break it.
+  //
+  // `keeps_rule` asks for a proof from any rows at all. Three rules need the rows to have been
+  // valid, so they use `guard_rule`, and spell out what to prove. Like `keeps_rule`, they leave out
+  // a change that `skips_proof`, which only the tests that break a rule on purpose can make.
   fn rules(before: State, after: State, edit tx: saved_state.Tx) {
-    // A new table won't compile until it's listed here. Give it a rule, or write `name: _`.
-    // `keeps_rainfall` reads its table for itself.
-    State { names, villages, seasons, rainfall: _, matches, remarks } = after
+    // A new table won't compile until it's listed here, as a reminder to give it a rule.
+    State { names: _, villages: _, seasons: _, rainfall: _, matches: _, remarks: _ } = after
 
-    only_own_name = names.all_changes(before.names, (member_id, _, _) => member_id == tx.user_id)
-    tx.guard_rule(
-      "only staff can set someone else's name",
-      only_own_name or tx.role >= Role.staff.rank(),
-    )
+    // ## Names
+    // This is the only rule that's checked but not proved.
+    var holds = name_rules.is_set_by_owner_or_staff(before, after, tx.user_id, tx.role)
+    tx.guard_rule("only staff can set someone else's name", holds)
 
-    joining = villages.all_changes(before.villages, (_, was, now) => {
-      village_rules.joins_freely(was, now, tx.user_id)
-    })
+    // ## Villages
+    holds = village_rules.joins_freely(before, after, tx.user_id)
+    var kept = tx.keeps_rule("nobody is put in a village by someone else", holds)
+    proved require kept
 
-    kept_joining = tx.keeps_rule("nobody is put in a village by someone else", joining)
-    proved require kept_joining
+    holds = village_rules.leaves_freely(before, after, tx.user_id)
+    kept = tx.keeps_rule("only the host removes someone else", holds)
+    proved require kept
 
-    leaving = villages.all_changes(before.villages, (_, was, now) => {
-      village_rules.leaves_freely(was, now, tx.user_id)
-    })
+    holds = village_rules.sits_out_freely(before, after, tx.user_id)
+    kept = tx.keeps_rule("only they decide whether someone sits out", holds)
+    proved require kept
 
-    kept_leaving = tx.keeps_rule("only the host removes someone else", leaving)
-    proved require kept_leaving
+    holds = village_rules.keeps_host(before, after, tx.user_id)
+    kept = tx.keeps_rule("only the host hands the village over", holds)
+    proved require kept
 
-    choosing = villages.all_changes(before.villages, (_, was, now) => {
-      village_rules.sits_out_freely(was, now, tx.user_id)
-    })
+    holds = village_rules.keeps_invitation(before, after, tx.user_id)
+    kept = tx.keeps_rule("only the host replaces the invitation", holds)
+    proved require kept
 
-    kept_choosing = tx.keeps_rule("only they decide whether someone sits out", choosing)
-    proved require kept_choosing
+    holds = village_rules.passes_to_person(before, after)
+    kept = tx.keeps_rule("a village is never left to a computer", holds)
+    proved require kept
 
-    hosting = villages.all_changes(before.villages, (_, was, now) => {
-      village_rules.keeps_host(was, now, tx.user_id)
-    })
+    holds = village_rules.closes_with_last_person(before, after, tx.user_id)
+    kept = tx.keeps_rule("a village closes only when its last person leaves", holds)
+    proved require kept
 
-    kept_hosting = tx.keeps_rule("only the host hands the village over", hosting)
-    proved require kept_hosting
+    // ## Seasons
+    // This needs a running season's players to have lived in its village, a person among them.
+    holds = season_rules.keeps_players(before, after)
+    tx.guard_rule("a season's players stay until the flood", holds)
+    proved require if not tx.skips_proof and invariants.is_valid(before) { holds }
 
-    inviting = villages.all_changes(before.villages, (_, was, now) => {
-      village_rules.keeps_invitation(was, now, tx.user_id)
-    })
+    holds = season_rules.spares_those_sitting_out(before, after)
+    kept = tx.keeps_rule("nobody is dealt in while they're sitting out", holds)
+    proved require kept
 
-    kept_inviting = tx.keeps_rule("only the host replaces the invitation", inviting)
-    proved require kept_inviting
-
-    heir = villages.all_changes(
-      before.villages,
-      (_, was, now) => village_rules.passes_to_person(was, now),
-    )
-    kept_heir = tx.keeps_rule("a village is never left to a computer", heir)
-    proved require kept_heir
-
-    closing = villages.all_changes(before.villages, (_, was, now) => {
-      village_rules.closes_with_last_person(was, now, tx.user_id)
-    })
-
-    kept_closing = tx.keeps_rule("a village closes only when its last person leaves", closing)
-    proved require kept_closing
-
-    staying = season_rules.keeps_players(before, after)
-    tx.guard_rule("a season's players stay until the flood", staying)
-    if not tx.skips_proof {
-      proved require if invariants.is_valid(before) { staying }
-    }
-
-    sparing = seasons.all_changes(before.seasons, (key, was, now) => {
-      (none, some(season)) = (was, now) else return true
-      season_rules.spares_those_sitting_out(before, after, key, season)
-    })
-
-    kept_sparing = tx.keeps_rule("nobody is dealt in while they're sitting out", sparing)
-    proved require kept_sparing
-
-    starting = seasons.all_changes(before.seasons, (key, was, now) => {
-      (none, some(season)) = (was, now) else return true
-      season_rules.is_started_by_host(before, key, season, tx.user_id)
-    })
-
-    kept_starting = tx.keeps_rule(
+    holds = season_rules.is_started_by_host(before, after, tx.user_id)
+    kept = tx.keeps_rule(
       "only the host starts a season, with all who will play and nothing built",
-      starting,
+      holds,
     )
-    proved require kept_starting
+    proved require kept
 
-    peopled = seasons.all_changes(before.seasons, (_, was, now) => {
-      (none, some(season)) = (was, now) else return true
-      season.has_person()
-    })
+    holds = season_rules.seats_a_person(before, after)
+    kept = tx.keeps_rule("a season has a person among its players", holds)
+    proved require kept
 
-    kept_peopled = tx.keeps_rule("a season has a person among its players", peopled)
-    proved require kept_peopled
+    holds = season_rules.follows_a_flood(before, after)
+    kept = tx.keeps_rule("a village plays one season at a time", holds)
+    proved require kept
 
-    order = seasons.all_changes(before.seasons, (key, was, now) => {
-      (none, some(_)) = (was, now) else return true
-      season_rules.follows_a_flood(before, key)
-    })
+    // This and the next need last season to have seated each player once.
+    holds = season_rules.changes_opener(before, after)
+    tx.guard_rule("nobody opens two seasons running", holds)
+    proved require if not tx.skips_proof and invariants.is_valid(before) { holds }
 
-    kept_order = tx.keeps_rule("a village plays one season at a time", order)
-    proved require kept_order
+    holds = season_rules.opens_with_first_in_line(before, after)
+    tx.guard_rule("the first in line opens a season", holds)
+    proved require if not tx.skips_proof and invariants.is_valid(before) { holds }
 
-    new_opener = season_rules.changes_opener(before, after)
-    tx.guard_rule("nobody opens two seasons running", new_opener)
-    in_line = season_rules.opens_with_first_in_line(before, after)
-    tx.guard_rule("the first in line opens a season", in_line)
-    if not tx.skips_proof {
-      proved require if invariants.is_valid(before) { new_opener }
-      proved require if invariants.is_valid(before) { in_line }
-    }
+    holds = season_rules.keeps_rainfall(before, after)
+    kept = tx.keeps_rule("rainfall never changes once a season has begun", holds)
+    proved require kept
 
-    rain = season_rules.keeps_rainfall(before, after)
-    kept_rain = tx.keeps_rule("rainfall never changes once a season has begun", rain)
-    proved require kept_rain
+    holds = season_rules.keeps_timber(before, after)
+    kept = tx.keeps_rule("timber already used can't be moved", holds)
+    proved require kept
 
-    timber = season_rules.keeps_timber(before, after)
-    kept_timber = tx.keeps_rule("timber already used can't be moved", timber)
-    proved require kept_timber
+    holds = season_rules.keeps_turns(before, after, tx.user_id, tx.now)
+    kept = tx.keeps_rule("each turn is its player's, and spends exactly the round's timber", holds)
+    proved require kept
 
-    turns = season_rules.keeps_turns(before, after, tx.user_id, tx.now)
-    kept_turns =
-      tx.keeps_rule("each turn is its player's, and spends exactly the round's timber", turns)
-    proved require kept_turns
+    holds = season_rules.keeps_clock(before, after, tx.now)
+    kept = tx.keeps_rule("each turn gets exactly its time", holds)
+    proved require kept
 
-    clock = season_rules.keeps_clock(before, after, tx.now)
-    kept_clock = tx.keeps_rule("each turn gets exactly its time", clock)
-    proved require kept_clock
+    holds = season_rules.marks_late_builds(before, after, tx.now)
+    kept = tx.keeps_rule("a build is late just when a person's time ran out", holds)
+    proved require kept
 
-    lateness = season_rules.marks_late_builds(before, after, tx.now)
-    kept_lateness = tx.keeps_rule("a build is late just when a person's time ran out", lateness)
-    proved require kept_lateness
+    // ## Matches
+    holds = match_rules.follows_tie_with_play_off(before, after)
+    kept = tx.keeps_rule("only a play-off of just the leaders follows a tie", holds)
+    proved require kept
 
-    settling = match_rules.follows_tie_with_play_off(before, after)
-    kept_settling = tx.keeps_rule("only a play-off of just the leaders follows a tie", settling)
-    proved require kept_settling
+    holds = match_rules.begins_with_first_season(before, after)
+    kept = tx.keeps_rule("a match begins with its first season", holds)
+    proved require kept
 
-    beginning = match_rules.begins_with_first_season(before, after)
-    kept_beginning = tx.keeps_rule("a match begins with its first season", beginning)
-    proved require kept_beginning
+    holds = match_rules.follows_an_ending(before, after)
+    kept = tx.keeps_rule("a village plays one match at a time", holds)
+    proved require kept
 
-    alone = match_rules.follows_an_ending(before, after)
-    kept_alone = tx.keeps_rule("a village plays one match at a time", alone)
-    proved require kept_alone
+    holds = match_rules.keeps_matches(before, after)
+    kept = tx.keeps_rule("a match's length and ending never change", holds)
+    proved require kept
 
-    fixed = matches.all_changes(before.matches, (key, was, now) => {
-      match_rules.keeps_match(before, after, key.0, was, now)
-    })
+    holds = match_rules.leaves_choices_to_host(before, after, tx.user_id)
+    kept = tx.keeps_rule("only the host decides a match, between seasons", holds)
+    proved require kept
 
-    kept_fixed = tx.keeps_rule("a match's length and ending never change", fixed)
-    proved require kept_fixed
+    holds = match_rules.fits_choices_to_tally(before, after, tx.user_id)
+    kept = tx.keeps_rule("the host's choice fits how the match stands", holds)
+    proved require kept
 
-    deciding = match_rules.leaves_choices_to_host(before, after, tx.user_id)
-    kept_deciding = tx.keeps_rule("only the host decides a match, between seasons", deciding)
-    proved require kept_deciding
+    // ## Talk
+    holds = talk_rules.is_said_by_neighbor(before, after, tx.user_id)
+    kept = tx.keeps_rule("only a neighbor talks, and in their own name", holds)
+    proved require kept
 
-    fitting = match_rules.fits_choices_to_tally(before, after, tx.user_id)
-    kept_fitting = tx.keeps_rule("the host's choice fits how the match stands", fitting)
-    proved require kept_fitting
-
-    talking = remarks.all_changes(before.remarks, (key, _, now) => {
-      remark = now else return true
-      remark.author_id == tx.user_id and village_rules.lives_in(villages.get(key.0), tx.user_id)
-    })
-
-    kept_talking = tx.keeps_rule("only a neighbor talks, and in their own name", talking)
-    proved require kept_talking
-
-    lasting = talk_rules.keeps_remarks(before, after)
-    kept_lasting = tx.keeps_rule("a remark never changes, or goes before its time", lasting)
-    proved require kept_lasting
+    holds = talk_rules.keeps_remarks(before, after)
+    kept = tx.keeps_rule("a remark never changes, or goes before its time", holds)
+    proved require kept
   }
 
   // This runs after every change too, and on all the rows when a new release starts.
   fn invariants(before: State, after: State, edit checks: saved_state.Checks) {
-    dealing = invariants.seasons_are_dealt(before, after)
-    kept_dealing = checks.keeps_rule("each player of a season has a rainfall", dealing)
-    proved require kept_dealing
+    var holds = invariants.seasons_are_dealt(before, after)
+    var kept = checks.keeps_rule("each player of a season has a rainfall", holds)
+    proved require kept
 
-    owning = invariants.rainfall_is_owned(before, after)
-    kept_owning = checks.keeps_rule("each rainfall is owned by a player of its season", owning)
-    proved require kept_owning
+    holds = invariants.rainfall_is_owned(before, after)
+    kept = checks.keeps_rule("each rainfall is owned by a player of its season", holds)
+    proved require kept
 
     // `before` is empty when a release starts. Later changes don't pay for this, since it's proved.
-    agreeing = before.villages.size() > 0 or invariants.all_rows_agree(after)
-    checks.guard_rule("seasons, rainfall, matches and talk agree with their villages", agreeing)
-    proved require if agreeing and checks.have_passed() and invariants.is_valid(before) {
+    holds = before.villages.size() > 0 or invariants.all_rows_agree(after)
+    checks.guard_rule("seasons, rainfall, matches and talk agree with their villages", holds)
+    proved require if holds and checks.have_passed() and invariants.is_valid(before) {
       invariants.is_valid(after)
     }
   }

@@ -1,5 +1,5 @@
-// These tests break each rule in `State.rules` on purpose. The mutations never do, so nothing else
-// would notice if a rule were weakened or removed. Those for the game are in rules/.
+// The tests in rules/ break each rule in `State.rules` on purpose. The mutations never do, so
+// nothing else would notice if a rule were weakened or removed.
 
 // Returns the name of the rule that `user_id` would break by making this edit, if any.
 pub fn broken_rule(
@@ -12,10 +12,4 @@ pub fn broken_rule(
   make_edit(edit after)
   saved_state.run_rules(before, after, edit tx)
   tx.broken_rule.map(rule => "{rule.text()}")
-}
-
-test "only staff can set someone else's name" {
-  expect broken_rule(State {}, "ann", db => db.names.put("ann", "Ann")) is none
-  expect broken_rule(State {}, "bo", db => db.names.put("ann", "Ann")) is not none
-  expect broken_rule(State {}, "bo", role: :staff, db => db.names.put("ann", "Ann")) is none
 }

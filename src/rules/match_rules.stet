@@ -25,6 +25,13 @@ pub fn follows_an_ending(before: State, after: State) -> Bool {
 
 // All that can happen to a match's row is one choice before it has ended. It's removed only with
 // its village.
+pub fn keeps_matches(before: State, after: State) -> Bool {
+  after.matches.all_changes(before.matches, (key, was, now) => {
+    keeps_match(before, after, key.0, was, now)
+  })
+}
+
+// match_record.stet asks this of one match.
 pub fn keeps_match(before: State, after: State, village_id: Str, was: Match?, now: Match?) -> Bool {
   earlier = was else return true
   later = now else return not after.villages.has(village_id)
@@ -54,7 +61,7 @@ pub fn fits_choices_to_tally(before: State, after: State, user_id: Str) -> Bool 
   })
 }
 
-// `spares_those_sitting_out` and `has_person` go for a play-off too.
+// `spares_those_sitting_out` and `seats_a_person` go for a play-off too.
 pub fn follows_tie_with_play_off(before: State, after: State) -> Bool {
   after.seasons.all_changes(before.seasons, (key, was, now) => {
     (none, some(season)) = (was, now) else return true

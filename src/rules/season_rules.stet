@@ -4,33 +4,44 @@ import ../../share/game { Pace, room_cost }
 import ../access
 import ../game/opening { is_first_in_line }
 import ../game/season { Build, Season }
-import ../state { SeasonKey, State }
+import ../state { State }
 import ./village_rules { lives_in, sits_out }
 
 // The only season that can follow a tie is its play-off, and match_rules.stet says who plays that.
-pub fn is_started_by_host(before: State, key: SeasonKey, season: Season, user_id: Str) -> Bool {
-  village = before.villages.get(key.0) else return false
-  seats_all = season.players == village.neighbors.filter(id => not village.sitting_out.has(id))
-  village.host_id == user_id
-    and (seats_all or access.is_tied(before, key.0))
-    and season.builds.is_empty()
+pub fn is_started_by_host(before: State, after: State, user_id: Str) -> Bool {
+  after.seasons.all_changes(before.seasons, (key, was, now) => {
+    (none, some(season)) = (was, now) else return true
+    village = before.villages.get(key.0) else return false
+    seats_all = season.players == village.neighbors.filter(id => not village.sitting_out.has(id))
+    village.host_id == user_id
+      and (seats_all or access.is_tied(before, key.0))
+      and season.builds.is_empty()
+  })
 }
 
 // This looks at both ends of the change, so it holds even if that also sets who's sitting out.
-pub fn spares_those_sitting_out(
-  before: State,
-  after: State,
-  key: SeasonKey,
-  season: Season,
-) -> Bool {
-  (was, now) = (before.villages.get(key.0), after.villages.get(key.0))
-  season.players.all(id => not sits_out(was, id) and not sits_out(now, id))
+pub fn spares_those_sitting_out(before: State, after: State) -> Bool {
+  after.seasons.all_changes(before.seasons, (key, was, now) => {
+    (none, some(season)) = (was, now) else return true
+    (earlier, later) = (before.villages.get(key.0), after.villages.get(key.0))
+    season.players.all(id => not sits_out(earlier, id) and not sits_out(later, id))
+  })
 }
 
-pub fn follows_a_flood(before: State, key: SeasonKey) -> Bool {
-  (village_id, number) = key
-  if number <= 1 { return number == 1 }
-  before.seasons.get((village_id, number - 1)) is some(previous) and previous.is_over()
+pub fn seats_a_person(before: State, after: State) -> Bool {
+  after.seasons.all_changes(before.seasons, (_, was, now) => {
+    (none, some(season)) = (was, now) else return true
+    season.has_person()
+  })
+}
+
+pub fn follows_a_flood(before: State, after: State) -> Bool {
+  after.seasons.all_changes(before.seasons, (key, was, now) => {
+    (none, some(_)) = (was, now) else return true
+    (village_id, number) = key
+    if number <= 1 { return number == 1 }
+    before.seasons.get((village_id, number - 1)) is some(previous) and previous.is_over()
+  })
 }
 
 // Seats shift as neighbors come and go, so this and the next rule compare players, and not seats.

@@ -1,5 +1,13 @@
-// How a village's talk may change. `State.rules` names this.
+// How a village's talk may change. `State.rules` names each of these.
 import ../state { State }
+import ./village_rules { lives_in }
+
+pub fn is_said_by_neighbor(before: State, after: State, user_id: Str) -> Bool {
+  after.remarks.all_changes(before.remarks, (key, _, now) => {
+    remark = now else return true
+    remark.author_id == user_id and lives_in(after.villages.get(key.0), user_id)
+  })
+}
 
 // A remark never changes. It goes only with its village, or to make way for another.
 pub fn keeps_remarks(before: State, after: State) -> Bool {

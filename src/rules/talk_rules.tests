@@ -1,6 +1,16 @@
 import ../state { Remark, broken_rule }
 import ./village_rules { village_of }
 
+test "only a neighbor talks, and in their own name" {
+  var before = State {}
+  before.villages.put("ford", village_of(["ann", "bo"]))
+  (user_id, author_id, is_allowed) =
+    each(("bo", "bo", true), ("ann", "bo", false), ("di", "di", false))
+  remark = Remark { author_id, text: "Hello" }
+  expect (broken_rule(before, user_id, db => db.remarks.put(("ford", "1"), remark)) is none)
+    == is_allowed
+}
+
 const rule = "a remark never changes, or goes before its time"
 
 // Ann lives alone in two villages, and has made this many remarks in the first.

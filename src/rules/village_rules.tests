@@ -1,5 +1,5 @@
 import ../game/village { Village }
-import ../state { Remark, State, broken_rule }
+import ../state { broken_rule }
 
 // The first of them is the host.
 pub fn village_of(neighbors: List<Text>) -> Village {
@@ -85,14 +85,4 @@ test "a village closes only when its last person leaves" {
 test "only the host adds a computer" {
   expect rule_against("ann", ["ann", "bo", "cy", "computer:otter"]) is none
   expect rule_against("bo", ["ann", "bo", "cy", "computer:otter"]) is not none
-}
-
-test "only a neighbor talks, and in their own name" {
-  var before = State {}
-  before.villages.put("ford", village_of(["ann", "bo"]))
-  (user_id, author_id, is_allowed) =
-    each(("bo", "bo", true), ("ann", "bo", false), ("di", "di", false))
-  remark = Remark { author_id, text: "Hello" }
-  expect (broken_rule(before, user_id, db => db.remarks.put(("ford", "1"), remark)) is none)
-    == is_allowed
 }
