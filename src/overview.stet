@@ -5,8 +5,9 @@ import ./board { Board }
 import ./matches
 import ./scoreboard { Scoreboard }
 import ./seasons
+import ./shown_village { ShownVillage }
 import ./state { State }
-import ./villages { ShownVillage }
+import ./villages
 
 pub data Overview { village: ShownVillage, board: Board?, scores: Scoreboard? }
 
@@ -15,7 +16,7 @@ pub data Overview { village: ShownVillage, board: Board?, scores: Scoreboard? }
 export query show(user: User, db: State, id: Text) -> Overview {
   spec count = db.seasons.count_in(:under(id))
   claim if succeeds {
-    result.village.is_my_turn == villages.has_turn(db, id, user.id)
+    result.village.is_my_turn == shown_village.has_turn(db, id, user.id)
   }
 
   claim if succeeds {

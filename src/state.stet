@@ -84,6 +84,10 @@ pub fn State.running_season(self, village_id: Str) -> Season? {
   if latest.is_over() { none } else { latest }
 }
 
+pub fn State.plays_running_season(self, village_id: Str, neighbor_id: Str) -> Bool {
+  @running_season(village_id) is some(season) and season.players.has(neighbor_id)
+}
+
 pub fn State.match_count(self, village_id: Str) -> Int { @matches.count_under(village_id) }
 
 pub const database = saved_state.Database<State>.new()

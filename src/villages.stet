@@ -1,14 +1,14 @@
-// Founding a village, seeing who lives in it, and leaving it.
+// Founding a village, changing who lives in it, and leaving it. shown_village.stet has what its
+// two queries send.
 import calls
 import codec
 import server/backend { Tx, User }
 import ../share/computers { Computer }
 import ./access
-import ./account
-import ./game/season { House }
 import ./game/village { Village }
 import ./rules/invariants
 import ./rules/village_rules { lives_in }
+import ./shown_village { ListedVillage, ShownVillage }
 import ./state { State }
 
 pub type VillageName = village.VillageName
@@ -16,105 +16,19 @@ pub type VillageName = village.VillageName
 // This limits one account's villages and talk. Nothing limits a village's seasons.
 const max_villages = 50
 
-pub type Progress = between_seasons | my_turn(round: Int) | their_turn(round: Int, name: Text)
-
-// `houses` are those of the latest season, by seat.
-pub data ListedVillage {
-  key id: Text,
-  name: Text,
-  neighbors: List<Text>,
-  houses: List<House>,
-  progress: Progress,
-}
-
-// `seat` is that of their house in the latest season, or before the first, where they live.
-pub data Neighbor {
-  key id: Text,
-  name: Text,
-  seat: Int?,
-  is_host: Bool,
-  is_me: Bool,
-  is_building: Bool,
-  is_sitting_out: Bool,
-  computer: Computer?,
-}
-
-// `why_no_season` is none if the village has the players for one.
-pub data ShownVillage {
-  id: Text,
-  name: Text,
-  host_name: Text,
-  neighbors: List<Neighbor>,
-  invitation: Text,
-  is_hosted_by_me: Bool,
-  is_my_turn: Bool,
-  why_no_season: Text?,
-}
-
 // Gives the newest first.
 export query mine(user: User, db: State) -> List<ListedVillage> {
   claim succeeds and every id: Text {
     result.any(listed => listed.id == id) == lives_in(db.villages.row(id), user.id)
   }
 
-  access.villages(db, user).reversed().map(((id, home)) => ListedVillage {
-    id,
-    name: home.name,
-    neighbors: account.names_of(db.names, home.neighbors),
-    houses: latest_houses(db, id),
-    progress: progress(db, user, id),
-  })
-}
-
-fn latest_houses(db: State, id: Str) -> List<House> {
-  claim if succeeds and db.seasons.row((id, db.seasons.count_in(:under(id)))) is some(saved) {
-    result.size == saved.players.size and every seat, house in result { house == saved.house(seat) }
-  }
-
-  season = db.latest_season(id) else return []
-  List.filled_by(season.players.size, seat => season.house(seat))
-}
-
-fn progress(db: State, user: User, id: Str) -> Progress {
-  season = db.running_season(id) else return :between_seasons
-  (round, builder_id) = (season.round_at(season.builds.size), season.next_player())
-  if builder_id == user.id {
-    :my_turn(round)
-  } else {
-    :their_turn(round, account.name_of(db, builder_id))
-  }
+  access.villages(db, user).reversed().map(((id, home)) => shown_village.listed(user, db, id, home))
 }
 
 export query show(user: User, db: State, id: Text) -> ShownVillage {
-  claim if succeeds { result.is_my_turn == has_turn(db, id, user.id) }
+  claim if succeeds { result.is_my_turn == shown_village.has_turn(db, id, user.id) }
 
-  home = access.village(db, user, id)
-  seated = db.latest_season(id)?.players else copy home.neighbors
-  ShownVillage {
-    id,
-    name: home.name,
-    host_name: account.name_of(db, home.host_id),
-    neighbors: home.neighbors.map(neighbor_id => Neighbor {
-      id: neighbor_id,
-      name: account.name_of(db, neighbor_id),
-      seat: seated.find(neighbor_id),
-      is_host: neighbor_id == home.host_id,
-      is_me: neighbor_id == user.id,
-      is_building: is_building(db, id, neighbor_id),
-      is_sitting_out: home.sitting_out.has(neighbor_id),
-      computer: computers.with_id(neighbor_id),
-    }),
-    invitation: home.invitation,
-    is_hosted_by_me: access.is_host(user, home),
-    is_my_turn: db.running_season(id)?.next_player() == user.id,
-    why_no_season: home.why_no_season(),
-  }
-}
-
-pub spec fn has_turn(db: State, id: Str, user_id: Str) -> Bool {
-  season = db.seasons.row((id, db.seasons.count_in(:under(id)))) else return false
-  season.builds.size < 4 * season.players.size
-    and season.players[season.seat_at(season.builds.size)] == user_id
+  shown_village.seen_by(user, db, id)
 }
 
 // Returns the new village's id.
@@ -169,14 +83,7 @@ export mutation leave(user: User, edit db: State, id: Text) {
   claim if succeeds { not lives_in(db.villages.row(id), user.id) }
 
   home = access.village(db, user, id)
-
-  // A running season has a person in it, so a leaver who isn't playing can't be the last one.
-  prove if invariants.is_valid(db) and db.running_season(id) is some(season) {
-    season.players.any(
-      player_id => not computers.is_computer(player_id) and home.neighbors.has(player_id)
-    )
-  }
-
+  proof a_person_is_playing(db, id, home)
   move_out(edit db, id, home, user.id)
 }
 
@@ -203,14 +110,7 @@ export mutation remove_neighbor(user: User, edit db: State, id: Text, neighbor_i
   }
 
   home = access.hosted_village(db, user, id)
-
-  // As in `leave`, this can't close the village during a season.
-  prove if invariants.is_valid(db) and db.running_season(id) is some(season) {
-    season.players.any(
-      player_id => not computers.is_computer(player_id) and home.neighbors.has(player_id)
-    )
-  }
-
+  proof a_person_is_playing(db, id, home)
   invitation = if computers.is_computer(neighbor_id) { home.invitation } else { new_invitation() }
   move_out(edit db, id, home.with_invitation(invitation), neighbor_id)
 }
@@ -220,8 +120,19 @@ spec fn is_playing(db: State, id: Str, neighbor_id: Str) -> Bool {
   latest is some(season) and not season.is_over() and season.players.has(neighbor_id)
 }
 
+// A running season has a person in it, so a leaver who isn't playing can't be the last one. That's
+// why moving out never closes a village during a season.
+proof fn a_person_is_playing(db: State, id: Str, home: Village) {
+  require db.villages.row(id) == home
+  claim if invariants.is_valid(db) and db.running_season(id) is some(season) {
+    season.players.any(
+      player_id => not computers.is_computer(player_id) and home.neighbors.has(player_id)
+    )
+  }
+}
+
 fn move_out(edit db: State, id: Str, home: Village, leaver_id: Str) {
-  if is_building(db, id, leaver_id) {
+  if db.plays_running_season(id, leaver_id) {
     fail calls.invalid("Nobody who is building can leave before the flood.")
   }
 
@@ -229,10 +140,6 @@ fn move_out(edit db: State, id: Str, home: Village, leaver_id: Str) {
     some(smaller) => db.villages.put(id, smaller)
     none => close(edit db, id)
   }
-}
-
-fn is_building(db: State, id: Str, neighbor_id: Str) -> Bool {
-  db.running_season(id) is some(season) and season.players.has(neighbor_id)
 }
 
 fn close(edit db: State, id: Str) {

@@ -214,6 +214,14 @@ test "leaving and removing are offered only after the flood" with scenarios, tes
   })
 }
 
+test "a neighbor who plays in the running season is sent as is_building" with scenarios {
+  play(() => {
+    game = begun(["Ann", "Bo"])
+    reply = game.host().post_call(Server.villages.show(game.id))
+    expect reply.contains(`"is_building":true`) and not reply.contains(`"is_building":false`)
+  })
+}
+
 test "removing a computer to make room leaves the link that was sent working"
     with scenarios, test_tabs {
   play(() => {

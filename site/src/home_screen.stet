@@ -1,7 +1,8 @@
 // The first screen lists the villages that someone lives in, and lets them found another.
 import router
 import ../../share/bidi { isolate }
-import ../../src/villages { ListedVillage }
+import ../../src/shown_village { ListedVillage }
+import ../../src/villages
 import ./how_to_play { HowToPlay }
 import ./layout { Field, Shell }
 import ./season/scene { Postcard }

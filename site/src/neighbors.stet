@@ -8,7 +8,8 @@ import widgets/toasts
 import ../../share/bidi { isolate }
 import ../../share/computers { Computer }
 import ../../share/game { max_players }
-import ../../src/villages { Neighbor, ShownVillage }
+import ../../src/shown_village { Neighbor, ShownVillage }
+import ../../src/villages
 
 // `may_miss_next` is for a viewer whom a tied match's play-off would leave out.
 pub view Neighbors(village: ShownVillage, may_miss_next: Bool = false) {
@@ -89,11 +90,11 @@ view NeighborRow(village: ShownVillage, neighbor: Neighbor, on.ask_to_remove) {
         <span class="badge"><Icon name={icons.bot}/>{computer.habit}</span>
       }
     </div>
-    if neighbor.is_me and not neighbor.is_building {
+    if neighbor.is_me and not neighbor.plays_running_season {
       <button class="ghost small" aria-label="Leave the village" on.click={await leave()}>
         "Leave"
       </button>
-    } else if village.is_hosted_by_me and not neighbor.is_building {
+    } else if village.is_hosted_by_me and not neighbor.plays_running_season {
       <button
         class="ghost small"
         aria-label="Remove {isolate(neighbor.name)}"
@@ -112,7 +113,7 @@ view SitOutChoice(village_id: Text, me: Neighbor, may_miss_next: Bool) {
         "You're in for the next season, unless it's a play-off."
       } else if not me.is_sitting_out {
         "You're in for the next season."
-      } else if me.is_building {
+      } else if me.plays_running_season {
         "You'll finish this season, and then sit out."
       } else {
         "You'll watch until you choose to play."

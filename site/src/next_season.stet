@@ -6,7 +6,7 @@ import ../../share/game { MatchLength, Pace, min_players }
 import ../../src/matches
 import ../../src/scoreboard { Scoreboard }
 import ../../src/seasons
-import ../../src/villages { ShownVillage }
+import ../../src/shown_village { ShownVillage }
 import ./match/phrases
 
 // `scores` is the match that the last season belonged to, as far as this page has seen it.

@@ -1,7 +1,8 @@
 // Calls a player to their turn, from any of a village's screens.
 import icons { Icon }
 import tab
-import ../../src/villages { ShownVillage }
+import ../../src/shown_village { ShownVillage }
+import ../../src/villages
 
 // `has_link` is for a screen where they can't build.
 pub view TurnAlert(village: ShownVillage, has_link: Bool) {

@@ -1,7 +1,7 @@
 // The heading of each of a village's screens, with the links between them.
 import icons { Icon }
 import ../../share/bidi { isolate }
-import ../../src/villages { ShownVillage }
+import ../../src/shown_village { ShownVillage }
 
 pub view VillageHeader(village: ShownVillage, subtitle: Text, is_almanac: Bool = false) {
   <header>

@@ -5,7 +5,7 @@ import ../../src/board { Board }
 import ../../src/overview
 import ../../src/scoreboard { Scoreboard }
 import ../../src/talk
-import ../../src/villages { ShownVillage }
+import ../../src/shown_village { ShownVillage }
 import ./how_to_play { HowToPlay }
 import ./layout { Shell }
 import ./match/match_banner { MatchBanner }

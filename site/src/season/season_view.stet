@@ -1,6 +1,6 @@
 // One season, from its first turn to its flood.
 import ../../../src/board { Board, Fate }
-import ../../../src/villages { ShownVillage }
+import ../../../src/shown_village { ShownVillage }
 import ./hunches { HunchPicker }
 import ./last_flood { LastFlood }
 import ./plates { Plates }

@@ -3,7 +3,7 @@ import icons { Icon }
 import ../../../share/game { room_cost, round_count, timber_per_round }
 import ../../../src/board { Board, Plot, Turn }
 import ../../../src/seasons
-import ../../../src/villages { ShownVillage }
+import ../../../src/shown_village { ShownVillage }
 import ./countdown { Countdown }
 import ./hunches
 import ./words
