@@ -11,6 +11,7 @@ import ./rain_card { RainCard }
 import ./season/season_view { SeasonView }
 import ./turn_alert { TurnAlert }
 import ./village_header { VillageHeader }
+import ./words
 
 view AlmanacScreen(id: Text) at "/villages/{id}/almanac" in Shell {
   live village = await Server.villages.show(id)
@@ -47,7 +48,12 @@ view Standings(standings: List<Standing>) {
   <section class="card stack standings">
     <h2>"Standings"</h2>
     <data_table.Table table={@table} label="Standings" cards={false}>
-      view cell(standing, field) { "{isolate(@table.cell_text(standing, field))}" }
+      view cell(standing, field) {
+        match field {
+          "name" => "{isolate(standing.name)}"
+          else => "{@table.cell_text(standing, field)}"
+        }
+      }
     </data_table.Table>
     if @table.page_count > 1 { <data_table.Footer table={@table}/> }
   </section>
@@ -60,11 +66,7 @@ view Floods(village_id: Text, past: List<PastSeason>) {
   live rows = past.map(season => FloodRow {
     number: season.number,
     flood: season.flood,
-    winners: if season.winners.is_empty() {
-      "Nobody"
-    } else {
-      season.winners.map(name => isolate(name)).join(", ")
-    },
+    winners: if season.winners.is_empty() { "Nobody" } else { words.with_commas(season.winners) },
   })
 
   live columns = [

@@ -6,6 +6,7 @@ import ../../src/villages
 import ./how_to_play { HowToPlay }
 import ./layout { Field, Shell }
 import ./season/scene { Postcard }
+import ./words
 
 view HomeScreen() at "/" in Shell {
   live homes = await Server.villages.mine()
@@ -29,7 +30,7 @@ view VillageCard(home: ListedVillage) {
   <a class="card village" href="/villages/{home.id}">
     <Postcard houses={home.houses}/>
     <h2>{isolate(home.name)}</h2>
-    <p class="muted">{home.neighbors.map(name => isolate(name)).join(", ")}</p>
+    <p class="muted">{words.with_commas(home.neighbors)}</p>
     match home.progress {
       :between_seasons => <span class="badge">"Between seasons"</span>
       :my_turn(round) => <span class="badge warning">"Round {round}: your turn"</span>

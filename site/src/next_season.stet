@@ -7,7 +7,7 @@ import ../../src/matches
 import ../../src/scoreboard { Scoreboard }
 import ../../src/seasons
 import ../../src/shown_village { ShownVillage }
-import ./match/phrases
+import ./words
 
 // `scores` is the match that the last season belonged to, as far as this page has seen it.
 pub view NextSeason(
@@ -53,7 +53,7 @@ fn what_comes_next(scores: Scoreboard) -> Text {
   if place == scores.length {
     "Next is the match's last season."
   } else {
-    "Next is the match's {phrases.ordinal(place - 1)} season."
+    "Next is the match's {words.ordinal(place)} season."
   }
 }
 
@@ -119,11 +119,11 @@ view TieChoice(village: ShownVillage, scores: Scoreboard, edit pace: Pace) {
 view EndEarlyButton(village_id: Text, scores: Scoreboard) {
   fn end_early() {
     last_season = scores.seasons[scores.seasons.size - 1]
-    champions = scores.contenders.filter(it => it.is_leader and not it.is_me)
+    champions = scores.contenders.filter(it => it.is_leader and not it.is_me).map(it => it.name)
     outcome = if champions.is_empty() {
       "It would have no champion."
     } else {
-      "{phrases.names(champions)} would win it."
+      "{words.listed(champions)} would win it."
     }
 
     if await dialog.confirm(

@@ -2,6 +2,7 @@
 import icons { Icon }
 import ../../share/bidi { isolate }
 import ../../src/talk { ShownRemark }
+import ./words
 
 pub view TalkCard(village_id: Text, remarks: List<ShownRemark>) {
   var sent_count = 0
@@ -15,9 +16,7 @@ pub view TalkCard(village_id: Text, remarks: List<ShownRemark>) {
       <ul>
         for remark in remarks {
           <li class.mine={remark.is_mine}>
-            <strong>
-              if remark.is_mine { "You" } else { {isolate(remark.author)} }
-            </strong>
+            <strong>{words.you_or_name(remark.is_mine, remark.author)}</strong>
             " {isolate(remark.text)}"
           </li>
         }

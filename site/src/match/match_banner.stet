@@ -2,7 +2,7 @@
 import icons { Icon }
 import ../../../share/bidi { isolate }
 import ../../../src/scoreboard { Contender, Scoreboard }
-import ./phrases
+import ../words
 
 pub view MatchBanner(scores: Scoreboard) {
   live champions = scores.contenders.filter(it => it.is_champion)
@@ -22,25 +22,23 @@ pub view MatchBanner(scores: Scoreboard) {
   </div>
 }
 
-const ordinals: List<Text> = ["first", "second", "third", "fourth", "fifth", "sixth"]
-const numbers: List<Text> = ["one", "two", "three", "four", "five", "six", "seven"]
-
 // This counts in words, since the lines above and below it give the village's season numbers.
 fn progress(scores: Scoreboard) -> Text {
-  leaders = scores.contenders.filter(it => it.is_leader)
-  (begun, length) = (scores.seasons.size, numbers[scores.length - 1])
+  leaders = scores.contenders.filter(it => it.is_leader).map(it => it.name)
+  (begun, length) = (scores.seasons.size, words.spelled(scores.length))
   match scores.stage {
-    :under_way if begun < scores.length => "The match's {ordinals[begun - 1]} season of {length}"
+    :under_way if begun < scores.length =>
+      "The match's {words.spelled_ordinal(begun)} season of {length}"
     :under_way => "The match's last season of {length}"
-    :tied => "{phrases.names(leaders)} are tied for the match"
-    :playing_off => "Play-off: {phrases.names(leaders)}"
+    :tied => "{words.listed(leaders)} are tied for the match"
+    :playing_off => "Play-off: {words.listed(leaders)}"
     :ended if scores.is_ended_early => "The match was ended early, with no champion"
     :ended => "The match has ended with no champion"
   }
 }
 
 fn verdict(champions: [Contender]) -> Text {
-  [only] = champions else return "{phrases.names(champions)} share the match!"
+  [only] = champions else return "{words.listed(champions.map(it => it.name))} share the match!"
   if only.is_me { "You are the champion!" } else { "{isolate(only.name)} is the champion!" }
 }
 

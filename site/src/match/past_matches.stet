@@ -1,7 +1,7 @@
 // The almanac's list of the matches that have ended.
 import extra/data_table/pagination { Pagination }
 import ../../../src/scoreboard { Scoreboard }
-import ./phrases
+import ../words
 import ./score_table { ScoreTable }
 
 const page_size = 6
@@ -27,20 +27,20 @@ pub view PastMatches(village_id: Text, matches: List<Scoreboard>) {
 }
 
 view PastMatch(village_id: Text, scores: Scoreboard) {
-  live champions = scores.contenders.filter(it => it.is_champion)
+  live champions = scores.contenders.filter(it => it.is_champion).map(it => it.name)
 
   <article class="card stack">
     <div class="row">
       <h3>
         "Match {scores.number}: "
-        if @champions.is_empty() { "no champion" } else { "won by {phrases.names(@champions)}" }
+        if @champions.is_empty() { "no champion" } else { "won by {words.listed(@champions)}" }
       </h3>
       if scores.is_ended_early { <span class="badge warning">"Ended early"</span> }
     </div>
     <ScoreTable scores={scores}/>
     <p class="links">
-      for place, number in scores.seasons key place {
-        <a href="/villages/{village_id}/seasons/{number}">"{phrases.ordinal(place)} season"</a>
+      for earlier, number in scores.seasons key earlier {
+        <a href="/villages/{village_id}/seasons/{number}">"{words.ordinal(earlier + 1)} season"</a>
       }
       if scores.play_off is some(number) {
         <a href="/villages/{village_id}/seasons/{number}">"Play-off"</a>

@@ -2,9 +2,8 @@
 import fields
 import icons { Icon }
 import extra/data_table
-import ../../../share/bidi { isolate }
 import ../../../src/scoreboard { Contender, Scoreboard }
-import ./phrases
+import ../words
 
 // `place` is the contender's in the scoreboard.
 data Row { place: Int, name: Text, total: Int }
@@ -14,7 +13,7 @@ pub view ScoreTable(scores: Scoreboard) {
   live rows = List
     .filled_by(scores.contenders.size, place => {
       Contender { name, is_me, total, .. } = scores.contenders[place]
-      Row { place, name: if is_me { "You" } else { name }, total }
+      Row { place, name: words.you_or_name(is_me, name), total }
     })
     .sorted_by(row => (-row.total, not scores.contenders[row.place].is_champion))
 
@@ -23,7 +22,7 @@ pub view ScoreTable(scores: Scoreboard) {
     + List.filled_by(@season_count, place => {
       data_table.column(
         "{place}",
-        phrases.ordinal(place),
+        words.ordinal(place + 1),
         sortable: false,
         numeric: true,
         has_data: false,
@@ -41,7 +40,7 @@ pub view ScoreTable(scores: Scoreboard) {
         } else if field == "total" {
           <strong>"{row.total}"</strong>
         } else {
-          "{isolate(row.name)}"
+          "{row.name}"
           if contender.is_champion {
             <span class="crown" role="img" aria-label="Champion"><Icon name={icons.crown}/></span>
           }

@@ -1,7 +1,7 @@
 // How the season before ended, for anyone who missed its flood.
 import ../../../src/board { Aftermath, Plot }
 import ../../../src/seasons
-import ./words
+import ../words
 
 pub view LastFlood(village_id: Text, number: Int) {
   live ended = Server.seasons.show(village_id, number)
@@ -17,7 +17,7 @@ pub view LastFlood(village_id: Text, number: Int) {
 
 fn summary(plots: [Plot], aftermath: Aftermath) -> Text {
   winners = plots.filter(plot => aftermath.fates[plot.seat].is_winner)
-  names = if winners.is_empty() { "nobody" } else { words.names(winners) }
+  names = if winners.is_empty() { "nobody" } else { words.listed(winners.map(it => it.name)) }
   ending = "was {aftermath.height} feet, and {names} won."
   mine = plots.first_where(plot => plot.is_mine) else return ending
   match aftermath.fates[mine.seat].points {

@@ -1,7 +1,7 @@
 // The figures under each house.
 import ../../../share/game { round_count }
 import ../../../src/board { Board, Move }
-import ./words
+import ../words
 
 pub view Plates(board: Board) {
   <ul class="plates" style.--plots={board.plots.size}>
@@ -13,7 +13,7 @@ pub view Plates(board: Board) {
         tabindex="0"
         data-tip={words.history(plot, moves)}
       >
-        <strong dir="auto">{words.name(plot)}</strong>
+        <strong dir="auto">{words.builder(plot)}</strong>
         <p class="size">
           <span>"{plot.stilts} ft"</span> " " <span>{words.rooms(plot.rooms)}</span>
         </p>

@@ -3,7 +3,7 @@ import fields
 import icons { Icon }
 import extra/data_table
 import ../../../src/board { Aftermath, Fate, Plot }
-import ./words
+import ../words
 
 data Score { seat: Int, name: Text, rainfall: Int, stilts: Int, rooms: Int, points: Int }
 Score is fields.Fields
@@ -13,7 +13,7 @@ pub view Results(plots: List<Plot>, aftermath: Aftermath, on.replay) {
     Fate { rainfall, points, .. } = aftermath.fates[plot.seat]
     Score {
       seat: plot.seat,
-      name: words.name(plot),
+      name: words.builder(plot),
       rainfall,
       stilts: plot.stilts,
       rooms: plot.rooms,
@@ -57,8 +57,8 @@ pub view Results(plots: List<Plot>, aftermath: Aftermath, on.replay) {
 fn verdict(winners: [Plot]) -> Text {
   last = winners.last() else return "Every house is flooded"
   if winners.size == 1 {
-    return if last.is_mine { "You win!" } else { "{words.name(last)} wins" }
+    return if last.is_mine { "You win!" } else { "{words.builder(last)} wins" }
   }
 
-  "{words.names(winners)} share the win"
+  "{words.listed(winners.map(it => it.name))} share the win"
 }

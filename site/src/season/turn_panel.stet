@@ -6,7 +6,7 @@ import ../../../src/seasons
 import ../../../src/shown_village { ShownVillage }
 import ./countdown { Countdown }
 import ./hunches
-import ./words
+import ../words
 
 pub view TurnPanel(village: ShownVillage, board: Board, turn: Turn) {
   live builder = board.plots[turn.seat]
@@ -15,7 +15,7 @@ pub view TurnPanel(village: ShownVillage, board: Board, turn: Turn) {
     <header>
       <div role="status">
         <h2>
-          if @builder.is_mine { "Your turn" } else { "{words.name(@builder)} is building…" }
+          if @builder.is_mine { "Your turn" } else { "{words.builder(@builder)} is building…" }
         </h2>
         if board.moves.last() is some(move) {
           <p class="muted">{words.move(board.plots[move.seat], move)}</p>
@@ -54,7 +54,7 @@ view ComingTurns(plots: List<Plot>) {
       "Then"
       <ol aria-label="The round's coming turns">
         for plot in plots {
-          <li class="seat-{plot.seat}"><span dir="auto">{words.name(plot)}</span></li>
+          <li class="seat-{plot.seat}"><span dir="auto">{words.builder(plot)}</span></li>
         }
       </ol>
     }
