@@ -11,7 +11,7 @@ import ./layout { Shell }
 import ./match/match_banner { MatchBanner }
 import ./match/score_table { ScoreTable }
 import ./match/suspense
-import ./neighbors { Neighbors }
+import ./neighbors/neighbors { Neighbors }
 import ./next_season { NextSeason }
 import ./season/forecast_card { ForecastCard }
 import ./season/scene { Scene, bare_plot }

@@ -7,12 +7,3 @@ h2 small { display: inline; font: .85rem var(--font-sans); margin-inline-start: 
 .houseless { --seat: var(--muted-foreground) }
 .neighbors :global(.face) { background: var(--seat); color: var(--card) }
 .name { color: var(--seat); font-weight: 600; overflow: hidden; text-overflow: ellipsis; white-space: nowrap }
-
-.sit-out { display: grid; grid-template-columns: 1fr auto; align-items: center; gap: .5rem }
-.sit-out p { margin: 0; font-size: .875rem }
-
-.invitation { display: grid; grid-template-columns: 1fr auto; align-items: end; gap: .5rem }
-.invitation input { min-width: 0; width: 100%; text-overflow: ellipsis }
-
-.computers { display: flex; flex-wrap: wrap; gap: .5rem }
-.computers p { width: 100%; margin: 0; font-size: .875rem }
