@@ -4,9 +4,10 @@ import calls { CallError }
 import site
 import ./layout { Layout }
 import ./account_screen
-import ./almanac_screens
+import ./almanac/almanac_screen
 import ./home_screen
 import ./invitation_screen
+import ./past_season_screen
 import ./people_screen
 import ./reset_screens
 import ./village_screen

@@ -1,9 +1,9 @@
 // The almanac's table of how much rain each player has been dealt.
 import fields
 import extra/data_table
-import ../../share/bidi { isolate }
-import ../../share/game { least_rain, most_rain }
-import ../../src/rain_table { Rain, RainTable }
+import ../../../share/bidi { isolate }
+import ../../../share/game { least_rain, most_rain }
+import ../../../src/rain_table { Rain, RainTable }
 
 // `place` is the row's in the table, since names may repeat.
 data Row { place: Int, name: Text, average: Text }

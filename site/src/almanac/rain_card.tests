@@ -1,6 +1,6 @@
 // A scene can't play this many seasons, so a fake server sends their table.
 import test_tabs { css, open_tab }
-import ./fake_server { FakeServer }
+import ../fake_server { FakeServer }
 
 const rain_json: Text = `{"counts": [20000, 20000, 20000, 20000, 20000, 20000],`
   + `"total_feet": 420000, "times": 120000, "average_tenths": 35}`

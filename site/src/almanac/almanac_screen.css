@@ -1,0 +1,1 @@
+.columns { --column-width: 28rem }
