@@ -9,6 +9,10 @@ import ../../../src/rain_table { Rain, RainTable }
 data Row { place: Int, name: Text, average: Text }
 Row is fields.Fields
 
+// A row has no field for each count, so those columns go by their headings.
+const count_headings: List<Text> =
+  List.filled_by(most_rain - least_rain + 1, column => "{least_rain + column} ft")
+
 pub view RainCard(rain: RainTable) {
   live names = rain.rows.map(row => isolate(row.name)) + ["Everyone"]
   live figures = rain.rows.map(row => row.rain) + [rain.everyone]
@@ -19,14 +23,8 @@ pub view RainCard(rain: RainTable) {
   })
 
   live columns = [data_table.column("name", "Neighbor", sortable: false, cell_class: "wrap")]
-    + List.filled_by(most_rain - least_rain + 1, column => {
-      data_table.column(
-        "{column}",
-        "{least_rain + column} ft",
-        sortable: false,
-        numeric: true,
-        has_data: false,
-      )
+    + count_headings.map(heading => {
+      data_table.column(heading, heading, sortable: false, numeric: true, has_data: false)
     })
     + [data_table.column("average", "Average", sortable: false, numeric: true)]
 
@@ -40,7 +38,7 @@ pub view RainCard(rain: RainTable) {
     <data_table.Table table={@table} label="Rain" cards={false}>
       view cell(row, field) {
         counted = @figures.get(row.place) else return
-        if field.to_int() is some(column) {
+        if count_headings.find(field) is some(column) {
           "{counted.counts[column]}"
         } else {
           "{@table.cell_text(row, field)}"

@@ -18,15 +18,12 @@ pub view ScoreTable(scores: Scoreboard) {
     .sorted_by(row => (-row.total, not scores.contenders[row.place].is_champion))
 
   live season_count = if scores.stage is :ended { scores.seasons.size } else { scores.length }
+
+  // A row has no field for each season, so those columns go by their headings.
+  live season_headings = List.filled_by(@season_count, earlier => words.ordinal(earlier + 1))
   live columns = [data_table.column("name", "Neighbor", sortable: false, cell_class: "wrap")]
-    + List.filled_by(@season_count, place => {
-      data_table.column(
-        "{place}",
-        words.ordinal(place + 1),
-        sortable: false,
-        numeric: true,
-        has_data: false,
-      )
+    + @season_headings.map(heading => {
+      data_table.column(heading, heading, sortable: false, numeric: true, has_data: false)
     })
     + [data_table.column("total", "Total", sortable: false)]
   live table = data_table.table(@rows, row => "{row.place}", @columns)
@@ -35,7 +32,7 @@ pub view ScoreTable(scores: Scoreboard) {
     <data_table.Table table={@table} label="Points in match {scores.number}" cards={false}>
       view cell(row, field) {
         contender = scores.contenders.get(row.place) else return
-        if field.to_int() is some(place) {
+        if @season_headings.find(field) is some(place) {
           "{points_text(contender, place)}"
         } else if field == "total" {
           <strong>"{row.total}"</strong>
