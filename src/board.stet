@@ -30,7 +30,8 @@ pub data Fate { rainfall: Rainfall, points: Int, is_winner: Bool }
 pub data Aftermath { height: Int, fates: List<Fate> }
 
 // There's a `turn` until the flood, and an `aftermath` from then on. `my_rainfall` is none for
-// someone who came after the season began.
+// anyone who isn't one of its players: a latecomer, someone sitting out, or one left out of a
+// play-off.
 pub data Board {
   number: Int,
   pace: Pace,

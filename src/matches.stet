@@ -12,7 +12,8 @@ import ./scoreboard { Scoreboard }
 import ./seasons
 import ./state { State, UserName }
 
-// The match that the village's latest season belongs to, if it does to one.
+// The match that the village's latest season belongs to, if it does to one. The page gets this
+// from `overview.show`, but it still has to answer at its own address.
 export query latest(user: User, db: State, id: Text) -> Scoreboard? {
   claim if succeeds and result is some(shown) {
     access.latest_tally(db, id) is some(current) and shown.shows(current)

@@ -31,7 +31,7 @@ fn rows_for(entries: [Entry]) -> List<RainRow> {
   claim every row in result { is_counted(row.rain.counts) and row.rain.has_true_average() }
 
   count_by_player(entries)
-    .map((id, gauge) => RainRow { id, name: gauge.name, rain: Rain(gauge.counts) })
+    .map((id, player) => RainRow { id, name: player.name, rain: Rain(player.counts) })
 }
 
 // The sort is stable, so equals stay in the order that they first played.
@@ -52,66 +52,70 @@ fn add_columns(rows: [RainRow]) -> List<Int> {
   sums
 }
 
-// One player's counts so far.
-data Gauge { name: Text, counts: List<Int> }
+data PlayerCounts { name: Text, counts: List<Int> }
 
 // By id, in the order that they first played, and then by seat.
-fn count_by_player(entries: [Entry]) -> Map<Text, Gauge> {
+fn count_by_player(entries: [Entry]) -> Map<Text, PlayerCounts> {
   claim every id: Text { result.has(id) == has_played(entries, id) }
-  claim every _, gauge in result { is_counted(gauge.counts) }
+  claim every _, player in result { is_counted(player.counts) }
   claim every id: Text {
-    every feet in 1..=6 { reading(result, id, feet) == times_dealt(entries, id, feet) }
+    every feet in 1..=6 {
+      count_for(result, id, feet) == times_dealt(entries, id, feet)
+    }
   }
 
-  var gauges = Map<Text, Gauge>()
+  var players = Map<Text, PlayerCounts>()
   for done, entry in entries {
-    invariant every id: Text { gauges.has(id) == has_played(entries[..done], id) }
-    invariant every _, gauge in gauges { is_counted(gauge.counts) }
+    invariant every id: Text { players.has(id) == has_played(entries[..done], id) }
+    invariant every _, player in players { is_counted(player.counts) }
     invariant every id: Text {
       every feet in 1..=6 {
-        reading(gauges, id, feet) == times_dealt(entries[..done], id, feet)
+        count_for(players, id, feet) == times_dealt(entries[..done], id, feet)
       }
     }
 
-    count_season(edit gauges, entry)
+    count_season(edit players, entry)
   }
 
-  gauges
+  players
 }
 
-fn count_season(edit gauges: Map<Text, Gauge>, entry: Entry) {
-  proved require every _, gauge in gauges { is_counted(gauge.counts) }
-  claim every _, gauge in gauges { is_counted(gauge.counts) }
+fn count_season(edit players: Map<Text, PlayerCounts>, entry: Entry) {
+  proved require every _, player in players { is_counted(player.counts) }
+  claim every _, player in players { is_counted(player.counts) }
   claim every id: Text {
-    gauges.has(id) == ((old gauges).has(id) or (entry.flood is not none and entry.ids.has(id)))
+    players.has(id) == ((old players).has(id) or (entry.flood is not none and entry.ids.has(id)))
   }
 
   claim every id: Text {
     every feet in 1..=6 {
-      reading(gauges, id, feet)
-        == reading(old gauges, id, feet) + times_dealt_in(entry, entry.ids.size, id, feet)
+      count_for(players, id, feet)
+        == count_for(old players, id, feet) + times_dealt_in(entry, entry.ids.size, id, feet)
     }
   }
 
   flood = entry.flood else return
   for seat, player_id in entry.ids {
-    invariant every _, gauge in gauges { is_counted(gauge.counts) }
+    invariant every _, player in players { is_counted(player.counts) }
     invariant every id: Text {
-      gauges.has(id) == ((old gauges).has(id) or entry.ids[..seat].has(id))
+      players.has(id) == ((old players).has(id) or entry.ids[..seat].has(id))
     }
 
     invariant every id: Text {
       every feet in 1..=6 {
-        reading(gauges, id, feet)
-          == reading(old gauges, id, feet) + times_dealt_in(entry, seat, id, feet)
+        count_for(players, id, feet)
+          == count_for(old players, id, feet) + times_dealt_in(entry, seat, id, feet)
       }
     }
 
-    if not gauges.has(player_id) {
-      gauges[player_id] = Gauge { name: entry.names[seat], counts: List.filled(column_count, 0) }
+    if not players.has(player_id) {
+      players[player_id] = PlayerCounts {
+        name: entry.names[seat],
+        counts: List.filled(column_count, 0),
+      }
     }
 
-    gauges[player_id].counts[flood.rainfall[seat] - least_rain] += 1
+    players[player_id].counts[flood.rainfall[seat] - least_rain] += 1
   }
 }
 
@@ -186,7 +190,7 @@ spec fn is_counted(counts: [Int]) -> Bool {
   counts.size == 6 and counts.all(count => count >= 0) and counts.sum() > 0
 }
 
-spec fn reading(gauges: Map<Text, Gauge>, id: Str, feet: Int) -> Int {
-  gauge = gauges.get(id) else return 0
-  gauge.counts[feet - 1]
+spec fn count_for(players: Map<Text, PlayerCounts>, id: Str, feet: Int) -> Int {
+  player = players.get(id) else return 0
+  player.counts[feet - 1]
 }

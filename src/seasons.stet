@@ -14,7 +14,8 @@ import ./rules/invariants
 import ./rules/village_rules { lives_in }
 import ./state { SeasonKey, State }
 
-// The season that's being played, or else the last one. It's none in a new village.
+// The season that's being played, or else the last one. It's none in a new village. The page gets
+// this from `overview.show`, but it still has to answer at its own address.
 export query latest(user: User, db: State, id: Text) -> Board? {
   spec count = db.seasons.count_in(:under(id))
   claim if succeeds {

@@ -14,6 +14,9 @@ view PastSeasonScreen(id: Text, number: Int) at "/villages/{id}/seasons/{number}
   <title>"Season {number} in {isolate(@village.name)}"</title>
   <main class="village-page">
     <VillageHeader village={@village} subtitle="Season {number}" is_almanac={true}/>
+
+    // This address also shows a season that's running. A player can build here then, and so needs
+    // no link to the game.
     <TurnAlert village={@village} has_link={@board.turn is none}/>
     <div class="stack"><SeasonView village={@village} board={@board}/></div>
   </main>

@@ -62,6 +62,7 @@ view VillageScreen(id: Text) at "/villages/{id}" in Shell {
         </section>
       }
       if @board?.turn is none {
+        // A new key forgets what the host picked, even if this page missed the season between.
         <NextSeason
           key={@board?.number else 0}
           village={@village}

@@ -27,6 +27,7 @@ pub view TurnPanel(village: ShownVillage, board: Board, turn: Turn) {
     if board.plots.first_where(plot => plot.is_mine) is some(mine) {
       built = board.moves.count(move => move.seat == mine.seat)
       if built < round_count {
+        // A new key forgets the player's pick once they've built, but not as the others do.
         <BuildForm
           key={built}
           village_id={village.id}
