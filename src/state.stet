@@ -121,141 +121,147 @@ pub State is saved_state.Stored {
 
     // ## Names
     // This is the only rule that's checked but not proved.
-    var holds = name_rules.is_set_by_owner_or_staff(before, after, tx.user_id, tx.role)
-    tx.guard_rule("only staff can set someone else's name", holds)
+    is_set_by_owner_or_staff =
+      name_rules.is_set_by_owner_or_staff(before, after, tx.user_id, tx.role)
+    tx.guard_rule("only staff can set someone else's name", is_set_by_owner_or_staff)
 
     // ## Villages
-    holds = village_rules.joins_freely(before, after, tx.user_id)
-    var kept = tx.keeps_rule("nobody is put in a village by someone else", holds)
+    joins_freely = village_rules.joins_freely(before, after, tx.user_id)
+    var kept = tx.keeps_rule("nobody is put in a village by someone else", joins_freely)
     proved require kept
 
-    holds = village_rules.leaves_freely(before, after, tx.user_id)
-    kept = tx.keeps_rule("only the host removes someone else", holds)
+    leaves_freely = village_rules.leaves_freely(before, after, tx.user_id)
+    kept = tx.keeps_rule("only the host removes someone else", leaves_freely)
     proved require kept
 
-    holds = village_rules.sits_out_freely(before, after, tx.user_id)
-    kept = tx.keeps_rule("only they decide whether someone sits out", holds)
+    sits_out_freely = village_rules.sits_out_freely(before, after, tx.user_id)
+    kept = tx.keeps_rule("only they decide whether someone sits out", sits_out_freely)
     proved require kept
 
-    holds = village_rules.keeps_host(before, after, tx.user_id)
-    kept = tx.keeps_rule("only the host hands the village over", holds)
+    keeps_host = village_rules.keeps_host(before, after, tx.user_id)
+    kept = tx.keeps_rule("only the host hands the village over", keeps_host)
     proved require kept
 
-    holds = village_rules.keeps_invitation(before, after, tx.user_id)
-    kept = tx.keeps_rule("only the host replaces the invitation", holds)
+    keeps_invitation = village_rules.keeps_invitation(before, after, tx.user_id)
+    kept = tx.keeps_rule("only the host replaces the invitation", keeps_invitation)
     proved require kept
 
-    holds = village_rules.passes_to_person(before, after)
-    kept = tx.keeps_rule("a village is never left to a computer", holds)
+    passes_to_person = village_rules.passes_to_person(before, after)
+    kept = tx.keeps_rule("a village is never left to a computer", passes_to_person)
     proved require kept
 
-    holds = village_rules.closes_with_last_person(before, after, tx.user_id)
-    kept = tx.keeps_rule("a village closes only when its last person leaves", holds)
+    closes_with_last_person = village_rules.closes_with_last_person(before, after, tx.user_id)
+    kept =
+      tx.keeps_rule("a village closes only when its last person leaves", closes_with_last_person)
     proved require kept
 
     // ## Seasons
     // This needs a running season's players to have lived in its village, a person among them.
-    holds = season_rules.keeps_players(before, after)
-    tx.guard_rule("a season's players stay until the flood", holds)
-    proved require if not tx.skips_proof and invariants.is_valid(before) { holds }
+    keeps_players = season_rules.keeps_players(before, after)
+    tx.guard_rule("a season's players stay until the flood", keeps_players)
+    proved require if not tx.skips_proof and invariants.is_valid(before) { keeps_players }
 
-    holds = season_rules.spares_those_sitting_out(before, after)
-    kept = tx.keeps_rule("nobody is dealt in while they're sitting out", holds)
+    spares_those_sitting_out = season_rules.spares_those_sitting_out(before, after)
+    kept = tx.keeps_rule("nobody is dealt in while they're sitting out", spares_those_sitting_out)
     proved require kept
 
-    holds = season_rules.is_started_by_host(before, after, tx.user_id)
+    is_started_by_host = season_rules.is_started_by_host(before, after, tx.user_id)
     kept = tx.keeps_rule(
       "only the host starts a season, with all who will play and nothing built",
-      holds,
+      is_started_by_host,
     )
     proved require kept
 
-    holds = season_rules.seats_a_person(before, after)
-    kept = tx.keeps_rule("a season has a person among its players", holds)
+    seats_a_person = season_rules.seats_a_person(before, after)
+    kept = tx.keeps_rule("a season has a person among its players", seats_a_person)
     proved require kept
 
-    holds = season_rules.follows_a_flood(before, after)
-    kept = tx.keeps_rule("a village plays one season at a time", holds)
+    follows_a_flood = season_rules.follows_a_flood(before, after)
+    kept = tx.keeps_rule("a village plays one season at a time", follows_a_flood)
     proved require kept
 
     // This and the next need last season to have seated each player once.
-    holds = season_rules.changes_opener(before, after)
-    tx.guard_rule("nobody opens two seasons running", holds)
-    proved require if not tx.skips_proof and invariants.is_valid(before) { holds }
+    changes_opener = season_rules.changes_opener(before, after)
+    tx.guard_rule("nobody opens two seasons running", changes_opener)
+    proved require if not tx.skips_proof and invariants.is_valid(before) { changes_opener }
 
-    holds = season_rules.opens_with_first_in_line(before, after)
-    tx.guard_rule("the first in line opens a season", holds)
-    proved require if not tx.skips_proof and invariants.is_valid(before) { holds }
+    opens_with_first_in_line = season_rules.opens_with_first_in_line(before, after)
+    tx.guard_rule("the first in line opens a season", opens_with_first_in_line)
+    proved require if not tx.skips_proof and invariants.is_valid(before) {
+      opens_with_first_in_line
+    }
 
-    holds = season_rules.keeps_rainfall(before, after)
-    kept = tx.keeps_rule("rainfall never changes once a season has begun", holds)
+    keeps_rainfall = season_rules.keeps_rainfall(before, after)
+    kept = tx.keeps_rule("rainfall never changes once a season has begun", keeps_rainfall)
     proved require kept
 
-    holds = season_rules.keeps_timber(before, after)
-    kept = tx.keeps_rule("timber already used can't be moved", holds)
+    keeps_timber = season_rules.keeps_timber(before, after)
+    kept = tx.keeps_rule("timber already used can't be moved", keeps_timber)
     proved require kept
 
-    holds = season_rules.keeps_turns(before, after, tx.user_id, tx.now)
-    kept = tx.keeps_rule("each turn is its player's, and spends exactly the round's timber", holds)
+    keeps_turns = season_rules.keeps_turns(before, after, tx.user_id, tx.now)
+    kept =
+      tx.keeps_rule("each turn is its player's, and spends exactly the round's timber", keeps_turns)
     proved require kept
 
-    holds = season_rules.keeps_clock(before, after, tx.now)
-    kept = tx.keeps_rule("each turn gets exactly its time", holds)
+    keeps_clock = season_rules.keeps_clock(before, after, tx.now)
+    kept = tx.keeps_rule("each turn gets exactly its time", keeps_clock)
     proved require kept
 
-    holds = season_rules.marks_late_builds(before, after, tx.now)
-    kept = tx.keeps_rule("a build is late just when a person's time ran out", holds)
+    marks_late_builds = season_rules.marks_late_builds(before, after, tx.now)
+    kept = tx.keeps_rule("a build is late just when a person's time ran out", marks_late_builds)
     proved require kept
 
     // ## Matches
-    holds = match_rules.follows_tie_with_play_off(before, after)
-    kept = tx.keeps_rule("only a play-off of just the leaders follows a tie", holds)
+    follows_tie_with_play_off = match_rules.follows_tie_with_play_off(before, after)
+    kept =
+      tx.keeps_rule("only a play-off of just the leaders follows a tie", follows_tie_with_play_off)
     proved require kept
 
-    holds = match_rules.begins_with_first_season(before, after)
-    kept = tx.keeps_rule("a match begins with its first season", holds)
+    begins_with_first_season = match_rules.begins_with_first_season(before, after)
+    kept = tx.keeps_rule("a match begins with its first season", begins_with_first_season)
     proved require kept
 
-    holds = match_rules.follows_an_ending(before, after)
-    kept = tx.keeps_rule("a village plays one match at a time", holds)
+    follows_an_ending = match_rules.follows_an_ending(before, after)
+    kept = tx.keeps_rule("a village plays one match at a time", follows_an_ending)
     proved require kept
 
-    holds = match_rules.keeps_matches(before, after)
-    kept = tx.keeps_rule("a match's length and ending never change", holds)
+    keeps_matches = match_rules.keeps_matches(before, after)
+    kept = tx.keeps_rule("a match's length and ending never change", keeps_matches)
     proved require kept
 
-    holds = match_rules.leaves_choices_to_host(before, after, tx.user_id)
-    kept = tx.keeps_rule("only the host decides a match, between seasons", holds)
+    leaves_choices_to_host = match_rules.leaves_choices_to_host(before, after, tx.user_id)
+    kept = tx.keeps_rule("only the host decides a match, between seasons", leaves_choices_to_host)
     proved require kept
 
-    holds = match_rules.fits_choices_to_tally(before, after, tx.user_id)
-    kept = tx.keeps_rule("the host's choice fits how the match stands", holds)
+    fits_choices_to_tally = match_rules.fits_choices_to_tally(before, after, tx.user_id)
+    kept = tx.keeps_rule("the host's choice fits how the match stands", fits_choices_to_tally)
     proved require kept
 
     // ## Talk
-    holds = talk_rules.is_said_by_neighbor(before, after, tx.user_id)
-    kept = tx.keeps_rule("only a neighbor talks, and in their own name", holds)
+    is_said_by_neighbor = talk_rules.is_said_by_neighbor(before, after, tx.user_id)
+    kept = tx.keeps_rule("only a neighbor talks, and in their own name", is_said_by_neighbor)
     proved require kept
 
-    holds = talk_rules.keeps_remarks(before, after)
-    kept = tx.keeps_rule("a remark never changes, or goes before its time", holds)
+    keeps_remarks = talk_rules.keeps_remarks(before, after)
+    kept = tx.keeps_rule("a remark never changes, or goes before its time", keeps_remarks)
     proved require kept
   }
 
   // This runs after every change too, and on all the rows when a new release starts.
   fn invariants(before: State, after: State, edit checks: saved_state.Checks) {
-    var holds = invariants.seasons_are_dealt(before, after)
-    var kept = checks.keeps_rule("each player of a season has a rainfall", holds)
+    seasons_are_dealt = invariants.seasons_are_dealt(before, after)
+    var kept = checks.keeps_rule("each player of a season has a rainfall", seasons_are_dealt)
     proved require kept
 
-    holds = invariants.rainfall_is_owned(before, after)
-    kept = checks.keeps_rule("each rainfall is owned by a player of its season", holds)
+    rainfall_is_owned = invariants.rainfall_is_owned(before, after)
+    kept = checks.keeps_rule("each rainfall is owned by a player of its season", rainfall_is_owned)
     proved require kept
 
     // `before` is empty when a release starts. Later changes don't pay for this, since it's proved.
-    holds = before.villages.size() > 0 or invariants.all_rows_agree(after)
-    checks.guard_rule("seasons, rainfall, matches and talk agree with their villages", holds)
-    proved require if holds and checks.have_passed() and invariants.is_valid(before) {
+    all_agree = before.villages.size() > 0 or invariants.all_rows_agree(after)
+    checks.guard_rule("seasons, rainfall, matches and talk agree with their villages", all_agree)
+    proved require if all_agree and checks.have_passed() and invariants.is_valid(before) {
       invariants.is_valid(after)
     }
   }
